@@ -1,0 +1,3 @@
+# bigtree
+
+Prints an outline of any folder that fits in a given number of lines.

@@ -1,0 +1,97 @@
+// Reads a folder and all that's below it into a Tree. It opens only folders, and follows no link.
+import file_details
+import file_trees { WalkAction, WalkEntry }
+import io
+import system { FsError }
+import unix { Metadata }
+import ./tree { Entry, FolderId, Kind, Link, Tree }
+
+// A folder on the way from the top to the entry that's being visited.
+type Ancestor { id: FolderId, metadata: Metadata }
+
+type Scan { tree: Tree, ancestors: List<Ancestor> }
+
+// Fails only if the top can't be read. Any trouble below it is recorded in the tree.
+pub fn read_tree(path: Path, name: Str) -> Tree {
+  claim never uses files except [files.read]
+
+  top = io.Folder.open_to_read(path)
+  tree = Tree { name }
+  ancestor = Ancestor { id: tree.top(), metadata: file_details.metadata_of(top) }
+  var scan = Scan { tree, ancestors: [ancestor] }
+  file_trees.walk_in(top, entry => scan.visit(entry))
+  scan.tree
+}
+
+fn Scan.visit(edit self, entry: WalkEntry) -> WalkAction {
+  if entry.event is :leaving(_) { return :skip }
+  if entry.depth == 0 {
+    if entry.event is :failed(reason) { fail file_trees.error_at(entry, reason) }
+    return :enter
+  }
+
+  @ancestors.truncate(entry.depth)
+  parent = @ancestors[entry.depth - 1].id
+  name = system.decode_file_name(entry.name)
+  if entry.event is :failed(reason) {
+    @record_failure(parent, name, reason)
+    return :skip
+  }
+
+  @record(parent, name, entry) catch e {
+    if e.reason is not :missing { @record_failure(parent, name, e.reason) }
+    :skip
+  }
+}
+
+// An entry that has been removed since its folder was listed is left out.
+fn Scan.record(edit self, parent: FolderId, name: Str, entry: WalkEntry) -> WalkAction {
+  metadata = file_trees.metadata_of(entry) else return :skip
+  kind: Kind = match metadata.kind {
+    :folder => return @record_folder(parent, name, metadata, entry.event is :found(:folder))
+    :file => :file
+    :link => :link(Link { target: system.decode_file_name(file_trees.link_target_of(entry)) })
+    :pipe => :pipe
+    :socket => :socket
+    :char_device | :block_device => :device
+    :unknown => :unknown(:unsupported)
+  }
+
+  @tree.add(parent, Entry { name, kind, bytes: if kind is :file { metadata.size } else { 0 } })
+  :skip
+}
+
+fn Scan.record_folder(
+  edit self,
+  parent: FolderId,
+  name: Str,
+  metadata: Metadata,
+  was_listed_as_folder: Bool,
+) -> WalkAction {
+  id = @tree.add_folder(parent, name)
+
+  // The walk won't enter a folder that has just taken a file's name, which mustn't pass for empty.
+  if not was_listed_as_folder {
+    @tree.folders[id].obstacle = :failed(:changed)
+    return :skip
+  }
+
+  if @ancestors.any(ancestor => ancestor.metadata.is_same_file(metadata)) {
+    @tree.folders[id].obstacle = :mount_loop
+    return :skip
+  }
+
+  @ancestors.push(Ancestor { id, metadata })
+  :enter
+}
+
+// The walk reports a failure either for a folder that it has already found, or in place of an
+// entry.
+fn Scan.record_failure(edit self, parent: FolderId, name: Str, reason: FsError) {
+  latest = @tree.folders[parent].entries.last()
+  if latest is some(entry) and entry.name == name and entry.folder() is some(id) {
+    @tree.folders[id].obstacle = :failed(reason)
+  } else {
+    @tree.add(parent, Entry { name, kind: :unknown(reason) })
+  }
+}

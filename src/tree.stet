@@ -1,0 +1,50 @@
+// What a scan found, as plain data. The folders are kept in one list, so that nothing has to
+// recurse, however deeply they nest.
+import system { FsError }
+
+pub type FolderId = index of Tree.folders
+
+pub type Kind =
+  | file
+  | folder(FolderId)
+  | link(Link)
+  | pipe
+  | socket
+  | device
+  | unknown(FsError)  // It was listed, but couldn't be examined.
+
+pub data Link { target: Text }
+
+// Names are in `system.decode_file_name`'s form. Only a regular file has `bytes`.
+pub data Entry { name: Text, kind: Kind, bytes: Int = 0 }
+
+// Why some or all of a folder's entries are missing from the tree.
+pub type Obstacle =
+  | failed(FsError)
+  | mount_loop  // It's one of the folders above it, mounted again.
+
+pub data Folder { parent: FolderId?, entries: List<Entry> = [], obstacle: Obstacle? = none }
+
+// The first folder is the top, and every other comes after its parent.
+pub data Tree { name: Text, folders: List<Folder> = [Folder { parent: none }] }
+
+pub fn Tree.top(self) -> FolderId { FolderId.at(@folders, 0) }
+
+pub fn Tree.add(edit self, parent: FolderId, take entry: Entry) {
+  @folders[parent].entries.push(entry)
+}
+
+pub fn Tree.add_folder(edit self, parent: FolderId, name: Str) -> FolderId {
+  @folders.push(Folder { parent })
+  id = FolderId.at(@folders, @folders.size - 1)
+  @add(parent, Entry { name, kind: :folder(id) })
+  id
+}
+
+// Counts every entry that was seen, including the top.
+pub fn Tree.entry_count(self) -> Int { 1 + @folders.sum(folder => folder.entries.size) }
+
+pub fn Entry.folder(self) -> FolderId? {
+  :folder(id) = @kind else return none
+  id
+}

@@ -1,0 +1,7 @@
+#!/bin/sh
+# Tries the built program, $PROGRAM, on a real disk. It runs in an empty folder.
+set -eu
+
+mkdir -p top/a
+touch top/a/one top/two
+test "$("$PROGRAM" top)" = "4 entries"
