@@ -37,12 +37,10 @@ pub fn Page.split(edit self, from: Size, take subject: T, part: Tally) {
   @lines.push(Line { subject, tally: part })
 }
 
-pub fn Page.change_subject<T>(edit self, at: Size, change: fn(edit T)) {
+pub fn Page.subject<T>(self, at: Size) -> edit T {
   require at < @lines.size
-  claim @budget == old @budget and @entries == old @entries
-  claim @lines.size == (old @lines).size
 
-  change(edit @lines[at].subject)
+  @lines[at].subject
 }
 
 pub fn Page.sort_by(edit self, place: fn(T) -> List<Int>) {

@@ -1,0 +1,114 @@
+// Spends the line budget. Each step costs one line, and either opens a folder or gives a line of
+// its own to a row that was lumped in with others. The most interesting step goes first.
+import ./page { Budget, Page }
+import ./rows { Row, Survey }
+import ./tally { Tally }
+import ./tree { FolderId }
+
+// `position` is the row's place in its folder.
+pub data RankedRow { row: Row, position: Int, interest: F64 }
+
+// What a line stands for: one row, or all the rows of a folder that have no line of their own.
+pub data Subject {
+  rows: List<RankedRow>,  // with the most interesting last
+  above: List<Int>,       // the positions of the rows that lead here from the top
+  breadth: F64,           // a row's share, if each folder split its own evenly among its rows
+  is_open: Bool = false,  // whether the lines below show what's inside the row
+}
+
+pub fn Subject.only_row(self) -> read Row? {
+  if @rows.size == 1 { @rows[0].row } else { none }
+}
+
+// The lines are printed in order of place. Lumped rows come after their siblings.
+fn Subject.place(self) -> List<Int> {
+  @above + [if @rows.size == 1 { @rows[0].position } else { Int.max_value() }]
+}
+
+fn Subject.take_best(edit self) -> Subject {
+  best = @rows.pop() else panic("a line stands for at least one row")
+  Subject { rows: [best], above: @above, breadth: @breadth }
+}
+
+// `inside` is set if the step opens a folder.
+type Step { line: Size, interest: F64, inside: Subject? }
+
+fn goes_first(a: Step, b: Step) -> Bool { (-a.interest, a.line) < (-b.interest, b.line) }
+
+pub fn plan(survey: Survey, budget: Budget) -> Page<Subject> {
+  claim result.budget == budget and result.entries == survey.tree.entry_count()
+
+  top = survey.top_row()
+  whole = top.tally
+  if whole.entries != survey.tree.entry_count() { panic("folding lost or repeated an entry") }
+
+  subject = Subject {
+    rows: [RankedRow { row: top, position: 0, interest: 1.0 }],
+    above: [],
+    breadth: 1.0,
+  }
+
+  var page = Page.new(budget, subject, whole), steps = Heap<Step>()
+  var changed_lines: List<Size> = [0]
+  while not page.is_full() {
+    for line in changed_lines {
+      if next_step(survey, whole, page.lines[line].subject, line) is some(step) {
+        steps.push(step, goes_first)
+      }
+    }
+
+    step = steps.pop(goes_first) else break
+    changed_lines = [step.line, page.lines.size]
+    take_step(edit page, step)
+  }
+
+  page.sort_by(each => each.place())
+  page
+}
+
+fn next_step(survey: Survey, whole: Tally, subject: Subject, line: Size) -> Step? {
+  from survey
+
+  if subject.is_open { return none }
+  row = subject.only_row()
+    else return Step { line, interest: (try subject.rows.last()).interest, inside: none }
+
+  inside = contents(survey, whole, subject, try row.example().folder())
+  Step { line, interest: (try inside.rows.last()).interest, inside }
+}
+
+fn take_step(edit page: Page<Subject>, take step: Step) {
+  claim page.budget == old page.budget and page.entries == old page.entries
+
+  edit parent = page.subject(step.line)
+  parent.is_open = step.inside is not none
+  subject = take step.inside else parent.take_best()
+  part = tally.total(subject.rows, ranked => ranked.row.tally)
+  page.split(step.line, subject, part)
+}
+
+// Ranks the rows of a folder that `parent` shows.
+fn contents(survey: Survey, whole: Tally, parent: Subject, id: FolderId) -> Subject {
+  from survey
+
+  rows = survey.rows(id)
+  above = parent.place()
+  breadth = parent.breadth / F64(max(rows.size, 1))
+  var ranked = List<RankedRow>()
+  for position, row in take rows {
+    interest = (breadth + share_of(row.tally, whole)) / F64(above.size)
+    ranked.push(RankedRow { row, position, interest })
+  }
+
+  ranked.sort_by(each => (each.interest, -each.position))
+  Subject { rows: ranked, above, breadth }
+}
+
+// Adds up the part's share of all the entries, and of all the bytes.
+fn share_of(part: Tally, whole: Tally) -> F64 {
+  fraction(part.entries, whole.entries) + fraction(part.bytes, whole.bytes)
+}
+
+fn fraction(part: i128, whole: i128) -> F64 {
+  if whole == 0 { 0.0 } else { F64(part) / F64(whole) }
+}
