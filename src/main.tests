@@ -5,9 +5,19 @@ fn with_tool(scene: fn()) {
   scenarios.run(main, autostart: false, files: [("top/a/one", "1"), ("top/two", "22")], scene)
 }
 
-test "the entries are counted" with scenarios {
+test "the outline of a folder is printed, in as many lines as are asked for" with scenarios {
   with_tool(() => {
-    expect run_command("top") == CommandResult { stdout: "4 entries\n" }
+    expect run_command("top").stdout.lines().size == 4
+    expect run_command("top/ -n 1")
+      == CommandResult { stdout: "4  3 B  top/  (holds 1 folder and 2 files)\n" }
+    expect run_command("--lines 1").stdout.contains("  ./")
+  })
+}
+
+test "a budget has to be a number from 1 up" with scenarios {
+  with_tool(() => {
+    result = run_command("top --lines={each("0", "-3", "many", "99999999999999999999")}")
+    expect result.exit_code == 2 and result.stdout == "" and result.stderr.contains("--lines")
   })
 }
 

@@ -4,4 +4,4 @@ set -eu
 
 mkdir -p top/a
 touch top/a/one top/two
-test "$("$PROGRAM" top)" = "4 entries"
+test "$("$PROGRAM" top -n 1)" = "4  top/  (holds 1 folder and 2 files)"

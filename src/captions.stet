@@ -1,0 +1,76 @@
+// The words on each line of the outline.
+import printf
+import unicode
+import ./names
+import ./outline { Subject }
+import ./rows { Row }
+import ./tally { Tally }
+import ./tree { Entry }
+
+// A line that lumps rows together names as many as fit in this many columns.
+const preview_columns = 44
+
+// `own` is what the line counts, which leaves out whatever the lines below it show.
+pub fn caption(subject: Subject, own: Tally) -> Text {
+  row = subject.only_row() else return with_notes(preview(subject), [census(own)])
+  with_notes(label(row), notes(row))
+}
+
+pub fn size(bytes: i128) -> Text {
+  printf.format_size(Int.of(bytes) else return "> 9.2 EB", :decimal)
+}
+
+fn with_notes(start: Str, notes: [Text]) -> Text {
+  if notes.is_empty() { start } else { "{start}  ({notes.join(", ")})" }
+}
+
+fn label(row: Row) -> Text { name_of(row.example()) }
+
+fn name_of(entry: Entry) -> Text {
+  name = names.escaped(entry.name)
+  if entry.kind is :folder(_) and not name.ends_with("/") { "{name}/" } else { name }
+}
+
+// Names the most interesting of the lumped rows.
+fn preview(subject: Subject) -> Text {
+  var shown = "", unnamed = subject.rows.sum(ranked => ranked.row.members.size)
+  for _, ranked in reverse subject.rows {
+    longer = "{shown}{if shown.is_empty() { "" } else { ", " }}{label(ranked.row)}"
+    if unicode.display_width(longer) > preview_columns { break }
+    shown = longer
+    unnamed -= ranked.row.members.size
+  }
+
+  if unnamed == 0 { return "… {shown}" }
+  "… {shown}{if shown.is_empty() { "" } else { " and " }}{unnamed.with_commas()} more"
+}
+
+fn notes(row: Row) -> List<Text> {
+  match row.example().kind {
+    :folder(_) => [folder_note(row)]
+    :link(link) => ["link to {names.escaped(link.target)}"]
+    :file => []
+    :pipe => ["pipe"]
+    :socket => ["socket"]
+    :device => ["device"]
+    :unknown(reason) => ["{reason}"]
+  }
+}
+
+fn folder_note(row: Row) -> Text {
+  below = row.tally.minus(Tally { entries: 1, folders: 1 })
+  if below.entries == 0 { "empty" } else { "holds {census(below)}" }
+}
+
+// Whatever isn't a folder counts as a file here.
+fn census(tally: Tally) -> Text {
+  var parts = List<Text>()
+  if tally.folders > 0 { parts.push(tally.folders.with_noun("folder")) }
+  if tally.entries > tally.folders {
+    parts.push((tally.entries - tally.folders).with_noun("file"))
+  }
+
+  parts.join(" and ")
+}
+
+expect size(999) == "999 B" and size(1500) == "1.5 kB" and size(1 << 70) == "> 9.2 EB"

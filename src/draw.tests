@@ -1,0 +1,27 @@
+import ./helpers { tree_of }
+
+fn drawing(paths: [Text], budget: Budget = 100) -> Text {
+  outline_text(Survey(tree_of(paths)), budget).trim_suffix("\n")
+}
+
+test "a tree that fits is drawn in full" {
+  expect drawing(["a/b/x = 1500", "a/b/y", "a/empty/", "link -> a/b", "z/new\nline"]) == """
+    1          top/  (holds 4 folders and 4 files)
+    1          ├─ a/  (holds 2 folders and 2 files)
+    1          │  ├─ b/  (holds 2 files)
+    1  1.5 kB  │  │  ├─ x
+    1          │  │  └─ y
+    1          │  └─ empty/  (empty)
+    1          ├─ link  (link to a/b)
+    1          └─ z/  (holds 1 file)
+    1             └─ new\\x0aline
+    """
+}
+
+test "rows that don't fit are lumped together" {
+  expect drawing(["big/x", "big/y", "c", "d/", "e".repeat(50)], 3) == """
+    1  top/  (holds 2 folders and 4 files)
+    3  ├─ big/  (holds 2 files)
+    3  └─ … c, d/ and 1 more  (1 folder and 2 files)
+    """
+}
