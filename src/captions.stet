@@ -24,7 +24,12 @@ fn with_notes(start: Str, notes: [Text]) -> Text {
   if notes.is_empty() { start } else { "{start}  ({notes.join(", ")})" }
 }
 
-fn label(row: Row) -> Text { name_of(row.example()) }
+fn label(row: Row) -> Text {
+  match row.form {
+    :single => name_of(row.example())
+    :run(run) => run.label()
+  }
+}
 
 fn name_of(entry: Entry) -> Text {
   name = names.escaped(entry.name)
@@ -46,13 +51,16 @@ fn preview(subject: Subject) -> Text {
 }
 
 fn notes(row: Row) -> List<Text> {
+  class = row.example().class()
+  if row.form is :run(_) {
+    return [row.members.size.with_noun(class.singular, class.plural)]
+  }
+
   match row.example().kind {
     :folder(_) => [folder_note(row)]
     :link(link) => ["link to {names.escaped(link.target)}"]
     :file => []
-    :pipe => ["pipe"]
-    :socket => ["socket"]
-    :device => ["device"]
+    :pipe | :socket | :device => [class.singular]
     :unknown(reason) => ["{reason}"]
   }
 }

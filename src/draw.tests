@@ -25,3 +25,14 @@ test "rows that don't fit are lumped together" {
     3  └─ … c, d/ and 1 more  (1 folder and 2 files)
     """
 }
+
+test "numbered entries fold into a range, but only with their own kind" {
+  expect drawing(["f1", "f2", "f3 -> f1", "f4", "f5", "g10", "g9", `h{1..3}`]) == """
+    1  top/  (holds 8 files)
+    4  ├─ f\{1..2,4..5}  (4 files)
+    1  ├─ f3  (link to f1)
+    1  ├─ g9
+    1  ├─ g10
+    1  └─ h\\\{1..3\\}
+    """
+}

@@ -1,10 +1,13 @@
 // Folds a folder's entries into rows. A row is what one line of the outline can name.
 import ./names
+import ./runs { Run }
 import ./tally { Tally }
-import ./tree { Entry, FolderId, Tree }
+import ./tree { Class, Entry, FolderId, Tree }
+
+pub type Form = single | run(Run)
 
 // The first member is the row's example. The tally includes all that's below the members.
-pub data Row { members: List<read Entry>, tally: Tally } where members.size > 0
+pub data Row { members: List<read Entry>, form: Form, tally: Tally } where members.size > 0
 
 pub fn Row.example(self) -> read Entry { @members[0] }
 
@@ -28,19 +31,42 @@ pub fn Survey.new(take tree: Tree) -> Survey {
 // Adds up all that's below a folder.
 pub fn Survey.contents_of(self, id: FolderId) -> Tally { @contents[id] }
 
-pub fn Survey.top_row(self) -> Row { @row([@top]) }
+pub fn Survey.top_row(self) -> Row { @row([@top], :single) }
 
 // Returns the folder's rows in order of name. Each of its entries is in exactly one.
 pub fn Survey.rows(self, id: FolderId) -> List<Row> {
-  var rows = List<Row>()
-  for entry in @tree.folders[id].entries { rows.push(@row([entry])) }
+  var rows = List<Row>(), families = Map<(Class, Text), List<read Entry>>()
+  for entry in @tree.folders[id].entries {
+    if entry.kind is :folder(_) {
+      rows.push(@row([entry], :single))
+    } else {
+      families.get_or_insert((entry.class(), names.pattern(entry.name)), []).push(entry)
+    }
+  }
+
+  for _, family in families { rows.append(@fold_numbered(family)) }
   rows.sort_by(row => names.order(row.example().name))
   rows
 }
 
-fn Survey.row(self, take members: List<read Entry>) -> Row {
+// Folds entries whose names have the same pattern.
+fn Survey.fold_numbered(self, family: [read Entry]) -> List<Row> {
+  var rows = List<Row>(), is_folded = List.filled(family.size, false)
+  for folded in runs.find(family.map(entry => entry.name[..])) {
+    for at in folded.members { is_folded[at] = true }
+    rows.push(@row(folded.members.map(at => family[at]), :run(folded.run)))
+  }
+
+  for at, entry in family {
+    if not is_folded[at] { rows.push(@row([entry], :single)) }
+  }
+
+  rows
+}
+
+fn Survey.row(self, take members: List<read Entry>, take form: Form) -> Row {
   sum = tally.total(members, entry => @tally_of(entry))
-  Row { members, tally: sum }
+  Row { members, form, tally: sum }
 }
 
 fn Survey.tally_of(self, entry: Entry) -> Tally {

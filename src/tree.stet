@@ -48,3 +48,26 @@ pub fn Entry.folder(self) -> FolderId? {
   :folder(id) = @kind else return none
   id
 }
+
+// An entry's kind without its details. Only entries of one class are folded together.
+pub table Class | singular: Str   | plural: Str {
+  file          | "file"          | "files"
+  folder        | "folder"        | "folders"
+  link          | "link"          | "links"
+  pipe          | "pipe"          | "pipes"
+  socket        | "socket"        | "sockets"
+  device        | "device"        | "devices"
+  unknown       | "unknown entry" | "unknown entries"
+}
+
+pub fn Entry.class(self) -> Class {
+  match @kind {
+    :file => :file
+    :folder(_) => :folder
+    :link(_) => :link
+    :pipe => :pipe
+    :socket => :socket
+    :device => :device
+    :unknown(_) => :unknown
+  }
+}

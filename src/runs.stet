@@ -1,0 +1,121 @@
+// Folds names that differ only in one number, such as a1.txt, a2.txt and a3.txt, into a run.
+import ./names
+
+// Fewer names than this are clearer one by one.
+const shortest_run = 3
+
+// A run with more spans than this only spells out its first few and its last.
+const most_spans_shown = 4
+
+const digits = ascii_set_where(byte => byte.is_digit())
+
+// A number, and how many digits it's written with.
+data Numeral { width: Int, value: Int } where value >= 0
+
+// Every number from `first` to `last`, padded with zeros to at least `width` digits.
+pub data Span { first: Int, last: Int, width: Int } where 0 <= first <= last
+
+pub data Run { prefix: Text, spans: List<Span>, suffix: Text }
+
+// `members` are the positions of the run's names in the list that was folded, in the run's order.
+pub data Folded { run: Run, members: List<Size> }
+
+// Returns the runs among names that all have the same pattern. No name is in two of them. If the
+// names have several numbers, it varies the one that leaves the fewest lines.
+pub fn find(family: [Str]) -> List<Folded> {
+  if family.size < shortest_run { return [] }
+  places = family.map(name => number_places(name))
+  var best = List<Folded>()
+  for field in reverse 0..places[0].size {
+    found = find_by(family, places.map(each => each[field]))
+    if lines_saved(found) > lines_saved(best) { best = found }
+  }
+
+  best
+}
+
+fn lines_saved(found: [Folded]) -> Int { found.sum(folded => folded.members.size - 1) }
+
+// Returns where each run of digits starts and ends.
+fn number_places(name: Str) -> List<(Int, Int)> {
+  var places = List<(Int, Int)>(), at = 0
+  while at < name.size {
+    end = name.bytes.skip(at, digits)
+    if end > at { places.push((at, end)) }
+    at = max(end, at + 1)
+  }
+
+  places
+}
+
+// A name whose number is too long for an Int stays out of the runs.
+fn find_by(family: [Str], places: [(Int, Int)]) -> List<Folded> {
+  var groups = Map<(Text, Text), List<(Numeral, Size)>>()
+  for at, name in family {
+    (start, end) = places[at]
+    value = name[start..end].parse_digits(10) else continue
+    groups.get_or_insert((name[..start], name[end..]), [])
+      .push((Numeral { width: end - start, value }, at))
+  }
+
+  var found = List<Folded>()
+  for (prefix, suffix), group in groups {
+    if group.size < shortest_run { continue }
+    sorted = group.sorted_by(((numeral, _)) => (numeral.width, numeral.value))
+    run = Run { prefix, spans: spans_of(sorted.map(member => member.0)), suffix }
+    found.push(Folded { run, members: sorted.map(member => member.1) })
+  }
+
+  found
+}
+
+spec fn spells(span: Span, number: Int, numeral: Numeral) -> Bool {
+  numeral.value == number and number.zero_pad(span.width) == number.zero_pad(numeral.width)
+}
+
+fn spans_of(numerals: [Numeral]) -> List<Span> {
+  // A span never implies a number that isn't there, or one that's padded differently.
+  claim every span in result {
+    every number in span.first..=span.last {
+      any numeral in numerals { spells(span, number, numeral) }
+    }
+  }
+
+  // Together they have just as many numbers as they were given.
+  claim result.sum(span => span.last - span.first + 1) == numerals.size
+
+  var spans = List<Span>()
+  for numeral in numerals {
+    if spans.last() is some(span) and span.is_continued_by(numeral) {
+      spans[spans.size - 1].last = numeral.value
+    } else {
+      spans.push(Span { first: numeral.value, last: numeral.value, width: numeral.width })
+    }
+  }
+
+  spans
+}
+
+// 10 continues both 9 and 09, but 010 continues neither.
+fn Span.is_continued_by(self, next: Numeral) -> Bool {
+  next.value - 1 == @last and next.value.zero_pad(@width) == next.value.zero_pad(next.width)
+}
+
+fn Span.label(self) -> Text {
+  first = @first.zero_pad(@width)
+  if @first == @last { first } else { "{first}..{@last.zero_pad(@width)}" }
+}
+
+// Writes the run as in a{1..5,7}.txt. Spans that are left out are only counted, as in "+12 more",
+// since dots would suggest that all the numbers between are there.
+pub fn Run.label(self) -> Text {
+  var parts = @spans.first_items(most_spans_shown).map(span => span.label())
+  if @spans.size > most_spans_shown {
+    left_out = @spans[most_spans_shown - 2..@spans.size - 1].sum(span => span.last - span.first + 1)
+    parts.truncate(most_spans_shown - 2)
+    parts.push(" +{left_out} more")
+    parts.push(" {@spans[@spans.size - 1].label()}")
+  }
+
+  "{names.escaped(@prefix)}\{{parts.join(",")}}{names.escaped(@suffix)}"
+}
