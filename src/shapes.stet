@@ -1,0 +1,122 @@
+// Decides which folders have the same structure: the same names, kinds and link targets, all the
+// way down. Whole listings are compared, and not hashes, so no two can match by chance.
+import bytes { Bytes }
+import ./names
+import ./tree { Class, Entry, FolderId, Tree }
+
+// Two folders have the same `exact` if they match, and the same `loose` if they match once the
+// numbers in their names are blanked out.
+pub data Shape { exact: Int, loose: Int }
+
+pub type Strictness = exact | loose
+
+pub fn Shape.id(self, strictness: Strictness) -> Int {
+  match strictness {
+    :exact => @exact
+    :loose => @loose
+  }
+}
+
+// A folder has no shape if anything in or below it couldn't be read.
+pub type Shapes { by_folder: SideTable<FolderId, Shape?> }
+
+// All that matters about an entry. `inner` is a folder's shape.
+data Part { name: Text, class: Class, target: Text = "", inner: Int = 0 }
+data Listing { parts: List<Part> }
+
+Listing is Bytes
+
+// Gives each different listing a number of its own.
+type Catalog { ids: Map<List<u8>, Int> = Map() }
+  claim every _, id in @ids { id < @ids.size }
+  claim every a, a_id in @ids {
+    every b, b_id in @ids { (a_id == b_id) == (a == b) }
+  }
+
+fn Catalog.id_of(edit self, take listing: List<u8>) -> Int {
+  claim @ids.get(old listing) == result
+  claim every known, id in old @ids { @ids.get(known) == id }
+
+  if @ids.get(listing) is some(id) { return id }
+  id = @ids.size
+  @ids[listing] = id
+  id
+}
+
+pub fn Shapes.new(tree: Tree) -> Shapes {
+  var shapes = Shapes { by_folder: SideTable<FolderId, Shape?>.filled(tree.folders, none) }
+  var catalog = Catalog {}
+  for at in reverse 0..tree.folders.size {
+    id = FolderId.at(tree.folders, at)
+    folder = tree.folders[id]
+    if folder.obstacle is not none { continue }
+    exact = shapes.listing(folder.entries, :exact) else continue
+    loose = shapes.listing(folder.entries, :loose) else continue
+    shapes.by_folder[id] = Shape { exact: catalog.id_of(exact), loose: catalog.id_of(loose) }
+  }
+
+  shapes
+}
+
+// Returns none for anything but a folder that was read in full.
+pub fn Shapes.of(self, entry: Entry) -> Shape? { @by_folder[try entry.folder()] }
+
+fn Shapes.listing(self, entries: [Entry], strictness: Strictness) -> List<u8>? {
+  var parts = List<Part>()
+  for entry in entries {
+    var part = Part { name: spelling(entry.name, strictness), class: entry.class() }
+    match entry.kind {
+      :folder(_) => part.inner = (try @of(entry)).id(strictness)
+      :link(link) => part.target = spelling(link.target, strictness)
+      :unknown(_) => return none
+      :file | :pipe | :socket | :device => {}
+    }
+
+    parts.push(part)
+  }
+
+  parts.sort_by(part => (part.name[..], Int(part.class), part.target[..], part.inner))
+  bytes.encode(Listing { parts })
+}
+
+fn spelling(name: Str, strictness: Strictness) -> Text {
+  if strictness is :exact { name } else { names.pattern(name) }
+}
+
+// Sorts sibling folders into groups that can be shown as one, each in the order given.
+pub fn Shapes.groups(self, folders: [read Entry]) -> List<List<read Entry>> {
+  from folders
+
+  var groups = List<List<read Entry>>(), by_shape = Map<Int, List<read Entry>>()
+  for folder in folders {
+    if @of(folder) is some(shape) {
+      by_shape.get_or_insert(shape.loose, []).push(folder)
+    } else {
+      groups.push([folder])
+    }
+  }
+
+  for _, group in by_shape { groups.append(@set_copies_apart(group)) }
+  groups
+}
+
+// If most of a group are exact copies, then the others' numbers are news, and mustn't be folded
+// away.
+fn Shapes.set_copies_apart(self, group: [read Entry]) -> List<List<read Entry>> {
+  from group
+
+  var counts = Map<Int?, Int>()
+  for folder in group { counts.increment(@of(folder)?.exact) }
+  var copies = List<read Entry>(), others = List<read Entry>()
+  for folder in group {
+    is_in_majority = 2 * counts[@of(folder)?.exact] > group.size
+    if is_in_majority { copies.push(folder) } else { others.push(folder) }
+  }
+
+  [copies, others].filter(part => not part.is_empty())
+}
+
+// Says how closely a group from `groups` matches.
+pub fn Shapes.likeness(self, group: [read Entry]) -> Strictness {
+  if group.all(folder => @of(folder) == @of(group[0])) { :exact } else { :loose }
+}
