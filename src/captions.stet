@@ -10,10 +10,13 @@ import ./tree { Entry }
 // A line that lumps rows together names as many as fit in this many columns.
 const preview_columns = 44
 
+// How many alike folders are named, if they aren't a run.
+const most_alike_named = 3
+
 // `own` is what the line counts, which leaves out whatever the lines below it show.
 pub fn caption(subject: Subject, own: Tally) -> Text {
   row = subject.only_row() else return with_notes(preview(subject), [census(own)])
-  with_notes(label(row), notes(row))
+  with_notes(label(row), notes(row, subject.is_open))
 }
 
 pub fn size(bytes: i128) -> Text {
@@ -28,7 +31,15 @@ fn label(row: Row) -> Text {
   match row.form {
     :single => name_of(row.example())
     :run(run) => run.label()
+    :alike(_, run) => "{run?.label() else first_names(row)}/ ×{row.members.size.with_commas()}"
   }
+}
+
+fn first_names(row: Row) -> Text {
+  var parts = row.members.first_items(most_alike_named)
+    .map(entry => names.escaped(entry.name).replace(",", `\,`))
+  if row.members.size > parts.size { parts.push(" +{row.members.size - parts.size} more") }
+  "\{{parts.join(",")}}"
 }
 
 fn name_of(entry: Entry) -> Text {
@@ -50,14 +61,14 @@ fn preview(subject: Subject) -> Text {
   "… {shown}{if shown.is_empty() { "" } else { " and " }}{unnamed.with_commas()} more"
 }
 
-fn notes(row: Row) -> List<Text> {
+fn notes(row: Row, is_open: Bool) -> List<Text> {
   class = row.example().class()
   if row.form is :run(_) {
     return [row.members.size.with_noun(class.singular, class.plural)]
   }
 
   match row.example().kind {
-    :folder(_) => [folder_note(row)]
+    :folder(_) => folder_notes(row, is_open)
     :link(link) => ["link to {names.escaped(link.target)}"]
     :file => []
     :pipe | :socket | :device => [class.singular]
@@ -65,9 +76,15 @@ fn notes(row: Row) -> List<Text> {
   }
 }
 
-fn folder_note(row: Row) -> Text {
-  below = row.tally.minus(Tally { entries: 1, folders: 1 })
-  if below.entries == 0 { "empty" } else { "holds {census(below)}" }
+fn folder_notes(row: Row, is_open: Bool) -> List<Text> {
+  count = row.members.size
+  below = Tally { entries: row.tally.entries / count - 1, folders: row.tally.folders / count - 1 }
+  contents = if below.entries == 0 { "empty" } else { "holds {census(below)}" }
+  :alike(likeness, _) = row.form else return [contents]
+
+  var parts: List<Text> = [if likeness is :exact { "alike" } else { "alike but for numbers" }]
+  if is_open { parts.push("showing {name_of(row.example())}") }
+  parts + ["each {contents}"]
 }
 
 // Whatever isn't a folder counts as a file here.

@@ -36,3 +36,21 @@ test "numbered entries fold into a range, but only with their own kind" {
     1  └─ h\\\{1..3\\}
     """
 }
+
+test "alike folders are shown as one example, and their line counts the others" {
+  paths = [1, 2, 3, 5].flat_map(n => ["run{n}/run{n}.log = 10", "run{n}/notes"])
+  expect drawing(paths) == """
+     1        top/  (holds 4 folders and 8 files)
+    10  30 B  └─ run\{1..3,5}/ ×4  (alike but for numbers, showing run1/, each holds 2 files)
+     1           ├─ notes
+     1  10 B     └─ run1.log
+    """
+}
+
+test "alike folders needn't be numbered" {
+  expect drawing(["a,b/", "c/", "d/", "e/", "p/x", "q/x"], 3) == """
+    1  top/  (holds 6 folders and 2 files)
+    4  ├─ \{a\\,b,c,d, +1 more}/ ×4  (alike, each empty)
+    4  └─ \{p,q}/ ×2  (alike, each holds 1 file)
+    """
+}

@@ -13,6 +13,7 @@ pub data Subject {
   rows: List<RankedRow>,  // with the most interesting last
   above: List<Int>,       // the positions of the rows that lead here from the top
   breadth: F64,           // a row's share, if each folder split its own evenly among its rows
+  copies: Int = 1,        // how many alike folders have these rows
   is_open: Bool = false,  // whether the lines below show what's inside the row
 }
 
@@ -27,7 +28,7 @@ fn Subject.place(self) -> List<Int> {
 
 fn Subject.take_best(edit self) -> Subject {
   best = @rows.pop() else panic("a line stands for at least one row")
-  Subject { rows: [best], above: @above, breadth: @breadth }
+  Subject { rows: [best], above: @above, breadth: @breadth, copies: @copies }
 }
 
 // `inside` is set if the step opens a folder.
@@ -73,7 +74,7 @@ fn next_step(survey: Survey, whole: Tally, subject: Subject, line: Size) -> Step
   row = subject.only_row()
     else return Step { line, interest: (try subject.rows.last()).interest, inside: none }
 
-  inside = contents(survey, whole, subject, try row.example().folder())
+  inside = contents(survey, whole, subject, try row.example().folder(), row.members.size)
   Step { line, interest: (try inside.rows.last()).interest, inside }
 }
 
@@ -87,21 +88,22 @@ fn take_step(edit page: Page<Subject>, take step: Step) {
   page.split(step.line, subject, part)
 }
 
-// Ranks the rows of a folder that `parent` shows.
-fn contents(survey: Survey, whole: Tally, parent: Subject, id: FolderId) -> Subject {
+// Ranks the rows of the folder that `parent` shows, as the example of `alike` folders.
+fn contents(survey: Survey, whole: Tally, parent: Subject, id: FolderId, alike: Int) -> Subject {
   from survey
 
   rows = survey.rows(id)
   above = parent.place()
+  copies = parent.copies * alike
   breadth = parent.breadth / F64(max(rows.size, 1))
   var ranked = List<RankedRow>()
   for position, row in take rows {
-    interest = (breadth + share_of(row.tally, whole)) / F64(above.size)
+    interest = (breadth + F64(copies) * share_of(row.tally, whole)) / F64(above.size)
     ranked.push(RankedRow { row, position, interest })
   }
 
   ranked.sort_by(each => (each.interest, -each.position))
-  Subject { rows: ranked, above, breadth }
+  Subject { rows: ranked, above, breadth, copies }
 }
 
 // Adds up the part's share of all the entries, and of all the bytes.

@@ -1,10 +1,14 @@
 // Folds a folder's entries into rows. A row is what one line of the outline can name.
 import ./names
 import ./runs { Run }
+import ./shapes { Shapes, Strictness }
 import ./tally { Tally }
 import ./tree { Class, Entry, FolderId, Tree }
 
-pub type Form = single | run(Run)
+pub type Form =
+  | single
+  | run(Run)                 // numbered entries that aren't folders
+  | alike(Strictness, Run?)  // folders with one structure, whose names may be a run too
 
 // The first member is the row's example. The tally includes all that's below the members.
 pub data Row { members: List<read Entry>, form: Form, tally: Tally } where members.size > 0
@@ -13,12 +17,18 @@ pub fn Row.example(self) -> read Entry { @members[0] }
 
 // A tree, and what has been worked out about each of its folders. The rows themselves aren't kept,
 // since few folders will be opened.
-pub type Survey { pub readonly tree: Tree, top: Entry, contents: SideTable<FolderId, Tally> }
+pub type Survey {
+  pub readonly tree: Tree,
+  shapes: Shapes,
+  top: Entry,
+  contents: SideTable<FolderId, Tally>,
+}
 
 pub fn Survey.new(take tree: Tree) -> Survey {
   top = Entry { name: tree.name, kind: :folder(tree.top()) }
   contents = SideTable<FolderId, Tally>.filled(tree.folders, Tally {})
-  var survey = Survey { tree, top, contents }
+  shapes = Shapes(tree)
+  var survey = Survey { tree, shapes, top, contents }
   for at in reverse 0..survey.tree.folders.size {
     id = FolderId.at(survey.tree.folders, at)
     sum = tally.total(survey.rows(id), row => row.tally)
@@ -35,18 +45,26 @@ pub fn Survey.top_row(self) -> Row { @row([@top], :single) }
 
 // Returns the folder's rows in order of name. Each of its entries is in exactly one.
 pub fn Survey.rows(self, id: FolderId) -> List<Row> {
-  var rows = List<Row>(), families = Map<(Class, Text), List<read Entry>>()
+  var folders = List<read Entry>(), families = Map<(Class, Text), List<read Entry>>()
   for entry in @tree.folders[id].entries {
     if entry.kind is :folder(_) {
-      rows.push(@row([entry], :single))
+      folders.push(entry)
     } else {
       families.get_or_insert((entry.class(), names.pattern(entry.name)), []).push(entry)
     }
   }
 
+  folders.sort_by(folder => names.order(folder.name))
+  var rows = @shapes.groups(folders).map(group => @fold_alike(group))
   for _, family in families { rows.append(@fold_numbered(family)) }
   rows.sort_by(row => names.order(row.example().name))
   rows
+}
+
+fn Survey.fold_alike(self, group: [read Entry]) -> Row {
+  if group.size == 1 { return @row(copy group, :single) }
+  run = runs.covering(group.map(folder => folder.name[..]))
+  @row(copy group, :alike(@shapes.likeness(group), run))
 }
 
 // Folds entries whose names have the same pattern.

@@ -34,6 +34,13 @@ pub fn find(family: [Str]) -> List<Folded> {
   best
 }
 
+// Returns the run that has every one of the names, if there is one.
+pub fn covering(any_names: [Str]) -> Run? {
+  pattern = names.pattern(try any_names.first())
+  if any_names.any(name => names.pattern(name) != pattern) { return none }
+  (try find(any_names).first_where(folded => folded.members.size == any_names.size)).run
+}
+
 fn lines_saved(found: [Folded]) -> Int { found.sum(folded => folded.members.size - 1) }
 
 // Returns where each run of digits starts and ends.

@@ -41,3 +41,6 @@ test "a run spells out exactly its members" (numbers: List<(u8, u8)>) {
     expect spelled == folded.members.map(at => family[at]) and spelled.size == family.size
   }
 }
+
+expect covering(["a1", "a2", "a4"])?.label() == `a{1..2,4}`
+expect covering(["a1", "a2", "a3", "b"]) is none and covering(["1-1", "1-2", "1-3", "2-4"]) is none
