@@ -1,7 +1,8 @@
+import ./links
 import ./tree { Entry, FolderId, Link, Tree }
 
-// Builds a tree from paths such as "a/file", "a/file = 100" (its size), "a/empty/", "a/locked/!",
-// "a/link -> target" and "a/pipe|".
+// Builds a tree at /home/top from paths such as "a/file", "a/file = 100" (its size), "a/empty/",
+// "a/locked/!", "a/link -> target" and "a/pipe|".
 pub fn tree_of(paths: [Text]) -> Tree {
   var tree = Tree { name: "top" }
   for description in paths {
@@ -23,6 +24,7 @@ pub fn tree_of(paths: [Text]) -> Tree {
     }
   }
 
+  links.judge(edit tree, "/home/top")
   tree
 }
 

@@ -2,8 +2,9 @@
 import file_details
 import file_trees { WalkAction, WalkEntry }
 import io
-import system { FsError }
+import system { Disk, FsError }
 import unix { Metadata }
+import ./links
 import ./tree { Entry, FolderId, Kind, Link, Tree }
 
 // A folder on the way from the top to the entry that's being visited.
@@ -16,10 +17,16 @@ pub fn read_tree(path: Path, name: Str) -> Tree {
   claim never uses files except [files.read]
 
   top = io.Folder.open_to_read(path)
+  location = match Disk.real_path(path) {
+    :ok(absolute) => absolute
+    :failed(reason) => fail io.error(path, reason)
+  }
+
   tree = Tree { name }
   ancestor = Ancestor { id: tree.top(), metadata: file_details.metadata_of(top) }
   var scan = Scan { tree, ancestors: [ancestor] }
   file_trees.walk_in(top, entry => scan.visit(entry))
+  links.judge(edit scan.tree, location)
   scan.tree
 }
 

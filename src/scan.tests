@@ -65,3 +65,11 @@ test "whichever call to the disk fails, nothing is silently left out or counted 
 
   expect tree.entry_count() == 9 or (shows_trouble and tree.entry_count() < 9)
 }
+
+test "links are judged from where the top really is, even if it's named by a link" {
+  make_files(["file"])
+  file_details.make_symlink("/here/top", "top/again")
+  file_details.make_symlink("top", "alias")
+
+  expect read_tree(each("top", "alias"), "top").folders[0].entries[0].class() == :looping_link
+}

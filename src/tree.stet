@@ -13,7 +13,10 @@ pub type Kind =
   | device
   | unknown(FsError)  // It was listed, but couldn't be examined.
 
-pub data Link { target: Text }
+// A link is a `loop` if following links and folders from it can lead back to it, or never ends.
+pub type Fate = ordinary | broken | loop
+
+pub data Link { target: Text, fate: Fate = :ordinary }
 
 // Names are in `system.decode_file_name`'s form. Only a regular file has `bytes`.
 pub data Entry { name: Text, kind: Kind, bytes: Int = 0 }
@@ -54,6 +57,8 @@ pub table Class | singular: Str   | plural: Str {
   file          | "file"          | "files"
   folder        | "folder"        | "folders"
   link          | "link"          | "links"
+  broken_link   | "broken link"   | "broken links"
+  looping_link  | "looping link"  | "looping links"
   pipe          | "pipe"          | "pipes"
   socket        | "socket"        | "sockets"
   device        | "device"        | "devices"
@@ -64,7 +69,11 @@ pub fn Entry.class(self) -> Class {
   match @kind {
     :file => :file
     :folder(_) => :folder
-    :link(_) => :link
+    :link(link) => match link.fate {
+      :ordinary => :link
+      :broken => :broken_link
+      :loop => :looping_link
+    }
     :pipe => :pipe
     :socket => :socket
     :device => :device
