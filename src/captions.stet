@@ -1,57 +1,42 @@
 // The words on each line of the outline.
 import printf
 import unicode
+import ./alerts
+import ./labels
 import ./names
 import ./outline { Subject }
-import ./rows { Row }
+import ./rows { Row, Survey }
 import ./tally { Tally }
-import ./tree { Entry }
+import ./tree { Obstacle }
 
 // A line that lumps rows together names as many as fit in this many columns.
 const preview_columns = 44
 
-// How many alike folders are named, if they aren't a run.
-const most_alike_named = 3
-
 // `own` is what the line counts, which leaves out whatever the lines below it show.
-pub fn caption(subject: Subject, own: Tally) -> Text {
-  row = subject.only_row() else return with_notes(preview(subject), [census(own)])
-  with_notes(label(row), notes(row, subject.is_open))
+pub fn caption(survey: Survey, subject: Subject, own: Tally) -> Text {
+  only = subject.only_row()
+  notes: List<Text> = if only is some(row) {
+    notes_on(survey, row, subject.is_open)
+  } else {
+    [census(own)]
+  }
+
+  warnings = alerts.alerts(survey, subject, own)
+  var text = if only is some(row) { labels.of_row(row) } else { preview(subject) }
+  if not warnings.is_empty() { text.add("  [! {warnings.join("; ")}]") }
+  if not notes.is_empty() { text.add("  ({notes.join(", ")})") }
+  text
 }
 
 pub fn size(bytes: i128) -> Text {
   printf.format_size(Int.of(bytes) else return "> 9.2 EB", :decimal)
 }
 
-fn with_notes(start: Str, notes: [Text]) -> Text {
-  if notes.is_empty() { start } else { "{start}  ({notes.join(", ")})" }
-}
-
-fn label(row: Row) -> Text {
-  match row.form {
-    :single => name_of(row.example())
-    :run(run) => run.label()
-    :alike(_, run) => "{run?.label() else first_names(row)}/ ×{row.members.size.with_commas()}"
-  }
-}
-
-fn first_names(row: Row) -> Text {
-  var parts = row.members.first_items(most_alike_named)
-    .map(entry => names.escaped(entry.name).replace(",", `\,`))
-  if row.members.size > parts.size { parts.push(" +{row.members.size - parts.size} more") }
-  "\{{parts.join(",")}}"
-}
-
-fn name_of(entry: Entry) -> Text {
-  name = names.escaped(entry.name)
-  if entry.kind is :folder(_) and not name.ends_with("/") { "{name}/" } else { name }
-}
-
 // Names the most interesting of the lumped rows.
 fn preview(subject: Subject) -> Text {
   var shown = "", unnamed = subject.rows.sum(ranked => ranked.row.members.size)
   for _, ranked in reverse subject.rows {
-    longer = "{shown}{if shown.is_empty() { "" } else { ", " }}{label(ranked.row)}"
+    longer = "{shown}{if shown.is_empty() { "" } else { ", " }}{labels.of_row(ranked.row)}"
     if unicode.display_width(longer) > preview_columns { break }
     shown = longer
     unnamed -= ranked.row.members.size
@@ -61,19 +46,32 @@ fn preview(subject: Subject) -> Text {
   "… {shown}{if shown.is_empty() { "" } else { " and " }}{unnamed.with_commas()} more"
 }
 
-fn notes(row: Row, is_open: Bool) -> List<Text> {
+fn notes_on(survey: Survey, row: Row, is_open: Bool) -> List<Text> {
   class = row.example().class()
   if row.form is :run(_) {
     return [row.members.size.with_noun(class.singular, class.plural)]
   }
 
   match row.example().kind {
-    :folder(_) => folder_notes(row, is_open)
+    :folder(id) => if survey.tree.folders[id].obstacle is some(obstacle) {
+      obstacle_notes(obstacle, survey.below(row))
+    } else {
+      folder_notes(row, is_open)
+    }
     :link(link) => ["link to {names.escaped(link.target)}"]
     :file => []
     :pipe | :socket | :device => [class.singular]
     :unknown(reason) => ["{reason}"]
   }
+}
+
+fn obstacle_notes(obstacle: Obstacle, seen: Tally) -> List<Text> {
+  reason = match obstacle {
+    :failed(error) => "{error}"
+    :mount_loop => "mounted inside itself"
+  }
+
+  if seen.entries == 0 { [reason] } else { [reason, "holds at least {census(seen)}"] }
 }
 
 fn folder_notes(row: Row, is_open: Bool) -> List<Text> {
@@ -83,7 +81,7 @@ fn folder_notes(row: Row, is_open: Bool) -> List<Text> {
   :alike(likeness, _) = row.form else return [contents]
 
   var parts: List<Text> = [if likeness is :exact { "alike" } else { "alike but for numbers" }]
-  if is_open { parts.push("showing {name_of(row.example())}") }
+  if is_open { parts.push("showing {labels.of_entry(row.example())}") }
   parts + ["each {contents}"]
 }
 

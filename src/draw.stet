@@ -12,7 +12,7 @@ pub fn outline_text(survey: Survey, budget: Budget) -> Text {
   claim 1 <= line_count(result.bytes) <= budget
 
   page = outline.plan(survey, budget)
-  joined(drawn(page.lines))
+  joined(drawn(survey, page.lines))
 }
 
 fn joined(lines: [OneLine]) -> Text {
@@ -29,7 +29,7 @@ fn joined(lines: [OneLine]) -> Text {
   text
 }
 
-fn drawn(lines: [Line<Subject>]) -> List<OneLine> {
+fn drawn(survey: Survey, lines: [Line<Subject>]) -> List<OneLine> {
   claim result.size == lines.size
 
   counts = right_aligned(lines.map(line => line.tally.entries.with_commas()))
@@ -42,7 +42,9 @@ fn drawn(lines: [Line<Subject>]) -> List<OneLine> {
   twigs = branches(lines.map(line => line.subject.above.size))
   var texts = List<OneLine>()
   for at, line in lines {
-    texts.push("{counts[at]}{sizes[at]}{twigs[at]}{captions.caption(line.subject, line.tally)}")
+    texts.push(
+      "{counts[at]}{sizes[at]}{twigs[at]}{captions.caption(survey, line.subject, line.tally)}"
+    )
   }
 
   texts

@@ -1,5 +1,6 @@
 // Spends the line budget. Each step costs one line, and either opens a folder or gives a line of
 // its own to a row that was lumped in with others. The most interesting step goes first.
+import ./oddities { Oddity }
 import ./page { Budget, Page }
 import ./rows { Row, Survey }
 import ./tally { Tally }
@@ -106,9 +107,15 @@ fn contents(survey: Survey, whole: Tally, parent: Subject, id: FolderId, alike: 
   Subject { rows: ranked, above, breadth, copies }
 }
 
-// Adds up the part's share of all the entries, and of all the bytes.
+// Adds up the part's share of all the entries, of all the bytes, and of each kind of oddity. So the
+// only loop on a drive counts for as much as all its bytes, while one of a thousand hardly counts.
 fn share_of(part: Tally, whole: Tally) -> F64 {
-  fraction(part.entries, whole.entries) + fraction(part.bytes, whole.bytes)
+  var share = fraction(part.entries, whole.entries) + fraction(part.bytes, whole.bytes)
+  for oddity in Oddity.all {
+    share += oddity.weight * fraction(part.count_of(oddity), whole.count_of(oddity))
+  }
+
+  share
 }
 
 fn fraction(part: i128, whole: i128) -> F64 {

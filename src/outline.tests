@@ -22,3 +22,7 @@ test "one huge file outranks a few small ones" {
 }
 
 test "an empty folder takes one line" { expect lines_of([], each(1, 5)) == "top:1" }
+
+test "a lone loop outranks a bigger folder" {
+  expect lines_of(["a/p", "a/q", "a/r", "b", "back -> ."], 3) == "top:1 back:1 …:5"
+}

@@ -1,5 +1,6 @@
 // Folds a folder's entries into rows. A row is what one line of the outline can name.
 import ./names
+import ./oddities
 import ./runs { Run }
 import ./shapes { Shapes, Strictness }
 import ./tally { Tally }
@@ -38,8 +39,13 @@ pub fn Survey.new(take tree: Tree) -> Survey {
   survey
 }
 
-// Adds up all that's below a folder.
-pub fn Survey.contents_of(self, id: FolderId) -> Tally { @contents[id] }
+// Adds up all that's below an entry.
+pub fn Survey.inside(self, entry: Entry) -> Tally {
+  if entry.folder() is some(id) { @contents[id] } else { Tally {} }
+}
+
+// Adds up all that's below a row's members.
+pub fn Survey.below(self, row: Row) -> Tally { tally.total(row.members, entry => @inside(entry)) }
 
 pub fn Survey.top_row(self) -> Row { @row([@top], :single) }
 
@@ -88,6 +94,8 @@ fn Survey.row(self, take members: List<read Entry>, take form: Form) -> Row {
 }
 
 fn Survey.tally_of(self, entry: Entry) -> Tally {
-  id = entry.folder() else return Tally { entries: 1, bytes: entry.bytes }
-  @contents[id].plus(Tally { entries: 1, folders: 1 })
+  folders = if entry.kind is :folder(_) { 1 } else { 0 }
+  var own = Tally { entries: 1, folders, bytes: entry.bytes }
+  if oddities.of_entry(@tree, entry) is some(oddity) { own.note(oddity) }
+  own.plus(@inside(entry))
 }

@@ -1,9 +1,22 @@
 // What a part of the tree adds up to.
+import arrays
+import ./oddities { Oddity }
+
+const oddity_kinds = Oddity.all.size
 
 pub data Tally {
   entries: Int = 0,
   folders: Int = 0,  // how many of the entries are folders
   bytes: i128 = 0,   // Two sparse files can overflow an Int.
+  oddities: [Int; oddity_kinds] = [0; oddity_kinds],
+}
+
+pub fn Tally.count_of(self, oddity: Oddity) -> Int { @oddities[Int(oddity)] }
+
+pub fn Tally.note(edit self, oddity: Oddity, count: Int = 1) { @oddities[Int(oddity)] += count }
+
+pub fn Tally.worst_oddity(self) -> Oddity? {
+  Oddity.all.first_where(oddity => @count_of(oddity) > 0)
 }
 
 pub fn Tally.plus(self, other: Tally) -> Tally {
@@ -11,6 +24,7 @@ pub fn Tally.plus(self, other: Tally) -> Tally {
     entries: @entries + other.entries,
     folders: @folders + other.folders,
     bytes: @bytes + other.bytes,
+    oddities: arrays.filled_by(at => @oddities[at] + other.oddities[at]),
   }
 }
 
@@ -19,6 +33,7 @@ pub fn Tally.minus(self, other: Tally) -> Tally {
     entries: @entries - other.entries,
     folders: @folders - other.folders,
     bytes: @bytes - other.bytes,
+    oddities: arrays.filled_by(at => @oddities[at] - other.oddities[at]),
   }
 }
 

@@ -1,0 +1,27 @@
+// How the outline writes the name of an entry or a row.
+import ./names
+import ./rows { Row }
+import ./tree { Entry }
+
+// How many alike folders are named, if they aren't a run.
+const most_alike_named = 3
+
+pub fn of_row(row: Row) -> Text {
+  match row.form {
+    :single => of_entry(row.example())
+    :run(run) => run.label()
+    :alike(_, run) => "{run?.label() else first_names(row)}/ ×{row.members.size.with_commas()}"
+  }
+}
+
+fn first_names(row: Row) -> Text {
+  var parts = row.members.first_items(most_alike_named)
+    .map(entry => names.escaped(entry.name).replace(",", `\,`))
+  if row.members.size > parts.size { parts.push(" +{row.members.size - parts.size} more") }
+  "\{{parts.join(",")}}"
+}
+
+pub fn of_entry(entry: Entry) -> Text {
+  name = names.escaped(entry.name)
+  if entry.kind is :folder(_) and not name.ends_with("/") { "{name}/" } else { name }
+}

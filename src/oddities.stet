@@ -1,0 +1,33 @@
+// The things that a reader should hear of, however small they are.
+import ./tree { Entry, Tree }
+
+// The most serious come first. `weight` says how hard the outline tries to show each kind, where 1
+// is as hard as it tries to show where the bytes are.
+pub table Oddity | singular: Str      | plural: Str          | weight: F64 {
+  loop           | "loop"             | "loops"              | 1.0
+  locked         | "locked folder"    | "locked folders"     | 1.0
+  unreadable     | "unreadable entry" | "unreadable entries" | 1.0
+  broken_link    | "broken link"      | "broken links"       | 0.2
+  special        | "special file"     | "special files"      | 0.2
+}
+
+pub fn Oddity.counted(self, count: Int) -> Text { count.with_noun(@singular, @plural) }
+
+// Says what's odd about an entry in itself, whatever is beside or below it.
+pub fn of_entry(tree: Tree, entry: Entry) -> Oddity? {
+  match entry.kind {
+    :file => none
+    :folder(id) => match try tree.folders[id].obstacle {
+      :failed(:denied) => :locked
+      :failed(_) => :unreadable
+      :mount_loop => :loop
+    }
+    :link(link) => match link.fate {
+      :ordinary => none
+      :broken => :broken_link
+      :loop => :loop
+    }
+    :pipe | :socket | :device => :special
+    :unknown(_) => :unreadable
+  }
+}
