@@ -1,9 +1,11 @@
 // The warnings on a line of the outline. Each oddity is on the line that counts it: by name if it's
 // that line's own row, and otherwise in a count, with the path of one of the most serious.
 import ./labels
+import ./names
 import ./oddities { Oddity }
 import ./outline { Subject }
 import ./rows { Row, Survey }
+import ./standouts { Standout }
 import ./tally { Tally }
 import ./tree { Entry }
 
@@ -17,6 +19,8 @@ pub fn alerts(survey: Survey, subject: Subject, own: Tally) -> List<Text> {
     )
   }
 
+  if row.standout is some(standout) { found.push(explain(standout)) }
+
   // The top line sums up the page.
   if subject.is_open and subject.above.is_empty() {
     below = survey.below(row)
@@ -29,6 +33,16 @@ pub fn alerts(survey: Survey, subject: Subject, own: Tally) -> List<Text> {
   folder = holder(survey, unshown, worst)
   start = if row.members.size == 1 { "" } else { labels.of_entry(folder) }
   found + [summary(hidden, start + path_below(survey, folder, worst))]
+}
+
+fn explain(standout: Standout) -> Text {
+  match standout {
+    :other_structure(crowd) =>
+      "odd one out beside {crowd.size.with_commas()} like {labels.of_entry(crowd.example)}"
+    :other_type(crowd) => "odd one out among {crowd.size.with_commas()} {labels.of_type(names.extension(crowd.example.name))}"
+    :gaps(gaps) if gaps.count == 1 => "gap: skips {gaps.first}"
+    :gaps(gaps) => "gap: skips {gaps.first} and {(gaps.count - 1).with_commas()} more"
+  }
 }
 
 fn among_lumped(survey: Survey, subject: Subject, own: Tally) -> List<Text> {

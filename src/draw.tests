@@ -75,3 +75,29 @@ test "an oddity that has no line is counted, with the way to it" {
 test "the line of alike folders counts the oddities of those that aren't shown" {
   expect drawing(["a/back -> .", "b/back -> ."]).contains("×2  [! 1 loop: b/back]")
 }
+
+fn numbered(count: Int, path: fn(Int) -> Text) -> List<Text> {
+  List.filled_by(count, at => path(at + 1))
+}
+
+test "a folder that's unlike its siblings is the odd one out" {
+  text = drawing(numbered(5, n => "run{n}/log") + ["run3/core"])
+  expect text.contains("run3/  [! odd one out beside 4 like run1/]")
+  expect text.contains(`run{1..2,4..5}/ ×4  (alike`)
+}
+
+test "it stands out from its own family, even if the other siblings are all different" {
+  text = drawing(numbered(4, n => "run{n}/log") + ["run3/core", "doc/a", "src/b", "lib/c"])
+  expect text.contains("run3/  [! odd one out") and text.contains("in all: 1 odd one out]")
+}
+
+test "a stray type of file is the odd one out, but only in a big crowd" {
+  expect drawing(numbered(20, n => "{n}.jpg") + ["x.exe"])
+    .contains("x.exe  [! odd one out among 20 .jpg files]")
+  expect not drawing(numbered(19, n => "{n}.jpg") + ["x.exe"]).contains("[!")
+}
+
+test "a gap is flagged in a run that's nearly whole, but not in a sparse one" {
+  expect drawing(numbered(9, n => "f{n}") + ["f11"]).contains(`f{1..9,11}  [! gap: skips 10]`)
+  expect not drawing(numbered(9, n => "f{2 * n}")).contains("[!")
+}

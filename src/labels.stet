@@ -25,3 +25,7 @@ pub fn of_entry(entry: Entry) -> Text {
   name = names.escaped(entry.name)
   if entry.kind is :folder(_) and not name.ends_with("/") { "{name}/" } else { name }
 }
+
+pub fn of_type(extension: Str) -> Text {
+  if extension.is_empty() { "files with no extension" } else { "{names.escaped(extension)} files" }
+}

@@ -19,6 +19,14 @@ pub fn pattern(name: Str) -> Text {
 // A key that sorts a2 before a10.
 pub fn order(name: Str) -> (Text, Int, Text) { (pattern(name), name.size, name) }
 
+// Returns the type of a file, such as ".jpg", or "" if its name doesn't give one. A number, as in
+// log.1, isn't a type.
+pub fn extension(name: Str) -> Text {
+  (stem, some(ending)) = name.cut_last('.') else return ""
+  if stem.is_empty() or ending.bytes.all(byte => byte.is_digit()) { return "" }
+  ".{ending.lower_ascii()}"
+}
+
 // Escapes whatever could break a line, steer a terminal, or pass for a range or for the two spaces
 // that end a name in the outline.
 pub fn escaped(name: Str) -> Text {
@@ -39,6 +47,7 @@ pub fn escaped(name: Str) -> Text {
 expect pattern("a1.txt") == pattern("a200.txt")
 expect pattern("a1.txt") != pattern("a.txt") and pattern("a1.txt") != pattern("a#.txt")
 expect order("a2") < order("a10") and order("a10") < order("b1")
+expect extension("a.tar.GZ") == ".gz" and extension(each("a", ".profile", "log.1", "a.")) == ""
 expect escaped("café 1.txt") == "café 1.txt"
 expect escaped(`a{1..9}\`) == `a\{1..9\}\\`
 expect escaped("a\n\u{1b}[2J  b") == `a\x0a\x1b[2J \x20b`

@@ -7,6 +7,8 @@ pub table Oddity | singular: Str      | plural: Str          | weight: F64 {
   loop           | "loop"             | "loops"              | 1.0
   locked         | "locked folder"    | "locked folders"     | 1.0
   unreadable     | "unreadable entry" | "unreadable entries" | 1.0
+  odd_one_out    | "odd one out"      | "odd ones out"       | 1.0
+  gap            | "gap"              | "gaps"               | 0.5
   broken_link    | "broken link"      | "broken links"       | 0.2
   special        | "special file"     | "special files"      | 0.2
 }

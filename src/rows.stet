@@ -3,6 +3,7 @@ import ./names
 import ./oddities
 import ./runs { Run }
 import ./shapes { Shapes, Strictness }
+import ./standouts { Standout }
 import ./tally { Tally }
 import ./tree { Class, Entry, FolderId, Tree }
 
@@ -12,9 +13,17 @@ pub type Form =
   | alike(Strictness, Run?)  // folders with one structure, whose names may be a run too
 
 // The first member is the row's example. The tally includes all that's below the members.
-pub data Row { members: List<read Entry>, form: Form, tally: Tally } where members.size > 0
+pub data Row { members: List<read Entry>, form: Form, tally: Tally, standout: Standout? = none }
+  where members.size > 0
 
 pub fn Row.example(self) -> read Entry { @members[0] }
+
+// A row only stands out in one way, which is the first that's found.
+pub fn Row.stand_out(edit self, take standout: Standout) {
+  if @standout is not none { return }
+  @tally.note(standout.oddity(), if standout is :gaps(_) { 1 } else { @members.size })
+  @standout = standout
+}
 
 // A tree, and what has been worked out about each of its folders. The rows themselves aren't kept,
 // since few folders will be opened.
@@ -64,6 +73,7 @@ pub fn Survey.rows(self, id: FolderId) -> List<Row> {
   var rows = @shapes.groups(folders).map(group => @fold_alike(group))
   for _, family in families { rows.append(@fold_numbered(family)) }
   rows.sort_by(row => names.order(row.example().name))
+  standouts.mark(edit rows, @shapes)
   rows
 }
 

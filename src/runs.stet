@@ -108,6 +108,23 @@ fn Span.is_continued_by(self, next: Numeral) -> Bool {
   next.value - 1 == @last and next.value.zero_pad(@width) == next.value.zero_pad(next.width)
 }
 
+// `count` numbers are skipped, and `first` is the first of them, as it would be written.
+pub data Gaps { count: Int, first: Text }
+
+// Returns none if the run skips nothing, or if its spans differ in padding and not in their
+// numbers.
+pub fn Run.gaps(self) -> Gaps? {
+  if @spans.size < 2 { return none }
+  var count = 0
+  for at in 1..@spans.size {
+    skipped = @spans[at].first - @spans[at - 1].last - 1
+    if skipped < 1 { return none }
+    count += skipped
+  }
+
+  Gaps { count, first: (@spans[0].last + 1).zero_pad(@spans[0].width) }
+}
+
 fn Span.label(self) -> Text {
   first = @first.zero_pad(@width)
   if @first == @last { first } else { "{first}..{@last.zero_pad(@width)}" }

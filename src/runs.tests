@@ -44,3 +44,6 @@ test "a run spells out exactly its members" (numbers: List<(u8, u8)>) {
 
 expect covering(["a1", "a2", "a4"])?.label() == `a{1..2,4}`
 expect covering(["a1", "a2", "a3", "b"]) is none and covering(["1-1", "1-2", "1-3", "2-4"]) is none
+
+expect covering(["01", "02", "05", "07"])?.gaps() == Gaps { count: 3, first: "03" }
+expect covering(["1", "2", "3"])?.gaps() is none and covering(["1", "3", "02"])?.gaps() is none
