@@ -1,5 +1,6 @@
 // The warnings on a line of the outline. Each oddity is on the line that counts it: by name if it's
 // that line's own row, and otherwise in a count, with the path of one of the most serious.
+import ./differences
 import ./labels
 import ./names
 import ./oddities { Oddity }
@@ -19,7 +20,7 @@ pub fn alerts(survey: Survey, subject: Subject, own: Tally) -> List<Text> {
     )
   }
 
-  if row.standout is some(standout) { found.push(explain(standout)) }
+  if row.standout is some(standout) { found.push(explain(survey, row, standout)) }
 
   // The top line sums up the page.
   if subject.is_open and subject.above.is_empty() {
@@ -35,11 +36,17 @@ pub fn alerts(survey: Survey, subject: Subject, own: Tally) -> List<Text> {
   found + [summary(hidden, start + path_below(survey, folder, worst))]
 }
 
-fn explain(standout: Standout) -> Text {
+fn explain(survey: Survey, row: Row, standout: Standout) -> Text {
+  odd = if row.members.size == 1 { Oddity.odd_one_out.singular } else { Oddity.odd_one_out.plural }
   match standout {
-    :other_structure(crowd) =>
-      "odd one out beside {crowd.size.with_commas()} like {labels.of_entry(crowd.example)}"
-    :other_type(crowd) => "odd one out among {crowd.size.with_commas()} {labels.of_type(names.extension(crowd.example.name))}"
+    :other_structure(crowd) => {
+      difference = differences.describe(survey, row.example(), crowd.example)
+      "{odd} beside {crowd.size.with_commas()} like {labels.of_entry(crowd.example)}: {difference}"
+    }
+    :other_type(crowd) => {
+      usual = labels.of_type(names.extension(crowd.example.name))
+      "{odd} among {crowd.size.with_commas()} {usual}"
+    }
     :gaps(gaps) if gaps.count == 1 => "gap: skips {gaps.first}"
     :gaps(gaps) => "gap: skips {gaps.first} and {(gaps.count - 1).with_commas()} more"
   }

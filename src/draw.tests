@@ -82,7 +82,7 @@ fn numbered(count: Int, path: fn(Int) -> Text) -> List<Text> {
 
 test "a folder that's unlike its siblings is the odd one out" {
   text = drawing(numbered(5, n => "run{n}/log") + ["run3/core"])
-  expect text.contains("run3/  [! odd one out beside 4 like run1/]")
+  expect text.contains("run3/  [! odd one out beside 4 like run1/: adds core]")
   expect text.contains(`run{1..2,4..5}/ ×4  (alike`)
 }
 

@@ -14,6 +14,11 @@ pub fn of_row(row: Row) -> Text {
   }
 }
 
+// Writes each number in the name as #.
+pub fn of_pattern(entry: Entry) -> Text {
+  of_entry(Entry { ..entry, name: names.pattern(entry.name, blank: '#') })
+}
+
 fn first_names(row: Row) -> Text {
   var parts = row.members.first_items(most_alike_named)
     .map(entry => names.escaped(entry.name).replace(",", `\,`))

@@ -1,11 +1,9 @@
 // How names are compared and shown.
 import system
 
-// Stands for a number in a pattern. No name or link target can contain it.
-const blank = '\u{0}'
-
 // Returns the name with each run of digits blanked out, so that a1.txt and a200.txt are the same.
-pub fn pattern(name: Str) -> Text {
+// No name or link target can contain the usual blank.
+pub fn pattern(name: Str, blank: Char = '\u{0}') -> Text {
   var text = "", is_in_number = false
   for char in name.chars {
     is_digit = char is '0'..='9'

@@ -29,7 +29,7 @@ pub fn Row.stand_out(edit self, take standout: Standout) {
 // since few folders will be opened.
 pub type Survey {
   pub readonly tree: Tree,
-  shapes: Shapes,
+  pub readonly shapes: Shapes,
   top: Entry,
   contents: SideTable<FolderId, Tally>,
 }

@@ -1,0 +1,19 @@
+import ./helpers { tree_of }
+
+// Compares the folder a with the folder b.
+fn difference(paths: [Text]) -> Text {
+  survey = Survey(tree_of(paths))
+  describe(survey, survey.tree.folders[0].entries[0], survey.tree.folders[0].entries[1])
+}
+
+expect difference(["a/", "b/log"]) == "lacks log"
+expect difference(["a/core1", "b/"]) == "adds core1"
+expect difference(["a/x", "b/x/"]) == "adds x, lacks x/"
+expect difference(["a/f1", "b/f1", "b/f2"]) == "has 1 of f# and not 2"
+expect difference(["a/", "b/p", "b/q", "b/r"]) == "lacks p, lacks q, 1 other difference"
+expect difference(["a/f1", "b/f2"]) == "numbered differently"
+expect difference(["a/d/l -> /x", "b/d/l -> /y"]) == "a link in d/ leads elsewhere"
+
+test "a difference further down comes with its path" {
+  expect difference(["a/s1/x", "a/s2/in/", "b/s3/in/7.raw", "b/s4/x"]) == "lacks s2/in/#.raw"
+}
