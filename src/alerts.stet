@@ -12,7 +12,8 @@ import ./tree { Entry }
 
 // `own` is what the line counts.
 pub fn alerts(survey: Survey, subject: Subject, own: Tally) -> List<Text> {
-  row = subject.only_row() else return among_lumped(survey, subject, own)
+  only = subject.only_row() else return among_lumped(survey, subject, own)
+  row = only.row
   var found = List<Text>()
   if oddities.of_entry(survey.tree, row.example()) is some(oddity) {
     found.push(
@@ -30,10 +31,12 @@ pub fn alerts(survey: Survey, subject: Subject, own: Tally) -> List<Text> {
 
   hidden = own.minus(row.tally.minus(survey.below(row)))
   worst = hidden.worst_oddity() else return found
-  unshown = if subject.is_open { row.members[1..] } else { row.members[..] }
-  folder = holder(survey, unshown, worst)
-  start = if row.members.size == 1 { "" } else { labels.of_entry(folder) }
-  found + [summary(hidden, start + path_below(survey, folder, worst))]
+  if row.members.size == 1 {
+    return found + [summary(hidden, path_below(survey, only.last_entry(), worst))]
+  }
+
+  folder = holder(survey, if subject.is_open { row.members[1..] } else { row.members[..] }, worst)
+  found + [summary(hidden, labels.of_entry(folder) + path_below(survey, folder, worst))]
 }
 
 fn explain(survey: Survey, row: Row, standout: Standout) -> Text {

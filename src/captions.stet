@@ -4,8 +4,8 @@ import unicode
 import ./alerts
 import ./labels
 import ./names
-import ./outline { Subject }
-import ./rows { Row, Survey }
+import ./outline { RankedRow, Subject }
+import ./rows { Survey }
 import ./tally { Tally }
 import ./tree { Obstacle }
 
@@ -15,14 +15,14 @@ const preview_columns = 44
 // `own` is what the line counts, which leaves out whatever the lines below it show.
 pub fn caption(survey: Survey, subject: Subject, own: Tally) -> Text {
   only = subject.only_row()
-  notes: List<Text> = if only is some(row) {
-    notes_on(survey, row, subject.is_open)
+  notes: List<Text> = if only is some(ranked) {
+    notes_on(survey, ranked, subject.is_open)
   } else {
     [census(own)]
   }
 
   warnings = alerts.alerts(survey, subject, own)
-  var text = if only is some(row) { labels.of_row(row) } else { preview(subject) }
+  var text = if only is some(ranked) { full_label(ranked) } else { preview(subject) }
   if not warnings.is_empty() { text.add("  [! {warnings.join("; ")}]") }
   if not notes.is_empty() { text.add("  ({notes.join(", ")})") }
   text
@@ -30,6 +30,10 @@ pub fn caption(survey: Survey, subject: Subject, own: Tally) -> Text {
 
 pub fn size(bytes: i128) -> Text {
   printf.format_size(Int.of(bytes) else return "> 9.2 EB", :decimal)
+}
+
+fn full_label(ranked: RankedRow) -> Text {
+  labels.of_row(ranked.row) + ranked.passage.map(folder => labels.of_entry(folder)).join("")
 }
 
 // Names the most interesting of the lumped rows.
@@ -46,7 +50,8 @@ fn preview(subject: Subject) -> Text {
   "… {shown}{if shown.is_empty() { "" } else { " and " }}{unnamed.with_commas()} more"
 }
 
-fn notes_on(survey: Survey, row: Row, is_open: Bool) -> List<Text> {
+fn notes_on(survey: Survey, ranked: RankedRow, is_open: Bool) -> List<Text> {
+  row = ranked.row
   class = row.example().class()
   if row.form is :run(_) {
     return [row.members.size.with_noun(class.singular, class.plural)]
@@ -56,7 +61,7 @@ fn notes_on(survey: Survey, row: Row, is_open: Bool) -> List<Text> {
     :folder(id) => if survey.tree.folders[id].obstacle is some(obstacle) {
       obstacle_notes(obstacle, survey.below(row))
     } else {
-      folder_notes(row, is_open)
+      folder_notes(survey, ranked, is_open)
     }
     :link(link) => ["link to {names.escaped(link.target)}"]
     :file => []
@@ -74,11 +79,14 @@ fn obstacle_notes(obstacle: Obstacle, seen: Tally) -> List<Text> {
   if seen.entries == 0 { [reason] } else { [reason, "holds at least {census(seen)}"] }
 }
 
-fn folder_notes(row: Row, is_open: Bool) -> List<Text> {
-  count = row.members.size
-  below = Tally { entries: row.tally.entries / count - 1, folders: row.tally.folders / count - 1 }
+fn folder_notes(survey: Survey, ranked: RankedRow, is_open: Bool) -> List<Text> {
+  row = ranked.row
+  below = survey.inside(ranked.last_entry())
   contents = if below.entries == 0 { "empty" } else { "holds {census(below)}" }
-  :alike(likeness, _) = row.form else return [contents]
+  :alike(likeness, _) = row.form else {
+    // An open folder's bytes are spread over the lines below it.
+    return if is_open and below.bytes > 0 { [contents, size(below.bytes)] } else { [contents] }
+  }
 
   var parts: List<Text> = [if likeness is :exact { "alike" } else { "alike but for numbers" }]
   if is_open { parts.push("showing {labels.of_entry(row.example())}") }

@@ -6,9 +6,9 @@ fn drawing(paths: [Text], budget: Budget = 100) -> Text {
 
 test "a tree that fits is drawn in full" {
   expect drawing(["a/b/x = 1500", "a/b/y", "a/empty/", "link -> a/b", "z/new\nline"]) == """
-    1          top/  (holds 4 folders and 4 files)
-    1          ├─ a/  (holds 2 folders and 2 files)
-    1          │  ├─ b/  (holds 2 files)
+    1          top/  (holds 4 folders and 4 files, 1.5 kB)
+    1          ├─ a/  (holds 2 folders and 2 files, 1.5 kB)
+    1          │  ├─ b/  (holds 2 files, 1.5 kB)
     1  1.5 kB  │  │  ├─ x
     1          │  │  └─ y
     1          │  └─ empty/  (empty)
@@ -40,7 +40,7 @@ test "numbered entries fold into a range, but only with their own kind" {
 test "alike folders are shown as one example, and their line counts the others" {
   paths = [1, 2, 3, 5].flat_map(n => ["run{n}/run{n}.log = 10", "run{n}/notes"])
   expect drawing(paths) == """
-     1        top/  (holds 4 folders and 8 files)
+     1        top/  (holds 4 folders and 8 files, 40 B)
     10  30 B  └─ run\{1..3,5}/ ×4  (alike but for numbers, showing run1/, each holds 2 files)
      1           ├─ notes
      1  10 B     └─ run1.log
@@ -100,4 +100,14 @@ test "a stray type of file is the odd one out, but only in a big crowd" {
 test "a gap is flagged in a run that's nearly whole, but not in a sparse one" {
   expect drawing(numbered(9, n => "f{n}") + ["f11"]).contains(`f{1..9,11}  [! gap: skips 10]`)
   expect not drawing(numbered(9, n => "f{2 * n}")).contains("[!")
+}
+
+test "folders that only hold one folder share a line, unless it's locked" {
+  expect drawing(["a/b/c/x", "d/e/f/!"]) == """
+    1  top/  [! in all: 1 locked folder]  (holds 6 folders and 1 file)
+    3  ├─ a/b/c/  (holds 1 file)
+    1  │  └─ x
+    2  └─ d/e/  (holds 1 folder)
+    1     └─ f/  [! locked folder]  (access is denied)
+    """
 }

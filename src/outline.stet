@@ -4,10 +4,17 @@ import ./oddities { Oddity }
 import ./page { Budget, Page }
 import ./rows { Row, Survey }
 import ./tally { Tally }
-import ./tree { FolderId }
+import ./tree { Entry, FolderId }
 
-// `position` is the row's place in its folder.
-pub data RankedRow { row: Row, position: Int, interest: F64 }
+pub data RankedRow {
+  row: Row,
+  position: Int,  // its place in its folder
+  interest: F64,
+  passage: List<read Entry> = [],  // the folders below it that share its line
+}
+
+// The entry that the row's line ends with, which is the one to open.
+pub fn RankedRow.last_entry(self) -> read Entry { @passage.last() else @row.example() }
 
 // What a line stands for: one row, or all the rows of a folder that have no line of their own.
 pub data Subject {
@@ -18,8 +25,8 @@ pub data Subject {
   is_open: Bool = false,  // whether the lines below show what's inside the row
 }
 
-pub fn Subject.only_row(self) -> read Row? {
-  if @rows.size == 1 { @rows[0].row } else { none }
+pub fn Subject.only_row(self) -> read RankedRow? {
+  if @rows.size == 1 { @rows[0] } else { none }
 }
 
 // The lines are printed in order of place. Lumped rows come after their siblings.
@@ -72,10 +79,10 @@ fn next_step(survey: Survey, whole: Tally, subject: Subject, line: Size) -> Step
   from survey
 
   if subject.is_open { return none }
-  row = subject.only_row()
+  only = subject.only_row()
     else return Step { line, interest: (try subject.rows.last()).interest, inside: none }
 
-  inside = contents(survey, whole, subject, try row.example().folder(), row.members.size)
+  inside = contents(survey, whole, subject, try only.last_entry().folder(), only.row.members.size)
   Step { line, interest: (try inside.rows.last()).interest, inside }
 }
 
@@ -100,7 +107,8 @@ fn contents(survey: Survey, whole: Tally, parent: Subject, id: FolderId, alike: 
   var ranked = List<RankedRow>()
   for position, row in take rows {
     interest = (breadth + F64(copies) * share_of(row.tally, whole)) / F64(above.size)
-    ranked.push(RankedRow { row, position, interest })
+    passage = survey.passage(row)
+    ranked.push(RankedRow { row, position, interest, passage })
   }
 
   ranked.sort_by(each => (each.interest, -each.position))

@@ -56,6 +56,24 @@ pub fn Survey.inside(self, entry: Entry) -> Tally {
 // Adds up all that's below a row's members.
 pub fn Survey.below(self, row: Row) -> Tally { tally.total(row.members, entry => @inside(entry)) }
 
+// Returns the folders that follow from a row with no choice on the way, as b and c do in a/b/c/, so
+// that they can share its line. It never includes or hides an oddity.
+pub fn Survey.passage(self, row: Row) -> List<read Entry> {
+  from self
+
+  var passage = List<read Entry>()
+  if row.form is not :single or row.standout is not none { return passage }
+  var next = row.example().folder()
+  while next is some(id) and @tree.folders[id].obstacle is none {
+    [only] = @tree.folders[id].entries[..] else break
+    next = only.folder()
+    if next is none or oddities.of_entry(@tree, only) is not none { break }
+    passage.push(only)
+  }
+
+  passage
+}
+
 pub fn Survey.top_row(self) -> Row { @row([@top], :single) }
 
 // Returns the folder's rows in order of name. Each of its entries is in exactly one.
