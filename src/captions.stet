@@ -12,13 +12,20 @@ import ./tree { Obstacle }
 // A line that lumps rows together names as many as fit in this many columns.
 const preview_columns = 44
 
+// The usual type of file is only worth naming among this many.
+const fewest_files_for_type = 5
+
 // `own` is what the line counts, which leaves out whatever the lines below it show.
 pub fn caption(survey: Survey, subject: Subject, own: Tally) -> Text {
   only = subject.only_row()
-  notes: List<Text> = if only is some(ranked) {
+  var notes: List<Text> = if only is some(ranked) {
     notes_on(survey, ranked, subject.is_open)
   } else {
     [census(own)]
+  }
+
+  if not subject.is_open and not (only is some(ranked) and ranked.row.form is :run(_)) {
+    if usual_type(survey, subject) is some(note) { notes.push(note) }
   }
 
   warnings = alerts.alerts(survey, subject, own)
@@ -91,6 +98,29 @@ fn folder_notes(survey: Survey, ranked: RankedRow, is_open: Bool) -> List<Text> 
   var parts: List<Text> = [if likeness is :exact { "alike" } else { "alike but for numbers" }]
   if is_open { parts.push("showing {labels.of_entry(row.example())}") }
   parts + ["each {contents}"]
+}
+
+// Names the type of most of the files that a closed line stands for, if there is one.
+fn usual_type(survey: Survey, subject: Subject) -> Text? {
+  var pending = subject.rows.flat_map(ranked => ranked.row.members)
+  var counts = Map<Text, Int>(), files = 0
+  while pending.pop() is some(entry) {
+    if entry.folder() is some(id) {
+      for inner in survey.tree.folders[id].entries { pending.push(inner) }
+    } else {
+      files += 1
+      if entry.kind is :file { counts.increment(names.extension(entry.name)) }
+    }
+  }
+
+  if files < fewest_files_for_type { return none }
+  for extension, count in counts {
+    if 2 * count > files and not extension.is_empty() {
+      return "{if count == files { "all" } else { "mostly" }} {names.escaped(extension)}"
+    }
+  }
+
+  none
 }
 
 // Whatever isn't a folder counts as a file here.

@@ -111,3 +111,10 @@ test "folders that only hold one folder share a line, unless it's locked" {
     1     └─ f/  [! locked folder]  (access is denied)
     """
 }
+
+test "a closed folder's line names the usual type of file in it" {
+  photos = numbered(5, n => "a/{n}.JPG")
+  expect drawing(photos, 1).ends_with("and 5 files, all .jpg)")
+  expect drawing(photos + numbered(4, n => "{n}.txt"), 1).ends_with("and 9 files, mostly .jpg)")
+  expect drawing(photos + numbered(5, n => "{n}.txt"), 1).ends_with("and 10 files)")
+}
