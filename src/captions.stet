@@ -15,8 +15,11 @@ const preview_columns = 44
 // The usual type of file is only worth naming among this many.
 const fewest_files_for_type = 5
 
+// The alert and the note are each empty, or begin with two spaces.
+pub data Caption { label: Text, alert: Text, note: Text }
+
 // `own` is what the line counts, which leaves out whatever the lines below it show.
-pub fn caption(survey: Survey, subject: Subject, own: Tally) -> Text {
+pub fn caption(survey: Survey, subject: Subject, own: Tally) -> Caption {
   only = subject.only_row()
   var notes: List<Text> = if only is some(ranked) {
     notes_on(survey, ranked, subject.is_open)
@@ -29,10 +32,12 @@ pub fn caption(survey: Survey, subject: Subject, own: Tally) -> Text {
   }
 
   warnings = alerts.alerts(survey, subject, own)
-  var text = if only is some(ranked) { full_label(ranked) } else { preview(subject) }
-  if not warnings.is_empty() { text.add("  [! {warnings.join("; ")}]") }
-  if not notes.is_empty() { text.add("  ({notes.join(", ")})") }
-  text
+  alert = if warnings.is_empty() { "" } else { "  [! {warnings.join("; ")}]" }
+  Caption {
+    label: if only is some(ranked) { full_label(ranked) } else { preview(subject) },
+    alert,
+    note: if notes.is_empty() { "" } else { "  ({notes.join(", ")})" },
+  }
 }
 
 pub fn size(bytes: i128) -> Text {

@@ -1,18 +1,25 @@
 // Turns a tree into the text of its outline.
-import ./captions
+import unicode
+import ./captions { Caption }
 import ./outline { Subject }
 import ./page { Budget, Line }
 import ./rows { Survey }
+
+// A note isn't worth starting in fewer columns than this.
+const shortest_note = 12
+
+pub type Width = Int where it >= 1, "has to be at least 1"
 
 type OneLine = Text where not it.has('\n')
 
 pub spec fn line_count(text: [u8]) -> Int { text.count(byte => byte == '\n') }
 
-pub fn outline_text(survey: Survey, budget: Budget) -> Text {
+// Lines are cut to `width` columns, if there is one.
+pub fn outline_text(survey: Survey, budget: Budget, width: Width?) -> Text {
   claim 1 <= line_count(result.bytes) <= budget
 
   page = outline.plan(survey, budget)
-  joined(drawn(survey, page.lines))
+  joined(drawn(survey, page.lines, width))
 }
 
 fn joined(lines: [OneLine]) -> Text {
@@ -29,7 +36,7 @@ fn joined(lines: [OneLine]) -> Text {
   text
 }
 
-fn drawn(survey: Survey, lines: [Line<Subject>]) -> List<OneLine> {
+fn drawn(survey: Survey, lines: [Line<Subject>], width: Width?) -> List<OneLine> {
   claim result.size == lines.size
 
   counts = right_aligned(lines.map(line => line.tally.entries.with_commas()))
@@ -42,12 +49,30 @@ fn drawn(survey: Survey, lines: [Line<Subject>]) -> List<OneLine> {
   twigs = branches(lines.map(line => line.subject.above.size))
   var texts = List<OneLine>()
   for at, line in lines {
-    texts.push(
-      "{counts[at]}{sizes[at]}{twigs[at]}{captions.caption(survey, line.subject, line.tally)}"
-    )
+    margin = "{counts[at]}{sizes[at]}{twigs[at]}"
+    texts.push(fitted(margin, captions.caption(survey, line.subject, line.tally), width))
   }
 
   texts
+}
+
+// The note gives way first. Then the label does, down to a third of the room, to save the alert.
+fn fitted(margin: Str, caption: Caption, width: Width?) -> Text {
+  columns = width else return "{margin}{caption.label}{caption.alert}{caption.note}"
+  room = columns - unicode.display_width(margin)
+  label = cut(caption.label, max(room - unicode.display_width(caption.alert), room / 3))
+  start = "{margin}{label}{caption.alert}"
+  has_room_for_note =
+    columns - unicode.display_width(start) >= min(shortest_note, caption.note.size)
+  cut(if has_room_for_note { start + caption.note } else { start }, columns)
+}
+
+// Never leaves part of a number, which would make {1..19} out of {1..195}.
+fn cut(text: Str, columns: Int) -> Text {
+  if unicode.display_width(text) <= columns { return text }
+  if columns < 1 { return "" }
+  kept = unicode.truncate(text, columns - 1, ellipsis: "")
+  "{unicode.split_suffix_where(kept, char => char is '0'..='9' | ',' | '.').0}…"
 }
 
 // Pads the cells to one width, with a gap after each. A column that's all blank takes no room.

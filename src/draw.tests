@@ -1,7 +1,7 @@
 import ./helpers { tree_of }
 
-fn drawing(paths: [Text], budget: Budget = 100) -> Text {
-  outline_text(Survey(tree_of(paths)), budget).trim_suffix("\n")
+fn drawing(paths: [Text], budget: Budget = 100, width: Width? = none) -> Text {
+  outline_text(Survey(tree_of(paths)), budget, width).trim_suffix("\n")
 }
 
 test "a tree that fits is drawn in full" {
@@ -117,4 +117,20 @@ test "a closed folder's line names the usual type of file in it" {
   expect drawing(photos, 1).ends_with("and 5 files, all .jpg)")
   expect drawing(photos + numbered(4, n => "{n}.txt"), 1).ends_with("and 9 files, mostly .jpg)")
   expect drawing(photos + numbered(5, n => "{n}.txt"), 1).ends_with("and 10 files)")
+}
+
+test "a narrow page gives up notes and names before alerts" {
+  expect drawing(["{"long".repeat(10)} -> ."], width: 30).lines()[1]
+    == "1  └─ longlonglongl…  [! loop]"
+}
+
+test "a number is never cut in two" {
+  expect drawing(numbered(195, n => "frame{n}"), width: 20).lines()[1] == `195  └─ frame{…`
+}
+
+test "no line is wider than the page, so none wraps on a terminal" {
+  width = each(1..70)
+  text =
+    drawing(["日本語の長い名前/もっと/back -> ..", "a/b = 1500", "a/c/!", "e\u{301}"], width: width)
+  expect text.lines().all(line => unicode.display_width(line) <= width)
 }

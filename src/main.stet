@@ -1,7 +1,7 @@
 import cli
 import io
 import unix { Terminal }
-import ./draw
+import ./draw { Width }
 import ./page { Budget }
 import ./rows { Survey }
 import ./scan
@@ -13,23 +13,34 @@ const usual_page: Budget = 60
 data Options {
   folder: cli.File?,  // the folder to outline, or else the current one
   lines: Budget?,     // the most lines to print, or else what fits on the terminal, or else 60
+  width: Width?,      // the most columns in a line, or else the terminal's, or else any number
 }
 
-Options is cli.Cli { folder as "FOLDER", lines as "-n --lines N" }
+Options is cli.Cli {
+  folder as "FOLDER", lines as "-n --lines N", width as "-w --width N"
+}
+
+// Returns the columns and rows of the terminal that the output goes to.
+fn terminal_size() -> (Int, Int)? {
+  if not Terminal.is_terminal(:output) { return none }
+  :ok(columns, height) = Terminal.size(:output) else return none
+  (columns, height)
+}
 
 // On a terminal, this leaves a row for the prompt.
 fn default_budget() -> Budget {
-  if not Terminal.is_terminal(:output) { return usual_page }
-  :ok(_, height) = Terminal.size(:output) else return usual_page
-  Budget.of(height - 1) else usual_page
+  (_, height) = terminal_size() else return usual_page
+  max(height, 2) - 1
 }
 
-fn print_outline(survey: Survey, budget: Budget) {
+fn default_width() -> Width? { Width.of((try terminal_size()).0) }
+
+fn print_outline(survey: Survey, budget: Budget, width: Width?) {
   claim if succeeds {
     io.printed() is some(text) and 1 <= draw.line_count(text) <= budget
   }
 
-  io.with_stdout(add => add(draw.outline_text(survey, budget)))
+  io.with_stdout(add => add(draw.outline_text(survey, budget, width)))
 }
 
 fn main() -> u8 {
@@ -39,7 +50,8 @@ fn main() -> u8 {
     return io.report(2, "bigtree: {e}")
   }
 
-  print_outline(Survey(tree), options.lines else default_budget()) catch e {
+  budget = options.lines else default_budget()
+  print_outline(Survey(tree), budget, options.width else default_width()) catch e {
     return io.report(3, "bigtree: the output is incomplete: {e}")
   }
 

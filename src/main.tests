@@ -1,5 +1,5 @@
 // These tests run the real main on a simulated machine.
-import server/scenarios { CommandResult, run_command }
+import server/scenarios { CommandResult, run_command, write_file }
 
 fn with_tool(scene: fn()) {
   scenarios.run(main, autostart: false, files: [("top/a/one", "1"), ("top/two", "22")], scene)
@@ -11,6 +11,15 @@ test "the outline of a folder is printed, in as many lines as are asked for" wit
     expect run_command("top/ -n 1")
       == CommandResult { stdout: "4  3 B  top/  (holds 1 folder and 2 files)\n" }
     expect run_command("--lines 1").stdout.contains("  ./")
+  })
+}
+
+test "lines are only cut to a width on a terminal, or on request" with scenarios {
+  with_tool(() => {
+    expect run_command("top -n 1 -w 16").stdout == "4  3 B  top/\n"
+    write_file("top/{"x".repeat(250)}", "")
+    expect not run_command("top").stdout.contains("…")
+    expect run_command("top", has_terminal: true).stdout.contains("x…")
   })
 }
 
