@@ -1,0 +1,51 @@
+#!/usr/bin/env python3
+"""Outlines a million entries, and a tree that's deeper than a path can name."""
+import os
+import subprocess
+
+
+def outline(folder, budget, entries):
+    command = [os.environ["PROGRAM"], folder, "-n", str(budget)]
+    lines = subprocess.check_output(command, text=True).splitlines()
+    assert len(lines) <= budget
+    assert sum(int(line.split()[0].replace(",", "")) for line in lines) == entries
+    return "\n".join(lines)
+
+
+def fill(folder, names):
+    """Makes most of the files as hard links, which is much quicker."""
+    os.makedirs(folder)
+    handle = os.open(folder, os.O_RDONLY)
+    for at, name in enumerate(names):
+        if at % 10_000 == 0:
+            original = name
+            os.mknod(name, dir_fd=handle)
+        else:
+            os.link(original, name, src_dir_fd=handle, dst_dir_fd=handle)
+    os.close(handle)
+
+
+fill("big/frames", (f"f{n:06}.png" for n in range(400_000)))
+fill("big/hashes", (f"{n * 0x9E3779B97F4A7C15 % 2**64:016x}" for n in range(200_000)))
+for run in range(2000):
+    fill(f"big/runs/run{run}", (f"{run}_{n}.csv" for n in range(199 if run == 1234 else 200)))
+
+text = outline("big", 20, 1_002_003)
+assert "f{000000..399999}.png" in text, text
+assert "run{0..1233,1235..1999}/ ×1,999" in text, text
+assert "run1234/  [! odd one out" in text, text
+
+os.mkdir("deep")
+handle = os.open("deep", os.O_RDONLY)
+for _ in range(3000):
+    os.mkdir("d", dir_fd=handle)
+    os.mknod("file", dir_fd=handle)
+    above, handle = handle, os.open("d", os.O_RDONLY, dir_fd=handle)
+    os.close(above)
+os.symlink("..", "back", dir_fd=handle)
+os.close(handle)
+try:
+    assert "1 loop: " + "d/" * 3000 + "back" in outline("deep", 1, 6002)
+    outline("deep", 500, 6002)
+finally:
+    subprocess.run(["rm", "-rf", "deep"], check=True)
