@@ -1,6 +1,5 @@
 // Decides which folders have the same structure: the same names, kinds and link targets, all the
 // way down. Whole listings are compared, and not hashes, so no two can match by chance.
-import bytes { Bytes }
 import ./names
 import ./tree { Class, Entry, FolderId, Tree }
 
@@ -22,18 +21,15 @@ pub type Shapes { by_folder: SideTable<FolderId, Shape?> }
 
 // All that matters about an entry. `inner` is a folder's shape.
 data Part { name: Text, class: Class, target: Text = "", inner: Int = 0 }
-data Listing { parts: List<Part> }
-
-Listing is Bytes
 
 // Gives each different listing a number of its own.
-type Catalog { ids: Map<List<u8>, Int> = Map() }
+type Catalog { ids: Map<List<Part>, Int> = Map() }
   claim every _, id in @ids { id < @ids.size }
   claim every a, a_id in @ids {
     every b, b_id in @ids { (a_id == b_id) == (a == b) }
   }
 
-fn Catalog.id_of(edit self, take listing: List<u8>) -> Int {
+fn Catalog.id_of(edit self, take listing: List<Part>) -> Int {
   claim @ids.get(old listing) == result
   claim every known, id in old @ids { @ids.get(known) == id }
 
@@ -61,7 +57,7 @@ pub fn Shapes.new(tree: Tree) -> Shapes {
 // Returns none for anything but a folder that was read in full.
 pub fn Shapes.of(self, entry: Entry) -> Shape? { @by_folder[try entry.folder()] }
 
-fn Shapes.listing(self, entries: [Entry], strictness: Strictness) -> List<u8>? {
+fn Shapes.listing(self, entries: [Entry], strictness: Strictness) -> List<Part>? {
   var parts = List<Part>()
   for entry in entries {
     var part = Part { name: spelling(entry.name, strictness), class: entry.class() }
@@ -76,7 +72,7 @@ fn Shapes.listing(self, entries: [Entry], strictness: Strictness) -> List<u8>? {
   }
 
   parts.sort_by(part => (part.name[..], Int(part.class), part.target[..], part.inner))
-  bytes.encode(Listing { parts })
+  parts
 }
 
 fn spelling(name: Str, strictness: Strictness) -> Text {
