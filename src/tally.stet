@@ -1,5 +1,4 @@
 // What a part of the tree adds up to.
-import arrays
 import ./oddities { Oddity }
 
 const oddity_kinds = Oddity.all.size
@@ -20,21 +19,25 @@ pub fn Tally.worst_oddity(self) -> Oddity? {
 }
 
 pub fn Tally.plus(self, other: Tally) -> Tally {
-  Tally {
+  var sum = Tally {
     entries: @entries + other.entries,
     folders: @folders + other.folders,
     bytes: @bytes + other.bytes,
-    oddities: arrays.filled_by(at => @oddities[at] + other.oddities[at]),
   }
+
+  for at in 0..oddity_kinds { sum.oddities[at] = @oddities[at] + other.oddities[at] }
+  sum
 }
 
 pub fn Tally.minus(self, other: Tally) -> Tally {
-  Tally {
+  var rest = Tally {
     entries: @entries - other.entries,
     folders: @folders - other.folders,
     bytes: @bytes - other.bytes,
-    oddities: arrays.filled_by(at => @oddities[at] - other.oddities[at]),
   }
+
+  for at in 0..oddity_kinds { rest.oddities[at] = @oddities[at] - other.oddities[at] }
+  rest
 }
 
 pub fn total<T>(items: [T], tally_of: fn(T) -> Tally) -> Tally {
