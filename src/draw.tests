@@ -134,3 +134,7 @@ test "no line is wider than the page, so none wraps on a terminal" {
     drawing(["日本語の長い名前/もっと/back -> ..", "a/b = 1500", "a/c/!", "e\u{301}"], width: width)
   expect text.lines().all(line => unicode.display_width(line) <= width)
 }
+
+test "a folder's name can't pass for a range" {
+  expect drawing(["1..9/", "x/"]).contains(`{1\.\.9,x}/ ×2`)
+}

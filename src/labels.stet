@@ -19,9 +19,10 @@ pub fn of_pattern(entry: Entry) -> Text {
   of_entry(Entry { ..entry, name: names.pattern(entry.name, blank: '#') })
 }
 
+// Between braces, commas and pairs of dots are escaped too, or one name could pass for several.
 fn first_names(row: Row) -> Text {
   var parts = row.members.first_items(most_alike_named)
-    .map(entry => names.escaped(entry.name).replace(",", `\,`))
+    .map(entry => names.escaped(entry.name).replace(",", `\,`).replace("..", `\.\.`))
   if row.members.size > parts.size { parts.push(" +{row.members.size - parts.size} more") }
   "\{{parts.join(",")}}"
 }
