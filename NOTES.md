@@ -14,5 +14,24 @@
 4. Folders are only called alike if they match all the way down. One that couldn't be read in full
    is like no other.
 5. However small the page is, it tells me of each loop, locked folder and odd one out, if only by
-   counting it.
+   counting it. Only a line that's cut to a width may lose the end of its warning.
 6. Looking changes nothing, follows no link, and can't be sent round in circles.
+
+## Other rules
+- A range needs three names of one kind that differ in just one number. If names have several numbers,
+  the one that folds the most varies. A number above 2^63 - 1 isn't folded.
+- Two folders are enough to be alike. If over half of a group are exact copies, the rest are shown apart.
+- A loop is a link to a folder that contains it, a link that leads back to itself through other
+  folders' links, a chain of over 40 links (Linux's limit), or a folder that's mounted inside itself.
+- n folders are odd ones out beside at least 3n² alike siblings, counting either all the siblings or
+  those named the same but for numbers. n files are, beside at least 20n² files of one other extension.
+- A range that skips n numbers is flagged if it has at least 5n² names. Any gap shows in its braces.
+- A row's interest is its share of the entries, of the bytes, of each kind of oddity, and of the tree's
+  branching, divided by its depth. The most interesting row gets the next line.
+- Lines are in order of name, with a2 before a10. A folder that holds only a folder shares its line.
+- "Files" in a folder's note means everything but folders.
+- Bytes are the lengths of regular files, in powers of 1,000. A hard-linked file counts once per name.
+- Hidden files are included, and other mounted disks are entered. Only the top may be named by a link.
+- In a folder that can be listed but not entered, each name counts as an unreadable entry.
+- On a terminal the page is one row less than its height, and lines are cut to its width. Notes go
+  first, then names, then warnings, and a number is never cut in two.

@@ -1,3 +1,74 @@
 # bigtree
 
-Prints an outline of any folder that fits in a given number of lines.
+Prints an outline of any folder that fits in a given number of lines. It folds numbered files into
+ranges, shows sibling folders with the same structure as one example with a count, and spends the
+lines on whatever is largest or most unusual. It runs on Linux, and only reads.
+
+```
+$ bigtree -n 15 drive
+     1            drive/  [! in all: 1 loop, 2 odd ones out, 1 gap]  (holds 249 folders and 26,528 files, 59.2 GB)
+     1     900 B  ├─ README.txt
+     3            ├─ backup/2019/laptop/  (holds 2 files, 40.0 GB)
+     1   40.0 GB  │  ├─ disk.img
+     1            │  └─ everything  [! loop]  (link to ../..)
+    10   24.0 kB  ├─ code/src/main/java/  (holds 6 files, all .java)
+     1            ├─ photos/  (holds 2,400 files, 7.2 GB)
+ 2,399    7.2 GB  │  ├─ IMG_{0001..1206,1208..2400}.jpg  [! gap: skips 1207]  (2,399 files)
+     1   80.0 kB  │  └─ invoice.exe  [! odd one out among 2,399 .jpg files]
+     1            └─ study/  (holds 240 folders and 24,119 files, 12.0 GB)
+23,955   11.8 GB     ├─ sub-{001..076,078..120}/ ×119  (alike but for numbers, showing sub-001/, each holds 1 folder and 201 files)
+     1   40.0 kB     │  ├─ consent.pdf
+     1               │  └─ scans/  (holds 200 files, 100.0 MB)
+   200  100.0 MB     │     └─ sub-001_slice{001..200}.dcm  (200 files)
+   202  100.0 MB     └─ sub-077/  [! odd one out beside 119 like sub-001/: lacks consent.pdf]  (holds 1 folder and 200 files, all .dcm)
+```
+
+## Running it
+Build it with `stet release -o out/bigtree`.
+
+    out/bigtree                     # the current folder, to fit the terminal, or in 60 lines
+    out/bigtree -n 30 /usr          # at most 30 lines
+    out/bigtree -n 30 -w 100 /usr   # each of at most 100 columns
+
+It exits with 0 if it printed an outline, whatever was in it, with 2 for a wrong option or a top
+folder that can't be read, and with 3 if the output was lost. A million entries took about 4 seconds
+and 270 MB, once the disk's cache had them.
+
+## Reading it
+- **The first column** is how many entries the line stands for, apart from those on the lines below
+  it. So it adds up to every entry seen, including the top. The second is the same for bytes.
+- **`f{01..16,18}.png`** is a range, and every name that it spells out exists. `+40 more` inside the
+  braces counts names that there's no room to spell.
+- **`×119`** marks alike folders. They have the same names, kinds and link targets all the way down,
+  or the same once numbers are ignored if it says "but for numbers". The lines below show one of them.
+- **`…`** starts a line for the rest of a folder.
+- **`[! …]`** marks a loop, a locked folder, an unreadable entry, an odd one out, a gap in a range, a
+  broken link or a special file. Those without a line of their own are counted, with the path of one.
+- Braces, backslashes, control characters and bytes that aren't UTF-8 are escaped in names.
+
+## How sure it is
+Proved:
+- The code that prints the outline prints no more lines than the budget that it's given. That relies
+  on no line containing a newline, which is checked on every run.
+- However the lines are spent, each counts at least one entry, and the counts add up to the number of
+  entries that were scanned. That folding kept every entry is checked on every run.
+- The spans of a range have only numbers that they were given, with the same padding, and as many.
+- Two folder listings get the same identity only if they're equal. No hash stands in for one.
+- The scan changes no file.
+
+Only tested:
+- That the scan sees what's on the disk, and that the options and the terminal's size set the budget.
+- That each line has the right count, and is printed with it.
+- Splitting names into numbers, and writing the ranges out.
+- Building the listings that are compared, and grouping the folders by them.
+- Finding oddities, choosing what to show, and cutting lines to a width.
+
+The tests read generated outlines back and compare them with a plain model, fail each call to a
+simulated disk, and compare totals with `find` and links with the kernel. When they're run as root,
+locked folders are only tried on the simulated disk. A folder that's mounted inside itself always is.
+
+## Limits
+- A link that leaves the folder is shown but not checked, unless it points at a folder above the top.
+- /proc shows as locked, since the runtime won't open it.
+- The scan isn't a snapshot. What's added, moved or removed meanwhile may be missed.
+- Extreme nesting is slow: 10,000 levels took 17 seconds.
