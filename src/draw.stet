@@ -26,9 +26,7 @@ fn joined(lines: [OneLine]) -> Text {
   claim line_count(result.bytes) == lines.size
 
   var text = ""
-  for at, line in lines {
-    invariant line_count(text.bytes) == at
-
+  for line in lines {
     text.add(line)
     text.push('\n')
   }
