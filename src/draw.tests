@@ -138,3 +138,35 @@ test "no line is wider than the page, so none wraps on a terminal" {
 test "a folder's name can't pass for a range" {
   expect drawing(["1..9/", "x/"]).contains(`{1\.\.9,x}/ ×2`)
 }
+
+// Each of these puts the text @ in one of the places where the outline quotes the disk.
+fn quoting_trees() -> List<List<Text>> {
+  runs = numbered(4, n => "run{n}/log")
+  [
+    ["@"],
+    ["a/@/b/c"],
+    ["link -> @"],
+    numbered(3, n => "@{n}"),
+    numbered(3, n => "{n}@"),
+    numbered(3, n => "{n}@/x"),
+    ["@/x", "b/x"],
+    ["@/@ -> .", "b/@ -> .", "c/d/@/!"],
+    numbered(20, n => "{n}.@") + ["x.exe"],
+    numbered(4, n => "@{n}/log") + ["@3/@"],
+    runs + numbered(3, n => "run{n}/@"),
+    runs + numbered(4, n => "run{n}/@/") + ["run3/@/link -> a"],
+    numbered(4, n => "run{n}/@/link -> {if n == 3 { "a" } else { "b" }}"),
+  ]
+}
+
+test "whatever is quoted from the disk is escaped, wherever it's shown" {
+  (raw, shown) = each([("\n", `\x0a`), ("\u{1b}[m", `\x1b[m`), ("\u{9b}", `\xc2\x9b`)])
+  paths = each(quoting_trees()).map(path => path.replace("@", raw))
+  for budget in 1..=8 {
+    lines = drawing(paths, budget).split('\n').list()
+    expect lines.size <= budget
+    expect lines.all(line => line.char_list().all(char => not char.is_unsafe_to_print()))
+  }
+
+  expect drawing(paths).contains(shown)
+}

@@ -2,7 +2,7 @@ import ./links
 import ./tree { Entry, FolderId, Link, Tree }
 
 // Builds a tree at /home/top from paths such as "a/file", "a/file = 100" (its size), "a/empty/",
-// "a/locked/!", "a/link -> target" and "a/pipe|".
+// "a/locked/!", "a/link -> target", "a/pipe|" and "a/unreadable?".
 pub fn tree_of(paths: [Text]) -> Tree {
   var tree = Tree { name: "top" }
   for description in paths {
@@ -18,6 +18,8 @@ pub fn tree_of(paths: [Text]) -> Tree {
       tree.folders[id].obstacle = :failed(:denied)
     } else if last.strip_suffix("|") is some(name) {
       tree.add(id, Entry { name, kind: :pipe })
+    } else if last.strip_suffix("?") is some(name) {
+      tree.add(id, Entry { name, kind: :unknown(:denied) })
     } else if not last.is_empty() {
       (name, size) = last.cut_text(" = ")
       tree.add(id, Entry { name, kind: :file, bytes: size?.to_int() else 0 })

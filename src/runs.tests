@@ -47,3 +47,7 @@ expect covering(["a1", "a2", "a3", "b"]) is none and covering(["1-1", "1-2", "1-
 
 expect covering(["01", "02", "05", "07"])?.gaps() == Gaps { count: 3, first: "03" }
 expect covering(["1", "2", "3"])?.gaps() is none and covering(["1", "3", "02"])?.gaps() is none
+
+test "what's before and after the number is escaped" {
+  expect covering(["\t1\n}", "\t2\n}", "\t3\n}"])?.label() == `\x09{1..3}\x0a\}`
+}

@@ -39,3 +39,7 @@ test "exact copies are kept apart from one that's numbered differently" {
 test "what couldn't be read is like nothing else" {
   expect grouped(["a/!", "b/!", "c/", "d/x/!", "e/x/!"]) == "a b c d e"
 }
+
+test "nor are folders that could be listed but not entered, or any that hold one" {
+  expect grouped(["a/x?", "b/x?", "c/d/x?", "e/d/x?"]) == "a b c e"
+}
