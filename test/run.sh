@@ -42,7 +42,7 @@ expect_text 'broken  [! broken link]'
 expect_text 'pipe  [! special file]'
 expect_text 'two\x0alines\x1b[2J\xff'
 
-# Nothing is locked to root, so src/scan.tests covers this on a simulated disk as well.
+# Nothing is locked to root here, so test/locked.py covers that.
 mkdir -m 0 top/locked
 if ! ls top/locked > /dev/null 2>&1; then
   outline top 100
