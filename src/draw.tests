@@ -97,6 +97,12 @@ test "a stray type of file is the odd one out, but only in a big crowd" {
   expect not drawing(numbered(19, n => "{n}.jpg") + ["x.exe"]).contains("[!")
 }
 
+test "a run whose number is in its extension isn't all of one type" {
+  expect not drawing(numbered(20, n => "film.r{n}") + ["film.rar"]).contains("[!")
+  expect drawing(numbered(79, n => "{n}.mp3") + ["a.mp3", "a.mp4", "a.mp5"])
+    .contains(`a.mp{3..5}  [! odd ones out among 80 .mp3 files]`)
+}
+
 test "a gap is flagged in a run that's nearly whole, but not in a sparse one" {
   expect drawing(numbered(9, n => "f{n}") + ["f11"]).contains(`f{1..9,11}  [! gap: skips 10]`)
   expect not drawing(numbered(9, n => "f{2 * n}")).contains("[!")

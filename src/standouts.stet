@@ -67,12 +67,29 @@ fn mark_structures(edit rows: List<Row>, folders: [Size]) {
   for at in odd { rows[folders[at]].stand_out(:other_structure(crowd)) }
 }
 
+// Some of a row's files, which all have their example's type.
+type Batch { row: Size, files: Crowd }
+
 fn mark_types(edit rows: List<Row>, files: [Size]) {
-  types = files.group_by(at => names.extension(rows[at].example().name)).values()
-  sizes = types.map(group => group.sum(at => rows[at].members.size))
+  var batches = List<Batch>()
+  for at in files {
+    members = rows[at].members
+
+    // If a run's number is part of its extension, as in film.r{00..19}, no two have the same type.
+    if names.extension(members[0].name) == names.extension(members[members.size - 1].name) {
+      batches.push(Batch { row: at, files: Crowd { example: members[0], size: members.size } })
+    } else {
+      for example in members {
+        batches.push(Batch { row: at, files: Crowd { example, size: 1 } })
+      }
+    }
+  }
+
+  types = batches.group_by(batch => names.extension(batch.files.example.name)).values()
+  sizes = types.map(group => group.sum(batch => batch.files.size))
   (largest, odd) = outliers(sizes, file_crowd) else return
-  crowd = Crowd { example: rows[types[largest][0]].members[0], size: sizes[largest] }
-  for at in odd.flat_map(group => types[group]) { rows[at].stand_out(:other_type(crowd)) }
+  crowd = Crowd { example: types[largest][0].files.example, size: sizes[largest] }
+  for batch in odd.flat_map(group => types[group]) { rows[batch.row].stand_out(:other_type(crowd)) }
 }
 
 expect outliers([3, 1], 3) == (0, [1]) and outliers([2, 1], 3) is none
