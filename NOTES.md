@@ -6,6 +6,8 @@
   Sizes, times, owners and the bytes in files never count.
 - **Does "largest" mean entries or bytes?** We weigh both equally.
 - **Is the top folder an entry?** We count it, so the total is the number of paths that `find` prints.
+- **What if the page is narrower than a count?** We print the counts whole and nothing else, since
+  they have to add up. Only then is a line wider than was asked for.
 
 ## Rules that must always hold
 1. The outline never has more lines than I asked for, whatever the files are called.

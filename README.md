@@ -28,7 +28,7 @@ Build it with `stet release -o out/bigtree`.
 
     out/bigtree                     # the current folder, to fit the terminal, or in 60 lines
     out/bigtree -n 30 /usr          # at most 30 lines
-    out/bigtree -n 30 -w 100 /usr   # each of at most 100 columns
+    out/bigtree -n 30 -w 100 /usr   # each of at most 100 columns, though a count is never cut
 
 It exits with 0 if it printed an outline, whatever was in it, with 2 for a wrong option or a top
 folder that can't be read, and with 3 if the output was lost. A million entries took about 4 seconds

@@ -47,16 +47,23 @@ fn drawn(survey: Survey, lines: [Line<Subject>], width: Width?) -> List<OneLine>
   twigs = branches(lines.map(line => line.subject.above.size))
   var texts = List<OneLine>()
   for at, line in lines {
-    margin = "{counts[at]}{sizes[at]}{twigs[at]}"
-    texts.push(fitted(margin, captions.caption(survey, line.subject, line.tally), width))
+    size = if sizes[at].is_empty() { "" } else { "{sizes[at]}  " }
+    caption = captions.caption(survey, line.subject, line.tally)
+    texts.push(counted_line(counts[at], " {size}{twigs[at]}", caption, width))
   }
 
   texts
 }
 
+// The count is never cut, even if it doesn't fit, or the counts wouldn't add up.
+fn counted_line(count: Str, margin: Str, caption: Caption, width: Width?) -> Text {
+  columns = width else return "{count} {margin}{caption.label}{caption.alert}{caption.note}"
+  if columns <= count.size + 1 { return count }
+  "{count} {fitted(margin, caption, columns - count.size - 1)}"
+}
+
 // The note gives way first. Then the label does, down to a third of the room, to save the alert.
-fn fitted(margin: Str, caption: Caption, width: Width?) -> Text {
-  columns = width else return "{margin}{caption.label}{caption.alert}{caption.note}"
+fn fitted(margin: Str, caption: Caption, columns: Int) -> Text {
   room = columns - unicode.display_width(margin)
   label = cut(caption.label, max(room - unicode.display_width(caption.alert), room / 3))
   start = "{margin}{label}{caption.alert}"
@@ -73,10 +80,10 @@ fn cut(text: Str, columns: Int) -> Text {
   "{unicode.split_suffix_where(kept, char => char is '0'..='9' | ',' | '.').0}…"
 }
 
-// Pads the cells to one width, with a gap after each. A column that's all blank takes no room.
+// Pads the cells to one width.
 fn right_aligned(cells: [Text]) -> List<Text> {
   width = cells.map(cell => cell.size).max() else 0
-  cells.map(cell => if width == 0 { "" } else { "{cell.pad_start(width)}  " })
+  cells.map(cell => cell.pad_start(width))
 }
 
 // Draws the tree's branches, given each line's depth. It works upwards, since a branch goes on only

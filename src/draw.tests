@@ -134,6 +134,12 @@ test "a number is never cut in two" {
   expect drawing(numbered(195, n => "frame{n}"), width: 20).lines()[1] == `195  └─ frame{…`
 }
 
+test "a count is kept, however narrow the page is" {
+  paths = numbered(1200, n => "f{n}")
+  expect drawing(paths, width: each(1..=6)) == "    1\n1,200"
+  expect drawing(paths, width: 7) == "    1  \n1,200 …"  // The top has no room for a label.
+}
+
 test "no line is wider than the page, so none wraps on a terminal" {
   width = each(1..70)
   text =
