@@ -1,173 +1,206 @@
-// Draws generated trees, reads the text back as a person would, and checks what it says against a
-// plain set of paths. The checks use nothing from the program.
+// Draws generated trees, reads the text back, and checks all that it says against a plain model.
+import printf
 import ./draw
-import ./helpers { tree_of }
+import ./model_tree { Node, random_tree }
+import ./reader { Printed, Spelled }
 import ./rows { Survey }
 
-// There are few names, so that folders often match and numbers often touch.
-table Name | text: Str {
-  x        | "x"
-  y        | "y"
-  n1       | "n1"
-  n2       | "n2"
-  n3       | "n3"
-  n03      | "n03"
-  n9       | "n9"
-  n10      | "n10"
-}
-
-type Where = top | under(Name) | deep(Name, Name)
-type Step = file(Where, Name) | folder(Where, Name) | lock(Where, Name) | copy_folder(Name, Name)
-
-// Folders' paths end in a slash, and their names begin with d, so that no file has the same name.
-type Model { paths: Set<Text> = Set.of([""]), locked: Set<Text> = Set() }
-
-fn Model.make(edit self, at: Where) -> Text {
-  var path = ""
-  way: List<Name> = match at {
-    :top => []
-    :under(a) => [a]
-    :deep(a, b) => [a, b]
-  }
-
-  for name in way {
-    path.add("d{name.text}/")
-    @paths.add(path)
-  }
-
-  path
-}
-
-fn Model.apply(edit self, step: Step) {
-  match step {
-    :file(at, name) => _ = @paths.add(@make(at) + name.text)
-    :folder(at, name) => _ = @paths.add("{@make(at)}d{name.text}/")
-    :lock(at, name) => {
-      path = "{@make(at)}d{name.text}/"
-      @paths.add(path)
-      @locked.add(path)
-    }
-    :copy_folder(from, to) => for rest in @tails("d{from.text}/") {
-      @paths.add("d{to.text}/{rest}")
-    }
-  }
-}
-
-// Returns the rest of each path that starts with this folder's, including its own.
-fn Model.tails(self, folder: Str) -> List<Text> {
-  @paths.keys().filter(path => path.starts_with(folder)).map(path => "{path[folder.size..]}")
-}
-
-fn is_folder(path: Str) -> Bool { path.is_empty() or path.ends_with("/") }
-
-fn Model.size_of(self, path: Str) -> Int {
-  if is_folder(path) { @tails(path).size } else { 1 }
-}
-
-fn Model.structure(self, folder: Str, keeps_numbers: Bool) -> Text {
-  var parts = List<Text>()
-  for tail in @tails(folder) {
-    if tail.is_empty() or tail.trim_suffix("/").has('/') { continue }
-    name = if keeps_numbers {
-      tail
-    } else {
-      tail.bytes.filter(byte => not byte.is_digit()).utf8_lossy()
-    }
-
-    parts.push(
-      if is_folder(tail) { "{name}({@structure(folder + tail, keeps_numbers)})" } else { name }
+// Returns the entries of `parent` that a label stands for, including those that it only counts.
+fn members_of(parent: Node, label: Spelled) -> List<Node> {
+  // Every name that's spelled out is there.
+  named = label.names.map(name => parent.child(name) else panic("there's no {name}"))
+  (prefix, suffix) = label.around else return [named[0]]
+  members = if label.times is some(times) {
+    group = parent.alike_groups().first_where(each => each.has(named[0])) else []
+    expect group.size == times
+    group
+  } else {
+    parent.children.filter(
+      child => child.kind == named[0].kind
+        and child.name.strip_prefix(prefix)?.strip_suffix(suffix)?.parse_digits(10) is not none
     )
   }
 
-  parts.sorted().join(" ")
+  expect named.all(each => members.has(each)) and Set.of(label.names).size == named.size
+  expect members.size == named.size + label.more
+  members
 }
 
-type Printed { count: Int, depth: Int, label: Text, remarks: Text }
+// Checks what a line counts, which is its members less the `shown` entries that have lines below.
+fn check_counts(line: Printed, members: [Node], shown: [Node]) {
+  expect line.count == own_total(members, shown, _ => 1)
+  bytes = own_total(members, shown, node => node.bytes)
+  expect line.size == if bytes == 0 { "" } else { printf.format_size(bytes, :decimal) }
 
-fn read_line(line: Str) -> Printed {
-  (count, rest) = line.trim_start().cut_text("  ")
-  (indent, after) = (rest else "").cut_text("─ ")
-  (label, remarks) = (after else indent).cut_text("  ")
-  Printed {
-    count: count.to_int() else panic("no count in {line}"),
-    depth: if after is none { 0 } else { indent.char_count() / 3 + 1 },
-    label,
-    remarks: remarks else "",
+  told = line.warnings(members.size).own
+  for (oddity, _) in reader.oddities {
+    if oddity is "odd one out" | "gap" { continue }
+    expect (told.get(oddity) else 0)
+      == own_total(members, shown, node => if node.kind.oddity == oddity { 1 } else { 0 })
   }
 }
 
-// Returns the names that a label spells out, and how many more it counts.
-fn spelled(label: Str) -> (List<Text>, Int) {
-  (prefix, some(rest)) = label.cut_text(" ×").0.cut('{') else return ([label], 0)
-  (inside, suffix) = rest.cut('}')
-  var found = List<Text>(), more = 0
-  for part in inside.split(',').map(each => each.trim()) {
-    if part.strip_suffix(" more")?.to_int() is some(count) {
-      more += count
-    } else if part.cut_text("..") is (first, some(last)) {
-      for number in (first.to_int() else panic("{label}"))..=(last.to_int() else panic("{label}")) {
-        found.push(number.zero_pad(first.size))
-      }
-    } else {
-      found.push(part)
+fn own_total(members: [Node], shown: [Node], measure: fn(Node) -> Int) -> Int {
+  members.sum(node => node.total(measure)) - shown.sum(node => node.total(measure))
+}
+
+// Checks a line that names entries of `parent`, and the lines below it. Returns those entries.
+fn check_row(parent: Node, line: Printed, below: [Printed]) -> List<Node> {
+  // A label such as a/b/c/ goes on through folders that hold nothing else.
+  way = if line.label.contains("/ ×") { [line.label[..]] } else { line.label.split('/').list() }
+  label = reader.spelled(way[0])
+  members = members_of(parent, label)
+  expect line.label.has('/') == members[0].kind.is_folder
+
+  var example = copy members[0]
+  for name in way[1..].filter(each => not each.is_empty()) {
+    expect example.children.map(child => child.name) == [reader.unescaped(name)]
+    example = example.children[0]
+  }
+
+  if label.times is not none {
+    example = parent.child(label.names[0]) else panic("it's a member")
+    if line.note.cut_text("showing ").1 is some(rest) {
+      example = members.first_where(each => each.name == reader.unescaped(rest.cut('/').0))
+        else panic("the example is one of them")
     }
+
+    are_copies = members.all(each => each.structure(true) == example.structure(true))
+    expect line.note.starts_with(if are_copies { "(alike," } else { "(alike but for numbers," })
+    expect below.is_empty() or line.note.contains("showing ")
   }
 
-  (found.map(middle => "{prefix}{middle}{suffix else ""}"), more)
+  check_counts(line, members, if below.is_empty() { [] } else { example.children })
+  if not below.is_empty() { check_folder(example, below) }
+  members
 }
 
-fn locked_folders_in(remarks: Str) -> Int {
-  pieces = remarks.split_text("locked folder").list()
-  pieces[..pieces.size - 1].sum(before => before.words().last()?.to_int() else 1)
-}
-
-// Checks the line at `at`, which names entries of the folder `parent`, and the lines below it.
-fn check_line(model: Model, lines: [Printed], at: Int, parent: Str) {
-  line = lines[at]
-  if line.label.starts_with("…") { return }
-  (spellings, more) = spelled(line.label)
-  paths: List<Text> = if at == 0 { [""] } else { spellings.map(name => parent + name) }
-  expect paths.all(path => model.paths.has(path))
-
-  if line.label.contains("×") {
-    keeps_numbers = not line.remarks.contains("but for numbers")
-    expect line.label.ends_with("×{paths.size + more}")
-    for path in paths {
-      expect model.structure(path, keeps_numbers) == model.structure(paths[0], keeps_numbers)
-      expect not model.locked.any(locked => locked.starts_with(path))
+// Checks that the lines below a folder's have each of its entries once.
+fn check_folder(folder: Node, lines: [Printed]) {
+  var left = copy folder.children, at = 0
+  while at < lines.size {
+    line = lines[at]
+    end = at
+      + 1
+      + (lines[at + 1..].find_where(next => next.depth <= line.depth) else lines.size - at - 1)
+    expect line.depth == lines[0].depth
+    if line.label.starts_with("…") {
+      expect at == lines.size - 1
+      check_counts(line, left, [])
+      return
     }
+
+    members = check_row(folder, line, lines[at + 1..end])
+    expect members.all(member => left.has(member))
+    left.retain(child => not members.has(child))
+    at = end
   }
 
-  var end = at + 1
-  while end < lines.size and lines[end].depth > line.depth { end += 1 }
-  passed_folders = if at == 0 { 0 } else { max(line.label.count("/") - 1, 0) }
-  expect lines[at..end].sum(each => each.count)
-    == (paths.size + more) * model.size_of(paths[0]) + passed_folders
-
-  (_, showing) = line.remarks.cut_text("showing ")
-  example = if showing is some(rest) { parent + rest.cut(',').0 } else { paths[0] }
-  for inner in at + 1..end {
-    if lines[inner].depth == line.depth + 1 { check_line(model, lines, inner, example) }
-  }
+  expect left.is_empty()
 }
 
-test "an outline only says what's true of the tree" (steps: List<Step>, extra_lines: u8) {
-  var model = Model {}
-  for step in steps { model.apply(step) }
-  tree = tree_of(model.paths.keys() + model.locked.map(path => "{path}!"))
-  budget = 1 + Int(extra_lines) % 40
-  lines = draw.outline_text(Survey(tree), budget, none).lines().map(line => read_line(line))
+// Returns the outline.
+fn check_outline(top: Node, budget: Int) -> Text {
+  text = draw.outline_text(Survey(top.to_tree()), budget, none)
+  expect text.char_list().all(char => char == '\n' or not char.is_unsafe_to_print())
+  lines = reader.read_page(text)
 
   expect lines.size <= budget
-  expect lines.sum(line => line.count) == model.paths.size
-  check_line(model, lines, 0, "")
+  expect lines.sum(line => line.count) == top.total(_ => 1)
+  check_folder(Node { name: "home", kind: :folder, children: [top] }, lines)
 
-  // The top line has every locked folder, and so do the other lines between them.
-  expect locked_folders_in(lines[0].remarks) == model.locked.size
-  if lines.size > 1 {
-    expect lines[1..].sum(line => locked_folders_in(line.remarks)) == model.locked.size
+  // The top line has every oddity, and so do the other lines between them.
+  told = lines[0].warnings(1)
+  for (oddity, _) in reader.oddities {
+    if oddity is "odd one out" | "gap" { continue }
+    expect ((if lines.size == 1 { told.own } else { told.in_all }).get(oddity) else 0)
+      == top.total(node => if node.kind.oddity == oddity { 1 } else { 0 })
   }
 
   // Nothing is lumped together while there are lines to spare.
   expect lines.size == budget or not lines.any(line => line.label.starts_with("…"))
+  text
+}
+
+test "an outline only says what's true of the tree" (seed: u64, extra_lines: u8) {
+  top = random_tree(seed)
+  for budget in [1, 2 + Int(extra_lines) % 20, 1000] { _ = check_outline(top, budget) }
+}
+
+test "a fixed sample of those trees reaches every kind of line" {
+  var pages = List<Text>()
+  for seed in 0..1000 {
+    top = random_tree(u64(seed))
+    pages.push(check_outline(top, 1 + seed % 12) + check_outline(top, 1000))
+  }
+
+  for sign in [
+    "(alike,",
+    "but for numbers",
+    " more,",
+    " more}",
+    "… ",
+    " kB ",
+    "}.jpg",
+    `}\x0a`,
+    `\xff`,
+    "[! locked folder",
+    "[! unreadable entry",
+    "mounted inside",
+    "special files]",
+    "among",
+    "beside",
+    "gap: skips",
+    ", as at",
+  ] {
+    expect pages.count(page => page.contains(sign)) >= 5
+  }
+}
+
+// There are few names, so that folders often match by chance and numbers often touch.
+type Name = x | y | n1 | n2 | n3 | n03 | n9 | n10
+type Where = top | under(Name) | deep(Name, Name)
+type Step = file(Where, Name) | folder(Where, Name) | lock(Where, Name) | copy_folder(Name, Name)
+
+// Folders' names begin with d, so that no file has the same name.
+fn Where.folders(self) -> List<Text> {
+  match self {
+    :top => []
+    :under(a) => ["d{a.name}"]
+    :deep(a, b) => ["d{a.name}", "d{b.name}"]
+  }
+}
+
+// Adds an entry at the end of a way of folders. If the name is taken, it merges the two.
+fn merge(edit folder: Node, way: [Text], entry: Node) {
+  if way.size > 0 {
+    var inner = Node { name: way[0], kind: :folder }
+    merge(edit inner, way[1..], entry)
+    merge(edit folder, [], inner)
+  } else if edit folder.children.first_where(child => child.name == entry.name) is some(known) {
+    if entry.kind is :locked { known.kind = :locked }
+    for child in entry.children { merge(edit known, [], child) }
+  } else {
+    folder.children.push(entry)
+  }
+}
+
+test "it's true of small trees that are built a step at a time" (
+  steps: List<Step>,
+  extra_lines: u8,
+) {
+  var top = Node { name: "top", kind: :folder }
+  for step in steps {
+    match step {
+      :file(at, name) => merge(edit top, at.folders(), Node { name: name.name, kind: :file })
+      :folder(at, name) =>
+        merge(edit top, at.folders(), Node { name: "d{name.name}", kind: :folder })
+      :lock(at, name) => merge(edit top, at.folders(), Node { name: "d{name.name}", kind: :locked })
+      :copy_folder(from, to) => if top.child("d{from.name}") is some(original) {
+        merge(edit top, [], Node { ..original, name: "d{to.name}", kind: :folder })
+      }
+    }
+  }
+
+  _ = check_outline(top, 1 + Int(extra_lines) % 40)
 }

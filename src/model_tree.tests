@@ -1,0 +1,172 @@
+// A plain model of a folder, written from NOTES.md. Only `to_tree` uses anything from the program.
+import random { Rng }
+import ./links
+import ./tree { Entry, FolderId, Tree }
+
+// `oddity` is how the outline has to count an entry of this kind.
+pub table Kind | is_folder: Bool | is_read: Bool | oddity: Str {
+  file         | false           | true          | ""
+  folder       | true            | true          | ""
+  locked       | true            | false         | "locked folder"
+  failed       | true            | false         | "unreadable entry"
+  mounted      | true            | false         | "loop"
+  pipe         | false           | true          | "special file"
+  socket       | false           | true          | "special file"
+  device       | false           | true          | "special file"
+  unknown      | false           | false         | "unreadable entry"
+}
+
+pub data Node { name: Text, kind: Kind, bytes: Int = 0, children: List<Node> = [] }
+
+pub fn Node.child(self, name: Str) -> read Node? {
+  @children.first_where(each => each.name == name)
+}
+
+// Adds up a measure of this entry and of all that's below it.
+pub fn Node.total(self, measure: fn(Node) -> Int) -> Int {
+  var sum = measure(self)
+  for child in @children { sum += child.total(measure) }
+  sum
+}
+
+fn without_numbers(name: Str) -> Text {
+  name.bytes
+    .chunks_by(byte => byte.is_digit())
+    .map(part => if part[0].is_digit() { "#" } else { part.utf8_lossy() })
+    .join("")
+}
+
+// Spells out all that's below a folder, or returns none if some of it couldn't be read.
+pub fn Node.structure(self, keeps_numbers: Bool) -> Text? {
+  if not @kind.is_read { return none }
+  var parts = List<Text>()
+  for child in @children {
+    name = if keeps_numbers { child.name } else { without_numbers(child.name) }
+    parts.push("{name}/{child.kind.name}({try child.structure(keeps_numbers)})")
+  }
+
+  parts.sorted().join("/")
+}
+
+// Returns the groups of subfolders that are alike, leaving out those that couldn't be read in full.
+pub fn Node.alike_groups(self) -> List<List<Node>> {
+  var groups = List<List<Node>>()
+  folders = @children.filter(child => child.kind.is_folder and child.structure(true) is not none)
+  for _, group in folders.group_by(folder => folder.structure(false)) {
+    copies = group.group_by(folder => folder.structure(true)).values()
+    most = copies.first_where(each => 2 * each.size > group.size) else group
+    groups.push(most)
+    if most.size < group.size { groups.push(group.filter(folder => not most.has(folder))) }
+  }
+
+  groups
+}
+
+pub fn Node.to_tree(self) -> Tree {
+  var tree = Tree { name: @name }
+  @fill(edit tree, tree.top())
+  links.judge(edit tree, "/home/top")
+  tree
+}
+
+fn Node.fill(self, edit tree: Tree, id: FolderId) {
+  if @kind is :locked { tree.folders[id].obstacle = :failed(:denied) }
+  if @kind is :failed { tree.folders[id].obstacle = :failed(:other) }
+  if @kind is :mounted { tree.folders[id].obstacle = :mount_loop }
+  for child in @children {
+    name = child.name
+    match child.kind {
+      :folder | :locked | :failed | :mounted => child.fill(edit tree, tree.add_folder(id, name))
+      :file => tree.add(id, Entry { name, kind: :file, bytes: child.bytes })
+      :pipe => tree.add(id, Entry { name, kind: :pipe })
+      :socket => tree.add(id, Entry { name, kind: :socket })
+      :device => tree.add(id, Entry { name, kind: :device })
+      :unknown => tree.add(id, Entry { name, kind: :unknown(:denied) })
+    }
+  }
+}
+
+// A number goes in place of each #. U+10FEFF stands for the byte 0xff, which isn't UTF-8.
+const templates: List<Text> = [
+  "x",
+  "y",
+  "n#",
+  "n#",
+  "#",
+  "#.jpg",
+  "#.jpg",
+  "a#.JPG",
+  "x.exe",
+  "a.mp#",
+  "log.#",
+  "c1f#",
+  "c2f#",
+  "c#f1",
+  "#-#",
+  "#\n",
+  "\u{1b}[#m",
+  "#.\u{9b}\u{202e}",
+  "\u{10feff}#",
+  `{#}`,
+  `#\x0a`,
+  "#..9",
+  "a,#",
+  " #  ",
+  "日本#é",
+  "{"long".repeat(12)}#",
+]
+
+fn pick<T: Copy>(edit rng: Rng, choices: [T]) -> T { choices[rng.below(choices.size)] }
+
+pub fn random_tree(seed: u64) -> Node {
+  var rng = random.new(seed)
+  Node { name: "top", kind: :folder, children: random_children(edit rng, 3) }
+}
+
+// Makes a few series of entries, each of copies of one, so that there's plenty to fold.
+fn random_children(edit rng: Rng, levels: Int) -> List<Node> {
+  var children = List<Node>()
+  for _ in 0..rng.between(levels / 2, levels + 1) {
+    original = random_entry(edit rng, levels)
+    template = pick(edit rng, templates)
+    is_large = original.total(_ => 1) > 6
+    count = pick(edit rng, if is_large { [1, 1, 1, 2, 3, 4] } else { [1, 1, 3, 5, 14, 25] })
+    (first, width) = pick(edit rng, [(1, 1), (1, 1), (0, 2), (8, 1), (98, 3)])
+    is_renumbered = rng.chance(0.3)
+    skips = pick(edit rng, [0.0, 0.05, 0.3])
+    for number in first..first + count {
+      name = template.replace("#", number.zero_pad(width))
+      if rng.chance(skips) or children.any(child => child.name == name) { continue }
+      var entry = Node { ..original, name }
+      if is_renumbered and entry.children.size > 0 { entry.renumber(number) }
+      if rng.chance(0.1) { entry.disturb(edit rng) }
+      children.push(entry)
+    }
+  }
+
+  rng.shuffle(edit children)
+  children
+}
+
+fn random_entry(edit rng: Rng, levels: Int) -> Node {
+  var kind = if rng.chance(0.2) { pick(edit rng, Kind.all) } else { :file }
+  if levels > 0 and rng.chance(0.5) { kind = :folder }
+  bytes = if kind is :file { pick(edit rng, [0, 1, 7, 1500, 1 << 40]) } else { 0 }
+  children = if kind.is_folder and levels > 0 { random_children(edit rng, levels - 1) } else { [] }
+  Node { name: pick(edit rng, templates).replace("#", "1"), kind, bytes, children }
+}
+
+fn Node.renumber(edit self, number: Int) {
+  for edit child in @children { child.name = child.name.replace("1", "1{number}") }
+}
+
+// Changes one thing, at any depth.
+fn Node.disturb(edit self, edit rng: Rng) {
+  if @children.is_empty() {
+    self = Node { ..random_entry(edit rng, 1), name: @name }
+  } else if rng.chance(0.3) {
+    _ = @children.pop()
+  } else {
+    @children[rng.below(@children.size)].disturb(edit rng)
+  }
+}
