@@ -26,7 +26,9 @@
 - A loop is a link to a folder that contains it, a link that leads back to itself through other
   folders' links, a chain of over 40 links (Linux's limit), or a folder that's mounted inside itself.
 - n folders are odd ones out beside at least 3n² alike siblings, counting either all the siblings or
-  those named the same but for numbers. n files are, beside at least 20n² files of one other extension.
+  those named the same but for numbers. In the second case they get a row of their own, whatever else
+  they match.
+- n files are odd ones out beside at least 20n² files of one other extension.
   If one name in a range is odd, as in `a.mp{3..5}`, they all count as odd.
 - A range that skips n numbers is flagged if it has at least 5n² names. Any gap shows in its braces.
 - A row's interest is its share of the entries, of the bytes, of each kind of oddity, and of the tree's

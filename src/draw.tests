@@ -91,6 +91,13 @@ test "it stands out from its own family, even if the other siblings are all diff
   expect text.contains("run3/  [! odd one out") and text.contains("in all: 1 odd one out]")
 }
 
+test "it stands out even if it, or its family, happens to match an unrelated folder" {
+  others: List<Text> = ["doc/a", "src/b", each("logs/", "archive/log")]
+  text = drawing(["run1/log", "run2/log", "run3/", "run4/log"] + others)
+  expect text.contains("run3/  [! odd one out beside 3 like run1/: lacks log]")
+  expect text.contains("in all: 1 odd one out]")
+}
+
 test "a stray type of file is the odd one out, but only in a big crowd" {
   expect drawing(numbered(20, n => "{n}.jpg") + ["x.exe"])
     .contains("x.exe  [! odd one out among 20 .jpg files]")

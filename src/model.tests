@@ -1,6 +1,7 @@
 // Draws generated trees, reads the text back, and checks all that it says against a plain model.
 import printf
 import ./draw
+import ./model_oddities { judged }
 import ./model_tree { Node, random_tree }
 import ./reader { Printed, Spelled }
 import ./rows { Survey }
@@ -11,7 +12,9 @@ fn members_of(parent: Node, label: Spelled) -> List<Node> {
   named = label.names.map(name => parent.child(name) else panic("there's no {name}"))
   (prefix, suffix) = label.around else return [named[0]]
   members = if label.times is some(times) {
-    group = parent.alike_groups().first_where(each => each.has(named[0])) else []
+    group = (parent.alike_groups().first_where(each => each.has(named[0])) else []).filter(
+      each => each.apart_as == named[0].apart_as
+    )
     expect group.size == times
     group
   } else {
@@ -34,9 +37,9 @@ fn check_counts(line: Printed, members: [Node], shown: [Node]) {
 
   told = line.warnings(members.size).own
   for (oddity, _) in reader.oddities {
-    if oddity is "odd one out" | "gap" { continue }
+    if oddity == "gap" { continue }
     expect (told.get(oddity) else 0)
-      == own_total(members, shown, node => if node.kind.oddity == oddity { 1 } else { 0 })
+      == own_total(members, shown, node => if node.has(oddity) { 1 } else { 0 })
   }
 }
 
@@ -112,9 +115,9 @@ fn check_outline(top: Node, budget: Int) -> Text {
   // The top line has every oddity, and so do the other lines between them.
   told = lines[0].warnings(1)
   for (oddity, _) in reader.oddities {
-    if oddity is "odd one out" | "gap" { continue }
+    if oddity == "gap" { continue }
     expect ((if lines.size == 1 { told.own } else { told.in_all }).get(oddity) else 0)
-      == top.total(node => if node.kind.oddity == oddity { 1 } else { 0 })
+      == top.total(node => if node.has(oddity) { 1 } else { 0 })
   }
 
   // Nothing is lumped together while there are lines to spare.
@@ -123,14 +126,14 @@ fn check_outline(top: Node, budget: Int) -> Text {
 }
 
 test "an outline only says what's true of the tree" (seed: u64, extra_lines: u8) {
-  top = random_tree(seed)
+  top = judged(random_tree(seed))
   for budget in [1, 2 + Int(extra_lines) % 20, 1000] { _ = check_outline(top, budget) }
 }
 
 test "a fixed sample of those trees reaches every kind of line" {
   var pages = List<Text>()
   for seed in 0..1000 {
-    top = random_tree(u64(seed))
+    top = judged(random_tree(u64(seed)))
     pages.push(check_outline(top, 1 + seed % 12) + check_outline(top, 1000))
   }
 
@@ -202,5 +205,5 @@ test "it's true of small trees that are built a step at a time" (
     }
   }
 
-  _ = check_outline(top, 1 + Int(extra_lines) % 40)
+  _ = check_outline(judged(top), 1 + Int(extra_lines) % 40)
 }

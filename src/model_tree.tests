@@ -1,7 +1,7 @@
 // A plain model of a folder, written from NOTES.md. Only `to_tree` uses anything from the program.
 import random { Rng }
 import ./links
-import ./tree { Entry, FolderId, Tree }
+import ./tree { Entry, FolderId, Link, Tree }
 
 // `oddity` is how the outline has to count an entry of this kind.
 pub table Kind | is_folder: Bool | is_read: Bool | oddity: Str {
@@ -10,13 +10,28 @@ pub table Kind | is_folder: Bool | is_read: Bool | oddity: Str {
   locked       | true            | false         | "locked folder"
   failed       | true            | false         | "unreadable entry"
   mounted      | true            | false         | "loop"
+  link         | false           | true          | ""
+  broken_link  | false           | true          | "broken link"
+  looping_link | false           | true          | "loop"
   pipe         | false           | true          | "special file"
   socket       | false           | true          | "special file"
   device       | false           | true          | "special file"
   unknown      | false           | false         | "unreadable entry"
 }
 
-pub data Node { name: Text, kind: Kind, bytes: Int = 0, children: List<Node> = [] }
+pub data Node {
+  name: Text,
+  kind: Kind,
+  bytes: Int = 0,
+  target: Text = "",  // only for a link
+  is_odd_one_out: Bool = false,
+  apart_as: Text? = none,  // the pattern of its name, if it's odd among the folders that share that
+  children: List<Node> = [],
+}
+
+pub fn Node.has(self, oddity: Str) -> Bool {
+  if oddity == "odd one out" { @is_odd_one_out } else { @kind.oddity == oddity }
+}
 
 pub fn Node.child(self, name: Str) -> read Node? {
   @children.first_where(each => each.name == name)
@@ -29,7 +44,7 @@ pub fn Node.total(self, measure: fn(Node) -> Int) -> Int {
   sum
 }
 
-fn without_numbers(name: Str) -> Text {
+pub fn without_numbers(name: Str) -> Text {
   name.bytes
     .chunks_by(byte => byte.is_digit())
     .map(part => if part[0].is_digit() { "#" } else { part.utf8_lossy() })
@@ -41,8 +56,10 @@ pub fn Node.structure(self, keeps_numbers: Bool) -> Text? {
   if not @kind.is_read { return none }
   var parts = List<Text>()
   for child in @children {
-    name = if keeps_numbers { child.name } else { without_numbers(child.name) }
-    parts.push("{name}/{child.kind.name}({try child.structure(keeps_numbers)})")
+    label = "{child.name}/{child.kind.name}<{child.target}>"
+    parts.push(
+      "{if keeps_numbers { label } else { without_numbers(label) }}({try child.structure(keeps_numbers)})"
+    )
   }
 
   parts.sorted().join("/")
@@ -78,6 +95,8 @@ fn Node.fill(self, edit tree: Tree, id: FolderId) {
     match child.kind {
       :folder | :locked | :failed | :mounted => child.fill(edit tree, tree.add_folder(id, name))
       :file => tree.add(id, Entry { name, kind: :file, bytes: child.bytes })
+      :link | :broken_link | :looping_link =>
+        tree.add(id, Entry { name, kind: :link(Link { target: child.target }) })
       :pipe => tree.add(id, Entry { name, kind: :pipe })
       :socket => tree.add(id, Entry { name, kind: :socket })
       :device => tree.add(id, Entry { name, kind: :device })
@@ -118,6 +137,28 @@ const templates: List<Text> = [
 
 fn pick<T: Copy>(edit rng: Rng, choices: [T]) -> T { choices[rng.below(choices.size)] }
 
+const targets: List<Text> = [
+  ".",
+  "..",
+  "../x",
+  "x",
+  "y",
+  "x/",
+  "n1",
+  "n1/x",
+  "../n1",
+  "../n2",
+  "../y",
+  "/home/top",
+  "/etc/n1",
+  "/home/top/x",
+  "/home/top/n1",
+  "/home/top/n2",
+  "\u{1b}]0;1\u{7}",
+  "1\n",
+]
+
+// Its links and odd ones out aren't judged yet.
 pub fn random_tree(seed: u64) -> Node {
   var rng = random.new(seed)
   Node { name: "top", kind: :folder, children: random_children(edit rng, 3) }
@@ -150,14 +191,19 @@ fn random_children(edit rng: Rng, levels: Int) -> List<Node> {
 
 fn random_entry(edit rng: Rng, levels: Int) -> Node {
   var kind = if rng.chance(0.2) { pick(edit rng, Kind.all) } else { :file }
+  if rng.chance(0.2) { kind = :link }
   if levels > 0 and rng.chance(0.5) { kind = :folder }
   bytes = if kind is :file { pick(edit rng, [0, 1, 7, 1500, 1 << 40]) } else { 0 }
   children = if kind.is_folder and levels > 0 { random_children(edit rng, levels - 1) } else { [] }
-  Node { name: pick(edit rng, templates).replace("#", "1"), kind, bytes, children }
+  target = if kind is :link | :broken_link | :looping_link { pick(edit rng, targets) } else { "" }
+  Node { name: pick(edit rng, templates).replace("#", "1"), kind, bytes, target, children }
 }
 
 fn Node.renumber(edit self, number: Int) {
-  for edit child in @children { child.name = child.name.replace("1", "1{number}") }
+  for edit child in @children {
+    child.name = child.name.replace("1", "1{number}")
+    child.target = child.target.replace("1", "1{number}")
+  }
 }
 
 // Changes one thing, at any depth.

@@ -88,10 +88,16 @@ pub fn Survey.rows(self, id: FolderId) -> List<Row> {
   }
 
   folders.sort_by(folder => names.order(folder.name))
-  var rows = @shapes.groups(folders).map(group => @fold_alike(group))
+  var rows = List<Row>()
+  for cohort in standouts.among_folders(@shapes.groups(folders), @shapes) {
+    var row = @fold_alike(cohort.members)
+    if cohort.crowd is some(crowd) { row.stand_out(:other_structure(crowd)) }
+    rows.push(row)
+  }
+
   for _, family in families { rows.append(@fold_numbered(family)) }
   rows.sort_by(row => names.order(row.example().name))
-  standouts.mark(edit rows, @shapes)
+  standouts.mark(edit rows)
   rows
 }
 

@@ -38,21 +38,60 @@ fn outliers(sizes: [Int], least_crowd: Int) -> (Size, List<Size>)? {
   (largest, small)
 }
 
-// Marks the rows of one folder.
-pub fn mark(edit rows: List<Row>, shapes: Shapes) {
-  var folders = List<Size>(), files = List<Size>()
-  for at, row in rows {
-    if shapes.of(row.example()) is not none { folders.push(at) }
-    if row.example().kind is :file { files.push(at) }
+// Some of the entries of the row or group at `at`, which are all of one sort.
+type Batch { at: Size, entries: Crowd }
+
+// Alike folders that share a row, and the crowd that they stand out from, if any.
+pub data Cohort { members: List<read Entry>, crowd: Crowd? }
+
+// Judges the groups of alike folders in one folder. One of run1 to run9 can stand out from the
+// others, however varied its siblings are. It's then set apart from any that it happens to match.
+pub fn among_folders(groups: [List<read Entry>], shapes: Shapes) -> List<Cohort> {
+  from groups
+
+  crowds = crowds_by_group(groups, shapes)
+  var cohorts = List<Cohort>()
+  for at, group in groups {
+    parts = group.group_by(folder => {
+      family = some(names.pattern(folder.name))
+      if crowds.has((at, family)) { family } else { none }
+    })
+
+    for family, members in parts {
+      cohorts.push(Cohort { members, crowd: crowds.get((at, family)) })
+    }
   }
 
-  // One of run1 to run9 can stand out from the others, however varied the rest of the folder is.
-  for _, family in folders.group_by(at => names.pattern(rows[at].example().name)) {
-    mark_structures(edit rows, family)
+  cohorts
+}
+
+// Says which crowd each odd group stands out from, among the folders whose names have some pattern,
+// or with none, among all the siblings.
+fn crowds_by_group(groups: [List<read Entry>], shapes: Shapes) -> Map<(Size, Text?), Crowd> {
+  from groups
+
+  var crowds = Map<(Size, Text?), Crowd>(), families = Map<Text?, List<Batch>>()
+  for at, group in groups {
+    if shapes.of(group[0]) is none { continue }
+    families.get_or_insert(none, []).push(Batch { at, entries: crowd_of(group) })
+    for pattern, named in group.group_by(folder => names.pattern(folder.name)) {
+      families.get_or_insert(some(pattern), []).push(Batch { at, entries: crowd_of(named) })
+    }
   }
 
-  mark_structures(edit rows, folders)
-  mark_types(edit rows, files)
+  for family, batches in families {
+    (largest, odd) = outliers(batches.map(batch => batch.entries.size), folder_crowd) else continue
+    for at in odd { crowds[(batches[at].at, family)] = batches[largest].entries }
+  }
+
+  crowds
+}
+
+fn crowd_of(entries: [read Entry]) -> Crowd { Crowd { example: entries[0], size: entries.size } }
+
+// Marks the odd types of file and the gaps among the rows of one folder.
+pub fn mark(edit rows: List<Row>) {
+  mark_types(edit rows)
   for edit row in rows {
     :run(run) = row.form else continue
     gaps = run.gaps() else continue
@@ -60,36 +99,25 @@ pub fn mark(edit rows: List<Row>, shapes: Shapes) {
   }
 }
 
-fn mark_structures(edit rows: List<Row>, folders: [Size]) {
-  (largest, odd) = outliers(folders.map(at => rows[at].members.size), folder_crowd) else return
-  usual = rows[folders[largest]].members
-  crowd = Crowd { example: usual[0], size: usual.size }
-  for at in odd { rows[folders[at]].stand_out(:other_structure(crowd)) }
-}
-
-// Some of a row's files, which all have their example's type.
-type Batch { row: Size, files: Crowd }
-
-fn mark_types(edit rows: List<Row>, files: [Size]) {
+fn mark_types(edit rows: List<Row>) {
   var batches = List<Batch>()
-  for at in files {
-    members = rows[at].members
+  for at, row in rows {
+    if row.example().kind is not :file { continue }
 
     // If a run's number is part of its extension, as in film.r{00..19}, no two have the same type.
-    if names.extension(members[0].name) == names.extension(members[members.size - 1].name) {
-      batches.push(Batch { row: at, files: Crowd { example: members[0], size: members.size } })
+    last = row.members[row.members.size - 1]
+    if names.extension(row.example().name) == names.extension(last.name) {
+      batches.push(Batch { at, entries: crowd_of(row.members) })
     } else {
-      for example in members {
-        batches.push(Batch { row: at, files: Crowd { example, size: 1 } })
-      }
+      for file in row.members { batches.push(Batch { at, entries: crowd_of([file]) }) }
     }
   }
 
-  types = batches.group_by(batch => names.extension(batch.files.example.name)).values()
-  sizes = types.map(group => group.sum(batch => batch.files.size))
+  types = batches.group_by(batch => names.extension(batch.entries.example.name)).values()
+  sizes = types.map(group => group.sum(batch => batch.entries.size))
   (largest, odd) = outliers(sizes, file_crowd) else return
-  crowd = Crowd { example: types[largest][0].files.example, size: sizes[largest] }
-  for batch in odd.flat_map(group => types[group]) { rows[batch.row].stand_out(:other_type(crowd)) }
+  crowd = Crowd { example: types[largest][0].entries.example, size: sizes[largest] }
+  for batch in odd.flat_map(group => types[group]) { rows[batch.at].stand_out(:other_type(crowd)) }
 }
 
 expect outliers([3, 1], 3) == (0, [1]) and outliers([2, 1], 3) is none
