@@ -1,5 +1,6 @@
 // Draws generated trees, reads the text back, and checks all that it says against a plain model.
 import printf
+import unicode
 import ./draw
 import ./model_oddities { judged }
 import ./model_tree { Node, random_tree }
@@ -43,6 +44,37 @@ fn check_counts(line: Printed, members: [Node], shown: [Node]) {
   }
 }
 
+// Checks that the path in a warning leads from `folder` to such an oddity.
+fn check_example(line: Printed, folder: Node) {
+  (oddity, path) = line.warnings(1).example else return
+  var node = copy folder
+  for label in path.cut_text("/ ×").0.trim_suffix("/").split('/') {
+    names = reader.spelled(label).names
+    expect names.all(name => node.child(name) is not none)
+    node = node.child(names[0]) else return
+  }
+
+  expect if oddity == "gap" { path.has('\{') } else { node.has(oddity) }
+}
+
+// A range is flagged if it's nearly whole, unless it's already an odd one out.
+fn check_gap(line: Printed, members: [Node], prefix: Str, suffix: Str) {
+  digits = members.map(member => member.name[prefix.size..member.name.size - suffix.size])
+  if line.alert.cut_text("gap: skips ").1 is some(rest) {
+    expect not digits.has(rest[..rest.bytes.skip(0, ascii_set("0123456789"))])
+  }
+
+  // With mixed padding, there's no saying which numbers are missing.
+  width = digits.map(each => each.size).min() else 0
+  if digits.any(each => each != reader.number(each).zero_pad(width)) { return }
+  numbers = digits.map(each => reader.number(each)).sorted()
+  skipped = numbers[numbers.size - 1] - numbers[0] + 1 - numbers.size
+  expect line.alert.contains("gap")
+    == (0 < skipped < numbers.size
+      and numbers.size >= 5 * skipped * skipped
+      and not members[0].is_odd_one_out)
+}
+
 fn own_total(members: [Node], shown: [Node], measure: fn(Node) -> Int) -> Int {
   members.sum(node => node.total(measure)) - shown.sum(node => node.total(measure))
 }
@@ -73,6 +105,13 @@ fn check_row(parent: Node, line: Printed, below: [Printed]) -> List<Node> {
     expect below.is_empty() or line.note.contains("showing ")
   }
 
+  if label.around is some((prefix, suffix)) {
+    if label.times is none { check_gap(line, members, prefix, suffix) }
+  } else if not example.target.is_empty() {
+    expect reader.unescaped(line.note) == "(link to {example.target})"
+  }
+
+  check_example(line, if members.size == 1 { example } else { parent })
   check_counts(line, members, if below.is_empty() { [] } else { example.children })
   if not below.is_empty() { check_folder(example, below) }
   members
@@ -90,6 +129,7 @@ fn check_folder(folder: Node, lines: [Printed]) {
     if line.label.starts_with("…") {
       expect at == lines.size - 1
       check_counts(line, left, [])
+      check_example(line, Node { ..folder, children: left })
       return
     }
 
@@ -119,6 +159,10 @@ fn check_outline(top: Node, budget: Int) -> Text {
     expect ((if lines.size == 1 { told.own } else { told.in_all }).get(oddity) else 0)
       == top.total(node => if node.has(oddity) { 1 } else { 0 })
   }
+
+  // The model has no count of gaps, so the page has to agree with itself.
+  gaps = lines.sum(line => line.warnings(1).own.get("gap") else 0)
+  expect lines.size == 1 or gaps == (told.in_all.get("gap") else 0)
 
   // Nothing is lumped together while there are lines to spare.
   expect lines.size == budget or not lines.any(line => line.label.starts_with("…"))
@@ -155,8 +199,53 @@ test "a fixed sample of those trees reaches every kind of line" {
     "beside",
     "gap: skips",
     ", as at",
+    "[! loop]",
+    "[! broken link]",
+    "looping links)",
+    `(link to \x1b`,
   ] {
     expect pages.count(page => page.contains(sign)) >= 5
+  }
+}
+
+fn numbers_in(line: Str) -> List<Text> {
+  line.bytes
+    .split_where(byte => not byte.is_digit() and byte != ',' and byte != '.')
+    .map(part => part.trim_chars(ascii_set(",.")).utf8_lossy())
+    .filter(part => not part.is_empty())
+}
+
+fn check_cut(top: Node, budget: Int, width: Int) {
+  survey = Survey(top.to_tree())
+  text = draw.outline_text(survey, budget, none)
+  (whole, printed) = (text.lines(), reader.read_page(text))
+  cut = draw.outline_text(survey, budget, width).lines()
+  count_columns = printed.map(line => line.count.with_commas().size).max() else 0
+  top_starts = text.find_bytes("top/") else panic("the first line is the top's")
+  expect cut.size == whole.size
+  for at, line in cut {
+    expect line[..count_columns] == whole[at][..count_columns]
+    expect unicode.display_width(line) <= max(width, count_columns)
+    expect line == whole[at] or unicode.display_width(whole[at]) > width
+
+    // No number is cut in two, and no range is cut short.
+    expect numbers_in(line).all(number => numbers_in(whole[at]).has(number))
+
+    // A warning only gives way if it needs over two thirds of the room after the branches.
+    room = width - top_starts - 3 * printed[at].depth
+    if 3 * (2 + unicode.display_width(printed[at].alert)) <= 2 * room {
+      expect line.contains(printed[at].alert)
+    }
+  }
+}
+
+test "cutting to a width loses no count, and makes up no number" (seed: u64, extra_columns: u8) {
+  check_cut(random_tree(seed), 1 + Int(seed % 30), 1 + Int(extra_columns) % 120)
+}
+
+test "nor at any width, on a fixed sample" {
+  for seed in 0..1200 {
+    check_cut(random_tree(u64(seed)), 1 + seed % 29, 1 + seed % 120)
   }
 }
 

@@ -111,7 +111,11 @@ fn singular(words: Str) -> Text {
 }
 
 // How many of each oddity a line tells of. `in_all` is the top line's sum of the other lines.
-pub data Warnings { own: Map<Text, Int> = Map(), in_all: Map<Text, Int> = Map() }
+pub data Warnings {
+  own: Map<Text, Int> = Map(),
+  in_all: Map<Text, Int> = Map(),
+  example: (Text, Text)? = none,  // the most serious of those that are only counted, and its path
+}
 
 // `members` is how many entries the line's label stands for.
 pub fn Printed.warnings(self, members: Int) -> Warnings {
@@ -123,7 +127,10 @@ pub fn Printed.warnings(self, members: Int) -> Warnings {
     } else if warning.starts_with("odd one") {
       add_counts(edit told.own, "{members} odd ones out")
     } else if warning[0].is_digit() {
-      add_counts(edit told.own, warning.cut(':').0.cut_text(", as at").0)
+      (counts, path) = warning.replace(", as at ", ": ").cut_text(": ")
+      add_counts(edit told.own, counts)
+      worst = singular(counts.cut_text(", ").0.cut(' ').1 else "")
+      if path is some(text) { told.example = (worst, text) }
     } else {
       add_counts(edit told.own, "1 {warning.cut(':').0}")
     }
