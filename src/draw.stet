@@ -14,9 +14,50 @@ type OneLine = Text where not it.has('\n')
 
 pub spec fn line_count(text: [u8]) -> Int { text.count(byte => byte == '\n') }
 
+// The number that a person reads at the start of a line, such as 1200 in " 1,200  a/".
+spec fn leading_count(line: [u8]) -> Int {
+  if line.size > 0 and line[0] == ' ' { return leading_count(line[1..]) }
+  value_of_digits(line[..line.find_or_end(' ')].filter(byte => byte != ','), 10)
+}
+
+// Adds up the counts down the left.
+pub spec fn total_count(text: [u8]) -> Int { text.parts('\n').sum(line => leading_count(line)) }
+
+proof fn count_reads_back(count: Int, padding: Int, rest: [u8]) {
+  require count >= 0, rest.size == 0 or rest[0] == ' '
+  decreases max(padding, 0)
+  claim leading_count(repeated_byte(' ', padding) + decimal_with_commas(count) + rest) == count
+
+  line = repeated_byte(' ', padding) + decimal_with_commas(count) + rest
+  if padding > 0 {
+    count_reads_back(count, padding - 1, rest)
+    prove line[1..] == repeated_byte(' ', padding - 1) + decimal_with_commas(count) + rest
+  } else {
+    decimal_without_commas(count)
+    decimal_back(count)
+    prove line.find_or_end(' ') == decimal_with_commas(count).size
+    prove line[..line.find_or_end(' ')] == decimal_with_commas(count)
+  }
+}
+
+proof fn one_more_line(text: [u8], line: [u8]) {
+  require text.size == 0 or text[text.size - 1] == '\n', not line.has('\n')
+  claim total_count(text + line + ['\n']) == total_count(text) + leading_count(line)
+
+  parts_join(line, '\n', [])
+  if text.size > 0 {
+    start = text[..text.size - 1]
+    parts_join(start, '\n', [])
+    parts_join(start, '\n', line + ['\n'])
+    prove text == start + ['\n'] + []
+    prove text + line + ['\n'] == start + ['\n'] + (line + ['\n'])
+  }
+}
+
 // Lines are cut to `width` columns, if there is one.
 pub fn outline_text(survey: Survey, budget: Budget, width: Width?) -> Text {
   claim 1 <= line_count(result.bytes) <= budget
+  claim total_count(result.bytes) == survey.tree.entry_count()
 
   page = outline.plan(survey, budget)
   joined(drawn(survey, page.lines, width))
@@ -24,9 +65,14 @@ pub fn outline_text(survey: Survey, budget: Budget, width: Width?) -> Text {
 
 fn joined(lines: [OneLine]) -> Text {
   claim line_count(result.bytes) == lines.size
+  claim total_count(result.bytes) == lines.sum(line => leading_count(line.bytes))
 
   var text = ""
-  for line in lines {
+  for at, line in lines {
+    invariant text.size == 0 or text[text.size - 1] == '\n'
+    invariant total_count(text.bytes) == lines[..at].sum(each => leading_count(each.bytes))
+
+    proof one_more_line(text.bytes, line.bytes)
     text.add(line)
     text.push('\n')
   }
@@ -35,9 +81,11 @@ fn joined(lines: [OneLine]) -> Text {
 }
 
 fn drawn(survey: Survey, lines: [Line<Subject>], width: Width?) -> List<OneLine> {
+  proved require every line in lines { line.tally.entries >= 1 }
   claim result.size == lines.size
+  claim every at, line in lines { leading_count(result[at].bytes) == line.tally.entries }
 
-  counts = right_aligned(lines.map(line => line.tally.entries.with_commas()))
+  count_columns = lines.map(line => line.tally.entries.with_commas().size).max() else 0
   sizes = right_aligned(lines.map(line => if line.tally.bytes == 0 {
     ""
   } else {
@@ -49,17 +97,27 @@ fn drawn(survey: Survey, lines: [Line<Subject>], width: Width?) -> List<OneLine>
   for at, line in lines {
     size = if sizes[at].is_empty() { "" } else { "{sizes[at]}  " }
     caption = captions.caption(survey, line.subject, line.tally)
-    texts.push(counted_line(counts[at], " {size}{twigs[at]}", caption, width))
+    rest = after_count(" {size}{twigs[at]}", caption, width.map(columns => columns - count_columns))
+    texts.push(counted(line.tally.entries, count_columns, rest))
   }
 
   texts
 }
 
 // The count is never cut, even if it doesn't fit, or the counts wouldn't add up.
-fn counted_line(count: Str, margin: Str, caption: Caption, width: Width?) -> Text {
-  columns = width else return "{count} {margin}{caption.label}{caption.alert}{caption.note}"
-  if columns <= count.size + 1 { return count }
-  "{count} {fitted(margin, caption, columns - count.size - 1)}"
+fn counted(count: Int, columns: Int, rest: Str) -> Text {
+  proved require count >= 0 and (rest.is_empty() or rest[0] == ' ')
+  claim leading_count(result.bytes) == count
+
+  proof count_reads_back(count, columns - decimal_with_commas(count).char_count(), rest.bytes)
+  count.with_commas().pad_start(columns) + rest
+}
+
+fn after_count(margin: Str, caption: Caption, room: Int?) -> Text {
+  claim result.is_empty() or result[0] == ' '
+
+  columns = room else return " {margin}{caption.label}{caption.alert}{caption.note}"
+  if columns < 2 { "" } else { " {fitted(margin, caption, columns - 1)}" }
 }
 
 // The note gives way first. Then the label does, down to a third of the room, to save the alert.

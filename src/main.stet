@@ -37,13 +37,27 @@ fn default_width() -> Width? { Width.of((try terminal_size()).0) }
 
 fn print_outline(survey: Survey, budget: Budget, width: Width?) {
   claim if succeeds {
-    io.printed() is some(text) and 1 <= draw.line_count(text) <= budget
+    io.printed() is some(text)
+      and 1 <= draw.line_count(text) <= budget
+      and draw.total_count(text) == survey.tree.entry_count()
   }
 
   io.with_stdout(add => add(draw.outline_text(survey, budget, width)))
 }
 
 fn main() -> u8 {
+  // What's outlined is what was scanned, and a budget from the command line is the one that's used.
+  claim before print_outline(survey, budget, _) {
+    (any scan.read_tree returned tree { identical(survey.tree, tree) })
+      and any cli.read<Options>(_, _, _, _, _) returned options {
+        options.lines is none or options.lines == budget
+      }
+  }
+
+  // Nothing else is printed, apart from help with the options.
+  claim print_outline.calls.size <= 1
+  claim never uses Stdout except [print_outline, cli.read, cli.report]
+
   options = cli.read<Options>("bigtree") catch e { return cli.report(e) }
   path: Path = if options.folder is some(folder) { folder.path() } else { "." }
   tree = scan.read_tree(path, options.folder?.text() else ".") catch e {
