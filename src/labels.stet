@@ -7,6 +7,11 @@ import ./tree { Entry }
 const most_alike_named = 3
 
 pub fn of_row(row: Row) -> Text {
+  claim if row.form is :run(run) { result == run.label() }
+  claim if row.form is :alike(_, some(run)) {
+    result == run.label() + "/ ×" + decimal_with_commas(row.members.size)
+  }
+
   match row.form {
     :single => of_entry(row.example())
     :run(run) => run.label()

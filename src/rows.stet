@@ -13,13 +13,30 @@ pub type Form =
   | alike(Strictness, Run?)  // folders with one structure, whose names may be a run too
 
 // The first member is the row's example. The tally includes all that's below the members.
-pub data Row { members: List<read Entry>, form: Form, tally: Tally, standout: Standout? = none }
-  where members.size > 0
+pub type Row {
+  pub readonly members: List<read Entry>,
+  pub readonly form: Form,
+  pub readonly tally: Tally,
+  pub readonly standout: Standout? = none,
+} where members.size > 0
+  // A range spells only its members' whole names, and stands for as many names as there are
+  // members.
+  claim @form.fits(@members)
+
+spec fn Form.fits(self, members: [read Entry]) -> Bool {
+  match self {
+    :single => members.size == 1
+    :run(run) | :alike(_, some(run)) => run.stands_for(members.map(entry => entry.name.bytes))
+    :alike(_, none) => true
+  }
+}
 
 pub fn Row.example(self) -> read Entry { @members[0] }
 
 // A row only stands out in one way, which is the first that's found.
 pub fn Row.stand_out(edit self, take standout: Standout) {
+  claim @members == old @members and @form == old @form
+
   if @standout is not none { return }
   @tally.note(standout.oddity(), if standout is :gaps(_) { 1 } else { @members.size })
   @standout = standout
@@ -76,10 +93,21 @@ pub fn Survey.passage(self, row: Row) -> List<read Entry> {
 
 pub fn Survey.top_row(self) -> Row { @row([@top], :single) }
 
+spec fn are_among(members: [read Entry], entries: [Entry]) -> Bool {
+  every member in members { entries.has(member) }
+}
+
 // Returns the folder's rows in order of name. Each of its entries is in exactly one.
 pub fn Survey.rows(self, id: FolderId) -> List<Row> {
+  // So with Row's claim, each name that a range spells is that of an entry of this folder.
+  claim every row in result { are_among(row.members, @tree.folders[id].entries) }
+
+  entries = @tree.folders[id].entries
   var folders = List<read Entry>(), families = Map<(Class, Text), List<read Entry>>()
-  for entry in @tree.folders[id].entries {
+  for entry in entries {
+    invariant are_among(folders, entries)
+    invariant every _, family in families { are_among(family, entries) }
+
     if entry.kind is :folder(_) {
       folders.push(entry)
     } else {
@@ -88,20 +116,42 @@ pub fn Survey.rows(self, id: FolderId) -> List<Row> {
   }
 
   folders.sort_by(folder => names.order(folder.name))
+  prove are_among(folders, entries)
+  var rows = @fold_folders(folders)
+  for _, family in families {
+    invariant every row in rows { are_among(row.members, entries) }
+
+    rows.append(@fold_numbered(family))
+  }
+
+  rows.sort_by(row => names.order(row.example().name))
+  prove every row in rows { are_among(row.members, entries) }
+  standouts.mark(edit rows)
+  rows
+}
+
+fn Survey.fold_folders(self, folders: [read Entry]) -> List<Row> {
+  claim every row in result {
+    every member in row.members { folders.has(member) }
+  }
+
   var rows = List<Row>()
   for cohort in standouts.among_folders(@shapes.groups(folders), @shapes) {
+    invariant every row in rows {
+      every member in row.members { folders.has(member) }
+    }
+
     var row = @fold_alike(cohort.members)
     if cohort.crowd is some(crowd) { row.stand_out(:other_structure(crowd)) }
     rows.push(row)
   }
 
-  for _, family in families { rows.append(@fold_numbered(family)) }
-  rows.sort_by(row => names.order(row.example().name))
-  standouts.mark(edit rows)
   rows
 }
 
 fn Survey.fold_alike(self, group: [read Entry]) -> Row {
+  claim result.members == group
+
   if group.size == 1 { return @row(copy group, :single) }
   run = runs.covering(group.map(folder => folder.name[..]))
   @row(copy group, :alike(@shapes.likeness(group), run))
@@ -109,6 +159,10 @@ fn Survey.fold_alike(self, group: [read Entry]) -> Row {
 
 // Folds entries whose names have the same pattern.
 fn Survey.fold_numbered(self, family: [read Entry]) -> List<Row> {
+  claim every row in result {
+    every member in row.members { family.has(member) }
+  }
+
   var rows = List<Row>(), is_folded = List.filled(family.size, false)
   for folded in runs.find(family.map(entry => entry.name[..])) {
     for at in folded.members { is_folded[at] = true }
@@ -123,6 +177,9 @@ fn Survey.fold_numbered(self, family: [read Entry]) -> List<Row> {
 }
 
 fn Survey.row(self, take members: List<read Entry>, take form: Form) -> Row {
+  proved require form.fits(members)
+  claim result.members == old members and result.form == old form
+
   sum = tally.total(members, entry => @tally_of(entry))
   Row { members, form, tally: sum }
 }

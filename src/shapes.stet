@@ -82,9 +82,20 @@ fn spelling(name: Str, strictness: Strictness) -> Text {
 // Sorts sibling folders into groups that can be shown as one, each in the order given.
 pub fn Shapes.groups(self, folders: [read Entry]) -> List<List<read Entry>> {
   from folders
+  claim every group in result {
+    every member in group { folders.has(member) }
+  }
 
   var groups = List<List<read Entry>>(), by_shape = Map<Int, List<read Entry>>()
   for folder in folders {
+    invariant every group in groups {
+      every member in group { folders.has(member) }
+    }
+
+    invariant every _, group in by_shape {
+      every member in group { folders.has(member) }
+    }
+
     if @of(folder) is some(shape) {
       by_shape.get_or_insert(shape.loose, []).push(folder)
     } else {
@@ -92,7 +103,14 @@ pub fn Shapes.groups(self, folders: [read Entry]) -> List<List<read Entry>> {
     }
   }
 
-  for _, group in by_shape { groups.append(@set_copies_apart(group)) }
+  for _, group in by_shape {
+    invariant every each in groups {
+      every member in each { folders.has(member) }
+    }
+
+    groups.append(@set_copies_apart(group))
+  }
+
   groups
 }
 
@@ -100,6 +118,9 @@ pub fn Shapes.groups(self, folders: [read Entry]) -> List<List<read Entry>> {
 // away.
 fn Shapes.set_copies_apart(self, group: [read Entry]) -> List<List<read Entry>> {
   from group
+  claim every part in result {
+    every member in part { group.has(member) }
+  }
 
   var counts = Map<Int?, Int>()
   for folder in group { counts.increment(@of(folder)?.exact) }

@@ -48,6 +48,11 @@ pub data Cohort { members: List<read Entry>, crowd: Crowd? }
 // others, however varied its siblings are. It's then set apart from any that it happens to match.
 pub fn among_folders(groups: [List<read Entry>], shapes: Shapes) -> List<Cohort> {
   from groups
+  claim every cohort in result {
+    any group in groups {
+      every member in cohort.members { group.has(member) }
+    }
+  }
 
   crowds = crowds_by_group(groups, shapes)
   var cohorts = List<Cohort>()
@@ -89,8 +94,16 @@ fn crowds_by_group(groups: [List<read Entry>], shapes: Shapes) -> Map<(Size, Tex
 
 fn crowd_of(entries: [read Entry]) -> Crowd { Crowd { example: entries[0], size: entries.size } }
 
+spec fn only_marks_differ(rows: [Row], before: [Row]) -> Bool {
+  rows.size == before.size and every at, row in rows {
+    row.members == before[at].members and row.form == before[at].form
+  }
+}
+
 // Marks the odd types of file and the gaps among the rows of one folder.
 pub fn mark(edit rows: List<Row>) {
+  claim only_marks_differ(rows, old rows)
+
   mark_types(edit rows)
   for edit row in rows {
     :run(run) = row.form else continue
@@ -100,6 +113,8 @@ pub fn mark(edit rows: List<Row>) {
 }
 
 fn mark_types(edit rows: List<Row>) {
+  claim only_marks_differ(rows, old rows)
+
   var batches = List<Batch>()
   for at, row in rows {
     if row.example().kind is not :file { continue }
