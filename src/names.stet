@@ -1,12 +1,43 @@
 // How names are compared and shown.
 import system
 
+spec fn ends_in_digit(name: [u8]) -> Bool { name.last() is some(byte) and '0' <= byte <= '9' }
+
+// The name with a zero byte in place of each run of digits.
+pub spec fn without_numbers(name: [u8]) -> [u8] {
+  last = name.last() else return []
+  start = name[..name.size - 1]
+  if not ends_in_digit(name) { return without_numbers(start) + [last] }
+  if ends_in_digit(start) { without_numbers(start) } else { without_numbers(start) + [0] }
+}
+
+proof fn other_bytes_are_kept(start: [u8], more: [u8]) {
+  require every byte in more { not '0' <= byte <= '9' }
+  decreases more.size
+  claim without_numbers(start + more) == without_numbers(start) + more
+
+  if more.size > 0 { other_bytes_are_kept(start, more[..more.size - 1]) }
+}
+
 // Returns the name with each run of digits blanked out, so that a1.txt and a200.txt are the same.
 // No name or link target can contain the usual blank.
 pub fn pattern(name: Str, blank: Char = '\u{0}') -> Text {
+  claim if blank == '\u{0}' { result.bytes == without_numbers(name.bytes) }
+
   var text = "", is_in_number = false
+  spec var done: List<u8> = []
   for char in name.chars {
+    invariant done + _rest.bytes == name.bytes and is_in_number == ends_in_digit(done)
+    invariant if blank == '\u{0}' { text.bytes == without_numbers(done) }
+
     is_digit = char is '0'..='9'
+    prove if not is_digit {
+      without_numbers(done + "{char}".bytes) == without_numbers(done) + "{char}".bytes
+    } by {
+      other_bytes_are_kept(done, "{char}".bytes)
+    }
+
+    spec done = done + "{char}".bytes
     if not is_digit { text.push_char(char) } else if not is_in_number { text.push_char(blank) }
     is_in_number = is_digit
   }

@@ -1,8 +1,9 @@
 // Folds a folder's entries into rows. A row is what one line of the outline can name.
+import ./likeness { Strictness }
 import ./names
 import ./oddities
 import ./runs { Run }
-import ./shapes { Shapes, Strictness }
+import ./shapes { Shapes }
 import ./standouts { Standout }
 import ./tally { Tally }
 import ./tree { Class, Entry, FolderId, Tree }

@@ -1,13 +1,14 @@
 // Decides which folders have the same structure: the same names, kinds and link targets, all the
 // way down. Whole listings are compared, and not hashes, so no two can match by chance.
+part proofs/shapes
+
+import ./likeness { Strictness, are_alike, compared, match_down_to, pair_off }
 import ./names
-import ./tree { Class, Entry, FolderId, Tree }
+import ./tree { Class, Entry, Folder, FolderId, Tree }
 
 // Two folders have the same `exact` if they match, and the same `loose` if they match once the
 // numbers in their names are blanked out.
 pub data Shape { exact: Int, loose: Int }
-
-pub type Strictness = exact | loose
 
 pub fn Shape.id(self, strictness: Strictness) -> Int {
   match strictness {
@@ -18,6 +19,34 @@ pub fn Shape.id(self, strictness: Strictness) -> Int {
 
 // A folder has no shape if anything in or below it couldn't be read.
 pub type Shapes { by_folder: SideTable<FolderId, Shape?> }
+
+pub spec fn Shapes.are_true_of(self, tree: Tree) -> Bool {
+  opaque
+
+  is_sound(@by_folder.items, tree, :exact) and is_sound(@by_folder.items, tree, :loose)
+}
+
+// Both are folders that have a shape, and it's the same one.
+pub spec fn Shapes.agree(self, a: Entry, b: Entry, strictness: Strictness) -> Bool {
+  shape_in(@by_folder.items, a) is some(ours)
+    and shape_in(@by_folder.items, b) is some(theirs)
+    and ours.id(strictness) == theirs.id(strictness)
+}
+
+pub proof fn same_shape_is_alike(
+  shapes: Shapes,
+  tree: Tree,
+  a: Entry,
+  b: Entry,
+  strictness: Strictness,
+) {
+  require shapes.are_true_of(tree), shapes.agree(a, b, strictness)
+  claim are_alike(tree, a, b, strictness)
+
+  prove every levels: Int { match_down_to(tree, a, b, strictness, levels) } by {
+    shapes_match(shapes.by_folder.items, tree, a, b, strictness, levels)
+  }
+}
 
 // All that matters about an entry. `inner` is a folder's shape.
 data Part { name: Text, class: Class, target: Text = "", inner: Int = 0 }
@@ -40,17 +69,29 @@ fn Catalog.id_of(edit self, take listing: List<Part>) -> Int {
 }
 
 pub fn Shapes.new(tree: Tree) -> Shapes {
+  claim result.are_true_of(tree)
+
   var shapes = Shapes { by_folder: SideTable<FolderId, Shape?>.filled(tree.folders, none) }
   var catalog = Catalog {}
   for at in reverse 0..tree.folders.size {
+    invariant catalog.explains_all(shapes.by_folder.items, tree, :exact)
+    invariant catalog.explains_all(shapes.by_folder.items, tree, :loose)
+    invariant every earlier in 0..at { shapes.by_folder.items[earlier] is none }
+
     id = FolderId.at(tree.folders, at)
     folder = tree.folders[id]
     if folder.obstacle is not none { continue }
     exact = shapes.listing(folder.entries, :exact) else continue
     loose = shapes.listing(folder.entries, :loose) else continue
-    shapes.by_folder[id] = Shape { exact: catalog.id_of(exact), loose: catalog.id_of(loose) }
+    spec before = catalog
+    shape = Shape { exact: catalog.id_of(exact), loose: catalog.id_of(loose) }
+    proof one_more_shape(before, catalog, shapes.by_folder.items, tree, at, shape, :exact)
+    proof one_more_shape(before, catalog, shapes.by_folder.items, tree, at, shape, :loose)
+    shapes.by_folder[id] = shape
   }
 
+  proof explained_is_sound(catalog, shapes.by_folder.items, tree, :exact)
+  proof explained_is_sound(catalog, shapes.by_folder.items, tree, :loose)
   shapes
 }
 
@@ -58,8 +99,14 @@ pub fn Shapes.new(tree: Tree) -> Shapes {
 pub fn Shapes.of(self, entry: Entry) -> Shape? { @by_folder[try entry.folder()] }
 
 fn Shapes.listing(self, entries: [Entry], strictness: Strictness) -> List<Part>? {
+  claim if result is some(parts) { lists(parts, @by_folder.items, entries, strictness) }
+
   var parts = List<Part>()
-  for entry in entries {
+  for at, entry in entries {
+    invariant are_read(@by_folder.items, entries[..at])
+    invariant parts.map(part => part.gist())
+      == gists_of(@by_folder.items, entries[..at], strictness)
+
     var part = Part { name: spelling(entry.name, strictness), class: entry.class() }
     match entry.kind {
       :folder(_) => part.inner = (try @of(entry)).id(strictness)
@@ -68,14 +115,19 @@ fn Shapes.listing(self, entries: [Entry], strictness: Strictness) -> List<Part>?
       :file | :pipe | :socket | :device => {}
     }
 
+    prove part.gist() == gist_of(@by_folder.items, entry, strictness)
     parts.push(part)
   }
 
+  spec unsorted = parts
   parts.sort_by(part => (part.name[..], Int(part.class), part.target[..], part.inner))
+  proof permutation_map(parts, unsorted, part => part.gist())
   parts
 }
 
 fn spelling(name: Str, strictness: Strictness) -> Text {
+  claim result.bytes == compared(name.bytes, strictness)
+
   if strictness is :exact { name } else { names.pattern(name) }
 }
 

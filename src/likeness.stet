@@ -1,0 +1,59 @@
+// What it means for two folders to be alike. This is only for claims, and shares nothing with the
+// code that finds such folders.
+import ./names
+import ./tree { Entry, Tree }
+
+pub type Strictness = exact | loose
+
+// Both are folders that were read in full, and they match however far down one looks.
+pub spec fn are_alike(tree: Tree, a: Entry, b: Entry, strictness: Strictness) -> Bool {
+  a.kind is :folder(_) and every levels: Int { match_down_to(tree, a, b, strictness, levels) }
+}
+
+// Compares two entries, apart from their own names.
+pub spec fn match_down_to(
+  tree: Tree,
+  a: Entry,
+  b: Entry,
+  strictness: Strictness,
+  levels: Int,
+) -> Bool {
+  decreases (max(levels, 0), 0)
+
+  match (a.kind, b.kind) {
+    (:folder(a_id), :folder(b_id)) => {
+      ours = tree.folders.get(Int(a_id)) else return false
+      theirs = tree.folders.get(Int(b_id)) else return false
+      ours.obstacle is none
+        and theirs.obstacle is none
+        and (levels <= 0 or pair_off(tree, ours.entries, theirs.entries, strictness, levels - 1))
+    }
+    (:link(ours), :link(theirs)) =>
+      compared(ours.target.bytes, strictness) == compared(theirs.target.bytes, strictness)
+    (:file, :file) | (:pipe, :pipe) | (:socket, :socket) | (:device, :device) => true
+    else => false
+  }
+}
+
+// Each of our entries has a partner of its own among theirs, and none of theirs is left over.
+pub spec fn pair_off(
+  tree: Tree,
+  ours: [Entry],
+  theirs: [Entry],
+  strictness: Strictness,
+  levels: Int,
+) -> Bool {
+  decreases (max(levels, 0), ours.size)
+
+  last = ours.last() else return theirs.size == 0
+  any at in 0..theirs.size {
+    compared(last.name.bytes, strictness) == compared(theirs[at].name.bytes, strictness)
+      and match_down_to(tree, last, theirs[at], strictness, levels)
+      and pair_off(tree, ours[..ours.size - 1], theirs.without(at), strictness, levels)
+  }
+}
+
+// The part of a name or a target that has to be equal.
+pub spec fn compared(name: [u8], strictness: Strictness) -> [u8] {
+  if strictness is :exact { name } else { names.without_numbers(name) }
+}
