@@ -92,6 +92,9 @@ fn obstacle_notes(obstacle: Obstacle, seen: Tally) -> List<Text> {
 }
 
 fn folder_notes(survey: Survey, ranked: RankedRow, is_open: Bool) -> List<Text> {
+  // Folders that only match once numbers are ignored are never called just "alike".
+  claim if ranked.row.form is :alike(:loose, _) { result.first() == "alike but for numbers" }
+
   row = ranked.row
   below = survey.inside(ranked.last_entry())
   contents = if below.entries == 0 { "empty" } else { "holds {census(below)}" }

@@ -1,12 +1,12 @@
 // Folds a folder's entries into rows. A row is what one line of the outline can name.
-import ./likeness { Strictness }
+import ./likeness { Strictness, are_alike }
 import ./names
 import ./oddities
 import ./runs { Run }
 import ./shapes { Shapes }
 import ./standouts { Standout }
 import ./tally { Tally }
-import ./tree { Class, Entry, FolderId, Tree }
+import ./tree { Class, Entry, FolderId, Tree, are_among }
 
 pub type Form =
   | single
@@ -51,6 +51,7 @@ pub type Survey {
   top: Entry,
   contents: SideTable<FolderId, Tally>,
 }
+  claim @shapes.are_true_of(@tree)
 
 pub fn Survey.new(take tree: Tree) -> Survey {
   top = Entry { name: tree.name, kind: :folder(tree.top()) }
@@ -94,14 +95,25 @@ pub fn Survey.passage(self, row: Row) -> List<read Entry> {
 
 pub fn Survey.top_row(self) -> Row { @row([@top], :single) }
 
-spec fn are_among(members: [read Entry], entries: [Entry]) -> Bool {
-  every member in members { entries.has(member) }
+// If the row says that its members are alike, then every two of them are.
+spec fn is_honest(tree: Tree, form: Form, members: [read Entry]) -> Bool {
+  if form is :alike(strictness, _) {
+    every a in members {
+      every b in members { are_alike(tree, a, b, strictness) }
+    }
+  }
+}
+
+spec fn are_rows_of(tree: Tree, rows: [Row], entries: [Entry]) -> Bool {
+  every row in rows {
+    are_among(row.members, entries) and is_honest(tree, row.form, row.members)
+  }
 }
 
 // Returns the folder's rows in order of name. Each of its entries is in exactly one.
 pub fn Survey.rows(self, id: FolderId) -> List<Row> {
-  // So with Row's claim, each name that a range spells is that of an entry of this folder.
-  claim every row in result { are_among(row.members, @tree.folders[id].entries) }
+  // With Row's own claim, this says that each name in a range is that of an entry of this folder.
+  claim are_rows_of(@tree, result, @tree.folders[id].entries)
 
   entries = @tree.folders[id].entries
   var folders = List<read Entry>(), families = Map<(Class, Text), List<read Entry>>()
@@ -120,27 +132,23 @@ pub fn Survey.rows(self, id: FolderId) -> List<Row> {
   prove are_among(folders, entries)
   var rows = @fold_folders(folders)
   for _, family in families {
-    invariant every row in rows { are_among(row.members, entries) }
+    invariant are_rows_of(@tree, rows, entries)
 
     rows.append(@fold_numbered(family))
   }
 
   rows.sort_by(row => names.order(row.example().name))
-  prove every row in rows { are_among(row.members, entries) }
+  prove are_rows_of(@tree, rows, entries)
   standouts.mark(edit rows)
   rows
 }
 
 fn Survey.fold_folders(self, folders: [read Entry]) -> List<Row> {
-  claim every row in result {
-    every member in row.members { folders.has(member) }
-  }
+  claim are_rows_of(@tree, result, folders)
 
   var rows = List<Row>()
   for cohort in standouts.among_folders(@shapes.groups(folders), @shapes) {
-    invariant every row in rows {
-      every member in row.members { folders.has(member) }
-    }
+    invariant are_rows_of(@tree, rows, folders)
 
     var row = @fold_alike(cohort.members)
     if cohort.crowd is some(crowd) { row.stand_out(:other_structure(crowd)) }
@@ -151,18 +159,24 @@ fn Survey.fold_folders(self, folders: [read Entry]) -> List<Row> {
 }
 
 fn Survey.fold_alike(self, group: [read Entry]) -> Row {
-  claim result.members == group
+  proved require @shapes.may_fold(group)
+  claim result.members == group and is_honest(@tree, result.form, result.members)
 
   if group.size == 1 { return @row(copy group, :single) }
   run = runs.covering(group.map(folder => folder.name[..]))
-  @row(copy group, :alike(@shapes.likeness(group), run))
+  strictness = @shapes.likeness(group)
+  prove every a in group {
+    every b in group { are_alike(@tree, a, b, strictness) }
+  } by {
+    shapes.same_shape_is_alike(@shapes, @tree, a, b, strictness)
+  }
+
+  @row(copy group, :alike(strictness, run))
 }
 
 // Folds entries whose names have the same pattern.
 fn Survey.fold_numbered(self, family: [read Entry]) -> List<Row> {
-  claim every row in result {
-    every member in row.members { family.has(member) }
-  }
+  claim are_rows_of(@tree, result, family)
 
   var rows = List<Row>(), is_folded = List.filled(family.size, false)
   for folded in runs.find(family.map(entry => entry.name[..])) {

@@ -4,7 +4,7 @@ part proofs/shapes
 
 import ./likeness { Strictness, are_alike, compared, match_down_to, pair_off }
 import ./names
-import ./tree { Class, Entry, Folder, FolderId, Tree }
+import ./tree { Class, Entry, Folder, FolderId, Tree, are_among }
 
 // Two folders have the same `exact` if they match, and the same `loose` if they match once the
 // numbers in their names are blanked out.
@@ -31,6 +31,13 @@ pub spec fn Shapes.agree(self, a: Entry, b: Entry, strictness: Strictness) -> Bo
   shape_in(@by_folder.items, a) is some(ours)
     and shape_in(@by_folder.items, b) is some(theirs)
     and ours.id(strictness) == theirs.id(strictness)
+}
+
+// The folders may share a row, since there's only one, or they all have one loose shape.
+pub spec fn Shapes.may_fold(self, group: [read Entry]) -> Bool {
+  group.size <= 1 or every a in group {
+    every b in group { @agree(a, b, :loose) }
+  }
 }
 
 pub proof fn same_shape_is_alike(
@@ -134,18 +141,14 @@ fn spelling(name: Str, strictness: Strictness) -> Text {
 // Sorts sibling folders into groups that can be shown as one, each in the order given.
 pub fn Shapes.groups(self, folders: [read Entry]) -> List<List<read Entry>> {
   from folders
-  claim every group in result {
-    every member in group { folders.has(member) }
-  }
+  claim every group in result { are_among(group, folders) and @may_fold(group) }
 
   var groups = List<List<read Entry>>(), by_shape = Map<Int, List<read Entry>>()
   for folder in folders {
-    invariant every group in groups {
-      every member in group { folders.has(member) }
-    }
-
-    invariant every _, group in by_shape {
-      every member in group { folders.has(member) }
+    invariant every group in groups { are_among(group, folders) and @may_fold(group) }
+    invariant every id, group in by_shape {
+      are_among(group, folders)
+        and every member in group { shape_in(@by_folder.items, member)?.loose == id }
     }
 
     if @of(folder) is some(shape) {
@@ -156,9 +159,7 @@ pub fn Shapes.groups(self, folders: [read Entry]) -> List<List<read Entry>> {
   }
 
   for _, group in by_shape {
-    invariant every each in groups {
-      every member in each { folders.has(member) }
-    }
+    invariant every each in groups { are_among(each, folders) and @may_fold(each) }
 
     groups.append(@set_copies_apart(group))
   }
@@ -170,9 +171,7 @@ pub fn Shapes.groups(self, folders: [read Entry]) -> List<List<read Entry>> {
 // away.
 fn Shapes.set_copies_apart(self, group: [read Entry]) -> List<List<read Entry>> {
   from group
-  claim every part in result {
-    every member in part { group.has(member) }
-  }
+  claim every part in result { are_among(part, group) }
 
   var counts = Map<Int?, Int>()
   for folder in group { counts.increment(@of(folder)?.exact) }
@@ -187,5 +186,10 @@ fn Shapes.set_copies_apart(self, group: [read Entry]) -> List<List<read Entry>> 
 
 // Says how closely a group from `groups` matches.
 pub fn Shapes.likeness(self, group: [read Entry]) -> Strictness {
+  proved require group.size != 1 and @may_fold(group)
+  claim every a in group {
+    every b in group { @agree(a, b, result) }
+  }
+
   if group.all(folder => @of(folder) == @of(group[0])) { :exact } else { :loose }
 }

@@ -4,7 +4,7 @@ import ./oddities { Oddity }
 import ./rows { Row }
 import ./runs { Gaps }
 import ./shapes { Shapes }
-import ./tree { Entry }
+import ./tree { Entry, are_among }
 
 // How big a crowd has to be for one to stand out from it. Most folders mix a few types of file, so
 // a file needs a far bigger one.
@@ -44,26 +44,39 @@ type Batch { at: Size, entries: Crowd }
 // Alike folders that share a row, and the crowd that they stand out from, if any.
 pub data Cohort { members: List<read Entry>, crowd: Crowd? }
 
+pub spec fn Cohort.is_from(self, group: [read Entry]) -> Bool {
+  @members.size <= group.size and are_among(@members, group)
+}
+
 // Judges the groups of alike folders in one folder. One of run1 to run9 can stand out from the
 // others, however varied its siblings are. It's then set apart from any that it happens to match.
 pub fn among_folders(groups: [List<read Entry>], shapes: Shapes) -> List<Cohort> {
   from groups
   claim every cohort in result {
-    any group in groups {
-      every member in cohort.members { group.has(member) }
-    }
+    any group in groups { cohort.is_from(group) }
   }
 
   crowds = crowds_by_group(groups, shapes)
   var cohorts = List<Cohort>()
   for at, group in groups {
+    invariant every cohort in cohorts {
+      any each in groups { cohort.is_from(each) }
+    }
+
     parts = group.group_by(folder => {
       family = some(names.pattern(folder.name))
       if crowds.has((at, family)) { family } else { none }
     })
 
+    prove every _, members in parts { members.size <= group.size and are_among(members, group) }
     for family, members in parts {
-      cohorts.push(Cohort { members, crowd: crowds.get((at, family)) })
+      invariant every cohort in cohorts {
+        any each in groups { cohort.is_from(each) }
+      }
+
+      cohort = Cohort { members, crowd: crowds.get((at, family)) }
+      prove cohort.is_from(groups[at])
+      cohorts.push(cohort)
     }
   }
 

@@ -52,6 +52,10 @@ pub fn Entry.folder(self) -> FolderId? {
   id
 }
 
+pub spec fn are_among(members: [Entry], entries: [Entry]) -> Bool {
+  every member in members { entries.has(member) }
+}
+
 // An entry's kind without its details. Only entries of one class are folded together.
 pub table Class | singular: Str   | plural: Str {
   file          | "file"          | "files"
