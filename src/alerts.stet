@@ -2,7 +2,7 @@
 // that line's own row, and otherwise in a count, with the path of one of the most serious.
 import ./differences
 import ./labels
-import ./names
+import ./names { are_plain, is_plain }
 import ./oddities { Oddity }
 import ./outline { Subject }
 import ./rows { Row, Survey }
@@ -12,6 +12,8 @@ import ./tree { Entry }
 
 // `own` is what the line counts.
 pub fn alerts(survey: Survey, subject: Subject, own: Tally) -> List<Text> {
+  claim are_plain(result)
+
   only = subject.only_row() else return among_lumped(survey, subject, own)
   row = only.row
   var found = List<Text>()
@@ -40,6 +42,8 @@ pub fn alerts(survey: Survey, subject: Subject, own: Tally) -> List<Text> {
 }
 
 fn explain(survey: Survey, row: Row, standout: Standout) -> Text {
+  claim is_plain(result)
+
   odd = if row.members.size == 1 { Oddity.odd_one_out.singular } else { Oddity.odd_one_out.plural }
   match standout {
     :other_structure(crowd) => {
@@ -56,6 +60,8 @@ fn explain(survey: Survey, row: Row, standout: Standout) -> Text {
 }
 
 fn among_lumped(survey: Survey, subject: Subject, own: Tally) -> List<Text> {
+  claim are_plain(result)
+
   worst = own.worst_oddity() else return []
   row = (subject.rows.last_where(ranked => ranked.row.tally.count_of(worst) > 0)
     else panic("a line's tally is that of its rows")).row
@@ -78,6 +84,8 @@ fn holder(survey: Survey, folders: [read Entry], oddity: Oddity) -> read Entry {
 
 // Returns the way from a folder down to such an oddity.
 fn path_below(survey: Survey, folder: Entry, oddity: Oddity) -> Text {
+  claim is_plain(result)
+
   var path = "", next = folder.folder()
   loop {
     rows = survey.rows(next else panic("only a folder has anything below it"))
@@ -91,10 +99,14 @@ fn path_below(survey: Survey, folder: Entry, oddity: Oddity) -> Text {
 }
 
 fn summary(hidden: Tally, path: Str) -> Text {
+  claim if is_plain(path) { is_plain(result) }
+
   "{counts(hidden)}{if hidden.oddities.sum() == 1 { ":" } else { ", as at" }} {path}"
 }
 
 fn counts(tally: Tally) -> Text {
+  claim is_plain(result)
+
   Oddity.all
     .filter(oddity => tally.count_of(oddity) > 0)
     .map(oddity => oddity.counted(tally.count_of(oddity)))

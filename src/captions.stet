@@ -3,7 +3,7 @@ import printf
 import unicode
 import ./alerts
 import ./labels
-import ./names
+import ./names { are_plain, is_plain }
 import ./outline { RankedRow, Subject }
 import ./rows { Survey }
 import ./tally { Tally }
@@ -20,6 +20,8 @@ pub data Caption { label: Text, alert: Text, note: Text }
 
 // `own` is what the line counts, which leaves out whatever the lines below it show.
 pub fn caption(survey: Survey, subject: Subject, own: Tally) -> Caption {
+  claim is_plain(result.label) and is_plain(result.alert) and is_plain(result.note)
+
   only = subject.only_row()
   var notes: List<Text> = if only is some(ranked) {
     notes_on(survey, ranked, subject.is_open)
@@ -41,15 +43,21 @@ pub fn caption(survey: Survey, subject: Subject, own: Tally) -> Caption {
 }
 
 pub fn size(bytes: i128) -> Text {
+  claim is_plain(result)
+
   printf.format_size(Int.of(bytes) else return "> 9.2 EB", :decimal)
 }
 
 fn full_label(ranked: RankedRow) -> Text {
+  claim is_plain(result)
+
   labels.of_row(ranked.row) + ranked.passage.map(folder => labels.of_entry(folder)).join("")
 }
 
 // Names the most interesting of the lumped rows.
 fn preview(subject: Subject) -> Text {
+  claim is_plain(result)
+
   var shown = "", unnamed = subject.rows.sum(ranked => ranked.row.members.size)
   for _, ranked in reverse subject.rows {
     longer = "{shown}{if shown.is_empty() { "" } else { ", " }}{labels.of_row(ranked.row)}"
@@ -63,6 +71,8 @@ fn preview(subject: Subject) -> Text {
 }
 
 fn notes_on(survey: Survey, ranked: RankedRow, is_open: Bool) -> List<Text> {
+  claim are_plain(result)
+
   row = ranked.row
   class = row.example().class()
   if row.form is :run(_) {
@@ -83,6 +93,8 @@ fn notes_on(survey: Survey, ranked: RankedRow, is_open: Bool) -> List<Text> {
 }
 
 fn obstacle_notes(obstacle: Obstacle, seen: Tally) -> List<Text> {
+  claim are_plain(result)
+
   reason = match obstacle {
     :failed(error) => "{error}"
     :mount_loop => "mounted inside itself"
@@ -92,6 +104,8 @@ fn obstacle_notes(obstacle: Obstacle, seen: Tally) -> List<Text> {
 }
 
 fn folder_notes(survey: Survey, ranked: RankedRow, is_open: Bool) -> List<Text> {
+  claim are_plain(result)
+
   // Folders that only match once numbers are ignored are never called just "alike".
   claim if ranked.row.form is :alike(:loose, _) { result.first() == "alike but for numbers" }
 
@@ -110,6 +124,8 @@ fn folder_notes(survey: Survey, ranked: RankedRow, is_open: Bool) -> List<Text> 
 
 // Names the type of most of the files that a closed line stands for, if there is one.
 fn usual_type(survey: Survey, subject: Subject) -> Text? {
+  claim if result is some(note) { is_plain(note) }
+
   var pending = subject.rows.flat_map(ranked => ranked.row.members)
   var counts = Map<Text, Int>(), files = 0
   while pending.pop() is some(entry) {
@@ -133,6 +149,8 @@ fn usual_type(survey: Survey, subject: Subject) -> Text? {
 
 // Whatever isn't a folder counts as a file here.
 fn census(tally: Tally) -> Text {
+  claim is_plain(result)
+
   var parts = List<Text>()
   if tally.folders > 0 { parts.push(tally.folders.with_noun("folder")) }
   if tally.entries > tally.folders {

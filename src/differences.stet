@@ -1,6 +1,6 @@
 // Says in a few words how a folder differs from the ones beside it.
 import ./labels
-import ./names
+import ./names { are_plain, is_plain }
 import ./rows { Survey }
 import ./tree { Class, Entry }
 
@@ -9,6 +9,8 @@ const most_differences_named = 2
 // Both folders have to have shapes, and different ones. It goes down to a level where the names
 // differ.
 pub fn describe(survey: Survey, odd: Entry, usual: Entry) -> Text {
+  claim is_plain(result)
+
   if loose_shape(survey, odd) == loose_shape(survey, usual) { return "numbered differently" }
   var path = "", ours = entries_of(survey, odd), theirs = entries_of(survey, usual)
   loop {
@@ -38,6 +40,8 @@ fn entries_of(survey: Survey, folder: Entry) -> [Entry] {
 type Counts { example: read Entry, ours: Int = 0, theirs: Int = 0 }
 
 fn name_differences(path: Str, ours: [Entry], theirs: [Entry]) -> List<Text> {
+  claim if is_plain(path) { are_plain(result) }
+
   var families = Map<(Class, Text), Counts>()
   for entry in ours {
     families.get_or_insert(family(entry), Counts { example: entry }).ours += 1
@@ -58,6 +62,8 @@ fn name_differences(path: Str, ours: [Entry], theirs: [Entry]) -> List<Text> {
 fn family(entry: Entry) -> (Class, Text) { (entry.class(), names.pattern(entry.name)) }
 
 fn phrase(path: Str, counts: Counts) -> Text {
+  claim if is_plain(path) { is_plain(result) }
+
   pattern = path + labels.of_pattern(counts.example)
   if counts.ours == 0 { return "lacks {pattern}" }
   if counts.ours == 1 and counts.theirs == 0 {
@@ -68,6 +74,8 @@ fn phrase(path: Str, counts: Counts) -> Text {
 }
 
 fn abridged(found: [Text]) -> Text {
+  claim if are_plain(found) { is_plain(result) }
+
   named = found.first_items(most_differences_named).join(", ")
   others = found.size - most_differences_named
   if others > 0 { "{named}, {others.with_noun("other difference")}" } else { named }

@@ -1,5 +1,5 @@
 // How the outline writes the name of an entry or a row.
-import ./names
+import ./names { is_plain }
 import ./rows { Row }
 import ./tree { Entry }
 
@@ -7,6 +7,7 @@ import ./tree { Entry }
 const most_alike_named = 3
 
 pub fn of_row(row: Row) -> Text {
+  claim is_plain(result)
   claim if row.form is :run(run) { result == run.label() }
   claim if row.form is :alike(_, some(run)) {
     result == run.label() + "/ ×" + decimal_with_commas(row.members.size)
@@ -21,11 +22,15 @@ pub fn of_row(row: Row) -> Text {
 
 // Writes each number in the name as #.
 pub fn of_pattern(entry: Entry) -> Text {
+  claim is_plain(result)
+
   of_entry(Entry { ..entry, name: names.pattern(entry.name, blank: '#') })
 }
 
 // Between braces, commas and pairs of dots are escaped too, or one name could pass for several.
 fn first_names(row: Row) -> Text {
+  claim is_plain(result)
+
   var parts = row.members.first_items(most_alike_named)
     .map(entry => names.escaped(entry.name).replace(",", `\,`).replace("..", `\.\.`))
   if row.members.size > parts.size { parts.push(" +{row.members.size - parts.size} more") }
@@ -33,10 +38,14 @@ fn first_names(row: Row) -> Text {
 }
 
 pub fn of_entry(entry: Entry) -> Text {
+  claim is_plain(result)
+
   name = names.escaped(entry.name)
   if entry.kind is :folder(_) and not name.ends_with("/") { "{name}/" } else { name }
 }
 
 pub fn of_type(extension: Str) -> Text {
+  claim is_plain(result)
+
   if extension.is_empty() { "files with no extension" } else { "{names.escaped(extension)} files" }
 }

@@ -56,9 +56,20 @@ pub fn extension(name: Str) -> Text {
   ".{ending.lower_ascii()}"
 }
 
+// It has none of ASCII's control codes, such as a newline or an escape.
+pub spec fn is_plain(text: [u8]) -> Bool {
+  every byte in text { byte >= ' ' and byte != 0x7f }
+}
+
+pub spec fn are_plain(texts: [Text]) -> Bool {
+  every text in texts { is_plain(text.bytes) }
+}
+
 // Escapes whatever could break a line, steer a terminal, or pass for a range or for the two spaces
 // that end a name in the outline.
 pub fn escaped(name: Str) -> Text {
+  claim is_plain(result)
+
   var text = ""
   for char in name.chars {
     if char is '\\' | '{' | '}' {

@@ -1,5 +1,5 @@
 // Folds names that differ only in one number, such as a1.txt, a2.txt and a3.txt, into a run.
-import ./names
+import ./names { is_plain }
 
 // Fewer names than this are clearer one by one.
 const shortest_run = 3
@@ -172,7 +172,7 @@ fn Span.is_continued_by(self, next: Numeral) -> Bool {
 }
 
 // `count` numbers are skipped, and `first` is the first of them, as it would be written.
-pub data Gaps { count: Int, first: Text }
+pub data Gaps { count: Int, first: Text } where first.bytes.all(byte => byte.is_digit())
 
 // Returns none if the run skips nothing, or if its spans differ in padding and not in their
 // numbers.
@@ -215,6 +215,7 @@ fn Span.label(self) -> Text {
 // Writes the run as in a{1..5,7}.txt. Spans that are left out are only counted, as in "+12 more",
 // since dots would suggest that all the numbers between are there.
 pub fn Run.label(self) -> Text {
+  claim is_plain(result)
   claim result == names.escaped(@prefix) + "\{" + as_written(@spans) + "}" + names.escaped(@suffix)
 
   var parts = @spans.first_items(most_spans_shown).map(span => span.label())
