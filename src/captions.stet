@@ -18,9 +18,13 @@ const fewest_files_for_type = 5
 // The alert and the note are each empty, or begin with two spaces.
 pub data Caption { label: Text, alert: Text, note: Text }
 
+pub spec fn Caption.is_plain(self) -> Bool {
+  is_plain(@label) and is_plain(@alert) and is_plain(@note)
+}
+
 // `own` is what the line counts, which leaves out whatever the lines below it show.
 pub fn caption(survey: Survey, subject: Subject, own: Tally) -> Caption {
-  claim is_plain(result.label) and is_plain(result.alert) and is_plain(result.note)
+  claim result.is_plain()
 
   only = subject.only_row()
   var notes: List<Text> = if only is some(ranked) {

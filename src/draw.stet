@@ -1,6 +1,7 @@
 // Turns a tree into the text of its outline.
 import unicode
 import ./captions { Caption }
+import ./names { are_plain, is_plain }
 import ./outline { Subject }
 import ./page { Budget, Line }
 import ./rows { Survey }
@@ -10,9 +11,15 @@ const shortest_note = 12
 
 pub type Width = Int where it >= 1, "has to be at least 1"
 
-type OneLine = Text where not it.has('\n')
+// The claims rule out ASCII's control codes. This also stops the others, such as a change of
+// direction.
+type OneLine = Text where not it.has('\n') and it.chars.all(char => not char.is_unsafe_to_print())
 
 pub spec fn line_count(text: [u8]) -> Int { text.count(byte => byte == '\n') }
+
+pub spec fn has_plain_lines(text: [u8]) -> Bool {
+  every byte in text { byte == '\n' or is_plain([byte]) }
+}
 
 // The number that a person reads at the start of a line, such as 1200 in " 1,200  a/".
 spec fn leading_count(line: [u8]) -> Int {
@@ -58,6 +65,7 @@ proof fn one_more_line(text: [u8], line: [u8]) {
 pub fn outline_text(survey: Survey, budget: Budget, width: Width?) -> Text {
   claim 1 <= line_count(result.bytes) <= budget
   claim total_count(result.bytes) == survey.tree.entry_count()
+  claim has_plain_lines(result.bytes)
 
   page = outline.plan(survey, budget)
   joined(drawn(survey, page.lines, width))
@@ -66,6 +74,7 @@ pub fn outline_text(survey: Survey, budget: Budget, width: Width?) -> Text {
 fn joined(lines: [OneLine]) -> Text {
   claim line_count(result.bytes) == lines.size
   claim total_count(result.bytes) == lines.sum(line => leading_count(line.bytes))
+  claim if every line in lines { is_plain(line.bytes) } { has_plain_lines(result.bytes) }
 
   var text = ""
   for at, line in lines {
@@ -84,6 +93,7 @@ fn drawn(survey: Survey, lines: [Line<Subject>], width: Width?) -> List<OneLine>
   proved require every line in lines { line.tally.entries >= 1 }
   claim result.size == lines.size
   claim every at, line in lines { leading_count(result[at].bytes) == line.tally.entries }
+  claim every text in result { is_plain(text.bytes) }
 
   count_columns = lines.map(line => line.tally.entries.with_commas().size).max() else 0
   sizes = right_aligned(lines.map(line => if line.tally.bytes == 0 {
@@ -107,7 +117,10 @@ fn drawn(survey: Survey, lines: [Line<Subject>], width: Width?) -> List<OneLine>
 // The count is never cut, even if it doesn't fit, or the counts wouldn't add up.
 fn counted(count: Int, columns: Int, rest: Str) -> Text {
   proved require count >= 0 and (rest.is_empty() or rest[0] == ' ')
-  claim leading_count(result.bytes) == count
+
+  // This is proved before OneLine tests the line, so no name can make it fail on a newline.
+  proved require is_plain(rest)
+  claim leading_count(result.bytes) == count and is_plain(result)
 
   proof count_reads_back(count, columns - decimal_with_commas(count).char_count(), rest.bytes)
   count.with_commas().pad_start(columns) + rest
@@ -115,6 +128,7 @@ fn counted(count: Int, columns: Int, rest: Str) -> Text {
 
 fn after_count(margin: Str, caption: Caption, room: Int?) -> Text {
   claim result.is_empty() or result[0] == ' '
+  claim if is_plain(margin) and caption.is_plain() { is_plain(result) }
 
   columns = room else return " {margin}{caption.label}{caption.alert}{caption.note}"
   if columns < 2 { "" } else { " {fitted(margin, caption, columns - 1)}" }
@@ -122,6 +136,8 @@ fn after_count(margin: Str, caption: Caption, room: Int?) -> Text {
 
 // The note gives way first. Then the label does, down to a third of the room, to save the alert.
 fn fitted(margin: Str, caption: Caption, columns: Int) -> Text {
+  claim if is_plain(margin) and caption.is_plain() { is_plain(result) }
+
   room = columns - unicode.display_width(margin)
   label = cut(caption.label, max(room - unicode.display_width(caption.alert), room / 3))
   start = "{margin}{label}{caption.alert}"
@@ -132,6 +148,8 @@ fn fitted(margin: Str, caption: Caption, columns: Int) -> Text {
 
 // Never leaves part of a number, which would make {1..19} out of {1..195}.
 fn cut(text: Str, columns: Int) -> Text {
+  claim if is_plain(text) { is_plain(result) }
+
   if unicode.display_width(text) <= columns { return text }
   if columns < 1 { return "" }
   kept = unicode.truncate(text, columns - 1, ellipsis: "")
@@ -140,6 +158,8 @@ fn cut(text: Str, columns: Int) -> Text {
 
 // Pads the cells to one width.
 fn right_aligned(cells: [Text]) -> List<Text> {
+  claim if are_plain(cells) { are_plain(result) }
+
   width = cells.map(cell => cell.size).max() else 0
   cells.map(cell => cell.pad_start(width))
 }
@@ -147,6 +167,8 @@ fn right_aligned(cells: [Text]) -> List<Text> {
 // Draws the tree's branches, given each line's depth. It works upwards, since a branch goes on only
 // if there's a sibling further down.
 fn branches(depths: [Int]) -> List<Text> {
+  claim are_plain(result)
+
   var drawings = List<Text>(), has_sibling_below = List<Bool>()
   for _, depth in reverse depths {
     has_sibling_below.grow_to(depth, false)

@@ -40,6 +40,7 @@ fn print_outline(survey: Survey, budget: Budget, width: Width?) {
     io.printed() is some(text)
       and 1 <= draw.line_count(text) <= budget
       and draw.total_count(text) == survey.tree.entry_count()
+      and draw.has_plain_lines(text)
   }
 
   io.with_stdout(add => add(draw.outline_text(survey, budget, width)))
