@@ -70,10 +70,15 @@ fn on_cycles(tree: Tree, crossings: [Crossing]) -> List<Crossing> {
 type Destination = folder(Place) | not_folder | missing | endless | unseen
 
 fn resolve(tree: Tree, way_down: [Str], from: FolderId, target: Str) -> Destination {
+  // No arrangement of links can send it round in circles.
+  claim terminates
+
   root = place_at(tree, way_down, 0)
   var place: Place = if target.starts_with("/") { root } else { :inside(from) }
   var pending = target.split('/').list().reversed(), hops = 1
   while pending.pop() is some(name) {
+    decreases (most_hops - hops, pending.size)
+
     if name is "" | "." { continue }
     if name == ".." {
       place = parent_of(tree, way_down, place)
