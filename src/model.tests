@@ -128,6 +128,9 @@ fn check_folder(folder: Node, lines: [Printed]) {
     expect line.depth == lines[0].depth
     if line.label.starts_with("…") {
       expect at == lines.size - 1
+      (labels, more) = reader.lumped(line.label)
+      named = labels.flat_map(label => members_of(folder, reader.spelled(label)))
+      expect named.all(each => left.has(each)) and named.size + more == left.size
       check_counts(line, left, [])
       check_example(line, Node { ..folder, children: left })
       return

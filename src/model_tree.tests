@@ -185,8 +185,18 @@ fn random_children(edit rng: Rng, levels: Int) -> List<Node> {
     }
   }
 
+  if rng.chance(0.1) { link_siblings(edit rng, edit children) }
   rng.shuffle(edit children)
   children
+}
+
+// Gives each folder a link to a sibling, which often makes a loop of several links.
+fn link_siblings(edit rng: Rng, edit siblings: List<Node>) {
+  names = siblings.map(sibling => sibling.name)
+  for edit sibling in siblings {
+    if sibling.kind is not :folder { continue }
+    sibling.children.push(Node { name: "peer", kind: :link, target: "../{pick(edit rng, names)}" })
+  }
 }
 
 fn random_entry(edit rng: Rng, levels: Int) -> Node {

@@ -95,6 +95,27 @@ pub fn spelled(label: Str) -> Spelled {
   }
 }
 
+// Returns the labels that a line such as "… a, b{1..3} and 5 more" names, and how many more it
+// counts.
+pub fn lumped(label: Str) -> (List<Text>, Int) {
+  var rest = label.trim_prefix("… "), more = 0
+  if rest.strip_suffix(" more") is some(start) {
+    (named, count) = start.cut_last(' ')
+    more = number(count else named)
+    if count is none { return ([], more) }
+    rest = named.trim_suffix(" and")
+  }
+
+  var labels = List<Text>(), is_in_braces = false
+  for piece in rest.split_text(", ") {
+    if is_in_braces { labels[labels.size - 1].add(", {piece}") } else { labels.push(piece) }
+    last = labels[labels.size - 1]
+    is_in_braces = split_unescaped(last, '{').size > split_unescaped(last, '}').size
+  }
+
+  (labels, more)
+}
+
 // The most serious come first.
 pub const oddities: List<(Text, Text)> = [
   ("loop", "loops"),
