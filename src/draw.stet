@@ -78,6 +78,8 @@ fn joined(lines: [OneLine]) -> Text {
 
   var text = ""
   for at, line in lines {
+    // The prover doesn't always find these by itself.
+    invariant line_count(text.bytes) == at
     invariant text.size == 0 or text[text.size - 1] == '\n'
     invariant total_count(text.bytes) == lines[..at].sum(each => leading_count(each.bytes))
 
