@@ -35,15 +35,10 @@ proof fn count_reads_back(count: Int, padding: Int, rest: [u8]) {
   decreases max(padding, 0)
   claim leading_count(repeated_byte(' ', padding) + decimal_with_commas(count) + rest) == count
 
-  line = repeated_byte(' ', padding) + decimal_with_commas(count) + rest
   if padding > 0 {
     count_reads_back(count, padding - 1, rest)
-    prove line[1..] == repeated_byte(' ', padding - 1) + decimal_with_commas(count) + rest
   } else {
     decimal_without_commas(count)
-    decimal_back(count)
-    prove line.find_or_end(' ') == decimal_with_commas(count).size
-    prove line[..line.find_or_end(' ')] == decimal_with_commas(count)
   }
 }
 
@@ -110,6 +105,8 @@ fn drawn(survey: Survey, lines: [Line<Subject>], width: Width?) -> List<OneLine>
     size = if sizes[at].is_empty() { "" } else { "{sizes[at]}  " }
     caption = captions.caption(survey, line.subject, line.tally)
     rest = after_count(" {size}{twigs[at]}", caption, width.map(columns => columns - count_columns))
+
+    // allow(slow-guard): it only reads the lines that are printed, once each.
     texts.push(counted(line.tally.entries, count_columns, rest))
   }
 

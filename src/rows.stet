@@ -129,7 +129,6 @@ pub fn Survey.rows(self, id: FolderId) -> List<Row> {
   }
 
   folders.sort_by(folder => names.order(folder.name))
-  prove are_among(folders, entries)
   var rows = @fold_folders(folders)
   for _, family in families {
     invariant are_rows_of(@tree, rows, entries)
@@ -148,8 +147,6 @@ fn Survey.fold_folders(self, folders: [read Entry]) -> List<Row> {
 
   var rows = List<Row>()
   for cohort in standouts.among_folders(@shapes.groups(folders), @shapes) {
-    invariant are_rows_of(@tree, rows, folders)
-
     var row = @fold_alike(cohort.members)
     if cohort.crowd is some(crowd) { row.stand_out(:other_structure(crowd)) }
     rows.push(row)

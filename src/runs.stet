@@ -92,8 +92,6 @@ proof fn digits_write_back(text: [u8]) {
   if text.size > 1 and text[0] == '0' {
     digits_write_back(text[1..])
     leading_zero_adds_nothing(text)
-  } else {
-    one_decimal(text)
   }
 }
 

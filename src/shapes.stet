@@ -81,6 +81,7 @@ pub fn Shapes.new(tree: Tree) -> Shapes {
   var shapes = Shapes { by_folder: SideTable<FolderId, Shape?>.filled(tree.folders, none) }
   var catalog = Catalog {}
   for at in reverse 0..tree.folders.size {
+    // Each shape so far is the catalog's number for its folder's listing, and is only set once.
     invariant catalog.explains_all(shapes.by_folder.items, tree, :exact)
     invariant catalog.explains_all(shapes.by_folder.items, tree, :loose)
     invariant every earlier in 0..at { shapes.by_folder.items[earlier] is none }
@@ -97,6 +98,7 @@ pub fn Shapes.new(tree: Tree) -> Shapes {
     shapes.by_folder[id] = shape
   }
 
+  // The catalog never gives two listings one number, so equal shapes have equal listings.
   proof explained_is_sound(catalog, shapes.by_folder.items, tree, :exact)
   proof explained_is_sound(catalog, shapes.by_folder.items, tree, :loose)
   shapes
@@ -110,7 +112,6 @@ fn Shapes.listing(self, entries: [Entry], strictness: Strictness) -> List<Part>?
 
   var parts = List<Part>()
   for at, entry in entries {
-    invariant are_read(@by_folder.items, entries[..at])
     invariant parts.map(part => part.gist())
       == gists_of(@by_folder.items, entries[..at], strictness)
 
@@ -122,7 +123,6 @@ fn Shapes.listing(self, entries: [Entry], strictness: Strictness) -> List<Part>?
       :file | :pipe | :socket | :device => {}
     }
 
-    prove part.gist() == gist_of(@by_folder.items, entry, strictness)
     parts.push(part)
   }
 
@@ -145,7 +145,6 @@ pub fn Shapes.groups(self, folders: [read Entry]) -> List<List<read Entry>> {
 
   var groups = List<List<read Entry>>(), by_shape = Map<Int, List<read Entry>>()
   for folder in folders {
-    invariant every group in groups { are_among(group, folders) and @may_fold(group) }
     invariant every id, group in by_shape {
       are_among(group, folders)
         and every member in group { shape_in(@by_folder.items, member)?.loose == id }
@@ -158,11 +157,7 @@ pub fn Shapes.groups(self, folders: [read Entry]) -> List<List<read Entry>> {
     }
   }
 
-  for _, group in by_shape {
-    invariant every each in groups { are_among(each, folders) and @may_fold(each) }
-
-    groups.append(@set_copies_apart(group))
-  }
+  for _, group in by_shape { groups.append(@set_copies_apart(group)) }
 
   groups
 }

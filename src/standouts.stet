@@ -59,10 +59,6 @@ pub fn among_folders(groups: [List<read Entry>], shapes: Shapes) -> List<Cohort>
   crowds = crowds_by_group(groups, shapes)
   var cohorts = List<Cohort>()
   for at, group in groups {
-    invariant every cohort in cohorts {
-      any each in groups { cohort.is_from(each) }
-    }
-
     parts = group.group_by(folder => {
       family = some(names.pattern(folder.name))
       if crowds.has((at, family)) { family } else { none }
@@ -70,13 +66,7 @@ pub fn among_folders(groups: [List<read Entry>], shapes: Shapes) -> List<Cohort>
 
     prove every _, members in parts { members.size <= group.size and are_among(members, group) }
     for family, members in parts {
-      invariant every cohort in cohorts {
-        any each in groups { cohort.is_from(each) }
-      }
-
-      cohort = Cohort { members, crowd: crowds.get((at, family)) }
-      prove cohort.is_from(groups[at])
-      cohorts.push(cohort)
+      cohorts.push(Cohort { members, crowd: crowds.get((at, family)) })
     }
   }
 

@@ -107,7 +107,6 @@ proof fn one_more_shape(
     if now[i] is some(each) { after.explains(now, tree.folders[i], each, strictness) }
   } by {
     if now[i] is some(each) {
-      prove after.explains(known, tree.folders[i], each, strictness)
       listing_is_kept(known, at, shape, tree.folders[i].entries, strictness)
     }
   }
@@ -160,7 +159,6 @@ proof fn gists_pair_off(
 
   (our_gists, their_gists) =
     (gists_of(known, ours, strictness), gists_of(known, theirs, strictness))
-  permutation_size(our_gists, their_gists)
   if ours.last() is some(last) {
     rest = ours[..ours.size - 1]
     at = partner(our_gists, their_gists)
@@ -169,9 +167,6 @@ proof fn gists_pair_off(
       shapes_match(known, tree, last, theirs[at], strictness, levels)
     }
 
-    prove match_down_to(tree, last, theirs[at], strictness, levels)
-    prove gists_of(known, rest, strictness) == our_gists[..ours.size - 1]
-    prove gists_of(known, theirs.without(at), strictness) == their_gists.without(at)
     gists_pair_off(known, tree, rest, theirs.without(at), strictness, levels)
   }
 }
