@@ -40,32 +40,49 @@ and 270 MB, once the disk's cache had them.
 - **`f{01..16,18}.png`** is a range, and every name that it spells out exists. `+40 more` inside the
   braces counts names that there's no room to spell.
 - **`×119`** marks alike folders. They have the same names, kinds and link targets all the way down,
-  or the same once numbers are ignored if it says "but for numbers". The lines below show one of them.
+  once numbers are ignored. If the note says just "alike", their numbers match too. The lines below
+  show one of them.
 - **`…`** starts a line for the rest of a folder.
 - **`[! …]`** marks a loop, a locked folder, an unreadable entry, an odd one out, a gap in a range, a
   broken link or a special file. Those without a line of their own are counted, with the path of one.
 - Braces, backslashes, control characters and bytes that aren't UTF-8 are escaped in names.
 
 ## How sure it is
+The proofs start from the tree that the scan returns. That it's what's on the disk is only tested.
+
 Proved:
-- The code that prints the outline prints no more lines than the budget that it's given. That relies
-  on no line containing a newline, which is checked on every run.
-- However the lines are spent, each counts at least one entry, and the counts add up to the number of
-  entries that were scanned. That folding kept every entry is checked on every run.
-- The spans of a range have only numbers that they were given, with the same padding, and as many.
-- Two folder listings get the same identity only if they're equal. No hash stands in for one.
-- The scan changes no file.
+- **The budget.** The printed text has no more lines than the budget, which is the one from `-n` if
+  that's given. Taking it from the terminal's size is only tested.
+- **The counts.** The numbers at the start of the printed lines add up to the entries that were
+  scanned, at any width. That each line has its own right share is only tested.
+- **Names can't break a line.** Whatever the files are called or links point at, the printed text has
+  none of ASCII's control codes, apart from the newline that ends each line.
+- **Ranges.** Each whole name in a range is that of an entry in the folder that it was folded from,
+  and the range has as many names as its row has entries. Its label is written from just those numbers.
+- **Alike folders.** Any two in a `×` row were read in full, and their entries pair off by name, kind
+  and link target all the way down, once numbers are ignored. Unless their note is written as "alike but
+  for numbers", the numbers match too. That such folders do get folded is only tested.
+- **Looking.** The scan changes no file, and working out where a link leads always ends.
+
+For ranges and alike folders the proofs stop at a row's label and note. Putting those on the right line,
+under the right folder, and cutting them to a width are only tested. So are the names listed for alike
+folders that aren't a range, and that an escaped name reads back as the real one.
+
+Checked on every run, which stops with an error sooner than print a wrong page:
+- Folding kept the number of entries, and each line counts at least one. The proof of the counts relies
+  on this.
+- No line has one of the other characters that can steer a terminal, such as a change of direction.
+- The program only reads, and only inside the folder that it's given or the current one.
 
 Only tested:
-- That the scan sees what's on the disk, and that the options and the terminal's size set the budget.
-- That each line has the right count, and is printed with it.
-- Splitting names into numbers, and writing the ranges out.
-- Building the listings that are compared, and grouping the folders by them.
-- Finding oddities, choosing what to show, and cutting lines to a width.
+- Finding loops, locked folders, odd ones out and other oddities, and telling of each on every page.
+- That the scan follows no link, and doesn't enter a folder that's mounted inside itself.
+- Sizes, the other notes, choosing what to show, and that the program finishes without an error.
 
-The tests read generated outlines back and compare them with a plain model, fail each call to a
-simulated disk, and compare totals with `find` and links with the kernel. When they're run as root,
-locked folders are only tried on the simulated disk. A folder that's mounted inside itself always is.
+The tests read generated outlines back, and compare each line's names, count, size and warnings with a
+plain model. Those trees have every kind of entry and awkward names, and are also cut to a width. Other
+tests fail each call to a simulated disk, compare totals with `find` and links with the kernel, and try
+real locked folders, even as root. A folder that's mounted inside itself is only tried in simulation.
 
 ## Limits
 - A link that leaves the folder is shown but not checked, unless it points at a folder above the top.
