@@ -60,8 +60,8 @@ Proved:
 - **Ranges.** Each whole name in a range is that of an entry in the folder that it was folded from,
   and the range has as many names as its row has entries. Its label is written from just those numbers.
 - **Alike folders.** Any two in a `×` row were read in full, and their entries pair off by name, kind
-  and link target all the way down, once numbers are ignored. Unless their note is written as "alike but
-  for numbers", the numbers match too. That such folders do get folded is only tested.
+  and link target all the way down, once numbers are ignored. The note that's written for them only says
+  just "alike" if the numbers match too. That such folders do get folded is only tested.
 - **Looking.** The scan changes no file, and working out where a link leads always ends.
 
 For ranges and alike folders the proofs stop at a row's label and note. Putting those on the right line,
