@@ -17,3 +17,7 @@ expect difference(["a/d/l -> /x", "b/d/l -> /y"]) == "a link in d/ leads elsewhe
 test "a difference further down comes with its path" {
   expect difference(["a/s1/x", "a/s2/in/", "b/s3/in/7.raw", "b/s4/x"]) == "lacks s2/in/#.raw"
 }
+
+test "the folder that lost a file is named, even if that makes it match its neighbor" {
+  expect difference(["a/s1/y", "a/s2/y", "b/s1/x", "b/s1/y", "b/s2/y"]) == "lacks s1/x"
+}
