@@ -21,3 +21,29 @@ test "a difference further down comes with its path" {
 test "the folder that lost a file is named, even if that makes it match its neighbor" {
   expect difference(["a/s1/y", "a/s2/y", "b/s1/x", "b/s1/y", "b/s2/y"]) == "lacks s1/x"
 }
+
+// Reads one base-4 digit for each of s1 to s3, which is absent, is empty, or holds x or y.
+fn subfolders(top: Str, choices: Int) -> List<Text> {
+  var paths: List<Text> = ["{top}/"]
+  for at in 0..3 {
+    choice = choices / 4.pow(at) % 4
+    if choice > 0 { paths.push("{top}/s{at + 1}/") }
+    if choice > 1 {
+      paths.push("{top}/s{at + 1}/{if choice == 2 { "x" } else { "y" }}")
+    }
+  }
+
+  paths
+}
+
+test "what's said to be added or lacking is so, beside the other's folder of that name" {
+  for choices in 0..64 * 64 {
+    paths = subfolders("a", choices / 64) + subfolders("b", choices % 64)
+    for phrase in difference(paths).split_text(", ") {
+      (verb, some(path)) = phrase.cut(' ') else panic("a phrase has several words")
+      (folder, some("x" | "y")) = path.cut('/') else continue
+      expect paths.has("a/{folder}/") and paths.has("a/{path}") == (verb == "adds")
+      if paths.has("b/{folder}/") { expect paths.has("b/{path}") == (verb == "lacks") }
+    }
+  }
+}
