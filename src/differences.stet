@@ -17,11 +17,8 @@ pub fn describe(survey: Survey, odd: Entry, usual: Entry) -> Text {
     found = name_differences(path, ours, theirs)
     if not found.is_empty() { return abridged(found) }
 
-    inner = unmatched_folders(survey, ours, theirs).first()
+    (inner, counterpart) = unlike_subfolders(survey, ours, theirs)
       else return "a link {if path.is_empty() { "" } else { "in {path} " }}leads elsewhere"
-    counterpart = unmatched_folders(survey, theirs, ours)
-        .first_where(folder => names.pattern(folder.name) == names.pattern(inner.name))
-      else panic("both have as many folders of each pattern")
     path.add(labels.of_entry(inner))
     ours = entries_of(survey, inner)
     theirs = entries_of(survey, counterpart)
@@ -81,20 +78,38 @@ fn abridged(found: [Text]) -> Text {
   if others > 0 { "{named}, {others.with_noun("other difference")}" } else { named }
 }
 
-// Returns our folders that are left once each of theirs has been paired with a like one of ours.
-fn unmatched_folders(survey: Survey, ours: [Entry], theirs: [Entry]) -> List<read Entry> {
-  from ours
+// Returns the first of our folders that's unlike its counterpart, and that counterpart. Both sides
+// have to have as many folders of each pattern.
+fn unlike_subfolders(survey: Survey, ours: [Entry], theirs: [Entry]) -> (read Entry, read Entry)? {
+  from ours, theirs
 
-  var spare = Map<(Text, Int), Int>(), unmatched = List<read Entry>()
-  for entry in theirs {
-    spare.increment((names.pattern(entry.name), loose_shape(survey, entry) else continue))
+  counterparts = lined_up(theirs, ours)
+  for at, folder in lined_up(ours, theirs) {
+    if loose_shape(survey, folder) != loose_shape(survey, counterparts[at]) {
+      return (folder, counterparts[at])
+    }
   }
 
-  for entry in ours {
-    edit left =
-      spare.get_or_insert((names.pattern(entry.name), loose_shape(survey, entry) else continue), 0)
-    if left == 0 { unmatched.push(entry) } else { left -= 1 }
+  none
+}
+
+// Orders the folders among `entries` so that each faces its counterpart among `others`. That's the
+// one with its name, or else the one that's in the same place among the rest of its pattern.
+fn lined_up(entries: [Entry], others: [Entry]) -> List<read Entry> {
+  from entries
+
+  var other_names = Set<Text>(), folders = List<read Entry>()
+  for entry in others {
+    if entry.kind is :folder(_) { _ = other_names.add(entry.name) }
   }
 
-  unmatched
+  for entry in entries {
+    if entry.kind is :folder(_) { folders.push(entry) }
+  }
+
+  folders.sort_by(
+    folder => (names.pattern(folder.name), other_names.has(folder.name), names.order(folder.name))
+  )
+
+  folders
 }

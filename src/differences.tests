@@ -15,11 +15,12 @@ expect difference(["a/f1", "b/f2"]) == "numbered differently"
 expect difference(["a/d/l -> /x", "b/d/l -> /y"]) == "a link in d/ leads elsewhere"
 
 test "a difference further down comes with its path" {
-  expect difference(["a/s1/x", "a/s2/in/", "b/s3/in/7.raw", "b/s4/x"]) == "lacks s2/in/#.raw"
+  expect difference(["a/s1/x", "a/s2/in/", "b/s3/x", "b/s4/in/7.raw"]) == "lacks s2/in/#.raw"
 }
 
 test "the folder that lost a file is named, even if that makes it match its neighbor" {
   expect difference(["a/s1/y", "a/s2/y", "b/s1/x", "b/s1/y", "b/s2/y"]) == "lacks s1/x"
+  expect difference(["a/s9/y", "a/s10/y", "b/s1/x", "b/s1/y", "b/s2/y"]) == "lacks s9/x"
 }
 
 // Reads one base-4 digit for each of s1 to s3, which is absent, is empty, or holds x or y.
