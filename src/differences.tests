@@ -48,3 +48,8 @@ test "what's said to be added or lacking is so, beside the other's folder of tha
     }
   }
 }
+
+test "a link that's broken in just one folder isn't said to be both added and lacking" {
+  expect difference(["a/last -> none", "a/log", "b/last -> log", "b/log"])
+    == "adds last (broken link), lacks last (link)"
+}
