@@ -53,3 +53,16 @@ test "a link that's broken in just one folder isn't said to be both added and la
   expect difference(["a/last -> none", "a/log", "b/last -> log", "b/log"])
     == "adds last (broken link), lacks last (link)"
 }
+
+test "a change from any kind of entry to any other says which is which" {
+  kinds: List<Text> = ["x", "x/", "x|", "x -> y", "x -> none", "x -> ."]
+  (ours, theirs) = (each(kinds), each(kinds))
+  if ours == theirs { return }
+  [added, lacking] = difference(["a/y", "b/y", "a/{ours}", "b/{theirs}"])
+      .split_text(", ")
+      .list()[..]
+    else panic("one is added and one is lacking")
+
+  expect added.starts_with("adds x") and lacking.starts_with("lacks x")
+  expect added.trim_prefix("adds ") != lacking.trim_prefix("lacks ")
+}
