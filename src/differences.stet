@@ -49,8 +49,13 @@ fn name_differences(path: Str, ours: [Entry], theirs: [Entry]) -> List<Text> {
   }
 
   var found = List<Text>()
-  for _, counts in families {
-    if counts.ours != counts.theirs { found.push(phrase(path, counts)) }
+  for (class, pattern), counts in families {
+    if counts.ours == counts.theirs { continue }
+
+    // Only a folder's label shows its class.
+    is_ambiguous = class is not :folder
+      and Class.all.count(each => each is not :folder and families.has((each, pattern))) > 1
+    found.push(phrase(path, counts, if is_ambiguous { " ({class.singular})" } else { "" }))
   }
 
   found
@@ -58,13 +63,13 @@ fn name_differences(path: Str, ours: [Entry], theirs: [Entry]) -> List<Text> {
 
 fn family(entry: Entry) -> (Class, Text) { (entry.class(), names.pattern(entry.name)) }
 
-fn phrase(path: Str, counts: Counts) -> Text {
-  claim if is_plain(path) { is_plain(result) }
+fn phrase(path: Str, counts: Counts, remark: Str) -> Text {
+  claim if is_plain(path) and is_plain(remark) { is_plain(result) }
 
-  pattern = path + labels.of_pattern(counts.example)
+  pattern = path + labels.of_pattern(counts.example) + remark
   if counts.ours == 0 { return "lacks {pattern}" }
   if counts.ours == 1 and counts.theirs == 0 {
-    return "adds {path}{labels.of_entry(counts.example)}"
+    return "adds {path}{labels.of_entry(counts.example)}{remark}"
   }
 
   "has {counts.ours.with_commas()} of {pattern} and not {counts.theirs.with_commas()}"
