@@ -62,3 +62,9 @@ done
 code=0
 "$PROGRAM" top > /dev/full 2> out || code=$?
 [ "$code" = 3 ] || fail "lost output: exited with $code"
+
+mkdir -p disk/work
+ln -s disk data
+ln -s "$(pwd -P)/data/work" disk/work/back
+outline "$(pwd -P)/data/" 100
+expect_text 'back  [! loop]'
