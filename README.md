@@ -86,6 +86,8 @@ real locked folders, even as root. A folder that's mounted inside itself is only
 
 ## Limits
 - A link that leaves the folder is shown but not checked, unless it points at a folder above the top.
+  It's known to stay inside if it spells the top's real path, or the path that you gave. So if /data is
+  itself a link, `bigtree /data` checks links to /data/…, but `cd /data; bigtree` doesn't.
 - /proc shows as locked, since the runtime won't open it.
 - The scan isn't a snapshot. What's added, moved or removed meanwhile may be missed.
 - Extreme nesting is slow: 10,000 levels took 17 seconds.

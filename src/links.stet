@@ -12,17 +12,18 @@ type Place = inside(FolderId) | above(Int)
 // A link whose target is a folder that doesn't contain it.
 type Crossing { from: FolderId, at: Size, to: FolderId }
 
-// Sets the fate of every link. `location` is the top's absolute path, with no links in it.
-pub fn judge(edit tree: Tree, location: Str) {
+// Sets the fate of every link. `location` is the top's absolute path, with no links in it. `alias`
+// is another that's known to lead there, and may go through links.
+pub fn judge(edit tree: Tree, location: Str, alias: Str = "") {
   for edit folder in tree.folders { folder.entries.sort_by(entry => entry.name[..]) }
 
-  way_down = location.split('/').filter(name => not name.is_empty())
+  (way_down, other_way) = (names_in(location), names_in(alias))
   var crossings = List<Crossing>()
   for number in 0..tree.folders.size {
     from = FolderId.at(tree.folders, number)
     for at in 0..tree.folders[from].entries.size {
       :link(link) = tree.folders[from].entries[at].kind else continue
-      match resolve(tree, way_down, from, link.target) {
+      match resolve(tree, way_down, other_way, from, link.target) {
         :folder(:inside(to)) if not contains(tree, to, from) =>
           crossings.push(Crossing { from, at, to })
         :folder(_) | :endless => set_fate(edit tree, from, at, :loop)
@@ -36,6 +37,8 @@ pub fn judge(edit tree: Tree, location: Str) {
     set_fate(edit tree, crossing.from, crossing.at, :loop)
   }
 }
+
+fn names_in(path: Str) -> List<Str> { path.split('/').filter(name => name is not "" | ".") }
 
 fn set_fate(edit tree: Tree, folder: FolderId, at: Size, fate: Fate) {
   :link(link) = edit tree.folders[folder].entries[at].kind else panic("only a link has a fate")
@@ -69,7 +72,13 @@ fn on_cycles(tree: Tree, crossings: [Crossing]) -> List<Crossing> {
 // `unseen` means that the way leaves the tree, or goes through something that couldn't be read.
 type Destination = folder(Place) | not_folder | missing | endless | unseen
 
-fn resolve(tree: Tree, way_down: [Str], from: FolderId, target: Str) -> Destination {
+fn resolve(
+  tree: Tree,
+  way_down: [Str],
+  other_way: [Str],
+  from: FolderId,
+  target: Str,
+) -> Destination {
   // No arrangement of links can send it round in circles.
   claim terminates
 
@@ -87,7 +96,12 @@ fn resolve(tree: Tree, way_down: [Str], from: FolderId, target: Str) -> Destinat
 
     match place {
       :above(depth) if name == way_down[depth] => place = place_at(tree, way_down, depth + 1)
-      :above(_) => return :unseen
+      :above(depth) => {
+        if other_way.first_items(depth + 1) != way_down[..depth] + [name] { return :unseen }
+        left = after_names(pending, other_way[depth + 1..]) else return :unseen
+        pending.truncate(left)
+        place = :inside(tree.top())
+      }
       :inside(id) => {
         folder = tree.folders[id]
         entry = find(folder.entries, name)
@@ -112,6 +126,17 @@ fn resolve(tree: Tree, way_down: [Str], from: FolderId, target: Str) -> Destinat
   }
 
   :folder(place)
+}
+
+// If the next names to be followed are `expected`, returns how many are pending after them.
+fn after_names(pending: [Str], expected: [Str]) -> Size? {
+  var left = pending.size
+  for name in expected {
+    left = try pending[..left].find_last_where(each => each is not "" | ".")
+    if pending[left] != name { return none }
+  }
+
+  left
 }
 
 fn place_at(tree: Tree, way_down: [Str], depth: Int) -> Place {

@@ -12,7 +12,8 @@ type Ancestor { id: FolderId, metadata: Metadata }
 
 type Scan { tree: Tree, ancestors: List<Ancestor> }
 
-// Fails only if the top can't be read. Any trouble below it is recorded in the tree.
+// Fails only if the top can't be read. Any trouble below it is recorded in the tree. `name` is the
+// path as the user wrote it.
 pub fn read_tree(path: Path, name: Str) -> Tree {
   claim never uses files except [files.read]
 
@@ -26,8 +27,15 @@ pub fn read_tree(path: Path, name: Str) -> Tree {
   ancestor = Ancestor { id: tree.top(), metadata: file_details.metadata_of(top) }
   var scan = Scan { tree, ancestors: [ancestor] }
   file_trees.walk_in(top, entry => scan.visit(entry))
-  links.judge(edit scan.tree, location)
+  links.judge(edit scan.tree, location, absolute_name(name) else location)
   scan.tree
+}
+
+// Makes a path absolute, and keeps any links that it goes through.
+fn absolute_name(name: Str) -> Text? {
+  if name.starts_with("/") { return name }
+  :ok(working) = Disk.real_path(".") else return none
+  "{working}/{name}"
 }
 
 fn Scan.visit(edit self, entry: WalkEntry) -> WalkAction {
