@@ -115,6 +115,14 @@ test "a gap is flagged in a run that's nearly whole, but not in a sparse one" {
   expect not drawing(numbered(9, n => "f{2 * n}")).contains("[!")
 }
 
+test "a missing folder is a gap too, but one that's just on another row isn't" {
+  runs = numbered(30, n => "run{n}/log").filter(path => path != "run7/log")
+  expect drawing(runs).contains(`run{1..6,8..30}/ ×29  [! gap: skips 7]`)
+  expect drawing(runs, 1).contains(`[! 1 gap: run{1..6,8..30}/ ×29]`)
+  expect drawing(runs + ["run3/core"]).contains(`run{1..2,4..6,8..30}/ ×28  [! gap: skips 7]`)
+  expect not drawing(runs + ["run7/core"]).contains("gap")
+}
+
 test "folders that only hold one folder share a line, unless it's locked" {
   expect drawing(["a/b/c/x", "d/e/f/!"]) == """
     1  top/  [! in all: 1 locked folder]  (holds 6 folders and 1 file)
