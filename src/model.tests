@@ -7,6 +7,10 @@ import ./model_tree { Node, random_tree }
 import ./reader { Printed, Spelled }
 import ./rows { Survey }
 
+fn number_in(name: Str, prefix: Str, suffix: Str) -> Int? {
+  name.strip_prefix(prefix)?.strip_suffix(suffix)?.parse_digits(10)
+}
+
 // Returns the entries of `parent` that a label stands for, including those that it only counts.
 fn members_of(parent: Node, label: Spelled) -> List<Node> {
   // Every name that's spelled out is there.
@@ -20,8 +24,7 @@ fn members_of(parent: Node, label: Spelled) -> List<Node> {
     group
   } else {
     parent.children.filter(
-      child => child.kind == named[0].kind
-        and child.name.strip_prefix(prefix)?.strip_suffix(suffix)?.parse_digits(10) is not none
+      child => child.kind == named[0].kind and number_in(child.name, prefix, suffix) is not none
     )
   }
 
@@ -57,21 +60,32 @@ fn check_example(line: Printed, folder: Node) {
   expect if oddity == "gap" { path.has('\{') } else { node.has(oddity) }
 }
 
-// A range is flagged if it's nearly whole, unless it's already an odd one out.
-fn check_gap(line: Printed, members: [Node], prefix: Str, suffix: Str) {
+// A range is flagged if it's nearly whole and a name is missing, unless it's already an odd one
+// out.
+fn check_gap(line: Printed, parent: Node, members: [Node], prefix: Str, suffix: Str) {
   digits = members.map(member => member.name[prefix.size..member.name.size - suffix.size])
+  peers = if members[0].kind.is_folder {
+    parent.children.filter(child => child.kind.is_folder).map(child => child.name)
+  } else {
+    members.map(member => member.name)
+  }
+
   if line.alert.cut_text("gap: skips ").1 is some(rest) {
-    expect not digits.has(rest[..rest.bytes.skip(0, ascii_set("0123456789"))])
+    expect not peers.has(prefix + rest[..rest.bytes.skip(0, ascii_set("0123456789"))] + suffix)
   }
 
   // With mixed padding, there's no saying which numbers are missing.
   width = digits.map(each => each.size).min() else 0
   if digits.any(each => each != reader.number(each).zero_pad(width)) { return }
   numbers = digits.map(each => reader.number(each)).sorted()
-  skipped = numbers[numbers.size - 1] - numbers[0] + 1 - numbers.size
-  expect line.alert.contains("gap")
+  size = numbers[numbers.size - 1] - numbers[0] + 1
+  skipped = size - numbers.size
+  expect line.alert.contains("gap: skips")
     == (0 < skipped < numbers.size
       and numbers.size >= 5 * skipped * skipped
+      and List
+        .filled_by(size, at => (numbers[0] + at).zero_pad(width))
+        .any(number => not peers.has(prefix + number + suffix))
       and not members[0].is_odd_one_out)
 }
 
@@ -106,7 +120,10 @@ fn check_row(parent: Node, line: Printed, below: [Printed]) -> List<Node> {
   }
 
   if label.around is some((prefix, suffix)) {
-    if label.times is none { check_gap(line, members, prefix, suffix) }
+    // Alike folders that aren't a range are listed whole between the braces.
+    is_range =
+      members.size >= 3 and members.all(each => number_in(each.name, prefix, suffix) is not none)
+    if is_range { check_gap(line, parent, members, prefix, suffix) }
   } else if not example.target.is_empty() {
     expect reader.unescaped(line.note) == "(link to {example.target})"
   }
