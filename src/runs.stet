@@ -169,13 +169,9 @@ fn Span.is_continued_by(self, next: Numeral) -> Bool {
   next.value - 1 == @last and next.value.zero_pad(@width) == next.value.zero_pad(next.width)
 }
 
-// `count` numbers are skipped, and `first` is the first of them, as it would be written.
-pub data Gaps { count: Int, first: Text } where first.bytes.all(byte => byte.is_digit())
-
-// Returns none if the run skips nothing, or if its spans differ in padding and not in their
+// Counts the numbers between the spans. Returns none if two differ in padding and not in their
 // numbers.
-pub fn Run.gaps(self) -> Gaps? {
-  if @spans.size < 2 { return none }
+pub fn Run.skip_count(self) -> Int? {
   var count = 0
   for at in 1..@spans.size {
     skipped = @spans[at].first - @spans[at - 1].last - 1
@@ -183,7 +179,23 @@ pub fn Run.gaps(self) -> Gaps? {
     count += skipped
   }
 
-  Gaps { count, first: (@spans[0].last + 1).zero_pad(@spans[0].width) }
+  count
+}
+
+// `count` numbers are missing, and `first` is the first of them, as it would be written.
+pub data Gaps { count: Int, first: Text } where first.bytes.all(byte => byte.is_digit())
+
+// Finds the skipped names that aren't `elsewhere`. It tries each, so check `skip_count` first.
+pub fn Run.gaps(self, elsewhere: fn(Str) -> Bool) -> Gaps? {
+  var missing = List<Text>()
+  for at in 1..@spans.size {
+    for number in @spans[at - 1].last + 1..@spans[at].first {
+      numeral = number.zero_pad(@spans[at - 1].width)
+      if not elsewhere("{@prefix}{numeral}{@suffix}") { missing.push(numeral) }
+    }
+  }
+
+  Gaps { count: missing.size, first: try missing.first() }
 }
 
 spec fn Span.as_written(self) -> [u8] {

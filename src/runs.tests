@@ -45,8 +45,15 @@ test "a run spells out exactly its members" (numbers: List<(u8, u8)>) {
 expect covering(["a1", "a2", "a4"])?.label() == `a{1..2,4}`
 expect covering(["a1", "a2", "a3", "b"]) is none and covering(["1-1", "1-2", "1-3", "2-4"]) is none
 
-expect covering(["01", "02", "05", "07"])?.gaps() == Gaps { count: 3, first: "03" }
-expect covering(["1", "2", "3"])?.gaps() is none and covering(["1", "3", "02"])?.gaps() is none
+test "a run's gaps are the names that it skips, and that aren't elsewhere" {
+  run = try covering(["a01", "a02", "a05", "a07"])
+  expect run.skip_count() == 3 and run.gaps(_ => false) == Gaps { count: 3, first: "03" }
+  expect run.gaps(name => name == "a03") == Gaps { count: 2, first: "04" }
+  expect run.gaps(_ => true) is none
+}
+
+expect covering(["1", "2", "3"])?.skip_count() == 0
+expect covering(["1", "3", "02"])?.skip_count() is none
 
 test "what's before and after the number is escaped" {
   expect covering(["\t1\n}", "\t2\n}", "\t3\n}"])?.label() == `\x09{1..3}\x0a\}`

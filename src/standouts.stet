@@ -108,10 +108,24 @@ pub fn mark(edit rows: List<Row>) {
   claim only_marks_differ(rows, old rows)
 
   mark_types(edit rows)
+  mark_gaps(edit rows)
+}
+
+// A folder that's unlike the rest of its range is on another row, and isn't missing.
+fn mark_gaps(edit rows: List<Row>) {
+  claim only_marks_differ(rows, old rows)
+
+  var folder_names = Set<Text>()
+  for row in rows {
+    if row.example().kind is not :folder(_) { continue }
+    for folder in row.members { _ = folder_names.add(folder.name) }
+  }
+
   for edit row in rows {
-    :run(run) = row.form else continue
-    gaps = run.gaps() else continue
-    if are_few(gaps.count, row.members.size, run_crowd) { row.stand_out(:gaps(gaps)) }
+    :run(run) | :alike(_, some(run)) = row.form else continue
+    if not are_few(run.skip_count() else continue, row.members.size, run_crowd) { continue }
+    gaps = run.gaps(name => row.form is :alike(_, _) and folder_names.has(name)) else continue
+    row.stand_out(:gaps(gaps))
   }
 }
 
