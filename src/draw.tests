@@ -37,6 +37,12 @@ test "numbered entries fold into a range, but only with their own kind" {
     """
 }
 
+test "lines are in order of name, by each number in turn" {
+  paths: List<Text> = ["01-intro", "02-basics", "03-advanced", "v1.9", "v1.10", "v2.0"]
+  expect drawing(paths.reversed()).lines()[1..].map(line => line.cut_text("─ ").1 else "").join(" ")
+    == paths.join(" ")
+}
+
 test "alike folders are shown as one example, and their line counts the others" {
   paths = [1, 2, 3, 5].flat_map(n => ["run{n}/run{n}.log = 10", "run{n}/notes"])
   expect drawing(paths) == """
