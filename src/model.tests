@@ -134,9 +134,18 @@ fn check_row(parent: Node, line: Printed, below: [Printed]) -> List<Node> {
   members
 }
 
-// Checks that the lines below a folder's have each of its entries once.
+// Reads a name from the left, as characters and whole numbers. A number comes before any character.
+fn place_of(name: Str) -> List<(Int, Int)> {
+  name.bytes.chunks_by(byte => byte.is_digit()).flat_map(part => if part[0].is_digit() {
+    List.filled(1, (0, reader.number(part.utf8_lossy())))
+  } else {
+    part.map(byte => (Int(byte), 0))
+  })
+}
+
+// Checks that the lines below a folder's have each of its entries once, and are in order of name.
 fn check_folder(folder: Node, lines: [Printed]) {
-  var left = copy folder.children, at = 0
+  var left = copy folder.children, at = 0, places = List<List<(Int, Int)>>()
   while at < lines.size {
     line = lines[at]
     end = at
@@ -156,6 +165,17 @@ fn check_folder(folder: Node, lines: [Printed]) {
     members = check_row(folder, line, lines[at + 1..end])
     expect members.all(member => left.has(member))
     left.retain(child => not members.has(child))
+
+    // Alike folders go by the least of their names, and a range of files by the first that it
+    // spells.
+    first = if members[0].kind.is_folder {
+      members.map(member => place_of(member.name)).sorted()[0]
+    } else {
+      place_of(reader.spelled(line.label).names[0])
+    }
+
+    places.push(first)
+    expect places.is_sorted()
     at = end
   }
 
