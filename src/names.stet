@@ -45,8 +45,24 @@ pub fn pattern(name: Str, blank: Char = '\u{0}') -> Text {
   text
 }
 
-// A key that sorts a2 before a10.
-pub fn order(name: Str) -> (Text, Int, Text) { (pattern(name), name.size, name) }
+// A key that compares names from the left, and each number by its value, so a2 is before a10.
+pub fn order(name: Str) -> (List<u8>, Int, Text) {
+  var key = List<u8>()
+  for part in name.bytes.chunks_by(byte => byte.is_digit()) {
+    if part[0].is_digit() {
+      // A number goes before any character, and a short one before a long one. Linux's paths are
+      // under 4,096 bytes, so its length fits.
+      digits = part[part.skip(0, "0")..]
+      key.push(0)
+      key.put_be16(u16(digits.size))
+      key.extend(digits)
+    } else {
+      key.extend(part)
+    }
+  }
+
+  (key, name.size, name)
+}
 
 // Returns the type of a file, such as ".jpg", or "" if its name doesn't give one. A number, as in
 // log.1, isn't a type.
@@ -87,6 +103,7 @@ pub fn escaped(name: Str) -> Text {
 expect pattern("a1.txt") == pattern("a200.txt")
 expect pattern("a1.txt") != pattern("a.txt") and pattern("a1.txt") != pattern("a#.txt")
 expect order("a2") < order("a10") and order("a10") < order("b1")
+expect order("1-z") < order("02-a") and order("9".repeat(30)) < order("1".repeat(31))
 expect extension("a.tar.GZ") == ".gz" and extension(each("a", ".profile", "log.1", "a.")) == ""
 expect escaped("café 1.txt") == "café 1.txt"
 expect escaped(`a{1..9}\`) == `a\{1..9\}\\`
