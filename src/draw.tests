@@ -172,6 +172,14 @@ test "a folder's name can't pass for a range" {
   expect drawing(["1..9/", "x/"]).contains(`{1\.\.9,x}/ ×2`)
 }
 
+test "a name can't pass for the rest of a folder, or for several names among them" {
+  expect drawing(["… a and 5 more"]).ends_with(`└─ \… a and 5 more`)
+  expect drawing(["Smith, John", "y and 9 more"], 2)
+    .ends_with(`└─ … Smith\, John, y and 9\x20more  (2 files)`)
+  expect drawing(numbered(5, n => "a, {2 * n}") + ["b"], 2)
+    .ends_with(`└─ … a\, {2,4, +2 more, 10}, b  (6 files)`)
+}
+
 // Each of these puts the text @ in one of the places where the outline quotes the disk.
 fn quoting_trees() -> List<List<Text>> {
   runs = numbered(4, n => "run{n}/log")
