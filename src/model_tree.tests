@@ -130,6 +130,9 @@ const templates: List<Text> = [
   `#\x0a`,
   "#..9",
   "a,#",
+  "a, #",
+  "… #",
+  "x and # more",
   " #  ",
   "日本#é",
   "{"long".repeat(12)}#",

@@ -106,11 +106,12 @@ pub fn lumped(label: Str) -> (List<Text>, Int) {
     rest = named.trim_suffix(" and")
   }
 
-  var labels = List<Text>(), is_in_braces = false
+  var labels = List<Text>(), is_unfinished = false
   for piece in rest.split_text(", ") {
-    if is_in_braces { labels[labels.size - 1].add(", {piece}") } else { labels.push(piece) }
+    if is_unfinished { labels[labels.size - 1].add(", {piece}") } else { labels.push(piece) }
     last = labels[labels.size - 1]
-    is_in_braces = split_unescaped(last, '{').size > split_unescaped(last, '}').size
+    is_unfinished = split_unescaped(last, '{').size > split_unescaped(last, '}').size
+      or last.replace(`\\`, "").ends_with(`\`)
   }
 
   (labels, more)
