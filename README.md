@@ -45,7 +45,8 @@ and 270 MB, once the disk's cache had them.
 - **`…`** starts a line for the rest of a folder.
 - **`[! …]`** marks a loop, a locked folder, an unreadable entry, an odd one out, a gap in a range, a
   broken link or a special file. Those without a line of their own are counted, with the path of one.
-- Braces, backslashes, control characters and bytes that aren't UTF-8 are escaped in names.
+- Braces, backslashes, `…`, control characters and bytes that aren't UTF-8 are escaped in names. In a
+  list, so is whatever could make one name read as several, as in `Smith\, John`.
 
 ## How sure it is
 The proofs start from the tree that the scan returns. That it's what's on the disk is only tested.

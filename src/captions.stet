@@ -64,7 +64,7 @@ fn preview(subject: Subject) -> Text {
 
   var shown = "", unnamed = subject.rows.sum(ranked => ranked.row.members.size)
   for _, ranked in reverse subject.rows {
-    longer = "{shown}{if shown.is_empty() { "" } else { ", " }}{labels.of_row(ranked.row)}"
+    longer = "{shown}{if shown.is_empty() { "" } else { ", " }}{labels.in_list(ranked.row)}"
     if unicode.display_width(longer) > preview_columns { break }
     shown = longer
     unnamed -= ranked.row.members.size

@@ -20,6 +20,24 @@ pub fn of_row(row: Row) -> Text {
   }
 }
 
+// Writes a row for a list such as "a, b and 3 more", so that no name in it can pass for several.
+pub fn in_list(row: Row) -> Text {
+  claim is_plain(result)
+
+  var text = "", is_in_braces = false, is_escaped = false
+  for char in of_row(row).chars {
+    if char == ' ' and not is_in_braces and text.strip_suffix(",") is some(start) {
+      text = start + `\,`
+    }
+
+    if char is '{' | '}' and not is_escaped { is_in_braces = char == '{' }
+    is_escaped = char == '\\' and not is_escaped
+    text.push_char(char)
+  }
+
+  if text.strip_suffix(" more") is some(start) { start + `\x20more` } else { text }
+}
+
 // Writes each number in the name as #.
 pub fn of_pattern(entry: Entry) -> Text {
   claim is_plain(result)

@@ -81,14 +81,14 @@ pub spec fn are_plain(texts: [Text]) -> Bool {
   every text in texts { is_plain(text.bytes) }
 }
 
-// Escapes whatever could break a line, steer a terminal, or pass for a range or for the two spaces
-// that end a name in the outline.
+// Escapes whatever could break a line, steer a terminal, or pass for a range, for something that's
+// left out or for the two spaces that end a name in the outline.
 pub fn escaped(name: Str) -> Text {
   claim is_plain(result)
 
   var text = ""
   for char in name.chars {
-    if char is '\\' | '{' | '}' {
+    if char is '\\' | '{' | '}' | '…' {
       text.add("\\{char}")
     } else if char.is_unsafe_to_print() or (char == ' ' and text.ends_with(" ")) {
       for byte in system.raw_name_bytes("{char}") { text.add("\\x{Int(byte).hex(2)}") }
