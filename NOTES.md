@@ -8,6 +8,16 @@
 - **Is the top folder an entry?** We count it, so the total is the number of paths that `find` prints.
 - **What if the page is narrower than a count?** We print the counts whole and nothing else, since
   they have to add up. Only then is a line wider than was asked for.
+- **Should the digit in an extension count as a number?** It does, so if folders otherwise differ only
+  in their numbers, one with `s4.mp4` folds in with those that have `s1.mp3`, `s2.mp3` and so on. Keeping
+  such digits would show it as odd, but would stop `film.r00` from matching `film.r01`.
+- **Should "but for numbers" survive a narrow page?** It's in the note, so a cut or lumped line has a
+  bare `×119`, and the example's file names may be taken for everyone's. A mark such as `×119~` would last.
+- **Should a warning take a second line sooner than be cut?** It's cut, so in 80 columns the top line
+  may only have room for its first three or four kinds of oddity.
+- **May the program look outside the folder to judge a link?** It doesn't, so it misses a loop that
+  goes out and comes back, as after `cd /data` where /data is a link. Even checking the shell's name for
+  the working folder would mean adding `$PWD` to what it may read.
 
 ## Rules that must always hold
 1. The outline never has more lines than I asked for, whatever the files are called.
@@ -35,7 +45,10 @@
   a lower number with other padding, as in `f{1..24,26..50,007}`, isn't flagged.
 - A row's interest is its share of the entries, of the bytes, of each kind of oddity, and of the tree's
   branching, divided by its depth. The most interesting row gets the next line.
-- Lines are in order of name, with a2 before a10. A folder that holds only a folder shares its line.
+- An odd folder's warning compares each subfolder with the usual one's of that name, or else with the one
+  in the same place among those named like it. If a name is there as another kind, it gives both kinds.
+- Lines are in order of name, read from the left, with a2 before a10 and a number before any other
+  character. A folder that holds only a folder shares its line.
 - "Files" in a folder's note means everything but folders.
 - Bytes are the lengths of regular files, in powers of 1,000. A hard-linked file counts once per name.
 - Hidden files are included, and other mounted disks are entered. Only the top may be named by a link.

@@ -31,8 +31,8 @@ Build it with `stet release -o out/bigtree`.
     out/bigtree -n 30 -w 100 /usr   # each of at most 100 columns, though a count is never cut
 
 It exits with 0 if it printed an outline, whatever was in it, with 2 for a wrong option or a top
-folder that can't be read, and with 3 if the output was lost. A million entries took about 4 seconds
-and 270 MB, once the disk's cache had them.
+folder that can't be read, and with 3 if the output was lost, or 141 if its pipe was closed. A million
+entries took about 4 seconds and 270 MB, once the disk's cache had them.
 
 ## Reading it
 - **The first column** is how many entries the line stands for, apart from those on the lines below
@@ -78,7 +78,8 @@ Checked on every run, which stops with an error sooner than print a wrong page:
 Only tested:
 - Finding loops, locked folders, odd ones out and other oddities, and telling of each on every page.
 - That the scan follows no link, and doesn't enter a folder that's mounted inside itself.
-- Sizes, the other notes, choosing what to show, and that the program finishes without an error.
+- Sizes, the other notes, why a folder is odd, choosing what to show and its order, and that the program
+  finishes without an error.
 
 The tests read generated outlines back, and compare each line's names, count, size and warnings with a
 plain model. Those trees have every kind of entry and awkward names, and are also cut to a width. Other
@@ -91,4 +92,7 @@ real locked folders, even as root. A folder that's mounted inside itself is only
   itself a link, `bigtree /data` checks links to /data/…, but `cd /data; bigtree` doesn't.
 - /proc shows as locked, since the runtime won't open it.
 - The scan isn't a snapshot. What's added, moved or removed meanwhile may be missed.
-- Extreme nesting is slow: 10,000 levels took 17 seconds.
+- Extreme nesting is slow: 10,000 levels took about 20 seconds, nearly all in the runtime's check of
+  what the program may read.
+- A name that's made to look like a warning, such as ` [! loop]` with its leading space, can pass for one
+  on its own line. The top line doesn't count it.
