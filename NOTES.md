@@ -1,13 +1,6 @@
 # Notes
 
 ## Open questions about the spec
-- **Do names count as structure?** We say yes, apart from the numbers in them, so that
-  `sub-01/sub-01.log` and `sub-02/sub-02.log` can fold. The line then says "alike but for numbers".
-  Sizes, times, owners and the bytes in files never count.
-- **Does "largest" mean entries or bytes?** We weigh both equally.
-- **Is the top folder an entry?** We count it, so the total is the number of paths that `find` prints.
-- **What if the page is narrower than a count?** We print the counts whole and nothing else, since
-  they have to add up. Only then is a line wider than was asked for.
 - **Should the digit in an extension count as a number?** It does, so if folders otherwise differ only
   in their numbers, one with `s4.mp4` folds in with those that have `s1.mp3`, `s2.mp3` and so on. Keeping
   such digits would show it as odd, but would stop `film.r00` from matching `film.r01`.
@@ -15,9 +8,6 @@
   bare `×119`, and the example's file names may be taken for everyone's. A mark such as `×119~` would last.
 - **Should a warning take a second line sooner than be cut?** It's cut, so in 80 columns the top line
   may only have room for its first three or four kinds of oddity.
-- **May the program look outside the folder to judge a link?** It doesn't, so it misses a loop that
-  goes out and comes back, as after `cd /data` where /data is a link. Even checking the shell's name for
-  the working folder would mean adding `$PWD` to what it may read.
 
 ## Rules that must always hold
 1. The outline never has more lines than I asked for, whatever the files are called.
@@ -28,8 +18,16 @@
 5. However small the page is, it tells me of each loop, locked folder and odd one out, if only by
    counting it. Only a line that's cut to a width may lose the end of its warning.
 6. Looking changes nothing, follows no link, and can't be sent round in circles.
+7. The program doesn't look outside the folder, even to judge a link. So it misses a loop that goes out
+   and comes back.
+8. A line's count is never cut. On a page that's narrower than a count, the counts are printed whole,
+   with nothing else. Only then is a line wider than I asked for.
 
 ## Other rules
+- Names count as structure, apart from the numbers in them, so `sub-01/sub-01.log` and
+  `sub-02/sub-02.log` can fold. Sizes, times, owners and the bytes in files never count.
+- In what's "largest", entries and bytes weigh equally.
+- The top folder is an entry, so the total is the number of paths that `find` prints.
 - A range needs three names of one kind that differ in just one number. If names have several numbers,
   the one that folds the most varies. A number above 2^63 - 1 isn't folded.
 - Two folders are enough to be alike. If over half of a group are exact copies, the rest are shown apart.
