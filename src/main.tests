@@ -36,3 +36,28 @@ test "a folder that can't be read is an error" with scenarios {
       == CommandResult { exit_code: 2, stderr: "bigtree: \"x\": no such file or folder\n" }
   })
 }
+
+// Checks all that a command prints, on a disk that has these empty files.
+fn check_command(arguments: Str, paths: [Text], outline: Str) {
+  scenarios.run(main, autostart: false, () => {
+    for path in paths { write_file(path, "") }
+    expect run_command(arguments) == CommandResult { stdout: "{outline}\n" }
+  })
+}
+
+test "the top line's warning is shortened sooner than cut" with scenarios {
+  paths =
+    List.filled_by(30, at => if at == 16 { "d/x.exe" } else { "d/f{(at + 1).zero_pad(2)}.txt" })
+  (width, alert) = each((40, "1 odd one out, 1 gap"), (30, "1 odd, 1 gap"))
+  check_command("-n 1 -w {width} d", paths, "31  d/  [! {alert}]")
+}
+
+test "an odd folder keeps its reason on a narrow page" with scenarios {
+  paths = List.filled_by(5, at => "s/sub{at + 1}/scan.dcm")
+    + List.filled_by(4, at => "s/sub{at + 1}/consent.pdf")
+  check_command("-n 3 -w 66 s", paths, """
+     1  s/  [! in all: 1 odd one out]  (holds 5 folders and 9 files)
+    12  ├─ sub\{1..4}/ ×4  (alike, each holds 2 files)
+     2  └─ sub5/  [! odd one out: lacks consent.pdf]
+    """)
+}
