@@ -1,4 +1,6 @@
 import ./helpers { tree_of }
+import ./reader
+import ./tree { Tree }
 
 fn drawing(paths: [Text], budget: Budget = 100, width: Width? = none) -> Text {
   outline_text(Survey(tree_of(paths)), budget, width).trim_suffix("\n")
@@ -149,6 +151,73 @@ test "a closed folder's line names the usual type of file in it" {
 test "a narrow page gives up notes and names before alerts" {
   expect drawing(["{"long".repeat(10)} -> ."], width: 30).lines()[1]
     == "1  └─ longlonglongl…  [! loop]"
+}
+
+// Makes a tree with this many of each kind of oddity, in the order of `reader.oddities`. Its size
+// is as wide as any.
+fn with_oddities(counts: [Int]) -> List<Text> {
+  samples: List<List<Text>> = [
+    ["back -> ."],
+    ["locked/!"],
+    ["unreadable?"],
+    ["a/", "b/", "c/", "odd/x"],
+    ["f1", "f2", "f4", "f5", "f6"],
+    ["broken -> none"],
+    ["pipe|"],
+  ]
+  var paths: List<Text> = ["big = 999900000000"]
+  for kind, sample in samples {
+    for n in 0..counts[kind] { paths.append(sample.map(path => "k{kind}/{n}/{path}")) }
+  }
+
+  paths
+}
+
+fn check_top_line(counts: [Int], widths: [Width]) {
+  survey = Survey(Tree { ..tree_of(with_oddities(counts)), name: "/media/{"long".repeat(20)}" })
+  for budget in [1, 5] {
+    for width in widths {
+      line = outline_text(survey, budget, width).lines()[0]
+      alert = line.cut_text("  [! ").1?.cut(']') else panic("there's no warning")
+      told =
+        alert.0.trim_prefix("in all: ").cut(':').0.cut_text(", as at ").0.split_text(", ").list()
+      expect alert.1 is not none and unicode.display_width(line) <= width
+      for (kind, count) in [
+        (" loop", counts[0]),
+        (" locked", counts[1]),
+        (" odd", counts[3]),
+        (" ", counts.sum()),
+      ] {
+        expect told.filter(each => each.contains(kind)).sum(each => reader.number(each.cut(' ').0))
+          == count
+      }
+    }
+  }
+}
+
+test "in 80 columns or more, the top line counts every oddity" (picks: [u8; 7], extra: u8) {
+  counts = picks.map(pick => [1, 0, 2, 12][pick % 4])
+  if counts.sum() > 0 { check_top_line(counts, [80, 80 + Int(extra)]) }
+}
+
+test "it does so with 9,999 oddities, whose counts are as wide as they can be" {
+  check_top_line([2000, 2000, 1000, 1000, 1000, 1000, 1999], [80])
+}
+
+test "a warning is shortened a step at a time, and the top's name gives way last" {
+  (width, line) = each(
+    (
+      110,
+      "top/  [! 1 loop, 1 locked folder, 1 unreadable entry, 2 odd ones out, 4 gaps, 2 special files]",
+    ),
+    (90, "top/  [! 1 loop, 1 locked, 1 unreadable, 2 odd, 4 gaps, 2 special]"),
+    (56, "top/  [! 1 loop, 1 locked, 2 odd, 7 other]"),
+    (55, "to…  [! 1 loop, 1 locked, 2 odd, 7 other]"),
+    (53, "…  [! 1 loop, 1 locked, 2 odd, 7 other]"),
+    (52, "…  [! 1 loop, 1 locked, 2 odd, 7 othe…"),
+  )
+  expect drawing(with_oddities([1, 1, 1, 2, 4, 0, 2]), 2, width).lines()[0]
+    == " 1            {line}"
 }
 
 test "a number is never cut in two" {

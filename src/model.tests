@@ -2,6 +2,7 @@
 import printf
 import unicode
 import ./draw
+import ./model_alerts
 import ./model_oddities { judged }
 import ./model_tree { Node, random_tree }
 import ./reader { Printed, Spelled }
@@ -268,15 +269,36 @@ fn check_cut(top: Node, budget: Int, width: Int) {
     expect unicode.display_width(line) <= max(width, count_columns)
     expect line == whole[at] or unicode.display_width(whole[at]) > width
 
-    // No number is cut in two, and no range is cut short.
-    expect numbers_in(line).all(number => numbers_in(whole[at]).has(number))
+    // No number is cut in two, and no range is cut short. The only new one is the sum of "other".
+    wordings = model_alerts.wordings(printed[at].alert)
+    known = numbers_in("{whole[at]} {wordings.join(" ")}")
+    expect numbers_in(line).all(number => known.has(number))
 
-    // A warning only gives way if it needs over two thirds of the room after the branches.
     room = width - top_starts - 3 * printed[at].depth
-    if 3 * (2 + unicode.display_width(printed[at].alert)) <= 2 * room {
-      expect line.contains(printed[at].alert)
-    }
+    if not wordings.is_empty() { check_alert(line, printed[at], wordings, room) }
   }
+}
+
+// Checks how a line with a warning shares out the `room` after its branches.
+fn check_alert(line: Str, whole: Printed, wordings: [Text], room: Int) {
+  needs = wordings.map(wording => 2 + unicode.display_width(wording))
+  label_needs = unicode.display_width(whole.label)
+  shown = wordings.find_where(wording => line.contains("  {wording}"))
+
+  // A wording only gives way if it needs the name's third of the room.
+  expect needs[..shown else needs.size].all(need => need + min(label_needs, room / 3) > room)
+  at = shown else {
+    // It's the last wording that's cut, and on the top line, only once the name has gone.
+    expect whole.depth > 0 or needs[needs.size - 1] + 1 > room
+    (start, some(rest)) = line.cut_text("  [!") else return
+    expect wordings[wordings.size - 1].starts_with("[!{rest.trim_suffix("…")}")
+    expect rest.ends_with("…") and (whole.depth > 0 or start.ends_with("  …"))
+    return
+  }
+
+  // The note goes first, and the name gets what's left.
+  expect at == 0 or line.ends_with(wordings[at])
+  expect line.contains("{whole.label}  [!") == (label_needs + needs[at] <= room)
 }
 
 test "cutting to a width loses no count, and makes up no number" (seed: u64, extra_columns: u8) {
