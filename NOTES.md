@@ -6,8 +6,6 @@
   such digits would show it as odd, but would stop `film.r00` from matching `film.r01`.
 - **Should "but for numbers" survive a narrow page?** It's in the note, so a cut or lumped line has a
   bare `×119`, and the example's file names may be taken for everyone's. A mark such as `×119~` would last.
-- **Should a warning take a second line sooner than be cut?** It's cut, so in 80 columns the top line
-  may only have room for its first three or four kinds of oddity.
 
 ## Rules that must always hold
 1. The outline never has more lines than I asked for, whatever the files are called.
@@ -22,6 +20,8 @@
    and comes back.
 8. A line's count is never cut. On a page that's narrower than a count, the counts are printed whole,
    with nothing else. Only then is a line wider than I asked for.
+9. In 80 columns or more, with fewer than 10,000 oddities, the top line gives the number of loops, of
+   locked folders and of odd ones out, and its counts cover every oddity.
 
 ## Other rules
 - Names count as structure, apart from the numbers in them, so `sub-01/sub-01.log` and
@@ -52,4 +52,7 @@
 - Hidden files are included, and other mounted disks are entered. Only the top may be named by a link.
 - In a folder that can be listed but not entered, each name counts as an unreadable entry.
 - On a terminal the page is one row less than its height, and lines are cut to its width. Notes go
-  first, then names, then warnings, and a number is never cut in two.
+  first, then names, down to a third of the room after the branches, then warnings, by the steps in
+  README.md. A number is never cut in two.
+- Each of those steps builds on the last, even where "1 other" is longer than "1 gap". A range's own
+  "3 broken links" is a count, and stays ahead of any "gap: skips 7". A lone "broken link" isn't one.

@@ -45,6 +45,13 @@ entries took about 4 seconds and 270 MB, once the disk's cache had them.
 - **`…`** starts a line for the rest of a folder.
 - **`[! …]`** marks a loop, a locked folder, an unreadable entry, an odd one out, a gap in a range, a
   broken link or a special file. Those without a line of their own are counted, with the path of one.
+- A warning that doesn't fit its line is shortened, and the note is left out. These steps are taken in
+  order until it fits, and the name gets any room that's left:
+  1. "in all: ", the path, and phrases such as "beside 4 like sub1/" or "among 29 .txt files" are dropped.
+  2. Counts say just "locked", "unreadable", "odd", "broken" and "special".
+  3. All but loops, locked folders and odd ones out are summed: `[! 1 loop, 1 locked, 2 odd, 7 other]`.
+  4. On the top line, the name is cut further, down to `…`.
+  5. The warning is cut.
 - Braces, backslashes, `…`, control characters and bytes that aren't UTF-8 are escaped in names. In a
   list, so is whatever could make one name read as several, as in `Smith\, John`.
 

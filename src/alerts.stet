@@ -10,64 +10,108 @@ import ./standouts { Standout }
 import ./tally { Tally }
 import ./tree { Entry }
 
+// What a warning says, before it's put into words.
+type Warning =
+  | named(oddity: Text, crowd: Text?, reason: Text?)
+  | counted(Tally, path: Text?)
+  | in_all(Tally)
+
+spec fn Warning.is_plain(self) -> Bool {
+  match self {
+    :named(oddity, crowd, reason) =>
+      is_plain(oddity) and is_plain(crowd else "") and is_plain(reason else "")
+    :counted(_, path) => is_plain(path else "")
+    :in_all(_) => true
+  }
+}
+
+// Each of these shortens the one before it.
+type Wording =
+  | full
+  | bare    // without "in all", a path or a crowd
+  | brief   // with one word for each kind that's counted
+  | summed  // with one count for all the lesser kinds
+
+// Returns the line's alert in each wording, with the fullest first, or none if it has no warnings.
 // `own` is what the line counts.
-pub fn alerts(survey: Survey, subject: Subject, own: Tally) -> List<Text> {
+pub fn wordings(survey: Survey, subject: Subject, own: Tally) -> List<Text> {
   claim are_plain(result)
+
+  found = warnings(survey, subject, own)
+  if found.is_empty() { return [] }
+  Wording.all.map(wording => "  [! {found.map(warning => warning.worded(wording)).join("; ")}]")
+}
+
+fn warnings(survey: Survey, subject: Subject, own: Tally) -> List<Warning> {
+  claim every warning in result { warning.is_plain() }
 
   only = subject.only_row() else return among_lumped(survey, subject, own)
   row = only.row
-  var found = List<Text>()
+  var found = List<Warning>()
   if oddities.of_entry(survey.tree, row.example()) is some(oddity) {
-    found.push(
-      if row.members.size == 1 { oddity.singular } else { oddity.counted(row.members.size) }
-    )
+    found.push(of_members(oddity, row.members.size))
   }
 
   if row.standout is some(standout) { found.push(explain(survey, row, standout)) }
 
   // The top line sums up the page.
-  if subject.is_open and subject.above.is_empty() {
+  if subject.is_open and subject.is_top() {
     below = survey.below(row)
-    return if below.worst_oddity() is none { found } else { found + ["in all: {counts(below)}"] }
+    return if below.worst_oddity() is none { found } else { found + [Warning.in_all(below)] }
   }
 
   hidden = own.minus(row.tally.minus(survey.below(row)))
   worst = hidden.worst_oddity() else return found
   if row.members.size == 1 {
-    return found + [summary(hidden, path_below(survey, only.last_entry(), worst))]
+    return found + [Warning.counted(hidden, path_below(survey, only.last_entry(), worst))]
   }
 
   folder = holder(survey, if subject.is_open { row.members[1..] } else { row.members[..] }, worst)
-  found + [summary(hidden, labels.of_entry(folder) + path_below(survey, folder, worst))]
+  found + [Warning.counted(hidden, labels.of_entry(folder) + path_below(survey, folder, worst))]
 }
 
-fn explain(survey: Survey, row: Row, standout: Standout) -> Text {
-  claim is_plain(result)
+// Tells of an oddity that each of a row's members has.
+fn of_members(oddity: Oddity, members: Int) -> Warning {
+  claim result.is_plain()
+
+  if members == 1 { return :named(oddity.singular, none, none) }
+  var all = Tally {}
+  all.note(oddity, members)
+  :counted(all, none)
+}
+
+fn explain(survey: Survey, row: Row, standout: Standout) -> Warning {
+  claim result.is_plain()
 
   odd = if row.members.size == 1 { Oddity.odd_one_out.singular } else { Oddity.odd_one_out.plural }
   match standout {
     :other_structure(crowd) => {
       difference = differences.describe(survey, row.example(), crowd.example)
-      "{odd} beside {crowd.size.with_commas()} like {labels.of_entry(crowd.example)}: {difference}"
+      :named(
+        odd,
+        "beside {crowd.size.with_commas()} like {labels.of_entry(crowd.example)}",
+        difference,
+      )
     }
     :other_type(crowd) => {
       usual = labels.of_type(names.extension(crowd.example.name))
-      "{odd} among {crowd.size.with_commas()} {usual}"
+      :named(odd, "among {crowd.size.with_commas()} {usual}", none)
     }
-    :gaps(gaps) if gaps.count == 1 => "gap: skips {gaps.first}"
-    :gaps(gaps) => "gap: skips {gaps.first} and {(gaps.count - 1).with_commas()} more"
+    :gaps(gaps) if gaps.count == 1 => :named("gap", none, "skips {gaps.first}")
+    :gaps(gaps) =>
+      :named("gap", none, "skips {gaps.first} and {(gaps.count - 1).with_commas()} more")
   }
 }
 
-fn among_lumped(survey: Survey, subject: Subject, own: Tally) -> List<Text> {
-  claim are_plain(result)
+fn among_lumped(survey: Survey, subject: Subject, own: Tally) -> List<Warning> {
+  claim every warning in result { warning.is_plain() }
 
   worst = own.worst_oddity() else return []
   row = (subject.rows.last_where(ranked => ranked.row.tally.count_of(worst) > 0)
     else panic("a line's tally is that of its rows")).row
-  if is_itself(survey, row, worst) { return [summary(own, labels.of_row(row))] }
+  if is_itself(survey, row, worst) { return [:counted(own, labels.of_row(row))] }
   folder = holder(survey, row.members, worst)
-  [summary(own, labels.of_entry(folder) + path_below(survey, folder, worst))]
+  [:counted(own, labels.of_entry(folder) + path_below(survey, folder, worst))]
 }
 
 // Whether the row has this oddity itself, and not just somewhere below it.
@@ -98,17 +142,35 @@ fn path_below(survey: Survey, folder: Entry, oddity: Oddity) -> Text {
   }
 }
 
-fn summary(hidden: Tally, path: Str) -> Text {
-  claim if is_plain(path) { is_plain(result) }
+fn Warning.worded(self, wording: Wording) -> Text {
+  claim if @is_plain() { is_plain(result) }
 
-  "{counts(hidden)}{if hidden.oddities.sum() == 1 { ":" } else { ", as at" }} {path}"
+  match self {
+    :named(oddity, crowd, reason) => {
+      what = if wording is :full and crowd is some(others) { "{oddity} {others}" } else { oddity }
+      if reason is some(why) { "{what}: {why}" } else { what }
+    }
+    :counted(tally, some(path)) if wording is :full =>
+      "{counts(tally, wording)}{if tally.oddities.sum() == 1 { ":" } else { ", as at" }} {path}"
+    :in_all(tally) if wording is :full => "in all: {counts(tally, wording)}"
+    :counted(tally, _) | :in_all(tally) => counts(tally, wording)
+  }
 }
 
-fn counts(tally: Tally) -> Text {
+fn counts(tally: Tally, wording: Wording) -> Text {
   claim is_plain(result)
 
-  Oddity.all
-    .filter(oddity => tally.count_of(oddity) > 0)
-    .map(oddity => oddity.counted(tally.count_of(oddity)))
-    .join(", ")
+  var parts = List<Text>(), others = 0
+  for oddity in Oddity.all {
+    count = tally.count_of(oddity)
+    if count == 0 { continue }
+    match wording {
+      :full | :bare => parts.push(oddity.counted(count))
+      :summed if oddity is not :loop | :locked | :odd_one_out => others += count
+      :brief | :summed => parts.push(oddity.counted_briefly(count))
+    }
+  }
+
+  if others > 0 { parts.push("{others.with_commas()} other") }
+  parts.join(", ")
 }

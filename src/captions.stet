@@ -15,11 +15,14 @@ const preview_columns = 44
 // The usual type of file is only worth naming among this many.
 const fewest_files_for_type = 5
 
-// The alert and the note are each empty, or begin with two spaces.
-pub data Caption { label: Text, alert: Text, note: Text }
+// `alerts` are the wordings of the line's alert, if it has one, with the fullest first. Each begins
+// with two spaces, and so does the note, unless it's empty.
+pub data Caption { label: Text, alerts: List<Text>, note: Text }
+
+pub fn Caption.full_alert(self) -> Text { @alerts.first() else "" }
 
 pub spec fn Caption.is_plain(self) -> Bool {
-  is_plain(@label) and is_plain(@alert) and is_plain(@note)
+  is_plain(@label) and are_plain(@alerts) and is_plain(@note)
 }
 
 // `own` is what the line counts, which leaves out whatever the lines below it show.
@@ -37,11 +40,9 @@ pub fn caption(survey: Survey, subject: Subject, own: Tally) -> Caption {
     if usual_type(survey, subject) is some(note) { notes.push(note) }
   }
 
-  warnings = alerts.alerts(survey, subject, own)
-  alert = if warnings.is_empty() { "" } else { "  [! {warnings.join("; ")}]" }
   Caption {
     label: if only is some(ranked) { full_label(ranked) } else { preview(subject) },
-    alert,
+    alerts: alerts.wordings(survey, subject, own),
     note: if notes.is_empty() { "" } else { "  ({notes.join(", ")})" },
   }
 }

@@ -104,7 +104,8 @@ fn drawn(survey: Survey, lines: [Line<Subject>], width: Width?) -> List<OneLine>
   for at, line in lines {
     size = if sizes[at].is_empty() { "" } else { "{sizes[at]}  " }
     caption = captions.caption(survey, line.subject, line.tally)
-    rest = after_count(" {size}{twigs[at]}", caption, width.map(columns => columns - count_columns))
+    room = width.map(columns => columns - count_columns)
+    rest = after_count(" {size}{twigs[at]}", caption, room, line.subject.is_top())
 
     // allow(slow-guard): it only reads the lines that are printed, once each.
     texts.push(counted(line.tally.entries, count_columns, rest))
@@ -125,24 +126,42 @@ fn counted(count: Int, columns: Int, rest: Str) -> Text {
   count.with_commas().pad_start(columns) + rest
 }
 
-fn after_count(margin: Str, caption: Caption, room: Int?) -> Text {
+fn after_count(margin: Str, caption: Caption, room: Int?, is_top: Bool) -> Text {
   claim result.is_empty() or result[0] == ' '
   claim if is_plain(margin) and caption.is_plain() { is_plain(result) }
 
-  columns = room else return " {margin}{caption.label}{caption.alert}{caption.note}"
-  if columns < 2 { "" } else { " {fitted(margin, caption, columns - 1)}" }
+  columns = room else return " {margin}{caption.label}{caption.full_alert()}{caption.note}"
+  if columns < 2 { "" } else { " {fitted(margin, caption, columns - 1, is_top)}" }
 }
 
 // The note gives way first. Then the label does, down to a third of the room, to save the alert.
-fn fitted(margin: Str, caption: Caption, columns: Int) -> Text {
+fn fitted(margin: Str, caption: Caption, columns: Int, is_top: Bool) -> Text {
   claim if is_plain(margin) and caption.is_plain() { is_plain(result) }
 
-  room = columns - unicode.display_width(margin)
-  label = cut(caption.label, max(room - unicode.display_width(caption.alert), room / 3))
-  start = "{margin}{label}{caption.alert}"
-  has_room_for_note =
-    columns - unicode.display_width(start) >= min(shortest_note, caption.note.size)
-  cut(if has_room_for_note { start + caption.note } else { start }, columns)
+  third = (columns - unicode.display_width(margin)) / 3
+  start = with_alert(margin, caption.label, caption.full_alert(), columns, third)
+  spare = columns - unicode.display_width(start)
+  if spare >= 0 or caption.alerts.is_empty() {
+    has_room_for_note = spare >= min(shortest_note, caption.note.size)
+    return cut(if has_room_for_note { start + caption.note } else { start }, columns)
+  }
+
+  // The alert is only cut if no wording of it fits, and on the top line, once the label has gone.
+  for alert in caption.alerts[1..] {
+    shorter = with_alert(margin, caption.label, alert, columns, third)
+    if unicode.display_width(shorter) <= columns { return shorter }
+  }
+
+  last = caption.alerts[caption.alerts.size - 1]
+  cut(with_alert(margin, caption.label, last, columns, if is_top { 1 } else { third }), columns)
+}
+
+// Gives the label all the room that the alert leaves, or `least` columns if that's more.
+fn with_alert(margin: Str, label: Str, alert: Str, columns: Int, least: Int) -> Text {
+  claim if is_plain(margin) and is_plain(label) and is_plain(alert) { is_plain(result) }
+
+  left = columns - unicode.display_width(margin) - unicode.display_width(alert)
+  "{margin}{cut(label, max(left, least))}{alert}"
 }
 
 // Never leaves part of a number, which would make {1..19} out of {1..195}.

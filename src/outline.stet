@@ -29,6 +29,8 @@ pub fn Subject.only_row(self) -> read RankedRow? {
   if @rows.size == 1 { @rows[0] } else { none }
 }
 
+pub fn Subject.is_top(self) -> Bool { @above.is_empty() }
+
 // The lines are printed in order of place. Lumped rows come after their siblings.
 fn Subject.place(self) -> List<Int> {
   @above + [if @rows.size == 1 { @rows[0].position } else { Int.max_value() }]
