@@ -61,3 +61,11 @@ test "an odd folder keeps its reason on a narrow page" with scenarios {
      2  └─ sub5/  [! odd one out: lacks consent.pdf]
     """)
 }
+
+test "folders that are alike but for numbers are marked, even on a lumped line" with scenarios {
+  paths = [1, 2, 3].map(n => "v/a{n}/log{n}") + [1, 2, 3, 4].map(n => "v/b{n}/x")
+  check_command("-n 2 v", paths, """
+     1  v/  (holds 7 folders and 7 files)
+    14  └─ … b\{1..4}/ ×4, a\{1..3}/ ×3~  (7 folders and 7 files)
+    """)
+}
