@@ -224,6 +224,12 @@ test "a number is never cut in two" {
   expect drawing(numbered(195, n => "frame{n}"), width: 20).lines()[1] == `195  └─ frame{…`
 }
 
+test "a cut never parts a count from its mark" {
+  survey = Survey(tree_of(numbered(1200, n => "run{n}/log{n}") + ["z"]))
+  text = outline_text(survey, each(2, 3), each(1..60))
+  expect text.contains("×1") == text.contains("×1,200~")
+}
+
 test "a count is kept, however narrow the page is" {
   paths = numbered(1200, n => "f{n}")
   expect drawing(paths, width: each(1..=6)) == "    1\n1,200"

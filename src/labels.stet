@@ -6,12 +6,17 @@ import ./tree { Entry }
 // How many alike folders are named, if they aren't a run.
 const most_alike_named = 3
 
+// Only exact copies have a bare count.
+spec fn count_as_written(row: Row) -> [u8] {
+  count = "/ ×" + decimal_with_commas(row.members.size)
+  if row.form is :alike(:exact, _) { count } else { count + "~" }
+}
+
 pub fn of_row(row: Row) -> Text {
   claim is_plain(result)
   claim if row.form is :run(run) { result == run.label() }
-  claim if row.form is :alike(_, some(run)) {
-    result == run.label() + "/ ×" + decimal_with_commas(row.members.size)
-  }
+  claim if row.form is :alike(_, some(run)) { result == run.label() + count_as_written(row) }
+  claim if row.form is :alike(_, _) { result.bytes.ends_with(count_as_written(row)) }
 
   match row.form {
     :single => of_entry(row.example())

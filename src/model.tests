@@ -22,6 +22,9 @@ fn members_of(parent: Node, label: Spelled) -> List<Node> {
       each => each.apart_as == named[0].apart_as
     )
     expect group.size == times
+
+    // A bare count is for exact copies, and only for them.
+    expect label.is_marked == group.any(each => each.structure(true) != named[0].structure(true))
     group
   } else {
     parent.children.filter(
@@ -48,11 +51,17 @@ fn check_counts(line: Printed, members: [Node], shown: [Node]) {
   }
 }
 
-// Checks that the path in a warning leads from `folder` to such an oddity.
-fn check_example(line: Printed, folder: Node) {
+// Checks that the path in a warning leads through one of `starts`, in `parent`, to such an oddity.
+fn check_example(line: Printed, parent: Node, starts: [Node]) {
   (oddity, path) = line.warnings(1).example else return
-  var node = copy folder
-  for label in path.cut_text("/ ×").0.trim_suffix("/").split('/') {
+  var node = Node { ..parent, children: starts }
+  (way, times) = path.cut_text("/ ×")
+  labels = way.trim_suffix("/").split('/').list()
+  for at, label in labels {
+    if at == labels.size - 1 and times is some(count) {
+      _ = members_of(if at == 0 { parent } else { node }, reader.spelled("{label}/ ×{count}"))
+    }
+
     names = reader.spelled(label).names
     expect names.all(name => node.child(name) is not none)
     node = node.child(names[0]) else return
@@ -129,7 +138,8 @@ fn check_row(parent: Node, line: Printed, below: [Printed]) -> List<Node> {
     expect reader.unescaped(line.note) == "(link to {example.target})"
   }
 
-  check_example(line, if members.size == 1 { example } else { parent })
+  origin = if members.size == 1 { example } else { parent }
+  check_example(line, origin, origin.children)
   check_counts(line, members, if below.is_empty() { [] } else { example.children })
   if not below.is_empty() { check_folder(example, below) }
   members
@@ -159,7 +169,7 @@ fn check_folder(folder: Node, lines: [Printed]) {
       named = labels.flat_map(label => members_of(folder, reader.spelled(label)))
       expect named.all(each => left.has(each)) and named.size + more == left.size
       check_counts(line, left, [])
-      check_example(line, Node { ..folder, children: left })
+      check_example(line, folder, left)
       return
     }
 
@@ -225,6 +235,7 @@ test "a fixed sample of those trees reaches every kind of line" {
   for sign in [
     "(alike,",
     "but for numbers",
+    "~, ",
     " more,",
     " more}",
     "… ",
@@ -256,6 +267,14 @@ fn numbers_in(line: Str) -> List<Text> {
     .filter(part => not part.is_empty())
 }
 
+// Returns each count that follows a ×, with its mark.
+fn alike_counts(line: Str) -> List<Text> {
+  line.split_text("/ ×")
+    .list()[1..]
+    .map(rest => copy rest[..rest.bytes.skip(0, ascii_set("0123456789,~"))].trim_suffix(","))
+    .filter(count => not count.is_empty())
+}
+
 fn check_cut(top: Node, budget: Int, width: Int) {
   survey = Survey(top.to_tree())
   text = draw.outline_text(survey, budget, none)
@@ -273,6 +292,11 @@ fn check_cut(top: Node, budget: Int, width: Int) {
     wordings = model_alerts.wordings(printed[at].alert)
     known = numbers_in("{whole[at]} {wordings.join(" ")}")
     expect numbers_in(line).all(number => known.has(number))
+
+    // Nor does a count of alike folders lose its mark.
+    counts = alike_counts(line)
+    expect counts == alike_counts(whole[at]).first_items(counts.size)
+      or counts == alike_counts(printed[at].alert)
 
     room = width - top_starts - 3 * printed[at].depth
     if not wordings.is_empty() { check_alert(line, printed[at], wordings, room) }

@@ -64,14 +64,22 @@ pub fn unescaped(text: Str) -> Text {
   system.decode_file_name(bytes)
 }
 
-// The names that a label spells out, and how many more it counts. `times` is the number after ×.
-pub data Spelled { names: List<Text>, more: Int = 0, around: (Text, Text)? = none, times: Int? }
+// The names that a label spells out, and how many more it counts. `times` is the number after ×,
+// and `is_marked` says whether a ~ follows that.
+pub data Spelled {
+  names: List<Text>,
+  more: Int = 0,
+  around: (Text, Text)? = none,
+  times: Int?,
+  is_marked: Bool,
+}
 
 pub fn spelled(label: Str) -> Spelled {
   (name, after) = label.cut_text("/ ×")
-  times = after.map(text => number(text))
+  times = after.map(text => number(text.trim_suffix("~")))
+  is_marked = after?.ends_with("~") else false
   [before, rest] = split_unescaped(name.trim_suffix("/"), '{')[..]
-    else return Spelled { names: [unescaped(name.trim_suffix("/"))], times }
+    else return Spelled { names: [unescaped(name.trim_suffix("/"))], times, is_marked }
 
   [inside, ending] = split_unescaped(rest, '}')[..] else panic("braces don't match in {label}")
   var middles = List<Text>(), more = 0
@@ -92,6 +100,7 @@ pub fn spelled(label: Str) -> Spelled {
     more,
     around: (prefix, suffix),
     times,
+    is_marked,
   }
 }
 
@@ -168,9 +177,10 @@ fn add_counts(edit told: Map<Text, Int>, counts: Str) {
   }
 }
 
-expect spelled(`a\{{08..10, +3 more, 20}\x0a/ ×7`) == Spelled {
+expect spelled(`a\{{08..10, +3 more, 20}\x0a/ ×7~`) == Spelled {
   names: ["a\{08\n", "a\{09\n", "a\{10\n", "a\{20\n"],
   more: 3,
   around: ("a\{", "\n"),
   times: 7,
+  is_marked: true,
 }
