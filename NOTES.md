@@ -4,8 +4,6 @@
 - **Should the digit in an extension count as a number?** It does, so if folders otherwise differ only
   in their numbers, one with `s4.mp4` folds in with those that have `s1.mp3`, `s2.mp3` and so on. Keeping
   such digits would show it as odd, but would stop `film.r00` from matching `film.r01`.
-- **Should "but for numbers" survive a narrow page?** It's in the note, so a cut or lumped line has a
-  bare `×119`, and the example's file names may be taken for everyone's. A mark such as `×119~` would last.
 
 ## Rules that must always hold
 1. The outline never has more lines than I asked for, whatever the files are called.
@@ -22,6 +20,8 @@
    with nothing else. Only then is a line wider than I asked for.
 9. In 80 columns or more, with fewer than 10,000 oddities, the top line gives the number of loops, of
    locked folders and of odd ones out, and its counts cover every oddity.
+10. Folders with a bare `×119` match exactly, numbers included. Others have `×119~` wherever their count
+    is written, and a cut takes the count and its mark together.
 
 ## Other rules
 - Names count as structure, apart from the numbers in them, so `sub-01/sub-01.log` and

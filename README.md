@@ -16,7 +16,7 @@ $ bigtree -n 15 drive
  2,399    7.2 GB  │  ├─ IMG_{0001..1206,1208..2400}.jpg  [! gap: skips 1207]  (2,399 files)
      1   80.0 kB  │  └─ invoice.exe  [! odd one out among 2,399 .jpg files]
      1            └─ study/  (holds 240 folders and 24,119 files, 12.0 GB)
-23,955   11.8 GB     ├─ sub-{001..076,078..120}/ ×119  (alike but for numbers, showing sub-001/, each holds 1 folder and 201 files)
+23,955   11.8 GB     ├─ sub-{001..076,078..120}/ ×119~  (alike but for numbers, showing sub-001/, each holds 1 folder and 201 files)
      1   40.0 kB     │  ├─ consent.pdf
      1               │  └─ scans/  (holds 200 files, 100.0 MB)
    200  100.0 MB     │     └─ sub-001_slice{001..200}.dcm  (200 files)
@@ -40,8 +40,8 @@ entries took about 4 seconds and 270 MB, once the disk's cache had them.
 - **`f{01..16,18}.png`** is a range, and every name that it spells out exists. `+40 more` inside the
   braces counts names that there's no room to spell.
 - **`×119`** marks alike folders. They have the same names, kinds and link targets all the way down,
-  once numbers are ignored. If the note says just "alike", their numbers match too. The lines below
-  show one of them.
+  numbers included. With **`×119~`** they only match once numbers are ignored. The lines below show one
+  of them.
 - **`…`** starts a line for the rest of a folder.
 - **`[! …]`** marks a loop, a locked folder, an unreadable entry, an odd one out, a gap in a range, a
   broken link or a special file. Those without a line of their own are counted, with the path of one.
@@ -68,8 +68,8 @@ Proved:
 - **Ranges.** Each whole name in a range is that of an entry in the folder that it was folded from,
   and the range has as many names as its row has entries. Its label is written from just those numbers.
 - **Alike folders.** Any two in a `×` row were read in full, and their entries pair off by name, kind
-  and link target all the way down, once numbers are ignored. The note that's written for them only says
-  just "alike" if the numbers match too. That such folders do get folded is only tested.
+  and link target all the way down, once numbers are ignored. Their count only lacks its `~`, and their
+  note only says just "alike", if the numbers match too. That such folders do get folded is only tested.
 - **Looking.** The scan changes no file, and working out where a link leads always ends.
 
 For ranges and alike folders the proofs stop at a row's label and note. Putting those on the right line,

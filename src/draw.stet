@@ -164,7 +164,8 @@ fn with_alert(margin: Str, label: Str, alert: Str, columns: Int, least: Int) -> 
   "{margin}{cut(label, max(left, least))}{alert}"
 }
 
-// Never leaves part of a number, which would make {1..19} out of {1..195}.
+// Never leaves part of a number, which would make {1..19} out of {1..195}. Nor does it end on a
+// whole one, which would make ×119 out of ×119~.
 fn cut(text: Str, columns: Int) -> Text {
   claim if is_plain(text) { is_plain(result) }
 

@@ -49,7 +49,7 @@ test "alike folders are shown as one example, and their line counts the others" 
   paths = [1, 2, 3, 5].flat_map(n => ["run{n}/run{n}.log = 10", "run{n}/notes"])
   expect drawing(paths) == """
      1        top/  (holds 4 folders and 8 files, 40 B)
-    10  30 B  └─ run\{1..3,5}/ ×4  (alike but for numbers, showing run1/, each holds 2 files)
+    10  30 B  └─ run\{1..3,5}/ ×4~  (alike but for numbers, showing run1/, each holds 2 files)
      1           ├─ notes
      1  10 B     └─ run1.log
     """

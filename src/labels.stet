@@ -21,7 +21,10 @@ pub fn of_row(row: Row) -> Text {
   match row.form {
     :single => of_entry(row.example())
     :run(run) => run.label()
-    :alike(_, run) => "{run?.label() else first_names(row)}/ ×{row.members.size.with_commas()}"
+    :alike(strictness, run) => {
+      mark = if strictness is :exact { "" } else { "~" }
+      "{run?.label() else first_names(row)}/ ×{row.members.size.with_commas()}{mark}"
+    }
   }
 }
 

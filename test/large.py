@@ -32,7 +32,7 @@ for run in range(2000):
 
 text = outline("big", 20, 1_002_003)
 assert "f{000000..399999}.png" in text, text
-assert "run{0..1233,1235..1999}/ ×1,999" in text, text
+assert "run{0..1233,1235..1999}/ ×1,999~" in text, text
 assert "run1234/  [! odd one out" in text, text
 
 os.mkdir("deep")
