@@ -69,3 +69,20 @@ test "folders that are alike but for numbers are marked, even on a lumped line" 
     14  └─ … b\{1..4}/ ×4, a\{1..3}/ ×3~  (7 folders and 7 files)
     """)
 }
+
+test "a folder with another type of file is the odd one out" with scenarios {
+  paths = [1, 2, 3, 4].map(n => "s/sub{n}/s{n}.mp3") + ["s/sub5/s5.mp4"]
+  check_command("-n 3 s", paths, """
+    1  s/  [! in all: 1 odd one out]  (holds 5 folders and 5 files)
+    8  ├─ sub\{1..4}/ ×4~  (alike but for numbers, each holds 1 file)
+    2  └─ sub5/  [! odd one out beside 4 like sub1/: adds s5.mp4, lacks s#.mp3]  (holds 1 file)
+    """)
+}
+
+test "an extension with two digits still has a number in it" with scenarios {
+  check_command("v", [1, 2, 3].map(n => "v/cd{n}/film.r0{n - 1}"), """
+    1  v/  (holds 3 folders and 3 files)
+    5  └─ cd\{1..3}/ ×3~  (alike but for numbers, showing cd1/, each holds 1 file)
+    1     └─ film.r00
+    """)
+}
