@@ -48,6 +48,7 @@ pub spec fn pair_off(
   last = ours.last() else return theirs.size == 0
   any at in 0..theirs.size {
     compared(last.name.bytes, strictness) == compared(theirs[at].name.bytes, strictness)
+      and type_digit(last) == type_digit(theirs[at])
       and match_down_to(tree, last, theirs[at], strictness, levels)
       and pair_off(tree, ours[..ours.size - 1], theirs.without(at), strictness, levels)
   }
@@ -56,4 +57,18 @@ pub spec fn pair_off(
 // The part of a name or a target that has to be equal.
 pub spec fn compared(name: [u8], strictness: Strictness) -> [u8] {
   if strictness is :exact { name } else { names.without_numbers(name) }
+}
+
+// The digit in a file's type, such as the 3 of .mp3. It's no number, so it always has to match.
+pub spec fn type_digit(entry: Entry) -> u8? {
+  name = entry.name.bytes
+  dot = name.find_last('.') else return none
+  extension = name[dot + 1..]
+  digits = extension.filter(byte => '0' <= byte <= '9')
+  has_letter = any byte in extension { byte is 'a'..='z' | 'A'..='Z' }
+  if entry.kind is not :folder(_) and dot > 0 and has_letter and digits.size == 1 {
+    digits[0]
+  } else {
+    none
+  }
 }

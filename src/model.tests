@@ -4,7 +4,7 @@ import unicode
 import ./draw
 import ./model_alerts
 import ./model_oddities { judged }
-import ./model_tree { Node, random_tree }
+import ./model_tree { Kind, Node, random_tree }
 import ./reader { Printed, Spelled }
 import ./rows { Survey }
 
@@ -381,4 +381,36 @@ test "it's true of small trees that are built a step at a time" (
   }
 
   _ = check_outline(judged(top), 1 + Int(extra_lines) % 40)
+}
+
+// The two folders only differ in the digits that go in place of each #.
+test "a digit only parts two folders if it's in a file's type" {
+  template = each(
+    "s#.mp#",
+    "s#.#z",
+    "s#.M#A",
+    "s#.tar.bz#",
+    "s#.r0#",
+    "s#.#",
+    "s#.~#~",
+    "s.#g#",
+    "s#.h#.gz",
+    "s#mp#",
+    ".mp#",
+    "s#.h#.",
+  )
+  kind = each(Kind.file, Kind.folder, Kind.link, Kind.pipe)
+  (first, second) = each(("1", "4"), ("2", "3"), ("1", "33"))
+  (start, end) = template.cut_last('#')
+  var top = Node { name: "top", kind: :folder }
+  for (folder, one, other) in [("a", "1", "3"), ("b", first, second)] {
+    name = "{start.replace("#", one)}{other}{end else ""}"
+    merge(edit top, [folder], Node {
+      name,
+      kind,
+      target: if kind is :link { "/{one}.h{one}" } else { "" },
+    })
+  }
+
+  expect check_outline(judged(top), 10).contains("×2") == (top.alike_groups().size == 1)
 }

@@ -51,15 +51,22 @@ pub fn without_numbers(name: Str) -> Text {
     .join("")
 }
 
+// An extension such as mp3, with a letter and just one digit, or else "". A folder has none.
+fn Node.file_type(self) -> Text {
+  (stem, some(ending)) = @name.cut_last('.') else return ""
+  is_type =
+    ending.bytes.any(byte => byte.is_letter()) and ending.bytes.count(byte => byte.is_digit()) == 1
+  if is_type and not stem.is_empty() and not @kind.is_folder { ending } else { "" }
+}
+
 // Spells out all that's below a folder, or returns none if some of it couldn't be read.
 pub fn Node.structure(self, keeps_numbers: Bool) -> Text? {
   if not @kind.is_read { return none }
   var parts = List<Text>()
   for child in @children {
     label = "{child.name}/{child.kind.name}<{child.target}>"
-    parts.push(
-      "{if keeps_numbers { label } else { without_numbers(label) }}({try child.structure(keeps_numbers)})"
-    )
+    compared = if keeps_numbers { label } else { without_numbers(label) + child.file_type() }
+    parts.push("{compared}({try child.structure(keeps_numbers)})")
   }
 
   parts.sorted().join("/")
@@ -117,6 +124,7 @@ const templates: List<Text> = [
   "a#.JPG",
   "x.exe",
   "a.mp#",
+  "#.cr2",
   "log.#",
   "c1f#",
   "c2f#",
@@ -215,6 +223,7 @@ fn random_entry(edit rng: Rng, levels: Int) -> Node {
 fn Node.renumber(edit self, number: Int) {
   for edit child in @children {
     child.name = child.name.replace("1", "1{number}")
+    if number % 4 == 0 { child.name = child.name.replace(".cr2", ".cr3") }
     child.target = child.target.replace("1", "1{number}")
   }
 }
