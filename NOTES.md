@@ -1,16 +1,15 @@
 # Notes
 
 ## Open questions about the spec
-- **Should the digit in an extension count as a number?** It does, so if folders otherwise differ only
-  in their numbers, one with `s4.mp4` folds in with those that have `s1.mp3`, `s2.mp3` and so on. Keeping
-  such digits would show it as odd, but would stop `film.r00` from matching `film.r01`.
+- **Does a link or a pipe that's called `s1.mp3` have a type?** We say yes, as for anything but a folder,
+  since a folder's note calls them all files. A link's target has none.
 
 ## Rules that must always hold
 1. The outline never has more lines than I asked for, whatever the files are called.
 2. The counts down the left add up to every entry that was seen. None is lost or counted twice.
 3. Every name that a range spells out is really there.
 4. Folders are only called alike if they match all the way down. One that couldn't be read in full
-   is like no other.
+   is like no other. Nor are folders that differ in a file's type, as with .mp3 and .mp4, ever alike.
 5. However small the page is, it tells me of each loop, locked folder and odd one out, if only by
    counting it. Only a line that's cut to a width may lose the end of its warning.
 6. Looking changes nothing, follows no link, and can't be sent round in circles.
@@ -26,6 +25,8 @@
 ## Other rules
 - Names count as structure, apart from the numbers in them, so `sub-01/sub-01.log` and
   `sub-02/sub-02.log` can fold. Sizes, times, owners and the bytes in files never count.
+- An extension follows the last dot of a name, unless that starts the name, so `.mp3` alone has none.
+  The letter that makes one a type has to be from a to z, in either case.
 - In what's "largest", entries and bytes weigh equally.
 - The top folder is an entry, so the total is the number of paths that `find` prints.
 - A range needs three names of one kind that differ in just one number. If names have several numbers,

@@ -40,8 +40,8 @@ entries took about 4 seconds and 270 MB, once the disk's cache had them.
 - **`f{01..16,18}.png`** is a range, and every name that it spells out exists. `+40 more` inside the
   braces counts names that there's no room to spell.
 - **`×119`** marks alike folders. They have the same names, kinds and link targets all the way down,
-  numbers included. With **`×119~`** they only match once numbers are ignored. The lines below show one
-  of them.
+  numbers included. With **`×119~`** they only match once numbers are ignored. The digit in a file's
+  type, such as .mp3, isn't a number, and always matches. The lines below show one of the folders.
 - **`…`** starts a line for the rest of a folder.
 - **`[! …]`** marks a loop, a locked folder, an unreadable entry, an odd one out, a gap in a range, a
   broken link or a special file. Those without a line of their own are counted, with the path of one.
@@ -68,8 +68,9 @@ Proved:
 - **Ranges.** Each whole name in a range is that of an entry in the folder that it was folded from,
   and the range has as many names as its row has entries. Its label is written from just those numbers.
 - **Alike folders.** Any two in a `×` row were read in full, and their entries pair off by name, kind
-  and link target all the way down, once numbers are ignored. Their count only lacks its `~`, and their
-  note only says just "alike", if the numbers match too. That such folders do get folded is only tested.
+  and link target all the way down, once numbers are ignored. Paired files have the same digit in their
+  type, so .mp3 never pairs with .mp4. The folders' count only lacks its `~`, and their note only says
+  just "alike", if the numbers match too. That such folders do get folded is only tested.
 - **Looking.** The scan changes no file, and working out where a link leads always ends.
 
 For ranges and alike folders the proofs stop at a row's label and note. Putting those on the right line,
@@ -97,6 +98,10 @@ real locked folders, even as root. A folder that's mounted inside itself is only
 - A link that leaves the folder is shown but not checked, unless it points at a folder above the top.
   It's known to stay inside if it spells the top's real path, or the path that you gave. So if /data is
   itself a link, `bigtree /data` checks links to /data/…, but `cd /data; bigtree` doesn't.
+- When folders are compared, an extension is only taken for a type if it has a letter and exactly one
+  digit, as mp3, h5 and cr2 do. Digits in others, as in `film.r00` and `log.1`, are numbers. So .h264 and
+  .h265 can pass as alike but for numbers, while .part1 and .part2 can't. In ranges, folders' names and
+  link targets, every digit is part of a number, so `a.mp{3..5}` is a range.
 - /proc shows as locked, since the runtime won't open it.
 - The scan isn't a snapshot. What's added, moved or removed meanwhile may be missed.
 - Extreme nesting is slow: 10,000 levels took about 20 seconds, nearly all in the runtime's check of

@@ -33,13 +33,13 @@ fn entries_of(survey: Survey, folder: Entry) -> [Entry] {
   survey.tree.folders[folder.folder() else panic("only folders are compared")].entries
 }
 
-// How many entries of one class and pattern each side has.
+// How many entries of one class, pattern and type each side has.
 type Counts { example: read Entry, ours: Int = 0, theirs: Int = 0 }
 
 fn name_differences(path: Str, ours: [Entry], theirs: [Entry]) -> List<Text> {
   claim if is_plain(path) { are_plain(result) }
 
-  var families = Map<(Class, Text), Counts>()
+  var families = Map<(Class, Text, u8?), Counts>()
   for entry in ours {
     families.get_or_insert(family(entry), Counts { example: entry }).ours += 1
   }
@@ -49,19 +49,21 @@ fn name_differences(path: Str, ours: [Entry], theirs: [Entry]) -> List<Text> {
   }
 
   var found = List<Text>()
-  for (class, pattern), counts in families {
+  for (class, pattern, digit), counts in families {
     if counts.ours == counts.theirs { continue }
 
     // Only a folder's label shows its class.
     is_ambiguous = class is not :folder
-      and Class.all.count(each => each is not :folder and families.has((each, pattern))) > 1
+      and Class.all.count(each => each is not :folder and families.has((each, pattern, digit))) > 1
     found.push(phrase(path, counts, if is_ambiguous { " ({class.singular})" } else { "" }))
   }
 
   found
 }
 
-fn family(entry: Entry) -> (Class, Text) { (entry.class(), names.pattern(entry.name)) }
+fn family(entry: Entry) -> (Class, Text, u8?) {
+  (entry.class(), names.pattern(entry.name), entry.type_digit())
+}
 
 fn phrase(path: Str, counts: Counts, remark: Str) -> Text {
   claim if is_plain(path) and is_plain(remark) { is_plain(result) }

@@ -14,6 +14,14 @@ expect difference(["a/", "b/p", "b/q", "b/r"]) == "lacks p, lacks q, 1 other dif
 expect difference(["a/f1", "b/f2"]) == "numbered differently"
 expect difference(["a/d/l -> /x", "b/d/l -> /y"]) == "a link in d/ leads elsewhere"
 
+test "a reason keeps the digit of a file's type, and of nothing else" {
+  expect difference(["a/d/s1.mp4", "b/d/s2.mp3"]) == "adds d/s1.mp4, lacks d/s#.mp3"
+  expect difference(["a/1.h4", "a/2.h5", "a/3.h5", "b/1.h4", "b/2.h4", "b/3.h5"])
+    == "has 1 of #.h4 and not 2, has 2 of #.h5 and not 1"
+  expect difference(["a/", "b/film.r00", "b/log.1"]) == "lacks film.r#, lacks log.#"
+  expect difference(["a/", "b/s1.mp3/"]) == "lacks s#.mp#/"
+}
+
 test "a difference further down comes with its path" {
   expect difference(["a/s1/x", "a/s2/in/", "b/s3/x", "b/s4/in/7.raw"]) == "lacks s2/in/#.raw"
 }

@@ -46,11 +46,13 @@ pub fn in_list(row: Row) -> Text {
   if text.strip_suffix(" more") is some(start) { start + `\x20more` } else { text }
 }
 
-// Writes each number in the name as #.
+// Writes each number in the name as #, but keeps a file's type, as in s#.mp3.
 pub fn of_pattern(entry: Entry) -> Text {
   claim is_plain(result)
 
-  of_entry(Entry { ..entry, name: names.pattern(entry.name, blank: '#') })
+  numbered = if entry.type_digit() is none { entry.name[..] } else { entry.name.cut_last('.').0 }
+  name = names.pattern(numbered, blank: '#') + entry.name[numbered.size..]
+  of_entry(Entry { ..entry, name })
 }
 
 // Between braces, commas and pairs of dots are escaped too, or one name could pass for several.

@@ -2,12 +2,12 @@
 // way down. Whole listings are compared, and not hashes, so no two can match by chance.
 part proofs/shapes
 
-import ./likeness { Strictness, are_alike, compared, match_down_to, pair_off }
+import ./likeness { Strictness, are_alike, compared, match_down_to, pair_off, type_digit }
 import ./names
 import ./tree { Class, Entry, Folder, FolderId, Tree, are_among }
 
 // Two folders have the same `exact` if they match, and the same `loose` if they match once the
-// numbers in their names are blanked out.
+// numbers in their names are blanked out. Their files' types have to match for both.
 pub data Shape { exact: Int, loose: Int }
 
 pub fn Shape.id(self, strictness: Strictness) -> Int {
@@ -56,7 +56,7 @@ pub proof fn same_shape_is_alike(
 }
 
 // All that matters about an entry. `inner` is a folder's shape.
-data Part { name: Text, class: Class, target: Text = "", inner: Int = 0 }
+data Part { name: Text, type_digit: u8?, class: Class, target: Text = "", inner: Int = 0 }
 
 // Gives each different listing a number of its own.
 type Catalog { ids: Map<List<Part>, Int> = Map() }
@@ -115,7 +115,12 @@ fn Shapes.listing(self, entries: [Entry], strictness: Strictness) -> List<Part>?
     invariant parts.map(part => part.gist())
       == gists_of(@by_folder.items, entries[..at], strictness)
 
-    var part = Part { name: spelling(entry.name, strictness), class: entry.class() }
+    var part = Part {
+      name: spelling(entry.name, strictness),
+      type_digit: entry.type_digit(),
+      class: entry.class(),
+    }
+
     match entry.kind {
       :folder(_) => part.inner = (try @of(entry)).id(strictness)
       :link(link) => part.target = spelling(link.target, strictness)
@@ -127,7 +132,9 @@ fn Shapes.listing(self, entries: [Entry], strictness: Strictness) -> List<Part>?
   }
 
   spec unsorted = parts
-  parts.sort_by(part => (part.name[..], Int(part.class), part.target[..], part.inner))
+  parts.sort_by(
+    part => (part.name[..], part.type_digit else 0, Int(part.class), part.target[..], part.inner)
+  )
   proof permutation_map(parts, unsorted, part => part.gist())
   parts
 }

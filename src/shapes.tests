@@ -32,6 +32,10 @@ test "numbers may differ, but not how many names have them" {
   expect grouped(["a/f1", "b/f", "c/f#"]) == "a b c"
 }
 
+test "files' types have to match, in whatever order they're listed" {
+  expect grouped(["a/1.mp3", "a/2.mp4", "b/3.mp4", "b/4.mp3", "c/1.mp3", "c/2.mp3"]) == "ab~ c"
+}
+
 test "exact copies are kept apart from one that's numbered differently" {
   expect grouped(["a/f1", "b/f1", "c/f2", "d/f1"]) == "abd c"
 }

@@ -1,6 +1,7 @@
 // What a scan found, as plain data. The folders are kept in one list, so that nothing has to
 // recurse, however deeply they nest.
 import system { FsError }
+import ./likeness
 
 pub type FolderId = index of Tree.folders
 
@@ -50,6 +51,18 @@ pub fn Tree.entry_count(self) -> Int { 1 + @folders.sum(folder => folder.entries
 pub fn Entry.folder(self) -> FolderId? {
   :folder(id) = @kind else return none
   id
+}
+
+// Returns the digit of an extension that has a letter and just one digit, such as mp3. That's a
+// type of file, and not a number. Whatever isn't a folder counts as a file here.
+pub fn Entry.type_digit(self) -> u8? {
+  claim result == likeness.type_digit(self)
+
+  dot = try @name.bytes.find_last('.')
+  if dot == 0 or @kind is :folder(_) { return none }
+  extension = @name.bytes[dot + 1..]
+  [digit] = extension.filter(byte => byte.is_digit())[..] else return none
+  if extension.any(byte => byte.is_letter()) { digit } else { none }
 }
 
 pub spec fn are_among(members: [Entry], entries: [Entry]) -> Bool {

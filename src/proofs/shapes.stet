@@ -3,10 +3,16 @@
 part of shapes
 
 // A Part, in terms that a proof can build from an entry.
-spec data Gist { name: List<u8>, class: Class, target: List<u8>, inner: Int }
+spec data Gist { name: List<u8>, type_digit: u8?, class: Class, target: List<u8>, inner: Int }
 
 spec fn Part.gist(self) -> Gist {
-  Gist { name: @name.bytes, class: @class, target: @target.bytes, inner: @inner }
+  Gist {
+    name: @name.bytes,
+    type_digit: @type_digit,
+    class: @class,
+    target: @target.bytes,
+    inner: @inner,
+  }
 }
 
 spec fn shape_in(known: [Shape?], entry: Entry) -> Shape? {
@@ -16,6 +22,7 @@ spec fn shape_in(known: [Shape?], entry: Entry) -> Shape? {
 spec fn gist_of(known: [Shape?], entry: Entry, strictness: Strictness) -> Gist {
   Gist {
     name: compared(entry.name.bytes, strictness),
+    type_digit: type_digit(entry),
     class: entry.class(),
     target: if entry.kind is :link(link) { compared(link.target.bytes, strictness) } else { [] },
     inner: if shape_in(known, entry) is some(shape) { shape.id(strictness) } else { 0 },
