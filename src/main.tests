@@ -86,3 +86,11 @@ test "an extension with two digits still has a number in it" with scenarios {
     1     └─ film.r00
     """)
 }
+
+test "a name with other padding doesn't hide a gap" with scenarios {
+  paths = List.filled_by(50, at => if at + 1 == 25 { "g/f007" } else { "g/f{at + 1}" })
+  check_command("g", paths, """
+     1  g/  [! in all: 1 gap]  (holds 50 files)
+    50  └─ f\{1..24,26..50,007}  [! gap: skips 25]  (50 files)
+    """)
+}
