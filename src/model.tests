@@ -70,33 +70,39 @@ fn check_example(line: Printed, parent: Node, starts: [Node]) {
   expect if oddity == "gap" { path.has('\{') } else { node.has(oddity) }
 }
 
-// A range is flagged if it's nearly whole and a name is missing, unless it's already an odd one
-// out.
+// A range is flagged if it's nearly whole and a number is missing, in any padding, unless it's
+// already an odd one out.
 fn check_gap(line: Printed, parent: Node, members: [Node], prefix: Str, suffix: Str) {
   digits = members.map(member => member.name[prefix.size..member.name.size - suffix.size])
   peers = if members[0].kind.is_folder {
-    parent.children.filter(child => child.kind.is_folder).map(child => child.name)
+    parent.children.filter(child => child.kind.is_folder)
   } else {
-    members.map(member => member.name)
+    members
   }
 
-  if line.alert.cut_text("gap: skips ").1 is some(rest) {
-    expect not peers.has(prefix + rest[..rest.bytes.skip(0, ascii_set("0123456789"))] + suffix)
-  }
-
-  // With mixed padding, there's no saying which numbers are missing.
-  width = digits.map(each => each.size).min() else 0
-  if digits.any(each => each != reader.number(each).zero_pad(width)) { return }
-  numbers = digits.map(each => reader.number(each)).sorted()
+  present = peers.filter_map(peer => number_in(peer.name, prefix, suffix))
+  numbers = Set.of(digits.map(each => reader.number(each))).keys().sorted()
   size = numbers[numbers.size - 1] - numbers[0] + 1
   skipped = size - numbers.size
-  expect line.alert.contains("gap: skips")
-    == (0 < skipped < numbers.size
-      and numbers.size >= 5 * skipped * skipped
-      and List
-        .filled_by(size, at => (numbers[0] + at).zero_pad(width))
-        .any(number => not peers.has(prefix + number + suffix))
-      and not members[0].is_odd_one_out)
+  told = line.alert.cut_text("gap: skips ").1?.trim_suffix("]").cut(';').0
+  if skipped >= members.size or members.size < 5 * skipped * skipped or members[0].is_odd_one_out {
+    expect told is none
+    return
+  }
+
+  missing = List.filled_by(size, at => numbers[0] + at).filter(number => not present.has(number))
+  first = missing.first() else {
+    expect told is none
+    return
+  }
+
+  // It's padded like the widest name of the number before it.
+  before = digits
+      .filter(each => reader.number(each) < first)
+      .max_by(each => (reader.number(each), each.size))
+    else panic("a gap follows a number")
+  more = if missing.size == 1 { "" } else { " and {missing.size - 1} more" }
+  expect told == first.zero_pad(before.size) + more
 }
 
 fn own_total(members: [Node], shown: [Node], measure: fn(Node) -> Int) -> Int {
@@ -413,4 +419,28 @@ test "a digit only parts two folders if it's in a file's type" {
   }
 
   expect check_outline(judged(top), 10).contains("×2") == (top.alike_groups().size == 1)
+}
+
+// Starts from f1 to f24, less `lost`. Each stray has a number up to 26 and a padding, and if it's a
+// folder, it may be unlike the rest.
+test "gaps are found among names of any padding" (
+  lost: [u8; 2],
+  strays: List<(u8, u8, Bool)>,
+  are_folders: Bool,
+) {
+  kind: Kind = if are_folders { :folder } else { :file }
+  var top = Node { name: "top", kind: :folder }
+  for number in 1..=24 {
+    if lost.all(each => each % 27 != number) {
+      merge(edit top, [], Node { name: "f{number}", kind })
+    }
+  }
+
+  for (number, width, is_unlike) in strays {
+    name = "f{Int(number % 27).zero_pad(width % 5)}"
+    merge(edit top, [], Node { name, kind })
+    if are_folders and is_unlike { merge(edit top, [name], Node { name: "x", kind: :file }) }
+  }
+
+  _ = check_outline(judged(top), 1000)
 }
