@@ -40,8 +40,9 @@
 - n files are odd ones out beside at least 20n² files of one other extension.
   If one name in a range is odd, as in `a.mp{3..5}`, they all count as odd.
 - A range that skips n numbers is flagged if it has at least 5n² names. Any gap shows in its braces.
-  A range of folders is only flagged for a name that no folder beside it has. A range that goes back to
-  a lower number with other padding, as in `f{1..24,26..50,007}`, isn't flagged.
+  Gaps go by the numbers' values, whatever their padding. A missing number is padded like the one before
+  it in the range, or the widest such. A range of folders is only flagged for a number that no folder
+  beside it has, so an odd `run007` on its own row means that `run{1..6,8..30}` has no gap.
 - A row's interest is its share of the entries, of the bytes, of each kind of oddity, and of the tree's
   branching, divided by its depth. The most interesting row gets the next line.
 - An odd folder's warning compares each subfolder with the usual one's of that name, or else with the one

@@ -131,6 +131,13 @@ test "a missing folder is a gap too, but one that's just on another row isn't" {
   expect not drawing(runs + ["run7/core"]).contains("gap")
 }
 
+test "a folder on another row fills a gap in any padding, but only in its own series" {
+  runs = numbered(30, n => "s1run{n}/log").filter(path => path != "s1run7/log")
+  expect not drawing(runs + ["s1run007/core"]).contains("gap")
+  expect not drawing(runs + ["s1run006/log", "s1run7/core"]).contains("gap")
+  expect drawing(runs + ["s01run7/core"]).contains("gap: skips 7")
+}
+
 test "folders that only hold one folder share a line, unless it's locked" {
   expect drawing(["a/b/c/x", "d/e/f/!"]) == """
     1  top/  [! in all: 1 locked folder]  (holds 6 folders and 1 file)

@@ -46,7 +46,10 @@ pub fn pattern(name: Str, blank: Char = '\u{0}') -> Text {
 }
 
 // A key that compares names from the left, and each number by its value, so a2 is before a10.
-pub fn order(name: Str) -> (List<u8>, Int, Text) {
+pub fn order(name: Str) -> (List<u8>, Int, Text) { (by_value(name), name.size, name) }
+
+// A key that's the same for names that only differ in how their numbers are padded.
+pub fn by_value(name: Str) -> List<u8> {
   var key = List<u8>()
   for part in name.bytes.chunks_by(byte => byte.is_digit()) {
     if part[0].is_digit() {
@@ -61,7 +64,7 @@ pub fn order(name: Str) -> (List<u8>, Int, Text) {
     }
   }
 
-  (key, name.size, name)
+  key
 }
 
 // Returns the type of a file, such as ".jpg", or "" if its name doesn't give one. A number, as in

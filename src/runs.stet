@@ -169,18 +169,23 @@ fn Span.is_continued_by(self, next: Numeral) -> Bool {
   next.value - 1 == @last and next.value.zero_pad(@width) == next.value.zero_pad(next.width)
 }
 
-// Counts the numbers between the spans. Returns none if two differ in padding and not in their
-// numbers.
-pub fn Run.skip_count(self) -> Int? {
-  var count = 0
-  for at in 1..@spans.size {
-    skipped = @spans[at].first - @spans[at - 1].last - 1
-    if skipped < 1 { return none }
-    count += skipped
+// Returns the numbers between the run's least and greatest that it doesn't have in any padding.
+// Each is padded like the widest of the names just before it.
+fn Run.skipped(self) -> List<Span> {
+  spans = @spans.sorted_by(span => span.first)
+  var skipped = List<Span>(), highest = spans.first() else return []
+  for span in spans {
+    if span.first - highest.last > 1 {
+      skipped.push(Span { first: highest.last + 1, last: span.first - 1, width: highest.width })
+    }
+
+    if (span.last, span.width) > (highest.last, highest.width) { highest = span }
   }
 
-  count
+  skipped
 }
+
+pub fn Run.skip_count(self) -> Int { @skipped().sum(span => span.last - span.first + 1) }
 
 // `count` numbers are missing, and `first` is the first of them, as it would be written.
 pub data Gaps { count: Int, first: Text } where first.bytes.all(byte => byte.is_digit())
@@ -188,9 +193,9 @@ pub data Gaps { count: Int, first: Text } where first.bytes.all(byte => byte.is_
 // Finds the skipped names that aren't `elsewhere`. It tries each, so check `skip_count` first.
 pub fn Run.gaps(self, elsewhere: fn(Str) -> Bool) -> Gaps? {
   var missing = List<Text>()
-  for at in 1..@spans.size {
-    for number in @spans[at - 1].last + 1..@spans[at].first {
-      numeral = number.zero_pad(@spans[at - 1].width)
+  for span in @skipped() {
+    for number in span.first..=span.last {
+      numeral = number.zero_pad(span.width)
       if not elsewhere("{@prefix}{numeral}{@suffix}") { missing.push(numeral) }
     }
   }

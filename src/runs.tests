@@ -53,7 +53,18 @@ test "a run's gaps are the names that it skips, and that aren't elsewhere" {
 }
 
 expect covering(["1", "2", "3"])?.skip_count() == 0
-expect covering(["1", "3", "02"])?.skip_count() is none
+expect covering(["1", "3", "02"])?.skip_count() == 0
+
+test "a missing number is padded like the one before it, or the widest such" {
+  (family, first) =
+    each(("1 2 4 001", "3"), ("1 02 4", "03"), ("2 0002 02 4", "0003"), ("1 2 004", "3"))
+  expect covering(family.words().list())?.gaps(_ => false) == Gaps { count: 1, first }
+}
+
+test "gaps are counted up to the end of an Int" {
+  run = try covering(["0", "9223372036854775807", "09223372036854775807"])
+  expect run.skip_count() == Int.max_value() - 1
+}
 
 test "what's before and after the number is escaped" {
   expect covering(["\t1\n}", "\t2\n}", "\t3\n}"])?.label() == `\x09{1..3}\x0a\}`

@@ -111,20 +111,28 @@ pub fn mark(edit rows: List<Row>) {
   mark_gaps(edit rows)
 }
 
-// A folder that's unlike the rest of its range is on another row, and isn't missing.
+// A folder that's unlike the rest of its range is on another row, and isn't missing, however its
+// number is padded.
 fn mark_gaps(edit rows: List<Row>) {
   claim only_marks_differ(rows, old rows)
 
-  var folder_names = Set<Text>()
+  var folder_names = Map<List<u8>, List<Text>>()
   for row in rows {
     if row.example().kind is not :folder(_) { continue }
-    for folder in row.members { _ = folder_names.add(folder.name) }
+    for folder in row.members {
+      folder_names.get_or_insert(names.by_value(folder.name), []).push(folder.name)
+    }
   }
 
   for edit row in rows {
     :run(run) | :alike(_, some(run)) = row.form else continue
-    if not are_few(run.skip_count() else continue, row.members.size, run_crowd) { continue }
-    gaps = run.gaps(name => row.form is :alike(_, _) and folder_names.has(name)) else continue
+    if not are_few(run.skip_count(), row.members.size, run_crowd) { continue }
+    gaps = run.gaps(name => {
+      if row.form is not :alike(_, _) { return false }
+      namesakes = folder_names.get(names.by_value(name)) else return false
+      namesakes.any(other => other.starts_with(run.prefix) and other.ends_with(run.suffix))
+    }) else continue
+
     row.stand_out(:gaps(gaps))
   }
 }
