@@ -94,3 +94,10 @@ test "a name with other padding doesn't hide a gap" with scenarios {
     50  └─ f\{1..24,26..50,007}  [! gap: skips 25]  (50 files)
     """)
 }
+
+test "a name can't pass for a warning" with scenarios {
+  check_command("t", ["t/ [! loop]"], """
+    1  t/  (holds 1 file)
+    1  └─ \\x20[! loop]
+    """)
+}
