@@ -293,3 +293,17 @@ test "whatever is quoted from the disk is escaped, wherever it's shown" {
 
   expect drawing(paths).contains(shown)
 }
+
+test "nothing that's quoted from the disk can start a warning, a note or a count" {
+  fake = each("[! fake]", "(fake)", "×99")
+  name = " ".repeat(each(1..=3)) + fake
+  paths = each(quoting_trees()).map(path => path.replace("@", name))
+  for budget in 1..=8 {
+    text = drawing(paths, budget)
+    expect not text.contains("  {fake}") and not text.contains("/ {fake}")
+  }
+}
+
+test "a space after a range's number doesn't start a name" {
+  expect drawing(numbered(3, n => "{n} a.txt")).contains(`─ {1..3} a.txt  (`)
+}

@@ -89,6 +89,9 @@ pub spec fn are_plain(texts: [Text]) -> Bool {
 pub fn escaped(name: Str) -> Text {
   claim is_plain(result)
 
+  // A name often follows a space, and a second one would start a warning or a note.
+  claim result.is_empty() or result[0] != ' '
+
   var text = ""
   for char in name.chars {
     if char is '\\' | '{' | '}' | '…' {
