@@ -52,8 +52,9 @@ entries took about 4 seconds and 270 MB, once the disk's cache had them.
   3. All but loops, locked folders and odd ones out are summed: `[! 1 loop, 1 locked, 2 odd, 7 other]`.
   4. On the top line, the name is cut further, down to `…`.
   5. The warning is cut.
-- Braces, backslashes, `…`, control characters and bytes that aren't UTF-8 are escaped in names. In a
-  list, so is whatever could make one name read as several, as in `Smith\, John`.
+- Braces, backslashes, `…`, control characters and bytes that aren't UTF-8 are escaped in names, and a
+  space that starts a name or a link's target is written `\x20`. In a list, whatever could make one name
+  read as several is escaped too, as in `Smith\, John`.
 
 ## How sure it is
 The proofs start from the tree that the scan returns. That it's what's on the disk is only tested.
@@ -64,7 +65,8 @@ Proved:
 - **The counts.** The numbers at the start of the printed lines add up to the entries that were
   scanned, at any width. That each line has its own right share is only tested.
 - **Names can't break a line.** Whatever the files are called or links point at, the printed text has
-  none of ASCII's control codes, apart from the newline that ends each line.
+  none of ASCII's control codes, apart from the newline that ends each line. An escaped name never starts
+  with a space.
 - **Ranges.** Each whole name in a range is that of an entry in the folder that it was folded from,
   and the range has as many names as its row has entries. Its label is written from just those numbers.
 - **Alike folders.** Any two in a `×` row were read in full, and their entries pair off by name, kind
@@ -106,5 +108,5 @@ real locked folders, even as root. A folder that's mounted inside itself is only
 - The scan isn't a snapshot. What's added, moved or removed meanwhile may be missed.
 - Extreme nesting is slow: 10,000 levels took about 20 seconds, nearly all in the runtime's check of
   what the program may read.
-- A name that's made to look like a warning, such as ` [! loop]` with its leading space, can pass for one
-  on its own line. The top line doesn't count it.
+- Other blank characters, such as a no-break space, aren't escaped. So a name that's made with them can
+  still look like a warning on its own line. The top line doesn't count it.

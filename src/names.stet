@@ -92,11 +92,20 @@ pub fn escaped(name: Str) -> Text {
   // A name often follows a space, and a second one would start a warning or a note.
   claim result.is_empty() or result[0] != ' '
 
+  escaped_part(name, is_start: true)
+}
+
+// Escapes part of a name, such as what follows a range's number.
+pub fn escaped_part(part: Str, is_start: Bool) -> Text {
+  claim is_plain(result)
+  claim if is_start { result.is_empty() or result[0] != ' ' }
+
   var text = ""
-  for char in name.chars {
+  for char in part.chars {
+    may_follow_space = if text.is_empty() { is_start } else { text.ends_with(" ") }
     if char is '\\' | '{' | '}' | '…' {
       text.add("\\{char}")
-    } else if char.is_unsafe_to_print() or (char == ' ' and text.ends_with(" ")) {
+    } else if char.is_unsafe_to_print() or (char == ' ' and may_follow_space) {
       for byte in system.raw_name_bytes("{char}") { text.add("\\x{Int(byte).hex(2)}") }
     } else {
       text.push_char(char)

@@ -231,7 +231,12 @@ fn Span.label(self) -> Text {
 // since dots would suggest that all the numbers between are there.
 pub fn Run.label(self) -> Text {
   claim is_plain(result)
-  claim result == names.escaped(@prefix) + "\{" + as_written(@spans) + "}" + names.escaped(@suffix)
+  claim result
+    == names.escaped(@prefix)
+      + "\{"
+      + as_written(@spans)
+      + "}"
+      + names.escaped_part(@suffix, is_start: false)
 
   var parts = @spans.first_items(most_spans_shown).map(span => span.label())
   if @spans.size > most_spans_shown {
@@ -241,5 +246,5 @@ pub fn Run.label(self) -> Text {
     parts.push(" {@spans[@spans.size - 1].label()}")
   }
 
-  "{names.escaped(@prefix)}\{{parts.join(",")}}{names.escaped(@suffix)}"
+  "{names.escaped(@prefix)}\{{parts.join(",")}}{names.escaped_part(@suffix, is_start: false)}"
 }
