@@ -162,6 +162,8 @@ fn counts(tally: Tally, wording: Wording) -> Text {
 
   var parts = List<Text>(), others = 0
   for oddity in Oddity.all {
+    invariant are_plain(parts)
+
     count = tally.count_of(oddity)
     if count == 0 { continue }
     match wording {

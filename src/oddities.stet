@@ -1,4 +1,5 @@
 // The things that a reader should hear of, however small they are.
+import ./names { is_plain }
 import ./tree { Entry, Tree }
 
 // The most serious come first. `weight` says how hard the outline tries to show each kind, where 1
@@ -13,10 +14,16 @@ pub table Oddity | singular: Str      | plural: Str          | short: Str   | we
   special        | "special file"     | "special files"      | "special"    | 0.2
 }
 
-pub fn Oddity.counted(self, count: Int) -> Text { count.with_noun(@singular, @plural) }
+pub fn Oddity.counted(self, count: Int) -> Text {
+  claim is_plain(result)
+
+  count.with_noun(@singular, @plural)
+}
 
 // A kind whose name is already one word has no `short`.
 pub fn Oddity.counted_briefly(self, count: Int) -> Text {
+  claim is_plain(result)
+
   if @short.is_empty() { @counted(count) } else { "{count.with_commas()} {@short}" }
 }
 
