@@ -77,7 +77,8 @@ Proved:
 
 For ranges and alike folders the proofs stop at a row's label and note. Putting those on the right line,
 under the right folder, and cutting them to a width are only tested. So are the names listed for alike
-folders that aren't a range, and that an escaped name reads back as the real one.
+folders that aren't a range, that a leading space is escaped wherever a name is shown, and that an
+escaped name reads back as the real one.
 
 Checked on every run, which stops with an error sooner than print a wrong page:
 - Folding kept the number of entries, and each line counts at least one. The proof of the counts relies
@@ -87,6 +88,8 @@ Checked on every run, which stops with an error sooner than print a wrong page:
 
 Only tested:
 - Finding loops, locked folders, odd ones out and other oddities, and telling of each on every page.
+- Shortening warnings. In 80 columns or more, with fewer than 10,000 oddities, the top line gives the
+  number of loops, of locked folders and of odd ones out, and its counts cover every oddity.
 - That the scan follows no link, and doesn't enter a folder that's mounted inside itself.
 - Sizes, the other notes, why a folder is odd, choosing what to show and its order, and that the program
   finishes without an error.
