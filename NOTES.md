@@ -1,8 +1,12 @@
 # Notes
 
 ## Open questions about the spec
-- **Does a link or a pipe that's called `s1.mp3` have a type?** We say yes, as for anything but a folder,
-  since a folder's note calls them all files. A link's target has none.
+- **What if a range with a gap turns out to be odd in one of the two new ways?** We give both warnings,
+  since the gap is flagged with `--no-series`. A range that's odd with `--no-series` still gets no gap.
+- **Do folders that are already odd count when more are looked for?** We say yes: in the crowd, in the n
+  and in the median. They keep their first warning.
+- **Does a file on another row fill a gap in a series of files?** We say yes, if it's of the same kind,
+  since that's how a range of folders works. So `c{1..2,4..6}f1` has no gap beside `c3f{1..9}`.
 
 ## Rules that must always hold
 1. The outline never has more lines than I asked for, whatever the files are called.
@@ -21,32 +25,55 @@
    locked folders and of odd ones out, and its counts cover every oddity.
 10. Folders with a bare `×119` match exactly, numbers included. Others have `×119~` wherever their count
     is written, and a cut takes the count and its mark together.
+11. A series never hides a warning. Whatever is flagged with `--no-series` is still flagged without it,
+    if only in a count.
+12. Folders are only called similar if they are, all the way down, and the least and most that they're
+    said to hold are true.
+13. A series' label fits every name that it counts, and its first and last are really there.
 
 ## Other rules
 - Names count as structure, apart from the numbers in them, so `sub-01/sub-01.log` and
   `sub-02/sub-02.log` can fold. Sizes, times, owners and the bytes in files never count.
 - An extension follows the last dot of a name, unless that starts the name, so `.mp3` alone has none.
-  The letter that makes one a type has to be from a to z, in either case.
+  The letter that makes one a type has to be from a to z, in either case. Anything but a folder has a type,
+  even a link or a pipe. A link's target has none.
 - In what's "largest", entries and bytes weigh equally.
 - The top folder is an entry, so the total is the number of paths that `find` prints.
 - A range needs three names of one kind that differ in just one number. If names have several numbers,
   the one that folds the most varies. A number above 2^63 - 1 isn't folded.
 - Two folders are enough to be alike. If over half of a group are exact copies, the rest are shown apart.
+- Two folders are similar if both were read in full, and each entry of either has a counterpart in the
+  other. That has the same kind and type, the same name and link target but for numbers, and, if it's a
+  folder, is similar too. Entries may share one. Broken, looping and other links are three kinds.
 - A loop is a link to a folder that contains it, a link that leads back to itself through other
   folders' links, a chain of over 40 links (Linux's limit), or a folder that's mounted inside itself.
 - n folders are odd ones out beside at least 3n² alike siblings, counting either all the siblings or
   those named the same but for numbers. In the second case they get a row of their own, whatever else
   they match.
+- Unless `--no-series` is given, more folders are then found to be odd, in this order. "Like" names the
+  first of the crowd.
+  1. The 3n² rule is applied again, with similar folders as the crowd.
+  2. Among similar siblings that are named the same but for numbers, n that hold under a quarter of the
+     median number of entries, or over four times it, are odd beside at least 3n² others. They get a row
+     of their own too. Of two middle counts, the lower is the median.
 - n files are odd ones out beside at least 20n² files of one other extension.
   If one name in a range is odd, as in `a.mp{3..5}`, they all count as odd.
 - A range that skips n numbers is flagged if it has at least 5n² names. Any gap shows in its braces.
   Gaps go by the numbers' values, whatever their padding. A missing number is padded like the one before
   it in the range, or the widest such. A range of folders is only flagged for a number that no folder
   beside it has, so an odd `run007` on its own row means that `run{1..6,8..30}` has no gap.
+- Last, unless `--no-series` is given, a folder's rows are gathered if they have no warning of their own,
+  and their entries are all of one kind and type, named the same but for numbers and, if folders, similar.
+  A row with over half of those entries stays as it is. Four or more that are left become a series, which
+  is placed by its first name. If its names make one range, its gaps are flagged as for a range of folders.
 - A row's interest is its share of the entries, of the bytes, of each kind of oddity, and of the tree's
-  branching, divided by its depth. The most interesting row gets the next line.
+  branching, divided by its depth. The most interesting row gets the next line. What's in the first
+  folder of a series weighs as if each of the others held the same.
 - An odd folder's warning compares each subfolder with the usual one's of that name, or else with the one
   in the same place among those named like it. If a name is there as another kind, it gives both kinds.
+- Beside similar folders, the warning names only what has no counterpart. If that's a subfolder with none
+  left to face it, the odd folder's is compared with the first that's named like it, and the usual one's
+  is just named, as in "lacks scan3/".
 - Lines are in order of name, read from the left, with a2 before a10 and a number before any other
   character. A folder that holds only a folder shares its line.
 - "Files" in a folder's note means everything but folders.
@@ -55,6 +82,6 @@
 - In a folder that can be listed but not entered, each name counts as an unreadable entry.
 - On a terminal the page is one row less than its height, and lines are cut to its width. Notes go
   first, then names, down to a third of the room after the branches, then warnings, by the steps in
-  README.md. A number is never cut in two.
+  README.md. A number is never cut in two, and "59 similar" is kept or cut as a whole.
 - Each of those steps builds on the last, even where "1 other" is longer than "1 gap". A range's own
   "3 broken links" is a count, and stays ahead of any "gap: skips 7". A lone "broken link" isn't one.
