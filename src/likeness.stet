@@ -1,13 +1,24 @@
-// What it means for two folders to be alike. This is only for claims, and shares nothing with the
-// code that finds such folders.
+// What it means for two folders to be alike or similar. This is only for claims, and shares nothing
+// with the code that finds such folders.
 import ./names
 import ./tree { Entry, Tree }
 
-pub type Strictness = exact | loose
+pub type Strictness =
+  | exact
+  | loose    // The numbers in names may differ.
+  | similar  // So may how many entries there are of each sort. Such folders aren't alike.
 
 // Both are folders that were read in full, and they match however far down one looks.
 pub spec fn are_alike(tree: Tree, a: Entry, b: Entry, strictness: Strictness) -> Bool {
-  a.kind is :folder(_) and every levels: Int { match_down_to(tree, a, b, strictness, levels) }
+  strictness is not :similar
+    and a.kind is :folder(_)
+    and every levels: Int { match_down_to(tree, a, b, strictness, levels) }
+}
+
+// Both are folders that were read in full, and however far down one looks, each entry of either has
+// a counterpart in the other.
+pub spec fn are_similar(tree: Tree, a: Entry, b: Entry) -> Bool {
+  a.kind is :folder(_) and every levels: Int { match_down_to(tree, a, b, :similar, levels) }
 }
 
 // Compares two entries, apart from their own names.
@@ -24,9 +35,14 @@ pub spec fn match_down_to(
     (:folder(a_id), :folder(b_id)) => {
       ours = tree.folders.get(Int(a_id)) else return false
       theirs = tree.folders.get(Int(b_id)) else return false
-      ours.obstacle is none
-        and theirs.obstacle is none
-        and (levels <= 0 or pair_off(tree, ours.entries, theirs.entries, strictness, levels - 1))
+      if ours.obstacle is not none or theirs.obstacle is not none { return false }
+      if levels <= 0 { return true }
+      if strictness is :similar {
+        have_counterparts(tree, ours.entries, theirs.entries, levels - 1)
+          and have_counterparts(tree, theirs.entries, ours.entries, levels - 1)
+      } else {
+        pair_off(tree, ours.entries, theirs.entries, strictness, levels - 1)
+      }
     }
     (:link(ours), :link(theirs)) =>
       compared(ours.target.bytes, strictness) == compared(theirs.target.bytes, strictness)
@@ -51,6 +67,18 @@ pub spec fn pair_off(
       and type_digit(last) == type_digit(theirs[at])
       and match_down_to(tree, last, theirs[at], strictness, levels)
       and pair_off(tree, ours[..ours.size - 1], theirs.without(at), strictness, levels)
+  }
+}
+
+// Each of our entries has a counterpart among theirs, which it may share.
+pub spec fn have_counterparts(tree: Tree, ours: [Entry], theirs: [Entry], levels: Int) -> Bool {
+  decreases (max(levels, 0), ours.size)
+
+  last = ours.last() else return true
+  have_counterparts(tree, ours[..ours.size - 1], theirs, levels) and any other in theirs {
+    names.without_numbers(last.name.bytes) == names.without_numbers(other.name.bytes)
+      and type_digit(last) == type_digit(other)
+      and match_down_to(tree, last, other, :similar, levels)
   }
 }
 

@@ -7,13 +7,15 @@ import ./names
 import ./tree { Class, Entry, Folder, FolderId, Tree, are_among }
 
 // Two folders have the same `exact` if they match, and the same `loose` if they match once the
-// numbers in their names are blanked out. Their files' types have to match for both.
-pub data Shape { exact: Int, loose: Int }
+// numbers in their names are blanked out. They have the same `similar` if they match once repeats
+// are dropped too. Their files' types have to match for all three.
+pub data Shape { exact: Int, loose: Int, similar: Int }
 
 pub fn Shape.id(self, strictness: Strictness) -> Int {
   match strictness {
     :exact => @exact
     :loose => @loose
+    :similar => @similar
   }
 }
 
@@ -23,7 +25,9 @@ pub type Shapes { by_folder: SideTable<FolderId, Shape?> }
 pub spec fn Shapes.are_true_of(self, tree: Tree) -> Bool {
   opaque
 
-  is_sound(@by_folder.items, tree, :exact) and is_sound(@by_folder.items, tree, :loose)
+  is_sound(@by_folder.items, tree, :exact)
+    and is_sound(@by_folder.items, tree, :loose)
+    and is_sound(@by_folder.items, tree, :similar)
 }
 
 // Both are folders that have a shape, and it's the same one.
@@ -47,7 +51,7 @@ pub proof fn same_shape_is_alike(
   b: Entry,
   strictness: Strictness,
 ) {
-  require shapes.are_true_of(tree), shapes.agree(a, b, strictness)
+  require shapes.are_true_of(tree), shapes.agree(a, b, strictness), strictness is not :similar
   claim are_alike(tree, a, b, strictness)
 
   prove every levels: Int { match_down_to(tree, a, b, strictness, levels) } by {
@@ -84,6 +88,7 @@ pub fn Shapes.new(tree: Tree) -> Shapes {
     // Each shape so far is the catalog's number for its folder's listing, and is only set once.
     invariant catalog.explains_all(shapes.by_folder.items, tree, :exact)
     invariant catalog.explains_all(shapes.by_folder.items, tree, :loose)
+    invariant catalog.explains_all(shapes.by_folder.items, tree, :similar)
     invariant every earlier in 0..at { shapes.by_folder.items[earlier] is none }
 
     id = FolderId.at(tree.folders, at)
@@ -91,16 +96,24 @@ pub fn Shapes.new(tree: Tree) -> Shapes {
     if folder.obstacle is not none { continue }
     exact = shapes.listing(folder.entries, :exact) else continue
     loose = shapes.listing(folder.entries, :loose) else continue
+    similar = shapes.listing(folder.entries, :similar) else continue
     spec before = catalog
-    shape = Shape { exact: catalog.id_of(exact), loose: catalog.id_of(loose) }
+    shape = Shape {
+      exact: catalog.id_of(exact),
+      loose: catalog.id_of(loose),
+      similar: catalog.id_of(similar),
+    }
+
     proof one_more_shape(before, catalog, shapes.by_folder.items, tree, at, shape, :exact)
     proof one_more_shape(before, catalog, shapes.by_folder.items, tree, at, shape, :loose)
+    proof one_more_shape(before, catalog, shapes.by_folder.items, tree, at, shape, :similar)
     shapes.by_folder[id] = shape
   }
 
   // The catalog never gives two listings one number, so equal shapes have equal listings.
   proof explained_is_sound(catalog, shapes.by_folder.items, tree, :exact)
   proof explained_is_sound(catalog, shapes.by_folder.items, tree, :loose)
+  proof explained_is_sound(catalog, shapes.by_folder.items, tree, :similar)
   shapes
 }
 
@@ -136,6 +149,7 @@ fn Shapes.listing(self, entries: [Entry], strictness: Strictness) -> List<Part>?
     part => (part.name[..], part.type_digit else 0, Int(part.class), part.target[..], part.inner)
   )
   proof permutation_map(parts, unsorted, part => part.gist())
+  if strictness is :similar { parts.dedup() }
   parts
 }
 
@@ -186,9 +200,21 @@ fn Shapes.set_copies_apart(self, group: [read Entry]) -> List<List<read Entry>> 
   [copies, others].filter(part => not part.is_empty())
 }
 
+// Sorts sibling folders into groups of similar ones, each in the order given. It leaves out those
+// that weren't read in full.
+pub fn Shapes.similar_groups(self, folders: [read Entry]) -> List<List<read Entry>> {
+  from folders
+
+  folders
+    .filter(folder => @of(folder) is not none)
+    .group_by(folder => @of(folder)?.similar)
+    .values()
+}
+
 // Says how closely a group from `groups` matches.
 pub fn Shapes.likeness(self, group: [read Entry]) -> Strictness {
   proved require group.size != 1 and @may_fold(group)
+  claim result is not :similar
   claim every a in group {
     every b in group { @agree(a, b, result) }
   }

@@ -47,3 +47,32 @@ test "what couldn't be read is like nothing else" {
 test "nor are folders that could be listed but not entered, or any that hold one" {
   expect grouped(["a/x?", "b/x?", "c/d/x?", "e/d/x?"]) == "a b c e"
 }
+
+// Groups the folders at the top that are similar.
+fn similar(paths: [Text]) -> Text {
+  tree = tree_of(paths)
+  var folders = List<read Entry>()
+  for entry in tree.folders[0].entries { folders.push(entry) }
+  Shapes(tree)
+    .similar_groups(folders)
+    .map(group => group.map(folder => folder.name).join(""))
+    .join(" ")
+}
+
+test "similar folders may have any number of each sort of entry, but not none" {
+  expect similar(["a/f1", "a/f2", "b/f30", "c/", "d/f1", "d/g1"]) == "ab c d"
+  expect similar(["a/s1/f1", "a/s2/f1", "a/s2/f2", "b/s7/f3", "c/s1/f1", "c/s2/"]) == "ab c"
+  expect similar(["a/s1/x", "a/s2/y", "a/s3/x", "b/s1/y", "b/s2/x", "c/s1/x", "c/s1/y"]) == "ab c"
+}
+
+test "a counterpart has the same kind and type, and the same target but for numbers" {
+  expect similar(["a/x", "b/x/", "c/x|", "d/x -> /y"]) == "a b c d"
+  expect similar(["a/1.mp3", "a/2.mp4", "a/3.mp3", "b/1.mp4", "b/2.mp3", "c/1.mp3"]) == "ab c"
+  expect similar(["a/1.mp3|", "b/1.mp4|", "c/1.mp3 -> /y", "d/1.mp4 -> /y"]) == "a b c d"
+  expect similar(["a/l1 -> /y1", "a/l2 -> /y2", "b/l1 -> /y3", "c/l1 -> /z1"]) == "ab c"
+  expect similar(["a/l -> f1", "a/f1", "b/l -> f2", "b/f1"]) == "a b"
+}
+
+test "what couldn't be read in full is similar to nothing" {
+  expect similar(["a/!", "b/!", "c/", "d/x/!", "e/x/!", "f/x?", "g/x?"]) == "c"
+}
