@@ -6,6 +6,7 @@ import ./names { are_plain, is_plain }
 import ./oddities { Oddity }
 import ./outline { Subject }
 import ./rows { Row, Survey }
+import ./runs { Gaps }
 import ./standouts { Standout }
 import ./tally { Tally }
 import ./tree { Entry }
@@ -53,6 +54,7 @@ fn warnings(survey: Survey, subject: Subject, own: Tally) -> List<Warning> {
   }
 
   if row.standout is some(standout) { found.push(explain(survey, row, standout)) }
+  if row.gaps is some(gaps) { found.push(of_gaps(gaps)) }
 
   // The top line sums up the page.
   if subject.is_open and subject.is_top() {
@@ -97,10 +99,14 @@ fn explain(survey: Survey, row: Row, standout: Standout) -> Warning {
       usual = labels.of_type(names.extension(crowd.example.name))
       :named(odd, "among {crowd.size.with_commas()} {usual}", none)
     }
-    :gaps(gaps) if gaps.count == 1 => :named("gap", none, "skips {gaps.first}")
-    :gaps(gaps) =>
-      :named("gap", none, "skips {gaps.first} and {(gaps.count - 1).with_commas()} more")
   }
+}
+
+fn of_gaps(gaps: Gaps) -> Warning {
+  claim result.is_plain()
+
+  if gaps.count == 1 { return :named("gap", none, "skips {gaps.first}") }
+  :named("gap", none, "skips {gaps.first} and {(gaps.count - 1).with_commas()} more")
 }
 
 fn among_lumped(survey: Survey, subject: Subject, own: Tally) -> List<Warning> {

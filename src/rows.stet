@@ -2,7 +2,7 @@
 import ./likeness { Strictness, are_alike }
 import ./names
 import ./oddities
-import ./runs { Run }
+import ./runs { Gaps, Run }
 import ./shapes { Shapes }
 import ./standouts { Standout }
 import ./tally { Tally }
@@ -19,6 +19,7 @@ pub type Row {
   pub readonly form: Form,
   pub readonly tally: Tally,
   pub readonly standout: Standout? = none,
+  pub readonly gaps: Gaps? = none,
 } where members.size > 0
   // A range spells only its members' whole names, and stands for as many names as there are
   // members.
@@ -39,8 +40,15 @@ pub fn Row.stand_out(edit self, take standout: Standout) {
   claim @members == old @members and @form == old @form
 
   if @standout is not none { return }
-  @tally.note(standout.oddity(), if standout is :gaps(_) { 1 } else { @members.size })
+  @tally.note(:odd_one_out, @members.size)
   @standout = standout
+}
+
+pub fn Row.flag_gaps(edit self, take gaps: Gaps) {
+  claim @members == old @members and @form == old @form
+
+  if @gaps is none { @tally.note(:gap) }
+  @gaps = gaps
 }
 
 // A tree, and what has been worked out about each of its folders. The rows themselves aren't kept,

@@ -1,8 +1,6 @@
 // Finds what's odd about a row only because of what's around it.
 import ./names
-import ./oddities { Oddity }
 import ./rows { Row }
-import ./runs { Gaps }
 import ./shapes { Shapes }
 import ./tree { Entry, are_among }
 
@@ -15,11 +13,7 @@ const file_crowd = 20
 // `size` things of one sort, such as `example`.
 pub data Crowd { example: read Entry, size: Int }
 
-pub type Standout = other_structure(Crowd) | other_type(Crowd) | gaps(Gaps)
-
-pub fn Standout.oddity(self) -> Oddity {
-  if self is :gaps(_) { :gap } else { :odd_one_out }
-}
+pub type Standout = other_structure(Crowd) | other_type(Crowd)
 
 // The crowd has to grow with the square of the count, so that a sizable minority isn't called odd.
 fn are_few(count: Int, crowd: Int, least_crowd: Int) -> Bool {
@@ -126,6 +120,7 @@ fn mark_gaps(edit rows: List<Row>) {
 
   for edit row in rows {
     :run(run) | :alike(_, some(run)) = row.form else continue
+    if row.standout is not none { continue }
     if not are_few(run.skip_count(), row.members.size, run_crowd) { continue }
     gaps = run.gaps(name => {
       if row.form is not :alike(_, _) { return false }
@@ -133,7 +128,7 @@ fn mark_gaps(edit rows: List<Row>) {
       namesakes.any(other => other.starts_with(run.prefix) and other.ends_with(run.suffix))
     }) else continue
 
-    row.stand_out(:gaps(gaps))
+    row.flag_gaps(gaps)
   }
 }
 
