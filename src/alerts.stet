@@ -88,7 +88,7 @@ fn explain(survey: Survey, row: Row, standout: Standout) -> Warning {
   odd = if row.members.size == 1 { Oddity.odd_one_out.singular } else { Oddity.odd_one_out.plural }
   match standout {
     :other_structure(crowd) => {
-      difference = differences.describe(survey, row.example(), crowd.example)
+      difference = differences.describe(survey, row.example(), crowd.example, :loose)
       :named(
         odd,
         "beside {crowd.size.with_commas()} like {labels.of_entry(crowd.example)}",

@@ -1,5 +1,6 @@
 // Says in a few words how a folder differs from the ones beside it.
 import ./labels
+import ./likeness { Strictness }
 import ./names { are_plain, is_plain }
 import ./rows { Survey }
 import ./tree { Class, Entry }
@@ -7,21 +8,28 @@ import ./tree { Class, Entry }
 const most_differences_named = 2
 
 // Both folders have to have shapes, and different ones. It goes down to a level where the names
-// differ.
-pub fn describe(survey: Survey, odd: Entry, usual: Entry) -> Text {
+// differ. Beside similar folders, how many there are of something is no difference.
+pub fn describe(survey: Survey, odd: Entry, usual: Entry, strictness: Strictness) -> Text {
   claim is_plain(result)
 
   if loose_shape(survey, odd) == loose_shape(survey, usual) { return "numbered differently" }
   var path = "", ours = entries_of(survey, odd), theirs = entries_of(survey, usual)
   loop {
-    found = name_differences(path, ours, theirs)
+    found = name_differences(path, ours, theirs, strictness)
     if not found.is_empty() { return abridged(found) }
 
-    (inner, counterpart) = unlike_subfolders(survey, ours, theirs)
-      else return "a link {if path.is_empty() { "" } else { "in {path} " }}leads elsewhere"
-    path.add(labels.of_entry(inner))
-    ours = entries_of(survey, inner)
-    theirs = entries_of(survey, counterpart)
+    pair = if strictness is :similar {
+      dissimilar_subfolders(survey, ours, theirs)
+    } else {
+      unlike_subfolders(survey, ours, theirs)
+    }
+
+    Pair { inner, model } =
+      pair else return "a link {if path.is_empty() { "" } else { "in {path} " }}leads elsewhere"
+    folder = inner else return "lacks {path}{labels.of_entry(model)}"
+    path.add(labels.of_entry(folder))
+    ours = entries_of(survey, folder)
+    theirs = entries_of(survey, model)
   }
 }
 
@@ -36,7 +44,12 @@ fn entries_of(survey: Survey, folder: Entry) -> [Entry] {
 // How many entries of one class, pattern and type each side has.
 type Counts { example: read Entry, ours: Int = 0, theirs: Int = 0 }
 
-fn name_differences(path: Str, ours: [Entry], theirs: [Entry]) -> List<Text> {
+fn name_differences(
+  path: Str,
+  ours: [Entry],
+  theirs: [Entry],
+  strictness: Strictness,
+) -> List<Text> {
   claim if is_plain(path) { are_plain(result) }
 
   var families = Map<(Class, Text, u8?), Counts>()
@@ -51,6 +64,7 @@ fn name_differences(path: Str, ours: [Entry], theirs: [Entry]) -> List<Text> {
   var found = List<Text>()
   for (class, pattern, digit), counts in families {
     if counts.ours == counts.theirs { continue }
+    if strictness is :similar and counts.ours > 0 and counts.theirs > 0 { continue }
 
     // Only a folder's label shows its class.
     is_ambiguous = class is not :folder
@@ -85,19 +99,72 @@ fn abridged(found: [Text]) -> Text {
   if others > 0 { "{named}, {others.with_noun("other difference")}" } else { named }
 }
 
+// One of our subfolders, if there's one left, and the one of theirs to compare it with.
+type Pair { inner: read Entry?, model: read Entry }
+
 // Returns the first of our folders that's unlike its counterpart, and that counterpart. Both sides
 // have to have as many folders of each pattern.
-fn unlike_subfolders(survey: Survey, ours: [Entry], theirs: [Entry]) -> (read Entry, read Entry)? {
+fn unlike_subfolders(survey: Survey, ours: [Entry], theirs: [Entry]) -> Pair? {
   from ours, theirs
 
   counterparts = lined_up(theirs, ours)
   for at, folder in lined_up(ours, theirs) {
     if loose_shape(survey, folder) != loose_shape(survey, counterparts[at]) {
-      return (folder, counterparts[at])
+      return Pair { inner: folder, model: counterparts[at] }
     }
   }
 
   none
+}
+
+// Finds a subfolder that's similar to none that's named like it on the other side, trying ours
+// first. Both sides have to have folders of the same patterns.
+fn dissimilar_subfolders(survey: Survey, ours: [Entry], theirs: [Entry]) -> Pair? {
+  from ours, theirs
+
+  if first_unmatched(survey, ours, theirs) is some(inner) {
+    model = facing(inner, ours, theirs) else named_like(inner, theirs)[0]
+    return Pair { inner, model }
+  }
+
+  model = try first_unmatched(survey, theirs, ours)
+  Pair { inner: facing(model, theirs, ours), model }
+}
+
+fn first_unmatched(survey: Survey, entries: [Entry], others: [Entry]) -> read Entry? {
+  from entries
+
+  sorts = Set.of(others.filter_map(entry => sort_of(survey, entry)))
+  lined_up(entries, others)
+    .first_where(folder => sort_of(survey, folder) is some(sort) and not sorts.has(sort))
+}
+
+// Two folders are counterparts if they have the same sort.
+fn sort_of(survey: Survey, entry: Entry) -> (Int, Text)? {
+  ((try survey.shapes.of(entry)).similar, names.pattern(entry.name))
+}
+
+// Returns the folder among `others` that has the name of this one from `entries`, or else the one
+// that's in the same place among the rest of its pattern.
+fn facing(folder: Entry, entries: [Entry], others: [Entry]) -> read Entry? {
+  from others
+
+  (ours, theirs) = (named_like(folder, entries), named_like(folder, others))
+  if theirs.first_where(other => other.name == folder.name) is some(namesake) { return namesake }
+  (our_names, their_names) =
+    (Set.of(ours.map(each => each.name)), Set.of(theirs.map(each => each.name)))
+  at = try ours
+    .filter(each => not their_names.has(each.name))
+    .find_where(each => each.name == folder.name)
+  theirs.filter(each => not our_names.has(each.name)).get(at)
+}
+
+// Returns the folders that are named the same as this one but for numbers, in order of name.
+fn named_like(folder: Entry, entries: [Entry]) -> List<read Entry> {
+  from entries
+
+  pattern = names.pattern(folder.name)
+  lined_up(entries, []).filter(each => names.pattern(each.name) == pattern)
 }
 
 // Orders the folders among `entries` so that each faces its counterpart among `others`. That's the

@@ -1,9 +1,9 @@
 import ./helpers { tree_of }
 
 // Compares the folder a with the folder b.
-fn difference(paths: [Text]) -> Text {
+fn difference(paths: [Text], strictness: Strictness = :loose) -> Text {
   survey = Survey(tree_of(paths))
-  describe(survey, survey.tree.folders[0].entries[0], survey.tree.folders[0].entries[1])
+  describe(survey, survey.tree.folders[0].entries[0], survey.tree.folders[0].entries[1], strictness)
 }
 
 expect difference(["a/", "b/log"]) == "lacks log"
@@ -73,4 +73,51 @@ test "a change from any kind of entry to any other says which is which" {
 
   expect added.starts_with("adds x") and lacking.starts_with("lacks x")
   expect added.trim_prefix("adds ") != lacking.trim_prefix("lacks ")
+}
+
+test "beside a similar folder, only what has no counterpart is named" {
+  expect difference(["a/f1", "b/f1", "b/f2", "b/log"], :similar) == "lacks log"
+  expect difference(["a/f1", "a/g1", "a/g2", "b/f1", "b/f2"], :similar) == "has 2 of g# and not 0"
+  expect difference(["a/1.mp3", "a/2.mp4", "b/1.mp3", "b/2.mp3"], :similar) == "adds 2.mp4"
+  expect difference(["a/d/f1", "a/e/x", "b/d/f1", "b/d/f2", "b/e/"], :similar) == "adds e/x"
+  expect difference(
+    ["a/l1 -> /x", "a/d/f1", "b/l1 -> /x", "b/l2 -> /y", "b/d/f1", "b/d/f2"],
+    :similar,
+  ) == "a link leads elsewhere"
+}
+
+test "a subfolder with no counterpart is found, however many each side has" {
+  expect difference(["a/s1/x", "a/s2/x", "a/s3/", "b/s1/x"], :similar) == "lacks s3/x"
+  expect difference(["a/s1/x", "b/s1/x", "b/s2/x", "b/s2/y"], :similar) == "lacks s2/"
+  expect difference(["a/s1/x", "a/s2/x", "b/s1/x", "b/s2/x", "b/s2/y"], :similar) == "lacks s2/y"
+  expect difference(["a/s1/x", "a/s9/x", "b/s1/x", "b/s2/x", "b/s2/y"], :similar) == "lacks s9/y"
+  expect difference(["a/s1/y", "a/s2/x", "a/t/z", "b/s1/x", "b/s2/y", "b/t/"], :similar)
+    == "adds t/z"
+}
+
+// The different choices that `subfolders` reads, leaving out those for an absent folder.
+fn sorts_in(choices: Int) -> Set<Int> {
+  Set.of([choices % 4, choices / 4 % 4, choices / 16].filter(choice => choice > 0))
+}
+
+test "a reason that's given beside a similar folder is true, and is about a subfolder with no counterpart" {
+  for choices in 0..64 * 64 {
+    (ours, theirs) = (choices / 64, choices % 64)
+    if ours == 0 or theirs == 0 or sorts_in(ours) == sorts_in(theirs) { continue }
+    paths = subfolders("a", ours) + subfolders("b", theirs)
+    for phrase in difference(paths, :similar).split_text(", ") {
+      (verb, some(path)) = phrase.cut(' ') else panic("a phrase has several words")
+      (folder, some(name)) = path.cut('/') else panic("both have subfolders")
+      expect verb is "adds" | "lacks" and paths.has("a/{path}") == (verb == "adds")
+      if paths.has("b/{folder}/") { expect paths.has("b/{path}") == (verb == "lacks") }
+
+      place = 4.pow(Int(folder[1] - '1'))
+      expect name.is_empty() == (ours / place % 4 == 0)
+      if sorts_in(theirs).has_all(sorts_in(ours)) {
+        expect theirs / place % 4 == 0 or not sorts_in(ours).has(theirs / place % 4)
+      } else {
+        expect not sorts_in(theirs).has(ours / place % 4)
+      }
+    }
+  }
 }
