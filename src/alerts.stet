@@ -7,7 +7,7 @@ import ./oddities { Oddity }
 import ./outline { Subject }
 import ./rows { Row, Survey }
 import ./runs { Gaps }
-import ./standouts { Standout }
+import ./standouts { Crowd, Standout }
 import ./tally { Tally }
 import ./tree { Entry }
 
@@ -87,19 +87,24 @@ fn explain(survey: Survey, row: Row, standout: Standout) -> Warning {
 
   odd = if row.members.size == 1 { Oddity.odd_one_out.singular } else { Oddity.odd_one_out.plural }
   match standout {
-    :other_structure(crowd) => {
-      difference = differences.describe(survey, row.example(), crowd.example, :loose)
-      :named(
-        odd,
-        "beside {crowd.size.with_commas()} like {labels.of_entry(crowd.example)}",
-        difference,
-      )
-    }
+    :other_structure(crowd) =>
+      :named(odd, beside(crowd), differences.describe(survey, row.example(), crowd.example, :loose))
+    :dissimilar(crowd) => :named(
+      odd,
+      beside(crowd),
+      differences.describe(survey, row.example(), crowd.example, :similar),
+    )
     :other_type(crowd) => {
       usual = labels.of_type(names.extension(crowd.example.name))
       :named(odd, "among {crowd.size.with_commas()} {usual}", none)
     }
   }
+}
+
+fn beside(crowd: Crowd) -> Text {
+  claim is_plain(result)
+
+  "beside {crowd.size.with_commas()} like {labels.of_entry(crowd.example)}"
 }
 
 fn of_gaps(gaps: Gaps) -> Warning {

@@ -307,3 +307,35 @@ test "nothing that's quoted from the disk can start a warning, a note or a count
 test "a space after a range's number doesn't start a name" {
   expect drawing(numbered(3, n => "{n} a.txt")).contains(`─ {1..3} a.txt  (`)
 }
+
+// Makes a folder for each of these numbers n, with n numbered files.
+fn growing(folder: Str, numbers: [Int]) -> List<Text> {
+  numbers.flat_map(n => numbered(n, file => "{folder}{n}/f{file}"))
+}
+
+test "a folder is odd beside similar ones, and only without series does that go unnoticed" {
+  paths = growing("sub", [2, 3, 4, 5]) + ["sub4/core"]
+  expect drawing(paths).contains("sub4/  [! odd one out beside 3 like sub2/: adds core]")
+  expect not outline_text(Survey(tree_of(paths), finds_series: false), 100, none).contains("[!")
+}
+
+test "it gets a row of its own if it's odd in its family" {
+  text = drawing(growing("sub", [2, 3, 4]) + ["sub5/", "logs/", "doc/a"])
+  expect text.contains("─ sub5/  [! odd one out beside 3 like sub2/: lacks f#]")
+  expect text.contains("─ logs/  (empty)")
+}
+
+test "a folder that's odd beside alike ones keeps that warning" {
+  paths = numbered(3, n => "sub{n}/f1") + ["sub4/f1", "sub4/f2", "sub4/core"] + growing("x", [3, 4])
+  expect drawing(paths)
+    .contains("sub4/  [! odd one out beside 3 like sub1/: adds core, has 2 of f# and not 1]")
+}
+
+test "a range that's odd beside similar folders keeps its gap" {
+  paths = growing("sub", List.filled_by(75, at => 30 + at)) + [1, 2, 4, 5, 6].map(n => "sub{n}/")
+  text = drawing(paths, 1000)
+  expect text.contains(
+    `sub{1..2,4..6}/ ×5  [! odd ones out beside 75 like sub30/: lacks f#; gap: skips 3]`
+  )
+  expect text.contains("in all: 5 odd ones out, 1 gap]")
+}

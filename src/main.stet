@@ -14,10 +14,11 @@ data Options {
   folder: cli.File?,  // the folder to outline, or else the current one
   lines: Budget?,     // the most lines to print, or else what fits on the terminal, or else 60
   width: Width?,      // the most columns in a line, or else the terminal's, or else any number
+  no_series: Bool,    // don't fold series, or compare folders that are only similar
 }
 
 Options is cli.Cli {
-  folder as "FOLDER", lines as "-n --lines N", width as "-w --width N"
+  folder as "FOLDER", lines as "-n --lines N", width as "-w --width N", no_series as "--no-series"
 }
 
 // Returns the columns and rows of the terminal that the output goes to.
@@ -66,7 +67,8 @@ fn main() -> u8 {
   }
 
   budget = options.lines else default_budget()
-  print_outline(Survey(tree), budget, options.width else default_width()) catch e {
+  survey = Survey(tree, finds_series: not options.no_series)
+  print_outline(survey, budget, options.width else default_width()) catch e {
     return io.report(3, "bigtree: the output is incomplete: {e}")
   }
 

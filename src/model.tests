@@ -4,7 +4,7 @@ import unicode
 import ./draw
 import ./model_alerts
 import ./model_oddities { judged }
-import ./model_tree { Kind, Node, random_tree }
+import ./model_tree { Kind, Node, place_of, random_tree, varied_tree }
 import ./reader { Printed, Spelled }
 import ./rows { Survey }
 
@@ -71,7 +71,7 @@ fn check_example(line: Printed, parent: Node, starts: [Node]) {
 }
 
 // A range is flagged if it's nearly whole and a number is missing, in any padding, unless it's
-// already an odd one out.
+// an odd one out even without series.
 fn check_gap(line: Printed, parent: Node, members: [Node], prefix: Str, suffix: Str) {
   digits = members.map(member => member.name[prefix.size..member.name.size - suffix.size])
   peers = if members[0].kind.is_folder {
@@ -85,7 +85,8 @@ fn check_gap(line: Printed, parent: Node, members: [Node], prefix: Str, suffix: 
   size = numbers[numbers.size - 1] - numbers[0] + 1
   skipped = size - numbers.size
   told = line.alert.cut_text("gap: skips ").1?.trim_suffix("]").cut(';').0
-  if skipped >= members.size or members.size < 5 * skipped * skipped or members[0].is_odd_one_out {
+  was_odd = members[0].is_odd_one_out and members[0].news is none
+  if skipped >= members.size or members.size < 5 * skipped * skipped or was_odd {
     expect told is none
     return
   }
@@ -144,20 +145,13 @@ fn check_row(parent: Node, line: Printed, below: [Printed]) -> List<Node> {
     expect reader.unescaped(line.note) == "(link to {example.target})"
   }
 
+  if members[0].news is some(news) { expect reader.unescaped(line.alert).contains(" out {news}") }
+
   origin = if members.size == 1 { example } else { parent }
   check_example(line, origin, origin.children)
   check_counts(line, members, if below.is_empty() { [] } else { example.children })
   if not below.is_empty() { check_folder(example, below) }
   members
-}
-
-// Reads a name from the left, as characters and whole numbers. A number comes before any character.
-fn place_of(name: Str) -> List<(Int, Int)> {
-  name.bytes.chunks_by(byte => byte.is_digit()).flat_map(part => if part[0].is_digit() {
-    List.filled(1, (0, reader.number(part.utf8_lossy())))
-  } else {
-    part.map(byte => (Int(byte), 0))
-  })
 }
 
 // Checks that the lines below a folder's have each of its entries once, and are in order of name.
@@ -199,9 +193,20 @@ fn check_folder(folder: Node, lines: [Printed]) {
   expect left.is_empty()
 }
 
+// Checks a tree's outline with series and without, and returns both.
+fn check_outlines(top: Node, budgets: [Int]) -> Text {
+  var pages = ""
+  for finds_series in [false, true] {
+    (model, survey) = (judged(top, finds_series), Survey(top.to_tree(), finds_series))
+    for budget in budgets { pages.add(check_outline(model, survey, budget)) }
+  }
+
+  pages
+}
+
 // Returns the outline.
-fn check_outline(top: Node, budget: Int) -> Text {
-  text = draw.outline_text(Survey(top.to_tree()), budget, none)
+fn check_outline(top: Node, survey: Survey, budget: Int) -> Text {
+  text = draw.outline_text(survey, budget, none)
   expect text.char_list().all(char => char == '\n' or not char.is_unsafe_to_print())
   lines = reader.read_page(text)
 
@@ -227,15 +232,18 @@ fn check_outline(top: Node, budget: Int) -> Text {
 }
 
 test "an outline only says what's true of the tree" (seed: u64, extra_lines: u8) {
-  top = judged(random_tree(seed))
-  for budget in [1, 2 + Int(extra_lines) % 20, 1000] { _ = check_outline(top, budget) }
+  _ = check_outlines(random_tree(seed), [1, 2 + Int(extra_lines) % 20, 1000])
+}
+
+test "so does that of a tree whose folders differ in quantity" (seed: u64, extra_lines: u8) {
+  _ = check_outlines(varied_tree(seed), [1, 2 + Int(extra_lines) % 20, 1000])
 }
 
 test "a fixed sample of those trees reaches every kind of line" {
+  set_time_limit(120s)
   var pages = List<Text>()
   for seed in 0..1000 {
-    top = judged(random_tree(u64(seed)))
-    pages.push(check_outline(top, 1 + seed % 12) + check_outline(top, 1000))
+    pages.push(check_outlines(random_tree(u64(seed)), [1 + seed % 12, 1000]))
   }
 
   for sign in [
@@ -386,7 +394,7 @@ test "it's true of small trees that are built a step at a time" (
     }
   }
 
-  _ = check_outline(judged(top), 1 + Int(extra_lines) % 40)
+  _ = check_outlines(top, [1 + Int(extra_lines) % 40])
 }
 
 // The two folders only differ in the digits that go in place of each #.
@@ -418,7 +426,7 @@ test "a digit only parts two folders if it's in a file's type" {
     })
   }
 
-  expect check_outline(judged(top), 10).contains("×2") == (top.alike_groups().size == 1)
+  expect check_outlines(top, [10]).contains("×2") == (top.alike_groups().size == 1)
 }
 
 // Starts from f1 to f24, less `lost`. Each stray has a number up to 26 and a padding, and if it's a
@@ -442,5 +450,5 @@ test "gaps are found among names of any padding" (
     if are_folders and is_unlike { merge(edit top, [name], Node { name: "x", kind: :file }) }
   }
 
-  _ = check_outline(judged(top), 1000)
+  _ = check_outlines(top, [1000])
 }

@@ -5,11 +5,12 @@ import ./model_tree { Kind, Node, without_numbers }
 type Way = List<Text>
 
 // Returns the tree with its oddities marked, taking it to be at /home/top.
-pub fn judged(top: Node) -> Node {
+pub fn judged(top: Node, finds_series: Bool) -> Node {
   home = Node { name: "home", kind: :folder, children: [top] }
   root = Node { name: "", kind: :folder, children: [home] }
   var marked = copy top
   mark(edit marked, root, ["home", "top"], folder_links(root, root, []))
+  if finds_series { mark_more(edit marked) }
   marked
 }
 
@@ -28,6 +29,28 @@ fn mark(edit node: Node, root: Node, way: Way, links: [FolderLink]) {
     if apart.has(child.name) { child.apart_as = without_numbers(child.name) }
   }
 }
+
+// Finds the folders that are only odd beside similar ones.
+fn mark_more(edit node: Node) {
+  for edit child in node.children { mark_more(edit child) }
+
+  groups = node.similar_groups()
+  for edit child in node.children {
+    if child.is_odd_one_out { continue }
+    family = without_numbers(child.name)
+    named = groups.map(group => group.filter(folder => without_numbers(folder.name) == family))
+    if outnumbered(named, 3).has(child.name) {
+      child.news = beside(named.max_by(group => group.size) else [])
+      child.apart_as = family
+    } else if outnumbered(groups, 3).has(child.name) {
+      child.news = beside(groups.max_by(group => group.size) else [])
+    }
+
+    child.is_odd_one_out = child.news is not none
+  }
+}
+
+fn beside(crowd: [Node]) -> Text { "beside {crowd.size} like {crowd[0].name}/: " }
 
 type End = at(Way) | missing | endless | unseen
 

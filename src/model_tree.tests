@@ -26,6 +26,7 @@ pub data Node {
   target: Text = "",  // only for a link
   is_odd_one_out: Bool = false,
   apart_as: Text? = none,  // the pattern of its name, if it's odd among the folders that share that
+  news: Text? = none,      // how its warning goes on, if it's only odd when series are on
   children: List<Node> = [],
 }
 
@@ -81,6 +82,54 @@ pub fn Node.alike_groups(self) -> List<List<Node>> {
     most = copies.first_where(each => 2 * each.size > group.size) else group
     groups.push(most)
     if most.size < group.size { groups.push(group.filter(folder => not most.has(folder))) }
+  }
+
+  groups
+}
+
+// Compares two entries, apart from their own names.
+fn Node.is_similar(self, other: Node) -> Bool {
+  @kind.is_read
+    and @kind == other.kind
+    and without_numbers(@target) == without_numbers(other.target)
+    and @children.all(child => child.has_counterpart(other))
+    and other.children.all(child => child.has_counterpart(self))
+}
+
+pub fn Node.is_counterpart(self, other: Node) -> Bool {
+  without_numbers(@name) == without_numbers(other.name)
+    and @file_type() == other.file_type()
+    and @is_similar(other)
+}
+
+fn Node.has_counterpart(self, folder: Node) -> Bool {
+  folder.children.any(other => @is_counterpart(other))
+}
+
+// Reads a name from the left, as characters and whole numbers. A number comes before any character.
+pub fn place_of(name: Str) -> List<(Int, Int)> {
+  name.bytes.chunks_by(byte => byte.is_digit()).flat_map(part => if part[0].is_digit() {
+    List.filled(1, (0, part.parse_digits(10) else panic("{name} has a huge number")))
+  } else {
+    part.map(byte => (Int(byte), 0))
+  })
+}
+
+pub fn in_order(nodes: [Node]) -> List<Node> {
+  nodes.sorted_by(node => (place_of(node.name), node.name.size, node.name))
+}
+
+// Returns the groups of subfolders that are similar, in order of name, leaving out those that
+// couldn't be read in full.
+pub fn Node.similar_groups(self) -> List<List<Node>> {
+  var groups = List<List<Node>>()
+  for child in in_order(@children) {
+    if not child.kind.is_folder or child.structure(true) is none { continue }
+    if edit groups.first_where(each => each[0].is_similar(child)) is some(group) {
+      group.push(child)
+    } else {
+      groups.push([child])
+    }
   }
 
   groups
@@ -237,4 +286,73 @@ fn Node.disturb(edit self, edit rng: Rng) {
   } else {
     @children[rng.below(@children.size)].disturb(edit rng)
   }
+}
+
+// Makes siblings that mostly differ in quantity, and names with several numbers.
+pub fn varied_tree(seed: u64) -> Node {
+  var rng = random.new(seed)
+  Node { name: "top", kind: :folder, children: varied_children(edit rng, 2) }
+}
+
+// Each # gets a number of its own.
+const varied_templates: List<Text> = [
+  "n#",
+  "n#",
+  "n#",
+  "#-#",
+  "c#f#.jpg",
+  "#_#.mp#",
+  "7-#-#.log",
+  "#, # more",
+  " #  #\n",
+  `{#}#`,
+]
+
+fn varied_children(edit rng: Rng, levels: Int) -> List<Node> {
+  var children = List<Node>()
+  for _ in 0..rng.between(1, 2) {
+    var original = random_entry(edit rng, 0)
+    if levels > 0 and rng.chance(0.4 * F64(levels)) {
+      original = Node { name: "", kind: :folder, children: varied_children(edit rng, levels - 1) }
+    }
+
+    template = pick(edit rng, varied_templates)
+    parts = template.split('#').list()
+    count = pick(edit rng, if original.total(_ => 1) > 20 { [2, 4, 5, 6] } else { [1, 6, 9, 16] })
+    for number in 1..=count {
+      var name = "{parts[0]}"
+      for at, text in parts[1..] {
+        value = if parts.size == 2 {
+          number
+        } else {
+          1 + rng.below(if at == 0 { 12 } else { 3 })
+        }
+
+        name.add("{value.zero_pad(if rng.chance(0.03) { 2 } else { 1 })}{text}")
+      }
+
+      if rng.chance(0.06) or children.any(child => child.name == name) { continue }
+      var entry = Node { ..original, name }
+      entry.vary(edit rng)
+      if rng.chance(0.05) { entry.disturb(edit rng) }
+      children.push(entry)
+    }
+  }
+
+  rng.shuffle(edit children)
+  children
+}
+
+// Drops some or all of the entries that have a counterpart beside them, at any depth.
+fn Node.vary(edit self, edit rng: Rng) {
+  chance = pick(edit rng, [0.0, 0.1, 0.2, 0.3, 0.3, 0.4, 0.5, 1.0])
+  var kept = List<Node>()
+  for child in @children {
+    if not rng.chance(chance) or not kept.any(other => other.is_counterpart(child)) {
+      kept.push(child)
+    }
+  }
+
+  for edit child in kept { child.vary(edit rng) }
+  @children = kept
 }

@@ -56,16 +56,17 @@ pub fn Row.flag_gaps(edit self, take gaps: Gaps) {
 pub type Survey {
   pub readonly tree: Tree,
   pub readonly shapes: Shapes,
+  finds_series: Bool,  // whether similar folders are compared, and series are folded
   top: Entry,
   contents: SideTable<FolderId, Tally>,
 }
   claim @shapes.are_true_of(@tree)
 
-pub fn Survey.new(take tree: Tree) -> Survey {
+pub fn Survey.new(take tree: Tree, finds_series: Bool = true) -> Survey {
   top = Entry { name: tree.name, kind: :folder(tree.top()) }
   contents = SideTable<FolderId, Tally>.filled(tree.folders, Tally {})
   shapes = Shapes(tree)
-  var survey = Survey { tree, shapes, top, contents }
+  var survey = Survey { tree, shapes, finds_series, top, contents }
   for at in reverse 0..survey.tree.folders.size {
     id = FolderId.at(survey.tree.folders, at)
     sum = tally.total(survey.rows(id), row => row.tally)
@@ -153,10 +154,12 @@ pub fn Survey.rows(self, id: FolderId) -> List<Row> {
 fn Survey.fold_folders(self, folders: [read Entry]) -> List<Row> {
   claim are_rows_of(@tree, result, folders)
 
+  var cohorts = standouts.among_folders(@shapes.groups(folders), @shapes)
+  if @finds_series { cohorts = standouts.among_similar(cohorts, folders, self) }
   var rows = List<Row>()
-  for cohort in standouts.among_folders(@shapes.groups(folders), @shapes) {
+  for cohort in cohorts {
     var row = @fold_alike(cohort.members)
-    if cohort.crowd is some(crowd) { row.stand_out(:other_structure(crowd)) }
+    if cohort.standout is some(standout) { row.stand_out(standout) }
     rows.push(row)
   }
 

@@ -1,6 +1,6 @@
 // Finds what's odd about a row only because of what's around it.
 import ./names
-import ./rows { Row }
+import ./rows { Row, Survey }
 import ./shapes { Shapes }
 import ./tree { Entry, are_among }
 
@@ -13,7 +13,10 @@ const file_crowd = 20
 // `size` things of one sort, such as `example`.
 pub data Crowd { example: read Entry, size: Int }
 
-pub type Standout = other_structure(Crowd) | other_type(Crowd)
+pub type Standout =
+  | other_structure(Crowd)  // folders beside alike ones
+  | dissimilar(Crowd)       // folders beside similar ones
+  | other_type(Crowd)       // files
 
 // The crowd has to grow with the square of the count, so that a sizable minority isn't called odd.
 fn are_few(count: Int, crowd: Int, least_crowd: Int) -> Bool {
@@ -35,8 +38,8 @@ fn outliers(sizes: [Int], least_crowd: Int) -> (Size, List<Size>)? {
 // Some of the entries of the row or group at `at`, which are all of one sort.
 type Batch { at: Size, entries: Crowd }
 
-// Alike folders that share a row, and the crowd that they stand out from, if any.
-pub data Cohort { members: List<read Entry>, crowd: Crowd? }
+// Alike folders that share a row, and how they stand out, if they do.
+pub data Cohort { members: List<read Entry>, standout: Standout? }
 
 pub spec fn Cohort.is_from(self, group: [read Entry]) -> Bool {
   @members.size <= group.size and are_among(@members, group)
@@ -60,11 +63,65 @@ pub fn among_folders(groups: [List<read Entry>], shapes: Shapes) -> List<Cohort>
 
     prove every _, members in parts { members.size <= group.size and are_among(members, group) }
     for family, members in parts {
-      cohorts.push(Cohort { members, crowd: crowds.get((at, family)) })
+      standout = crowds.get((at, family)).map(crowd => Standout.other_structure(crowd))
+      cohorts.push(Cohort { members, standout })
     }
   }
 
   cohorts
+}
+
+// How a folder stands out among those whose names have the pattern `family`, or with none, among
+// all its siblings.
+type Verdict { standout: Standout, family: Text? }
+
+// Looks for more odd ones out among the cohorts of these sibling folders, which are in order of
+// name. Those that already stand out are left as they are.
+pub fn among_similar(
+  take cohorts: List<Cohort>,
+  folders: [read Entry],
+  survey: Survey,
+) -> List<Cohort> {
+  from cohorts, folders
+  claim every part in result {
+    any cohort in old cohorts { part.is_from(cohort.members) }
+  }
+
+  verdicts = verdicts_by_name(survey.shapes.similar_groups(folders), survey)
+  if verdicts.is_empty() { return cohorts }
+  var judged = List<Cohort>()
+  for cohort in cohorts {
+    if cohort.standout is not none {
+      judged.push(cohort)
+      continue
+    }
+
+    for _, members in cohort.members.group_by(folder => verdicts.get(folder.name)?.family) {
+      judged.push(Cohort { members, standout: verdicts.get(members[0].name)?.standout })
+    }
+  }
+
+  judged
+}
+
+// Judges the groups of similar folders in one folder.
+fn verdicts_by_name(groups: [List<read Entry>], survey: Survey) -> Map<Text, Verdict> {
+  from groups
+
+  crowds = crowds_by_group(groups, survey.shapes)
+  var verdicts = Map<Text, Verdict>()
+  for at, group in groups {
+    for pattern, named in group.group_by(folder => names.pattern(folder.name)) {
+      family = if crowds.has((at, some(pattern))) { some(pattern) } else { none }
+      if crowds.get((at, family)) is some(crowd) {
+        for folder in named {
+          verdicts[folder.name] = Verdict { standout: :dissimilar(crowd), family }
+        }
+      }
+    }
+  }
+
+  verdicts
 }
 
 // Says which crowd each odd group stands out from, among the folders whose names have some pattern,
@@ -120,7 +177,9 @@ fn mark_gaps(edit rows: List<Row>) {
 
   for edit row in rows {
     :run(run) | :alike(_, some(run)) = row.form else continue
-    if row.standout is not none { continue }
+
+    // A range that's only odd beside similar folders keeps the gap that it has without series.
+    if row.standout is some(:other_structure(_) | :other_type(_)) { continue }
     if not are_few(run.skip_count(), row.members.size, run_crowd) { continue }
     gaps = run.gaps(name => {
       if row.form is not :alike(_, _) { return false }
