@@ -94,6 +94,10 @@ fn explain(survey: Survey, row: Row, standout: Standout) -> Warning {
       beside(crowd),
       differences.describe(survey, row.example(), crowd.example, :similar),
     )
+    :other_size(crowd, median) => {
+      held = survey.inside(row.example()).entries.with_noun("entry", "entries")
+      :named(odd, beside(crowd), "holds {held}, usually {median.with_commas()}")
+    }
     :other_type(crowd) => {
       usual = labels.of_type(names.extension(crowd.example.name))
       :named(odd, "among {crowd.size.with_commas()} {usual}", none)

@@ -339,3 +339,33 @@ test "a range that's odd beside similar folders keeps its gap" {
   )
   expect text.contains("in all: 5 odd ones out, 1 gap]")
 }
+
+// Makes sub1, sub2 and so on, with these numbers of files.
+fn holding(sizes: [Int]) -> List<Text> {
+  numbered(sizes.size, n => "{n}")
+    .flat_map(n => numbered(sizes[reader.number(n) - 1], file => "sub{n}/f{file}"))
+}
+
+test "a folder is odd if it holds under a quarter of the median, or over four times it" {
+  expect drawing(holding([1, 5, 6, 7]))
+    .contains("sub1/  [! odd one out beside 3 like sub2/: holds 1 entry, usually 5]")
+  expect drawing(holding([1, 2, 3, 9]))
+    .contains("sub4/  [! odd one out beside 3 like sub1/: holds 9 entries, usually 2]")
+  expect not drawing(holding(each([1, 4, 6, 7], [1, 2, 3, 8]))).contains("[!")
+}
+
+test "but only if such folders are few" {
+  usual = List.filled_by(12, at => 10 + at)
+  expect drawing(holding(usual + [2, 90]), 1).contains("[! 2 odd ones out, as at sub13/]")
+  expect drawing(holding(usual + [2, 2]), 1000).contains(
+    `{sub13,sub14}/ ×2  [! odd ones out beside 12 like sub1/: holds 2 entries, usually 14]`
+  )
+  expect not drawing(holding(usual[1..] + [2, 90])).contains("[!")
+  expect not drawing(holding([1, 8, 9])).contains("[!")
+}
+
+test "sizes are only compared among folders that are named the same but for numbers" {
+  text = drawing(holding([1, 5, 6, 7]) + ["other/f1"])
+  expect text.contains("─ sub1/  [! odd one out beside 3")
+    and text.contains("─ other/  (holds 1 file)")
+}

@@ -44,11 +44,26 @@ fn mark_more(edit node: Node) {
       child.apart_as = family
     } else if outnumbered(groups, 3).has(child.name) {
       child.news = beside(groups.max_by(group => group.size) else [])
+    } else if named.first_where(group => group.any(each => each.name == child.name))
+        is some(peers) {
+      child.news = news_of_size(child, peers)
+      if child.news is not none { child.apart_as = family }
     }
 
     child.is_odd_one_out = child.news is not none
   }
 }
+
+fn news_of_size(folder: Node, peers: [Node]) -> Text? {
+  sizes = peers.map(peer => peer.size())
+  median = try sizes.filter(size => 2 * sizes.count(other => other <= size) >= sizes.size).min()
+  crowd = peers.filter(peer => F64(median) / 4.0 <= F64(peer.size()) <= F64(median) * 4.0)
+  odd = peers.size - crowd.size
+  if crowd.any(peer => peer.name == folder.name) or crowd.size < 3 * odd * odd { return none }
+  "{beside(crowd)}holds {folder.size()} entr{if folder.size() == 1 { "y" } else { "ies" }}, usually {median}"
+}
+
+fn Node.size(self) -> Int { @total(_ => 1) - 1 }
 
 fn beside(crowd: [Node]) -> Text { "beside {crowd.size} like {crowd[0].name}/: " }
 

@@ -10,13 +10,17 @@ const folder_crowd = 3
 const run_crowd = 5
 const file_crowd = 20
 
+// A folder that holds over this many times the median, or under that share of it, may be odd.
+const size_factor = 4
+
 // `size` things of one sort, such as `example`.
 pub data Crowd { example: read Entry, size: Int }
 
 pub type Standout =
-  | other_structure(Crowd)  // folders beside alike ones
-  | dissimilar(Crowd)       // folders beside similar ones
-  | other_type(Crowd)       // files
+  | other_structure(Crowd)          // folders beside alike ones
+  | dissimilar(Crowd)               // folders beside similar ones
+  | other_size(Crowd, median: Int)  // folders that hold far more or fewer entries than similar ones
+  | other_type(Crowd)               // files
 
 // The crowd has to grow with the square of the count, so that a sizable minority isn't called odd.
 fn are_few(count: Int, crowd: Int, least_crowd: Int) -> Bool {
@@ -117,11 +121,31 @@ fn verdicts_by_name(groups: [List<read Entry>], survey: Survey) -> Map<Text, Ver
         for folder in named {
           verdicts[folder.name] = Verdict { standout: :dissimilar(crowd), family }
         }
+      } else if odd_sizes(named, survey) is some((odd, standout)) {
+        for folder in odd {
+          verdicts[folder.name] = Verdict { standout, family: pattern }
+        }
       }
     }
   }
 
   verdicts
+}
+
+// Returns the folders that hold far more or fewer entries than the rest, if they're few.
+fn odd_sizes(folders: [read Entry], survey: Survey) -> (List<read Entry>, Standout)? {
+  from folders
+
+  sizes = folders.map(folder => survey.inside(folder).entries)
+  median = sizes.sorted()[(sizes.size - 1) / 2]
+  var odd = List<read Entry>(), others = List<read Entry>()
+  for at, folder in folders {
+    is_far = size_factor * sizes[at] < median or sizes[at] > size_factor * median
+    if is_far { odd.push(folder) } else { others.push(folder) }
+  }
+
+  if not are_few(odd.size, others.size, folder_crowd) { return none }
+  (odd, :other_size(crowd_of(others), median))
 }
 
 // Says which crowd each odd group stands out from, among the folders whose names have some pattern,
