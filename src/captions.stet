@@ -5,7 +5,7 @@ import ./alerts
 import ./labels
 import ./names { are_plain, is_plain }
 import ./outline { RankedRow, Subject }
-import ./rows { Survey }
+import ./rows { Row, Survey }
 import ./tally { Tally }
 import ./tree { Obstacle }
 
@@ -36,7 +36,7 @@ pub fn caption(survey: Survey, subject: Subject, own: Tally) -> Caption {
     [census(own)]
   }
 
-  if not subject.is_open and not (only is some(ranked) and ranked.row.form is :run(_)) {
+  if not subject.is_open and not (only is some(ranked) and is_many_files(ranked.row)) {
     if usual_type(survey, subject) is some(note) { notes.push(note) }
   }
 
@@ -65,7 +65,8 @@ fn preview(subject: Subject) -> Text {
 
   var shown = "", unnamed = subject.rows.sum(ranked => ranked.row.members.size)
   for _, ranked in reverse subject.rows {
-    longer = "{shown}{if shown.is_empty() { "" } else { ", " }}{labels.in_list(ranked.row)}"
+    longer =
+      "{shown}{if shown.is_empty() { "" } else { ", " }}{labels.in_list(labels.of_row(ranked.row))}"
     if unicode.display_width(longer) > preview_columns { break }
     shown = longer
     unnamed -= ranked.row.members.size
@@ -80,8 +81,8 @@ fn notes_on(survey: Survey, ranked: RankedRow, is_open: Bool) -> List<Text> {
 
   row = ranked.row
   class = row.example().class()
-  if row.form is :run(_) {
-    return [row.members.size.with_noun(class.singular, class.plural)]
+  if is_many_files(row) {
+    return [row.members.size.with_noun(class.singular, class.plural)] + ends_of(row)
   }
 
   match row.example().kind {
@@ -95,6 +96,22 @@ fn notes_on(survey: Survey, ranked: RankedRow, is_open: Bool) -> List<Text> {
     :pipe | :socket | :device => [class.singular]
     :unknown(reason) => ["{reason}"]
   }
+}
+
+// Whether it's a range or a series of anything but folders.
+fn is_many_files(row: Row) -> Bool {
+  row.form is :run(_) | :series(_) and row.example().kind is not :folder(_)
+}
+
+// Names the first and last of a series, unless its label does.
+fn ends_of(row: Row) -> List<Text> {
+  claim are_plain(result)
+
+  if row.form is not :series(:stencil(_)) { return [] }
+  [
+    "first {labels.in_list(labels.of_entry(row.example()))}",
+    "last {labels.in_list(labels.of_entry(row.members[row.members.size - 1]))}",
+  ]
 }
 
 fn obstacle_notes(obstacle: Obstacle, seen: Tally) -> List<Text> {

@@ -272,6 +272,8 @@ fn quoting_trees() -> List<List<Text>> {
     numbered(3, n => "@{n}"),
     numbered(3, n => "{n}@"),
     numbered(3, n => "{n}@/x"),
+    numbered(4, n => "@{n}-{n}"),
+    numbered(4, n => "{n}@{n}"),
     ["@/x", "b/x"],
     ["@/@ -> .", "b/@ -> .", "c/d/@/!"],
     numbered(20, n => "{n}.@") + ["x.exe"],
@@ -368,4 +370,42 @@ test "sizes are only compared among folders that are named the same but for numb
   text = drawing(holding([1, 5, 6, 7]) + ["other/f1"])
   expect text.contains("─ sub1/  [! odd one out beside 3")
     and text.contains("─ other/  (holds 1 file)")
+}
+
+test "a series needs four rows, apart from one that has over half of the entries" {
+  expect not drawing(numbered(3, n => "{n}-{n}")).contains("#")
+  expect drawing(numbered(4, n => "{n}-{n}")).ends_with(`─ {#}-{#}  (4 files, first 1-1, last 4-4)`)
+  expect drawing(numbered(4, n => "{n}-{n}") + numbered(4, n => "9-1{n}"))
+    .ends_with(`─ {#}-{#}  (8 files, first 1-1, last 9-14)`)
+  expect drawing(numbered(4, n => "{n}-{n}") + numbered(5, n => "9-1{n}"))
+    .contains(`─ 9-{11..15}  (5 files)`)
+  expect not drawing(numbered(3, n => "{n}-{n}") + numbered(4, n => "9-1{n}")).contains("#")
+}
+
+test "a series is all of one kind and type" {
+  others: List<Text> = ["5-5.mp4", "6-6.mp3 -> /x", "7-7.mp3/", "8-8.mp3", "8-8.mp4", "8-8.mp5"]
+  expect drawing(numbered(4, n => "{n}-{n}.mp3") + others)
+    .contains(`─ {#}-{#}.mp3  (4 files, first 1-1.mp3, last 4-4.mp3)`)
+  expect drawing(numbered(4, n => "{n}-{n} -> /{"x".repeat(n)}"))
+    .ends_with("(4 links, first 1-1, last 4-4)")
+  expect not drawing(numbered(4, n => "{n}-{n}{each("|", "?", " -> none", " -> .")}")).contains("#")
+}
+
+test "a series of files can be a range, whose gaps other rows can fill" {
+  paths = [1, 2, 4, 5, 6].map(n => "c{n}f1")
+  expect drawing(paths + numbered(9, n => "c3f{n}")).contains(`─ c{1..2,4..6}f1  (5 files)`)
+  expect drawing(paths + numbered(9, n => "c3f1{n}"))
+    .contains(`─ c{1..2,4..6}f1  [! gap: skips 3]  (5 files)`)
+}
+
+test "a series is placed by its first name, which isn't always the first that a range spells" {
+  paths: List<Text> = ["1-7", "1-8", "1-01", "2-2", "3-3", "4-4", "1-5 -> /x"]
+  expect drawing(paths).lines()[1].ends_with(`─ {#}-{#}  (6 files, first 1-01, last 4-4)`)
+}
+
+test "a series' first and last are escaped as in a list, and a lumped line has its label" {
+  paths = numbered(4, n => "{n}, {n} more")
+  expect drawing(paths)
+    .ends_with(`─ {#}, {#} more  (4 files, first 1\, 1\x20more, last 4\, 4\x20more)`)
+  expect drawing(paths + ["x"], 2).ends_with(`─ … {#}\, {#}\x20more, x  (5 files)`)
 }

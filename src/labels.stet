@@ -25,15 +25,17 @@ pub fn of_row(row: Row) -> Text {
       mark = if strictness is :exact { "" } else { "~" }
       "{run?.label() else first_names(row)}/ ×{row.members.size.with_commas()}{mark}"
     }
+    :series(naming) => naming.label()
   }
 }
 
-// Writes a row for a list such as "a, b and 3 more", so that no name in it can pass for several.
-pub fn in_list(row: Row) -> Text {
-  claim is_plain(result)
+// Rewrites a label for a list such as "a, b and 3 more", so that no name in it can pass for
+// several.
+pub fn in_list(label: Str) -> Text {
+  claim if is_plain(label) { is_plain(result) }
 
   var text = "", is_in_braces = false, is_escaped = false
-  for char in of_row(row).chars {
+  for char in label.chars {
     if char == ' ' and not is_in_braces and text.strip_suffix(",") is some(start) {
       text = start + `\,`
     }

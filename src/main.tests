@@ -101,3 +101,35 @@ test "a name can't pass for a warning" with scenarios {
     1  └─ \\x20[! loop]
     """)
 }
+
+fn dated_logs() -> List<Text> {
+  [1, 2, 3, 4].flat_map(month => [1, 2, 3, 4, 5].map(day => "logs/app-2023-0{month}-0{day}.log"))
+}
+
+test "dated names fold into a series" with scenarios {
+  check_command("logs", dated_logs(), """
+     1  logs/  (holds 20 files)
+    20  └─ app-2023-\{#}-\{#}.log  (20 files, first app-2023-01-01.log, last app-2023-04-05.log)
+    """)
+}
+
+test "with --no-series they don't" with scenarios {
+  check_command("--no-series logs", dated_logs(), """
+    1  logs/  (holds 20 files)
+    5  ├─ app-2023-01-\{01..05}.log  (5 files)
+    5  ├─ app-2023-02-\{01..05}.log  (5 files)
+    5  ├─ app-2023-03-\{01..05}.log  (5 files)
+    5  └─ app-2023-04-\{01..05}.log  (5 files)
+    """)
+}
+
+test "a range with a gap stays out of a series" with scenarios {
+  paths = List
+    .filled_by(30, at => "t/tile_{8 + at / 6}_{at % 6}.png")
+    .filter(path => path != "t/tile_10_3.png")
+  check_command("t", paths, """
+     1  t/  [! in all: 1 gap]  (holds 29 files)
+    24  ├─ tile_\{#}_\{#}.png  (24 files, first tile_8_0.png, last tile_12_5.png)
+     5  └─ tile_10_\{0..2,4..5}.png  [! gap: skips 3]  (5 files)
+    """)
+}

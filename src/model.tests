@@ -4,20 +4,24 @@ import unicode
 import ./draw
 import ./model_alerts
 import ./model_oddities { judged }
+import ./model_rows { number_in, series_among }
 import ./model_tree { Kind, Node, place_of, random_tree, varied_tree }
 import ./reader { Printed, Spelled }
 import ./rows { Survey }
-
-fn number_in(name: Str, prefix: Str, suffix: Str) -> Int? {
-  name.strip_prefix(prefix)?.strip_suffix(suffix)?.parse_digits(10)
-}
 
 // Returns the entries of `parent` that a label stands for, including those that it only counts.
 fn members_of(parent: Node, label: Spelled) -> List<Node> {
   // Every name that's spelled out is there.
   named = label.names.map(name => parent.child(name) else panic("there's no {name}"))
-  (prefix, suffix) = label.around else return [named[0]]
-  members = if label.times is some(times) {
+  (prefix, suffix) = label.around else {
+    expect named[0].series is none
+    return [named[0]]
+  }
+
+  members = if named[0].series is not none {
+    expect label.times is none
+    series_among(parent.children).first_where(each => each.has(named[0])) else []
+  } else if label.times is some(times) {
     group = (parent.alike_groups().first_where(each => each.has(named[0])) else []).filter(
       each => each.apart_as == named[0].apart_as
     )
@@ -34,6 +38,23 @@ fn members_of(parent: Node, label: Spelled) -> List<Node> {
 
   expect named.all(each => members.has(each)) and Set.of(label.names).size == named.size
   expect members.size == named.size + label.more
+  members
+}
+
+// Returns each series among `entries` that a label with {#} could stand for.
+fn fitting_series(entries: [Node], label: Spelled) -> List<List<Node>> {
+  series_among(entries).filter(
+    members => model_rows.range_of(members) is none
+      and model_rows.stencil_of(members) == label.stencil
+  )
+}
+
+// Returns the series of a line whose label has {#}.
+fn series_of(parent: Node, line: Printed, label: Spelled) -> List<Node> {
+  (first, last) = line.ends() else panic("the note gives the first and last")
+  members = fitting_series(parent.children, label).first_where(each => each[0].name == first)
+    else panic("no such series starts with {first}")
+  expect members[members.size - 1].name == last
   members
 }
 
@@ -72,38 +93,13 @@ fn check_example(line: Printed, parent: Node, starts: [Node]) {
 
 // A range is flagged if it's nearly whole and a number is missing, in any padding, unless it's
 // an odd one out even without series.
-fn check_gap(line: Printed, parent: Node, members: [Node], prefix: Str, suffix: Str) {
-  digits = members.map(member => member.name[prefix.size..member.name.size - suffix.size])
-  peers = if members[0].kind.is_folder {
-    parent.children.filter(child => child.kind.is_folder)
-  } else {
-    members
-  }
-
-  present = peers.filter_map(peer => number_in(peer.name, prefix, suffix))
-  numbers = Set.of(digits.map(each => reader.number(each))).keys().sorted()
-  size = numbers[numbers.size - 1] - numbers[0] + 1
-  skipped = size - numbers.size
+fn check_gap(line: Printed, parent: Node, members: [Node]) {
   told = line.alert.cut_text("gap: skips ").1?.trim_suffix("]").cut(';').0
-  was_odd = members[0].is_odd_one_out and members[0].news is none
-  if skipped >= members.size or members.size < 5 * skipped * skipped or was_odd {
+  if members[0].is_odd_one_out and members[0].news is none {
     expect told is none
-    return
+  } else {
+    expect told == model_rows.skips(members, model_rows.peers_of(members, parent))
   }
-
-  missing = List.filled_by(size, at => numbers[0] + at).filter(number => not present.has(number))
-  first = missing.first() else {
-    expect told is none
-    return
-  }
-
-  // It's padded like the widest name of the number before it.
-  before = digits
-      .filter(each => reader.number(each) < first)
-      .max_by(each => (reader.number(each), each.size))
-    else panic("a gap follows a number")
-  more = if missing.size == 1 { "" } else { " and {missing.size - 1} more" }
-  expect told == first.zero_pad(before.size) + more
 }
 
 fn own_total(members: [Node], shown: [Node], measure: fn(Node) -> Int) -> Int {
@@ -115,7 +111,13 @@ fn check_row(parent: Node, line: Printed, below: [Printed]) -> List<Node> {
   // A label such as a/b/c/ goes on through folders that hold nothing else.
   way = if line.label.contains("/ ×") { [line.label[..]] } else { line.label.split('/').list() }
   label = reader.spelled(way[0])
-  members = members_of(parent, label)
+  members = if label.stencil is none {
+    members_of(parent, label)
+  } else {
+    series_of(parent, line, label)
+  }
+
+  expect (line.ends() is none) == (label.stencil is none)
   expect line.label.has('/') == members[0].kind.is_folder
 
   var example = copy members[0]
@@ -136,11 +138,9 @@ fn check_row(parent: Node, line: Printed, below: [Printed]) -> List<Node> {
     expect below.is_empty() or line.note.contains("showing ")
   }
 
-  if label.around is some((prefix, suffix)) {
-    // Alike folders that aren't a range are listed whole between the braces.
-    is_range =
-      members.size >= 3 and members.all(each => number_in(each.name, prefix, suffix) is not none)
-    if is_range { check_gap(line, parent, members, prefix, suffix) }
+  check_gap(line, parent, members)
+  if members.size > 1 and not example.kind.is_folder {
+    expect line.note.starts_with("({members.size} ") and below.is_empty()
   } else if not example.target.is_empty() {
     expect reader.unescaped(line.note) == "(link to {example.target})"
   }
@@ -154,6 +154,25 @@ fn check_row(parent: Node, line: Printed, below: [Printed]) -> List<Node> {
   members
 }
 
+// Checks that a line such as "… a, b{#}-{#} and 5 more" stands for all that's `left` of a folder.
+fn check_lumped(line: Printed, folder: Node, left: [Node]) {
+  (labels, more) = reader.lumped(line.label)
+  var totals: List<Int> = [more]
+  for label in labels.map(text => reader.spelled(text)) {
+    // Two series can have one label, as those of files and of links can.
+    rows: List<List<Node>> = if label.stencil is none {
+      [members_of(folder, label)]
+    } else {
+      fitting_series(left, label)
+    }
+
+    expect rows.all(row => row.all(each => left.has(each)))
+    totals = totals.flat_map(total => rows.map(row => total + row.size))
+  }
+
+  expect totals.has(left.size)
+}
+
 // Checks that the lines below a folder's have each of its entries once, and are in order of name.
 fn check_folder(folder: Node, lines: [Printed]) {
   var left = copy folder.children, at = 0, places = List<List<(Int, Int)>>()
@@ -165,9 +184,7 @@ fn check_folder(folder: Node, lines: [Printed]) {
     expect line.depth == lines[0].depth
     if line.label.starts_with("…") {
       expect at == lines.size - 1
-      (labels, more) = reader.lumped(line.label)
-      named = labels.flat_map(label => members_of(folder, reader.spelled(label)))
-      expect named.all(each => left.has(each)) and named.size + more == left.size
+      check_lumped(line, folder, left)
       check_counts(line, left, [])
       check_example(line, folder, left)
       return
@@ -177,9 +194,9 @@ fn check_folder(folder: Node, lines: [Printed]) {
     expect members.all(member => left.has(member))
     left.retain(child => not members.has(child))
 
-    // Alike folders go by the least of their names, and a range of files by the first that it
-    // spells.
-    first = if members[0].kind.is_folder {
+    // Alike folders and series go by the least of their names, and a range of files by the first
+    // that it spells.
+    first = if members[0].kind.is_folder or members[0].series is not none {
       members.map(member => place_of(member.name)).sorted()[0]
     } else {
       place_of(reader.spelled(line.label).names[0])

@@ -1,16 +1,21 @@
 // Finds the loops, broken links and odd ones out of a model tree, slowly, by the rules in NOTES.md.
+import ./model_rows
 import ./model_tree { Kind, Node, without_numbers }
 
 // The names that lead to an entry from the root.
 type Way = List<Text>
 
-// Returns the tree with its oddities marked, taking it to be at /home/top.
+// Returns the tree with its oddities and series marked, taking it to be at /home/top.
 pub fn judged(top: Node, finds_series: Bool) -> Node {
   home = Node { name: "home", kind: :folder, children: [top] }
   root = Node { name: "", kind: :folder, children: [home] }
   var marked = copy top
   mark(edit marked, root, ["home", "top"], folder_links(root, root, []))
-  if finds_series { mark_more(edit marked) }
+  if finds_series {
+    mark_more(edit marked)
+    model_rows.mark_series(edit marked)
+  }
+
   marked
 }
 
@@ -162,5 +167,10 @@ fn extension(name: Str) -> Text {
 
 fn odd_files(parent: Node) -> List<Text> {
   files = parent.children.filter(child => child.kind is :file)
-  outnumbered(files.group_by(file => extension(file.name)).values(), 20)
+  odd = outnumbered(files.group_by(file => extension(file.name)).values(), 20)
+  if odd.is_empty() { return [] }
+  model_rows.file_rows(parent)
+    .map(row => row.map(file => file.name))
+    .filter(row => row.any(name => odd.has(name)))
+    .flat_map(row => row)
 }

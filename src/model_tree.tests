@@ -27,6 +27,7 @@ pub data Node {
   is_odd_one_out: Bool = false,
   apart_as: Text? = none,  // the pattern of its name, if it's odd among the folders that share that
   news: Text? = none,      // how its warning goes on, if it's only odd when series are on
+  series: Text? = none,    // the first name of the series that it's in
   children: List<Node> = [],
 }
 

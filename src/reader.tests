@@ -65,9 +65,10 @@ pub fn unescaped(text: Str) -> Text {
 }
 
 // The names that a label spells out, and how many more it counts. `times` is the number after ×,
-// and `is_marked` says whether a ~ follows that.
+// and `is_marked` says whether a ~ follows that. A label with {#} spells none, and is a `stencil`.
 pub data Spelled {
   names: List<Text>,
+  stencil: Text? = none,
   more: Int = 0,
   around: (Text, Text)? = none,
   times: Int?,
@@ -78,6 +79,10 @@ pub fn spelled(label: Str) -> Spelled {
   (name, after) = label.cut_text("/ ×")
   times = after.map(text => number(text.trim_suffix("~")))
   is_marked = after?.ends_with("~") else false
+  if name.contains(`{#}`) {
+    return Spelled { names: [], stencil: unescaped(name), times, is_marked }
+  }
+
   [before, rest] = split_unescaped(name.trim_suffix("/"), '{')[..]
     else return Spelled { names: [unescaped(name.trim_suffix("/"))], times, is_marked }
 
@@ -124,6 +129,14 @@ pub fn lumped(label: Str) -> (List<Text>, Int) {
   }
 
   (labels, more)
+}
+
+// Returns the first and last names that a series' note gives.
+pub fn Printed.ends(self) -> (Text, Text)? {
+  (parts, _) = lumped(@note.trim_prefix("(").trim_suffix(")"))
+  first = try parts.filter_map(part => part.strip_prefix("first ")).first()
+  last = try parts.filter_map(part => part.strip_prefix("last ")).first()
+  (unescaped(first.trim_suffix("/")), unescaped(last.trim_suffix("/")))
 }
 
 // The most serious come first.

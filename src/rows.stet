@@ -3,6 +3,7 @@ import ./likeness { Strictness, are_alike }
 import ./names
 import ./oddities
 import ./runs { Gaps, Run }
+import ./series { Naming }
 import ./shapes { Shapes }
 import ./standouts { Standout }
 import ./tally { Tally }
@@ -12,6 +13,14 @@ pub type Form =
   | single
   | run(Run)                 // numbered entries that aren't folders
   | alike(Strictness, Run?)  // folders with one structure, whose names may be a run too
+  | series(Naming)           // what would be several rows, with the members in order of name
+
+pub fn Form.range(self) -> read Run? {
+  match self {
+    :run(run) | :alike(_, some(run)) | :series(:range(run)) => run
+    :single | :alike(_, none) | :series(:stencil(_)) => none
+  }
+}
 
 // The first member is the row's example. The tally includes all that's below the members.
 pub type Row {
@@ -22,7 +31,7 @@ pub type Row {
   pub readonly gaps: Gaps? = none,
 } where members.size > 0
   // A range spells only its members' whole names, and stands for as many names as there are
-  // members.
+  // members. Any other label of a series fits each member's name.
   claim @form.fits(@members)
 
 spec fn Form.fits(self, members: [read Entry]) -> Bool {
@@ -30,10 +39,16 @@ spec fn Form.fits(self, members: [read Entry]) -> Bool {
     :single => members.size == 1
     :run(run) | :alike(_, some(run)) => run.stands_for(members.map(entry => entry.name.bytes))
     :alike(_, none) => true
+    :series(naming) => naming.fits(members.map(entry => entry.name.bytes))
   }
 }
 
 pub fn Row.example(self) -> read Entry { @members[0] }
+
+// Leaves out whatever is below the members.
+pub fn Row.has_warning(self, tree: Tree) -> Bool {
+  @standout is not none or @gaps is not none or oddities.of_entry(tree, @example()) is not none
+}
 
 // A row only stands out in one way, which is the first that's found.
 pub fn Row.stand_out(edit self, take standout: Standout) {
@@ -148,7 +163,31 @@ pub fn Survey.rows(self, id: FolderId) -> List<Row> {
   rows.sort_by(row => names.order(row.example().name))
   prove are_rows_of(@tree, rows, entries)
   standouts.mark(edit rows)
-  rows
+  if @finds_series { @fold_series(rows) } else { rows }
+}
+
+fn Survey.fold_series(self, take rows: List<Row>) -> List<Row> {
+  found = series.find(rows, self)
+  if found.is_empty() { return rows }
+  var folded = List<Row>(), is_folded = List.filled(rows.size, false)
+  for positions in found {
+    for at in positions { is_folded[at] = true }
+    folded.push(@series_row(positions.flat_map(at => rows[at].members)))
+  }
+
+  for at, row in take rows {
+    if not is_folded[at] { folded.push(row) }
+  }
+
+  folded.sort_by(row => names.order(row.example().name))
+  standouts.mark_gaps(edit folded)
+  folded
+}
+
+fn Survey.series_row(self, take members: List<read Entry>) -> Row {
+  members.sort_by(member => names.order(member.name))
+  naming = series.naming(members.map(member => member.name[..]))
+  @row(members, :series(naming))
 }
 
 fn Survey.fold_folders(self, folders: [read Entry]) -> List<Row> {

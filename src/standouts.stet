@@ -1,8 +1,9 @@
 // Finds what's odd about a row only because of what's around it.
 import ./names
 import ./rows { Row, Survey }
+import ./runs { Run }
 import ./shapes { Shapes }
-import ./tree { Entry, are_among }
+import ./tree { Class, Entry, are_among }
 
 // How big a crowd has to be for one to stand out from it. Most folders mix a few types of file, so
 // a file needs a far bigger one.
@@ -186,33 +187,48 @@ pub fn mark(edit rows: List<Row>) {
   mark_gaps(edit rows)
 }
 
-// A folder that's unlike the rest of its range is on another row, and isn't missing, however its
-// number is padded.
-fn mark_gaps(edit rows: List<Row>) {
+// An entry that's left out of a series or a range of folders is on another row, and isn't missing,
+// however its number is padded.
+pub fn mark_gaps(edit rows: List<Row>) {
   claim only_marks_differ(rows, old rows)
 
-  var folder_names = Map<List<u8>, List<Text>>()
+  var names_by_class = Map<Class, Map<List<u8>, List<Text>>>()
   for row in rows {
-    if row.example().kind is not :folder(_) { continue }
-    for folder in row.members {
-      folder_names.get_or_insert(names.by_value(folder.name), []).push(folder.name)
-    }
+    if row.form is :run(_) or may_have_gaps(row) is none { continue }
+    class = row.example().class()
+    _ = names_by_class.get_or_insert_by(class, () => names_by_value(rows, class))
   }
 
   for edit row in rows {
-    :run(run) | :alike(_, some(run)) = row.form else continue
-
-    // A range that's only odd beside similar folders keeps the gap that it has without series.
-    if row.standout is some(:other_structure(_) | :other_type(_)) { continue }
-    if not are_few(run.skip_count(), row.members.size, run_crowd) { continue }
+    run = may_have_gaps(row) else continue
     gaps = run.gaps(name => {
-      if row.form is not :alike(_, _) { return false }
-      namesakes = folder_names.get(names.by_value(name)) else return false
+      if row.form is :run(_) { return false }
+      namesakes = names_by_class[row.example().class()].get(names.by_value(name)) else return false
       namesakes.any(other => other.starts_with(run.prefix) and other.ends_with(run.suffix))
     }) else continue
 
     row.flag_gaps(gaps)
   }
+}
+
+// Returns the row's range, if that skips a few numbers.
+fn may_have_gaps(row: Row) -> read Run? {
+  // A range that's only odd beside similar folders keeps the gap that it has without series.
+  if row.standout is some(:other_structure(_) | :other_type(_)) { return none }
+  run = try row.form.range()
+  if are_few(run.skip_count(), row.members.size, run_crowd) { run } else { none }
+}
+
+fn names_by_value(rows: [Row], class: Class) -> Map<List<u8>, List<Text>> {
+  var found = Map<List<u8>, List<Text>>()
+  for row in rows {
+    if row.example().class() != class { continue }
+    for entry in row.members {
+      found.get_or_insert(names.by_value(entry.name), []).push(entry.name)
+    }
+  }
+
+  found
 }
 
 fn mark_types(edit rows: List<Row>) {

@@ -1,0 +1,69 @@
+// Finds the rows of a folder that can be shown as one, a series, though they're neither one range
+// nor alike.
+import ./names { is_plain }
+import ./rows { Row, Survey }
+import ./runs { Run }
+import ./stencils { Stencil }
+import ./tree { Class, Entry }
+
+// Fewer rows than this are clearer one by one.
+const shortest_series = 4
+
+// How a series' names are written.
+pub type Naming = range(Run) | stencil(Stencil)
+
+pub spec fn Naming.fits(self, real_names: [[u8]]) -> Bool {
+  match self {
+    :range(run) => run.stands_for(real_names)
+    :stencil(stencil) => every name in real_names { stencil.fits(name) }
+  }
+}
+
+// The names have to have one pattern.
+pub fn naming(family: [Str]) -> Naming {
+  require family.size > 0
+  claim result.fits(family.map(name => name.bytes))
+
+  stencil = stencils.covering(family)
+  if stencil.varying_numbers() == 1 and runs.covering(family) is some(run) { return :range(run) }
+  :stencil(stencil)
+}
+
+pub fn Naming.label(self) -> Text {
+  claim is_plain(result)
+
+  match self {
+    :range(run) => run.label()
+    :stencil(stencil) => stencil.label()
+  }
+}
+
+// What all the entries of a series have in common.
+data Sort { class: Class, pattern: Text, type_digit: u8? }
+
+fn sort_of(entry: Entry) -> Sort? {
+  if entry.kind is :folder(_) { return none }
+  Sort { class: entry.class(), pattern: names.pattern(entry.name), type_digit: entry.type_digit() }
+}
+
+// Returns the positions of each series' rows. No row is in two of them.
+pub fn find(rows: [Row], survey: Survey) -> List<List<Size>> {
+  if rows.size < shortest_series { return [] }
+  var by_sort = Map<Sort, List<Size>>()
+  for at, row in rows {
+    if row.has_warning(survey.tree) { continue }
+    sort = sort_of(row.example()) else continue
+    if row.members[1..].all(member => sort_of(member) == sort) {
+      by_sort.get_or_insert(sort, []).push(at)
+    }
+  }
+
+  var found = List<List<Size>>()
+  for _, gathered in by_sort {
+    entries = gathered.sum(at => rows[at].members.size)
+    left = gathered.filter(at => 2 * rows[at].members.size <= entries)
+    if left.size >= shortest_series { found.push(left) }
+  }
+
+  found
+}
