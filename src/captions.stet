@@ -132,6 +132,9 @@ fn folder_notes(survey: Survey, ranked: RankedRow, is_open: Bool) -> List<Text> 
   claim if ranked.row.form is :alike(:loose, _) { result.first() == "alike but for numbers" }
 
   row = ranked.row
+  showing: List<Text> = if is_open { ["showing {labels.of_entry(row.example())}"] } else { [] }
+  if row.form is :series(_) { return ends_of(row) + showing + [each_holds(survey, row)] }
+
   below = survey.inside(ranked.last_entry())
   contents = if below.entries == 0 { "empty" } else { "holds {census(below)}" }
   :alike(likeness, _) = row.form else {
@@ -139,9 +142,33 @@ fn folder_notes(survey: Survey, ranked: RankedRow, is_open: Bool) -> List<Text> 
     return if is_open and below.bytes > 0 { [contents, size(below.bytes)] } else { [contents] }
   }
 
-  var parts: List<Text> = [if likeness is :exact { "alike" } else { "alike but for numbers" }]
-  if is_open { parts.push("showing {labels.of_entry(row.example())}") }
-  parts + ["each {contents}"]
+  alike: List<Text> = [if likeness is :exact { "alike" } else { "alike but for numbers" }]
+  alike + showing + ["each {contents}"]
+}
+
+// Gives the least and most that a series' folders hold. They aren't empty, or they'd be alike.
+fn each_holds(survey: Survey, row: Row) -> Text {
+  claim is_plain(result)
+
+  held = row.members.map(folder => survey.inside(folder))
+  folders = extent(held.map(each => each.folders), "folder")
+  files = extent(held.map(each => each.entries - each.folders), "file")
+  "each holds {(folders + files).join(" and ")}"
+}
+
+// Writes "2 to 5 files", or "2 files" if the counts are equal, or nothing if they're all 0.
+fn extent(counts: [Int], noun: Str) -> List<Text> {
+  claim if is_plain(noun) { are_plain(result) }
+
+  (some(least), some(most)) = (counts.min(), counts.max()) else return []
+  if most == 0 { return [] }
+  [
+    if least == most {
+      most.with_noun(noun)
+    } else {
+      "{least.with_commas()} to {most.with_noun(noun)}"
+    },
+  ]
 }
 
 // Names the type of most of the files that a closed line stands for, if there is one.

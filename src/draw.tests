@@ -409,3 +409,39 @@ test "a series' first and last are escaped as in a list, and a lumped line has i
     .ends_with(`─ {#}, {#} more  (4 files, first 1\, 1\x20more, last 4\, 4\x20more)`)
   expect drawing(paths + ["x"], 2).ends_with(`─ … {#}\, {#}\x20more, x  (5 files)`)
 }
+
+test "a series of folders is written by its label in a lumped line and in a path" {
+  paths = growing("d/sub", [3, 4, 6, 7, 8]) + ["d/x"]
+  expect drawing(paths, 1).contains(`[! 1 gap: d/sub{3..4,6..8}/ 5 similar]`)
+  expect drawing(paths, 3)
+    .contains(`─ … sub{3..4,6..8}/ 5 similar, x  [! 1 gap: sub{3..4,6..8}/ 5 similar]`)
+}
+
+test "an open series counts what its other folders hold, with their bytes and oddities" {
+  paths = growing("1-", [2, 3])
+    + growing("2-", [4, 5])
+    + ["2-5/f6 = 700", "1-2/f3 = 5", "1-3/f4", "2-4/f6"]
+  expect drawing(paths + ["2-5/f7"]) == """
+     1         top/  [! in all: 1 gap]  (holds 4 folders and 19 files, 705 B)
+    20  700 B  └─ \{#}-\{#}/ 4 similar  [! 1 gap: 2-4/f\{1..4,6}]  (first 1-2/, last 2-5/, showing 1-2/, each holds 3 to 7 files)
+     3    5 B     └─ f\{1..3}  (3 files)
+    """
+}
+
+test "folders that weren't read in full are in no series" {
+  paths = growing("sub", [2, 3, 4, 5]) + numbered(4, n => "sub{n + 1}/{each("x/!", "x?")}")
+  expect not drawing(paths).contains("similar")
+}
+
+// Each d1 holds the next series. Two of its siblings are small and two are large, so none is odd.
+test "series can be nested so deeply that their counts multiply past any Int" {
+  var paths: List<Text> = ["{"d1/".repeat(30)}f1"]
+  for depth in 0..30 {
+    for at, count in [2, 3, 200, 201] {
+      folder = "{"d1/".repeat(depth)}d{at + 2}/{"d1/".repeat(29 - depth)}"
+      paths.append(numbered(count, n => "{folder}f{n}"))
+    }
+  }
+
+  expect drawing(paths).count("5 similar") == 30
+}

@@ -25,6 +25,8 @@ pub fn of_row(row: Row) -> Text {
       mark = if strictness is :exact { "" } else { "~" }
       "{run?.label() else first_names(row)}/ ×{row.members.size.with_commas()}{mark}"
     }
+    :series(naming) if row.example().kind is :folder(_) =>
+      "{naming.label()}/ {row.members.size.with_commas()} similar"
     :series(naming) => naming.label()
   }
 }

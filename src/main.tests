@@ -133,3 +133,58 @@ test "a range with a gap stays out of a series" with scenarios {
      5  └─ tile_10_\{0..2,4..5}.png  [! gap: skips 3]  (5 files)
     """)
 }
+
+// Makes `count` files in a folder. Each has its number in place of the #.
+fn files(path: Str, count: Int) -> List<Text> {
+  List.filled_by(count, at => path.replace("#", "{at + 1}"))
+}
+
+test "folders that differ in quantity are a series, whose gap is flagged" with scenarios {
+  paths = [(1, 5), (2, 3), (3, 8), (5, 4), (6, 7), (7, 6)].flat_map(
+    ((n, count)) => files("s/sub{n}/slice#.dcm", count) + ["s/sub{n}/consent.pdf"]
+  )
+  check_command("s", paths, """
+     1  s/  [! in all: 1 gap]  (holds 6 folders and 39 files)
+    39  └─ sub\{1..3,5..7}/ 6 similar  [! gap: skips 4]  (showing sub1/, each holds 4 to 9 files)
+     1     ├─ consent.pdf
+     5     └─ slice\{1..5}.dcm  (5 files)
+    """)
+}
+
+test "a folder that lacks what similar ones have is the odd one out" with scenarios {
+  paths = [1, 2, 3, 4, 5].flat_map(n => files("s/sub{n}/scans/slice#.dcm", n + 2))
+    + files("s/sub#/consent.pdf", 4)
+  check_command("-n 3 s", paths, """
+     1  s/  [! in all: 1 odd one out]  (holds 10 folders and 29 files)
+    30  ├─ sub\{1..4}/ 4 similar  (each holds 1 folder and 4 to 7 files, mostly .dcm)
+     9  └─ sub5/  [! odd one out beside 4 like sub1/: lacks consent.pdf]  (holds 1 folder and 7 files, all .dcm)
+    """)
+}
+
+test "so is one that holds far fewer entries" with scenarios {
+  paths = [1, 2, 3, 4, 5].flat_map(n => files("r/run{n}/out#.csv", if n == 1 { 2 } else { n + 6 }))
+  check_command("-n 3 r", paths, """
+     1  r/  [! in all: 1 odd one out]  (holds 5 folders and 40 files)
+     3  ├─ run1/  [! odd one out beside 4 like run2/: holds 2 entries, usually 9]  (holds 2 files)
+    42  └─ run\{2..5}/ 4 similar  (each holds 8 to 11 files, all .csv)
+    """)
+}
+
+test "a series of dated folders counts the oddities in them" with scenarios {
+  paths = [("2023-01-05", 3), ("2023-02-11", 4), ("2023-02-19", 6), ("2024-07-01", 7)]
+    .flat_map(((day, count)) => files("p/{day}/IMG_#.jpg", count))
+    .filter(path => path != "p/2023-02-19/IMG_3.jpg")
+  check_command("-n 2 p", paths, """
+     1  p/  [! in all: 1 gap]  (holds 4 folders and 19 files)
+    23  └─ \{#}-\{#}-\{#}/ 4 similar  [! 1 gap: 2023-02-19/IMG_\{1..2,4..6}.jpg]  (first 2023-01-05/, last 2024-07-01/, each holds 3 to 7 files, all .jpg)
+    """)
+}
+
+test "alike folders that are over half of a series stay as they are" with scenarios {
+  paths = [1, 2, 3, 4, 5, 6, 7, 8, 9].flat_map(n => files("r/run{n}/out#.csv", max(n - 2, 3)))
+  check_command("-n 3 r", paths, """
+     1  r/  (holds 9 folders and 37 files)
+    20  ├─ run\{1..5}/ ×5  (alike, each holds 3 files, all .csv)
+    26  └─ run\{6..9}/ 4 similar  (each holds 4 to 7 files, all .csv)
+    """)
+}

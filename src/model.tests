@@ -19,7 +19,6 @@ fn members_of(parent: Node, label: Spelled) -> List<Node> {
   }
 
   members = if named[0].series is not none {
-    expect label.times is none
     series_among(parent.children).first_where(each => each.has(named[0])) else []
   } else if label.times is some(times) {
     group = (parent.alike_groups().first_where(each => each.has(named[0])) else []).filter(
@@ -37,8 +36,15 @@ fn members_of(parent: Node, label: Spelled) -> List<Node> {
   }
 
   expect named.all(each => members.has(each)) and Set.of(label.names).size == named.size
-  expect members.size == named.size + label.more
+  expect members.size == named.size + label.more and is_counted_right(label, members)
   members
+}
+
+// A series has no ×, and only a series of folders is called similar.
+fn is_counted_right(label: Spelled, members: [Node]) -> Bool {
+  if members[0].series is none { return label.similar is none }
+  label.times is none
+    and label.similar == if members[0].kind.is_folder { some(members.size) } else { none }
 }
 
 // Returns each series among `entries` that a label with {#} could stand for.
@@ -46,6 +52,7 @@ fn fitting_series(entries: [Node], label: Spelled) -> List<List<Node>> {
   series_among(entries).filter(
     members => model_rows.range_of(members) is none
       and model_rows.stencil_of(members) == label.stencil
+      and is_counted_right(label, members)
   )
 }
 
@@ -76,11 +83,11 @@ fn check_counts(line: Printed, members: [Node], shown: [Node]) {
 fn check_example(line: Printed, parent: Node, starts: [Node]) {
   (oddity, path) = line.warnings(1).example else return
   var node = Node { ..parent, children: starts }
-  (way, times) = path.cut_text("/ ×")
+  (way, times) = path.cut_text("/ ")
   labels = way.trim_suffix("/").split('/').list()
   for at, label in labels {
     if at == labels.size - 1 and times is some(count) {
-      _ = members_of(if at == 0 { parent } else { node }, reader.spelled("{label}/ ×{count}"))
+      _ = members_of(if at == 0 { parent } else { node }, reader.spelled("{label}/ {count}"))
     }
 
     names = reader.spelled(label).names
@@ -102,6 +109,30 @@ fn check_gap(line: Printed, parent: Node, members: [Node]) {
   }
 }
 
+// Checks the note of a series of folders, from after its first and last to before the usual type.
+fn check_similar(line: Printed, members: [Node], is_open: Bool) {
+  var figures = List<Text>()
+  for (noun, is_folder) in [("folder", true), ("file", false)] {
+    counts = members
+      .map(member => own_total(member.children, [], node => if node.kind.is_folder == is_folder {
+        1
+      } else {
+        0
+      }))
+      .sorted()
+    (least, most) = (counts[0], counts[counts.size - 1])
+    start = if least < most { "{least.with_commas()} to " } else { "" }
+    if most > 0 { figures.push(start + most.with_noun(noun)) }
+  }
+
+  showing = if is_open { "showing {members[0].name}/, " } else { "" }
+  start = if line.ends() is none { "(" } else { "/, " }
+  said = "{start}{showing}each holds {figures.join(" and ")}"
+  note = reader.unescaped(line.note)
+  expect note.ends_with("{said})") or (not is_open and note.contains("{said}, "))
+  expect not note.contains("alike")
+}
+
 fn own_total(members: [Node], shown: [Node], measure: fn(Node) -> Int) -> Int {
   members.sum(node => node.total(measure)) - shown.sum(node => node.total(measure))
 }
@@ -109,7 +140,7 @@ fn own_total(members: [Node], shown: [Node], measure: fn(Node) -> Int) -> Int {
 // Checks a line that names entries of `parent`, and the lines below it. Returns those entries.
 fn check_row(parent: Node, line: Printed, below: [Printed]) -> List<Node> {
   // A label such as a/b/c/ goes on through folders that hold nothing else.
-  way = if line.label.contains("/ ×") { [line.label[..]] } else { line.label.split('/').list() }
+  way = if line.label.contains("/ ") { [line.label[..]] } else { line.label.split('/').list() }
   label = reader.spelled(way[0])
   members = if label.stencil is none {
     members_of(parent, label)
@@ -138,6 +169,7 @@ fn check_row(parent: Node, line: Printed, below: [Printed]) -> List<Node> {
     expect below.is_empty() or line.note.contains("showing ")
   }
 
+  if label.similar is not none { check_similar(line, members, is_open: not below.is_empty()) }
   check_gap(line, parent, members)
   if members.size > 1 and not example.kind.is_folder {
     expect line.note.starts_with("({members.size} ") and below.is_empty()
@@ -288,6 +320,28 @@ test "a fixed sample of those trees reaches every kind of line" {
     `(link to \x1b`,
   ] {
     expect pages.count(page => page.contains(sign)) >= 5
+  }
+}
+
+test "a fixed sample of varied trees reaches every kind of series, and of new warning" {
+  set_time_limit(120s)
+  pages =
+    List.filled_by(300, seed => check_outlines(varied_tree(u64(seed)), [1, 2 + seed % 12, 1000]))
+  for sign in [
+    " files, first ",
+    " links, first ",
+    "similar  (first ",
+    "similar  (showing ",
+    "similar  (each holds ",
+    "similar  [! gap: skips",
+    "similar  [! 1 ",
+    "similar]",
+    "similar, ",
+    "each holds 1 to ",
+    ", usually ",
+    `\x20more, last `,
+  ] {
+    expect pages.count(page => page.contains(sign)) >= 3
   }
 }
 

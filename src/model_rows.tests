@@ -35,6 +35,11 @@ pub fn file_rows(folder: Node) -> List<List<Node>> {
   rows
 }
 
+// Leaves out the folders that couldn't be read in full.
+fn folder_rows(folder: Node) -> List<List<Node>> {
+  folder.alike_groups().flat_map(group => group.group_by(each => each.apart_as).values())
+}
+
 // Writes the names as one, with {#} for each number that isn't the same in them all.
 pub fn stencil_of(members: [Node]) -> Text {
   var label = ""
@@ -95,7 +100,7 @@ pub fn mark_series(edit folder: Node) {
   for edit child in folder.children { mark_series(edit child) }
 
   var gathered = List<List<List<Node>>>()
-  for row in file_rows(folder) {
+  for row in file_rows(folder) + folder_rows(folder) {
     has_warning = not row[0].kind.oddity.is_empty()
       or row.any(each => each.is_odd_one_out)
       or skips(row, peers_of(row, folder)) is not none

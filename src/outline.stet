@@ -19,9 +19,9 @@ pub fn RankedRow.last_entry(self) -> read Entry { @passage.last() else @row.exam
 // What a line stands for: one row, or all the rows of a folder that have no line of their own.
 pub data Subject {
   rows: List<RankedRow>,  // with the most interesting last
-  above: List<Int>,       // the positions of the rows that lead here from the top
-  breadth: F64,           // a row's share, if each folder split its own evenly among its rows
-  copies: Int = 1,        // how many alike folders have these rows
+  above: List<Int>,  // the positions of the rows that lead here from the top
+  breadth: F64,  // a row's share, if each folder split its own evenly among its rows
+  copies: F64 = 1.0,  // how many folders have such rows, which nested series can take past any Int
   is_open: Bool = false,  // whether the lines below show what's inside the row
 }
 
@@ -98,17 +98,18 @@ fn take_step(edit page: Page<Subject>, take step: Step) {
   page.split(step.line, subject, part)
 }
 
-// Ranks the rows of the folder that `parent` shows, as the example of `alike` folders.
+// Ranks the rows of the folder that `parent` shows, as the example of `alike` folders or similar
+// ones.
 fn contents(survey: Survey, whole: Tally, parent: Subject, id: FolderId, alike: Int) -> Subject {
   from survey
 
   rows = survey.rows(id)
   above = parent.place()
-  copies = parent.copies * alike
+  copies = parent.copies * F64(alike)
   breadth = parent.breadth / F64(max(rows.size, 1))
   var ranked = List<RankedRow>()
   for position, row in take rows {
-    interest = (breadth + F64(copies) * share_of(row.tally, whole)) / F64(above.size)
+    interest = (breadth + copies * share_of(row.tally, whole)) / F64(above.size)
     passage = survey.passage(row)
     ranked.push(RankedRow { row, position, interest, passage })
   }

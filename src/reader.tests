@@ -66,6 +66,7 @@ pub fn unescaped(text: Str) -> Text {
 
 // The names that a label spells out, and how many more it counts. `times` is the number after ×,
 // and `is_marked` says whether a ~ follows that. A label with {#} spells none, and is a `stencil`.
+// `similar` is the count before that word.
 pub data Spelled {
   names: List<Text>,
   stencil: Text? = none,
@@ -73,9 +74,14 @@ pub data Spelled {
   around: (Text, Text)? = none,
   times: Int?,
   is_marked: Bool,
+  similar: Int? = none,
 }
 
 pub fn spelled(label: Str) -> Spelled {
+  if label.strip_suffix(" similar")?.cut_text("/ ") is some((folders, some(count))) {
+    return Spelled { ..spelled(folders), similar: number(count) }
+  }
+
   (name, after) = label.cut_text("/ ×")
   times = after.map(text => number(text.trim_suffix("~")))
   is_marked = after?.ends_with("~") else false

@@ -3,6 +3,7 @@
 import ./names { is_plain }
 import ./rows { Row, Survey }
 import ./runs { Run }
+import ./shapes { Shapes }
 import ./stencils { Stencil }
 import ./tree { Class, Entry }
 
@@ -38,12 +39,19 @@ pub fn Naming.label(self) -> Text {
   }
 }
 
-// What all the entries of a series have in common.
-data Sort { class: Class, pattern: Text, type_digit: u8? }
+// What all the entries of a series have in common. `similar` is a folder's shape.
+data Sort { class: Class, pattern: Text, type_digit: u8?, similar: Int? }
 
-fn sort_of(entry: Entry) -> Sort? {
-  if entry.kind is :folder(_) { return none }
-  Sort { class: entry.class(), pattern: names.pattern(entry.name), type_digit: entry.type_digit() }
+// Returns none for a folder that wasn't read in full.
+fn sort_of(entry: Entry, shapes: Shapes) -> Sort? {
+  similar = shapes.of(entry)?.similar
+  if entry.kind is :folder(_) and similar is none { return none }
+  Sort {
+    class: entry.class(),
+    pattern: names.pattern(entry.name),
+    type_digit: entry.type_digit(),
+    similar,
+  }
 }
 
 // Returns the positions of each series' rows. No row is in two of them.
@@ -52,8 +60,8 @@ pub fn find(rows: [Row], survey: Survey) -> List<List<Size>> {
   var by_sort = Map<Sort, List<Size>>()
   for at, row in rows {
     if row.has_warning(survey.tree) { continue }
-    sort = sort_of(row.example()) else continue
-    if row.members[1..].all(member => sort_of(member) == sort) {
+    sort = sort_of(row.example(), survey.shapes) else continue
+    if row.members[1..].all(member => sort_of(member, survey.shapes) == sort) {
       by_sort.get_or_insert(sort, []).push(at)
     }
   }
