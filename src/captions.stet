@@ -16,8 +16,9 @@ const preview_columns = 44
 const fewest_files_for_type = 5
 
 // `alerts` are the wordings of the line's alert, if it has one, with the fullest first. Each begins
-// with two spaces, and so does the note, unless it's empty.
-pub data Caption { label: Text, alerts: List<Text>, note: Text }
+// with two spaces, and so does the note, unless it's empty. `has_series` says whether the label may
+// name one.
+pub data Caption { label: Text, has_series: Bool, alerts: List<Text>, note: Text }
 
 pub fn Caption.full_alert(self) -> Text { @alerts.first() else "" }
 
@@ -42,6 +43,7 @@ pub fn caption(survey: Survey, subject: Subject, own: Tally) -> Caption {
 
   Caption {
     label: if only is some(ranked) { full_label(ranked) } else { preview(subject) },
+    has_series: subject.rows.any(ranked => ranked.row.form is :series(_)),
     alerts: alerts.wordings(survey, subject, own),
     note: if notes.is_empty() { "" } else { "  ({notes.join(", ")})" },
   }

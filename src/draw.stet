@@ -139,7 +139,7 @@ fn fitted(margin: Str, caption: Caption, columns: Int, is_top: Bool) -> Text {
   claim if is_plain(margin) and caption.is_plain() { is_plain(result) }
 
   third = (columns - unicode.display_width(margin)) / 3
-  start = with_alert(margin, caption.label, caption.full_alert(), columns, third)
+  start = with_alert(margin, caption, caption.full_alert(), columns, third)
   spare = columns - unicode.display_width(start)
   if spare >= 0 or caption.alerts.is_empty() {
     has_room_for_note = spare >= min(shortest_note, caption.note.size)
@@ -148,20 +148,35 @@ fn fitted(margin: Str, caption: Caption, columns: Int, is_top: Bool) -> Text {
 
   // The alert is only cut if no wording of it fits, and on the top line, once the label has gone.
   for alert in caption.alerts[1..] {
-    shorter = with_alert(margin, caption.label, alert, columns, third)
+    shorter = with_alert(margin, caption, alert, columns, third)
     if unicode.display_width(shorter) <= columns { return shorter }
   }
 
   last = caption.alerts[caption.alerts.size - 1]
-  cut(with_alert(margin, caption.label, last, columns, if is_top { 1 } else { third }), columns)
+  cut(with_alert(margin, caption, last, columns, if is_top { 1 } else { third }), columns)
 }
 
 // Gives the label all the room that the alert leaves, or `least` columns if that's more.
-fn with_alert(margin: Str, label: Str, alert: Str, columns: Int, least: Int) -> Text {
-  claim if is_plain(margin) and is_plain(label) and is_plain(alert) { is_plain(result) }
+fn with_alert(margin: Str, caption: Caption, alert: Str, columns: Int, least: Int) -> Text {
+  claim if is_plain(margin) and is_plain(caption.label) and is_plain(alert) { is_plain(result) }
 
   left = columns - unicode.display_width(margin) - unicode.display_width(alert)
-  "{margin}{cut(label, max(left, least))}{alert}"
+  "{margin}{cut_label(caption, max(left, least))}{alert}"
+}
+
+// Keeps the "59 similar" of a series whole, or drops it all.
+fn cut_label(caption: Caption, columns: Int) -> Text {
+  claim if is_plain(caption.label) { is_plain(result) }
+
+  shown = cut(caption.label, columns)
+  if not caption.has_series or shown == caption.label { return shown }
+
+  // No name has a slash or starts with a space, so only a count can follow these.
+  kept = shown.trim_suffix("…")
+  slash = kept.bytes.find_last('/') else return shown
+  (count, some(word)) = kept[slash + 1..].strip_prefix(" ")?.cut(' ') else return shown
+  is_parted = count.get(0)?.is_digit() == true and word.size < "similar".size
+  if is_parted { "{kept[..slash]}/ …" } else { shown }
 }
 
 // Never leaves part of a number, which would make {1..19} out of {1..195}. Nor does it end on a

@@ -445,3 +445,21 @@ test "series can be nested so deeply that their counts multiply past any Int" {
 
   expect drawing(paths).count("5 similar") == 30
 }
+
+test "a cut never parts a count from the word similar" {
+  numbers = List.filled_by(13, at => 10 + at).filter(n => n != 15)
+  survey = Survey(tree_of(growing("s", numbers) + ["z"]))
+  budget = each(1, 2, 3, 9)
+  for width in 1..90 {
+    text = outline_text(survey, budget, width)
+    expect text.count("/ 1") == text.count(" similar")
+  }
+}
+
+test "the count goes with the word, and a name that only looks like one is cut as ever" {
+  paths = growing("sub", [2, 3, 4, 5])
+  expect drawing(paths, 2, 27).ends_with(`─ sub{2..5}/ 4 similar`)
+  expect drawing(paths, 2, each(19..=26)).ends_with(`─ sub{2..5}/ …`)
+  survey = Survey(Tree { name: "a/ 4 similar" })
+  expect outline_text(survey, 1, 12) == "1  a/ 4 sim…\n"
+}

@@ -360,8 +360,22 @@ fn alike_counts(line: Str) -> List<Text> {
     .filter(count => not count.is_empty())
 }
 
+// Returns each count that follows a folder's label, with as many bytes after it as " similar" has.
+fn similar_counts(line: Str) -> List<Text> {
+  line.split_text("/ ")
+    .filter(rest => rest.get(0)?.is_digit() == true)
+    .map(
+      rest => copy rest.first_bytes(rest.bytes.skip(0, ascii_set("0123456789,")) + " similar".size)
+    )
+}
+
 fn check_cut(top: Node, budget: Int, width: Int) {
-  survey = Survey(top.to_tree())
+  for finds_series in [false, true] {
+    check_cut_of(Survey(top.to_tree(), finds_series), budget, width)
+  }
+}
+
+fn check_cut_of(survey: Survey, budget: Int, width: Int) {
   text = draw.outline_text(survey, budget, none)
   (whole, printed) = (text.lines(), reader.read_page(text))
   cut = draw.outline_text(survey, budget, width).lines()
@@ -382,6 +396,11 @@ fn check_cut(top: Node, budget: Int, width: Int) {
     counts = alike_counts(line)
     expect counts == alike_counts(whole[at]).first_items(counts.size)
       or counts == alike_counts(printed[at].alert)
+
+    // Nor is the count of a series parted from "similar". A note has none, but may quote a link's
+    // target.
+    expect similar_counts(line[count_columns..].cut_text("  (").0)
+      .all(count => count.ends_with(" similar"))
 
     room = width - top_starts - 3 * printed[at].depth
     if not wordings.is_empty() { check_alert(line, printed[at], wordings, room) }
@@ -414,7 +433,12 @@ test "cutting to a width loses no count, and makes up no number" (seed: u64, ext
   check_cut(random_tree(seed), 1 + Int(seed % 30), 1 + Int(extra_columns) % 120)
 }
 
+test "nor does cutting a series" (seed: u64, extra_columns: u8) {
+  check_cut(varied_tree(seed), 1 + Int(seed % 30), 1 + Int(extra_columns) % 120)
+}
+
 test "nor at any width, on a fixed sample" {
+  set_time_limit(120s)
   for seed in 0..1200 {
     check_cut(random_tree(u64(seed)), 1 + seed % 29, 1 + seed % 120)
   }
