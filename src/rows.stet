@@ -28,7 +28,8 @@ pub type Row {
   pub readonly form: Form,
   pub readonly tally: Tally,
   pub readonly standout: Standout? = none,
-  pub readonly gaps: Gaps? = none,
+  // It's boxed to keep rows small, since a folder can have a million.
+  pub readonly gaps: Box<Gaps>? = none,
 } where members.size > 0
   // A range spells only its members' whole names, and stands for as many names as there are
   // members. Any other label of a series fits each member's name.
@@ -63,7 +64,7 @@ pub fn Row.flag_gaps(edit self, take gaps: Gaps) {
   claim @members == old @members and @form == old @form
 
   if @gaps is none { @tally.note(:gap) }
-  @gaps = gaps
+  @gaps = Box.of(gaps)
 }
 
 // A tree, and what has been worked out about each of its folders. The rows themselves aren't kept,

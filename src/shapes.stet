@@ -141,6 +141,8 @@ fn Shapes.listing(self, entries: [Entry], strictness: Strictness) -> List<Part>?
       :file | :pipe | :socket | :device => {}
     }
 
+    // Most repeats are neighbors, so this saves holding and sorting them.
+    if strictness is :similar and parts.last() == part { continue }
     parts.push(part)
   }
 
