@@ -1,5 +1,6 @@
 #!/usr/bin/env python3
-"""Outlines a million entries, and a tree that's deeper than a path can name."""
+"""Outlines two trees of a million entries, and one that's deeper than a path can name."""
+import datetime
 import os
 import subprocess
 
@@ -34,6 +35,22 @@ text = outline("big", 20, 1_002_003)
 assert "f{000000..399999}.png" in text, text
 assert "run{0..1233,1235..1999}/ ×1,999~" in text, text
 assert "run1234/  [! odd one out" in text, text
+
+# Half a million dated names, and as many entries again in folders that differ in quantity.
+START = datetime.datetime(2000, 1, 1)
+fill("series/logs", (f"{START + datetime.timedelta(hours=n):%Y-%m-%d_%H}.log" for n in range(500_000)))
+sizes = {subject: 400 + subject for subject in range(680) if subject != 31}
+sizes[7] = 5
+for subject, size in sizes.items():
+    fill(f"series/study/sub{subject}", [] if subject == 44 else ["consent.pdf"])
+    fill(f"series/study/sub{subject}/scans", (f"slice{n}.dcm" for n in range(size)))
+
+entries = 3 + 500_000 + sum(size + 3 for size in sizes.values()) - 1
+text = outline("series", 20, entries)
+assert "{#}-{#}-{#}_{#}.log  (500,000 files, first 2000-01-01_00.log, last 2057-01-14_07.log)" in text, text
+assert "/ 677 similar  [! gap: skips 31]  (showing sub0/, each holds 1 folder and 401 to 1,080 files)" in text, text
+assert "sub44/  [! odd one out beside 678 like sub0/: lacks consent.pdf]" in text, text
+assert "sub7/  [! odd one out beside 677 like sub0/: holds 7 entries, usually 742]" in text, text
 
 os.mkdir("deep")
 handle = os.open("deep", os.O_RDONLY)
