@@ -108,6 +108,9 @@ fn is_many_files(row: Row) -> Bool {
 // Names the first and last of a series, unless its label does.
 fn ends_of(row: Row) -> List<Text> {
   claim are_plain(result)
+  claim every note in result {
+    any member in row.members { note.ends_with(labels.in_list(labels.of_entry(member))) }
+  }
 
   if row.form is not :series(:stencil(_)) { return [] }
   [
@@ -161,6 +164,19 @@ fn each_holds(survey: Survey, row: Row) -> Text {
 // Writes "2 to 5 files", or "2 files" if the counts are equal, or nothing if they're all 0.
 fn extent(counts: [Int], noun: Str) -> List<Text> {
   claim if is_plain(noun) { are_plain(result) }
+  claim every least in counts {
+    every most in counts {
+      if most != 0 and every count in counts { least <= count <= most } {
+        result.size == 1
+          and result[0]
+            == if least == most {
+              most.with_noun(noun).bytes
+            } else {
+              decimal_with_commas(least) + " to " + most.with_noun(noun)
+            }
+      }
+    }
+  }
 
   (some(least), some(most)) = (counts.min(), counts.max()) else return []
   if most == 0 { return [] }

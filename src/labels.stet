@@ -12,11 +12,18 @@ spec fn count_as_written(row: Row) -> [u8] {
   if row.form is :alike(:exact, _) { count } else { count + "~" }
 }
 
+// Only folders are called similar.
+spec fn count_of_series(row: Row) -> [u8] {
+  if row.members[0].kind is not :folder(_) { return [] }
+  "/ " + decimal_with_commas(row.members.size) + " similar"
+}
+
 pub fn of_row(row: Row) -> Text {
   claim is_plain(result)
   claim if row.form is :run(run) { result == run.label() }
   claim if row.form is :alike(_, some(run)) { result == run.label() + count_as_written(row) }
   claim if row.form is :alike(_, _) { result.bytes.ends_with(count_as_written(row)) }
+  claim if row.form is :series(naming) { result == naming.label() + count_of_series(row) }
 
   match row.form {
     :single => of_entry(row.example())

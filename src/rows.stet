@@ -1,9 +1,9 @@
 // Folds a folder's entries into rows. A row is what one line of the outline can name.
-import ./likeness { Strictness, are_alike }
+import ./likeness { Strictness, are_alike, are_similar }
 import ./names
 import ./oddities
 import ./runs { Gaps, Run }
-import ./series { Naming }
+import ./series { Naming, Sort }
 import ./shapes { Shapes }
 import ./standouts { Standout }
 import ./tally { Tally }
@@ -120,11 +120,15 @@ pub fn Survey.passage(self, row: Row) -> List<read Entry> {
 
 pub fn Survey.top_row(self) -> Row { @row([@top], :single) }
 
-// If the row says that its members are alike, then every two of them are.
+// If the row says that its members are alike or similar, then every two of them are.
 spec fn is_honest(tree: Tree, form: Form, members: [read Entry]) -> Bool {
-  if form is :alike(strictness, _) {
-    every a in members {
-      every b in members { are_alike(tree, a, b, strictness) }
+  every a in members {
+    every b in members {
+      match form {
+        :alike(strictness, _) => are_alike(tree, a, b, strictness)
+        :series(_) => if a.kind is :folder(_) { are_similar(tree, a, b) }
+        :single | :run(_) => true
+      }
     }
   }
 }
@@ -164,30 +168,49 @@ pub fn Survey.rows(self, id: FolderId) -> List<Row> {
   rows.sort_by(row => names.order(row.example().name))
   prove are_rows_of(@tree, rows, entries)
   standouts.mark(edit rows)
-  if @finds_series { @fold_series(rows) } else { rows }
+  if @finds_series { @fold_series(rows, proof_only(entries)) } else { rows }
 }
 
-fn Survey.fold_series(self, take rows: List<Row>) -> List<Row> {
+fn Survey.fold_series(self, take rows: List<Row>, entries: ProofOnly<[Entry]>) -> List<Row> {
+  proved require are_rows_of(@tree, rows, entries)
+  claim are_rows_of(@tree, result, entries)
+
   found = series.find(rows, self)
   if found.is_empty() { return rows }
   var folded = List<Row>(), is_folded = List.filled(rows.size, false)
-  for positions in found {
-    for at in positions { is_folded[at] = true }
-    folded.push(@series_row(positions.flat_map(at => rows[at].members)))
+  for each in found {
+    invariant are_rows_of(@tree, folded, entries)
+
+    for at in each.positions { is_folded[at] = true }
+    folded.push(@series_row(each.positions.flat_map(at => rows[at].members), proof_only(each.sort)))
   }
 
   for at, row in take rows {
+    invariant are_rows_of(@tree, folded, entries)
+
     if not is_folded[at] { folded.push(row) }
   }
 
   folded.sort_by(row => names.order(row.example().name))
+  prove are_rows_of(@tree, folded, entries)
   standouts.mark_gaps(edit folded)
   folded
 }
 
-fn Survey.series_row(self, take members: List<read Entry>) -> Row {
+fn Survey.series_row(self, take members: List<read Entry>, sort: ProofOnly<Sort>) -> Row {
+  proved require every member in members { sort.has(member, @shapes) }
+  claim are_among(result.members, old members) and is_honest(@tree, result.form, result.members)
+
   members.sort_by(member => names.order(member.name))
   naming = series.naming(members.map(member => member.name[..]))
+  prove every a in members {
+    every b in members {
+      if a.kind is :folder(_) { are_similar(@tree, a, b) }
+    }
+  } by {
+    if a.kind is :folder(_) { shapes.same_shape_is_similar(@shapes, @tree, a, b) }
+  }
+
   @row(members, :series(naming))
 }
 

@@ -40,10 +40,12 @@ pub fn Naming.label(self) -> Text {
 }
 
 // What all the entries of a series have in common. `similar` is a folder's shape.
-data Sort { class: Class, pattern: Text, type_digit: u8?, similar: Int? }
+pub data Sort { class: Class, pattern: Text, type_digit: u8?, similar: Int? }
 
 // Returns none for a folder that wasn't read in full.
 fn sort_of(entry: Entry, shapes: Shapes) -> Sort? {
+  claim if result is some(sort) { sort.has(entry, shapes) }
+
   similar = shapes.of(entry)?.similar
   if entry.kind is :folder(_) and similar is none { return none }
   Sort {
@@ -54,11 +56,30 @@ fn sort_of(entry: Entry, shapes: Shapes) -> Sort? {
   }
 }
 
-// Returns the positions of each series' rows. No row is in two of them.
-pub fn find(rows: [Row], survey: Survey) -> List<List<Size>> {
+// The positions of a series' rows, and what their entries have in common.
+pub data Found { sort: Sort, positions: List<Size> }
+
+pub spec fn Sort.has(self, entry: Entry, shapes: Shapes) -> Bool {
+  shapes.similar_id(entry) == @similar and (entry.kind is :folder(_)) == (@similar is not none)
+}
+
+pub spec fn are_gathered(rows: [Row], positions: [Size], sort: Sort, survey: Survey) -> Bool {
+  every at in positions {
+    at < rows.size
+      and not rows[at].has_warning(survey.tree)
+      and every member in rows[at].members { sort.has(member, survey.shapes) }
+  }
+}
+
+// No row is in two series.
+pub fn find(rows: [Row], survey: Survey) -> List<Found> {
+  claim every found in result { are_gathered(rows, found.positions, found.sort, survey) }
+
   if rows.size < shortest_series { return [] }
   var by_sort = Map<Sort, List<Size>>()
   for at, row in rows {
+    invariant every sort, positions in by_sort { are_gathered(rows, positions, sort, survey) }
+
     if row.has_warning(survey.tree) { continue }
     sort = sort_of(row.example(), survey.shapes) else continue
     if row.members[1..].all(member => sort_of(member, survey.shapes) == sort) {
@@ -66,11 +87,11 @@ pub fn find(rows: [Row], survey: Survey) -> List<List<Size>> {
     }
   }
 
-  var found = List<List<Size>>()
-  for _, gathered in by_sort {
+  var found = List<Found>()
+  for sort, gathered in by_sort {
     entries = gathered.sum(at => rows[at].members.size)
     left = gathered.filter(at => 2 * rows[at].members.size <= entries)
-    if left.size >= shortest_series { found.push(left) }
+    if left.size >= shortest_series { found.push(Found { sort, positions: left }) }
   }
 
   found

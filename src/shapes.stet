@@ -2,7 +2,10 @@
 // way down. Whole listings are compared, and not hashes, so no two can match by chance.
 part proofs/shapes
 
-import ./likeness { Strictness, are_alike, compared, match_down_to, pair_off, type_digit }
+import ./likeness {
+  Strictness, are_alike, are_similar, compared, have_counterparts, match_down_to, pair_off,
+  type_digit,
+}
 import ./names
 import ./tree { Class, Entry, Folder, FolderId, Tree, are_among }
 
@@ -37,6 +40,10 @@ pub spec fn Shapes.agree(self, a: Entry, b: Entry, strictness: Strictness) -> Bo
     and ours.id(strictness) == theirs.id(strictness)
 }
 
+pub spec fn Shapes.similar_id(self, entry: Entry) -> Int? {
+  shape_in(@by_folder.items, entry)?.similar
+}
+
 // The folders may share a row, since there's only one, or they all have one loose shape.
 pub spec fn Shapes.may_fold(self, group: [read Entry]) -> Bool {
   group.size <= 1 or every a in group {
@@ -56,6 +63,15 @@ pub proof fn same_shape_is_alike(
 
   prove every levels: Int { match_down_to(tree, a, b, strictness, levels) } by {
     shapes_match(shapes.by_folder.items, tree, a, b, strictness, levels)
+  }
+}
+
+pub proof fn same_shape_is_similar(shapes: Shapes, tree: Tree, a: Entry, b: Entry) {
+  require shapes.are_true_of(tree), shapes.agree(a, b, :similar)
+  claim are_similar(tree, a, b)
+
+  prove every levels: Int { match_down_to(tree, a, b, :similar, levels) } by {
+    shapes_match(shapes.by_folder.items, tree, a, b, :similar, levels)
   }
 }
 
@@ -125,8 +141,14 @@ fn Shapes.listing(self, entries: [Entry], strictness: Strictness) -> List<Part>?
 
   var parts = List<Part>()
   for at, entry in entries {
-    invariant parts.map(part => part.gist())
-      == gists_of(@by_folder.items, entries[..at], strictness)
+    invariant if strictness is :similar {
+      have_same_items(
+        parts.map(part => part.gist()),
+        gists_of(@by_folder.items, entries[..at], strictness),
+      )
+    } else {
+      parts.map(part => part.gist()) == gists_of(@by_folder.items, entries[..at], strictness)
+    }
 
     var part = Part {
       name: spelling(entry.name, strictness),

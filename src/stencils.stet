@@ -36,6 +36,9 @@ fn parts_of(name: Str) -> List<[u8]> { name.bytes.chunks_by(byte => byte.is_digi
 
 fn Stencil.widen(edit self, name: Str) {
   claim @fits(name.bytes)
+  claim every other: List<u8> {
+    if (old self).fits(other) { @fits(other) }
+  }
 
   parts = parts_of(name)
   if parts.size != @pieces.size { panic("the names have one pattern") }

@@ -1,5 +1,6 @@
-// Why folders with the same shape are alike. Each shape is the catalog's number for the folder's
-// listing, so equal shapes have equal listings, whose subfolders have equal shapes in turn.
+// Why folders with the same shape are alike, or similar. Each shape is the catalog's number for the
+// folder's listing, so equal shapes have equal listings, whose subfolders have equal shapes in
+// turn.
 part of shapes
 
 // A Part, in terms that a proof can build from an entry.
@@ -40,9 +41,18 @@ spec fn are_read(known: [Shape?], entries: [Entry]) -> Bool {
   }
 }
 
+// For similar folders, it doesn't matter how often a gist is there.
+spec fn are_same(ours: [Gist], theirs: [Gist], strictness: Strictness) -> Bool {
+  if strictness is :similar { have_same_items(ours, theirs) } else { is_permutation(ours, theirs) }
+}
+
+spec fn have_same_items(ours: [Gist], theirs: [Gist]) -> Bool {
+  (every gist in ours { theirs.has(gist) }) and every gist in theirs { ours.has(gist) }
+}
+
 spec fn lists(parts: [Part], known: [Shape?], entries: [Entry], strictness: Strictness) -> Bool {
   are_read(known, entries)
-    and is_permutation(parts.map(part => part.gist()), gists_of(known, entries, strictness))
+    and are_same(parts.map(part => part.gist()), gists_of(known, entries, strictness), strictness)
 }
 
 spec fn Catalog.explains(
@@ -72,9 +82,10 @@ spec fn is_sound(known: [Shape?], tree: Tree, strictness: Strictness) -> Bool {
           and ours.id(strictness) == theirs.id(strictness) {
         tree.folders[a].obstacle is none
           and are_read(known, tree.folders[a].entries)
-          and is_permutation(
+          and are_same(
             gists_of(known, tree.folders[a].entries, strictness),
             gists_of(known, tree.folders[b].entries, strictness),
+            strictness,
           )
       }
     }
@@ -140,14 +151,41 @@ proof fn shapes_match(
   claim match_down_to(tree, a, b, strictness, levels)
 
   if levels > 0 and a.kind is :folder(a_id) and b.kind is :folder(b_id) {
-    gists_pair_off(
-      known,
-      tree,
-      tree.folders[Int(a_id)].entries,
-      tree.folders[Int(b_id)].entries,
-      strictness,
-      levels - 1,
-    )
+    (a_entries, b_entries) = (tree.folders[Int(a_id)].entries, tree.folders[Int(b_id)].entries)
+    if strictness is :similar {
+      gists_have_counterparts(known, tree, a_entries, b_entries, levels - 1)
+      gists_have_counterparts(known, tree, b_entries, a_entries, levels - 1)
+    } else {
+      gists_pair_off(known, tree, a_entries, b_entries, strictness, levels - 1)
+    }
+  }
+}
+
+proof fn gists_have_counterparts(
+  known: [Shape?],
+  tree: Tree,
+  ours: [Entry],
+  theirs: [Entry],
+  levels: Int,
+) {
+  require is_sound(known, tree, :similar), are_read(known, ours), are_read(known, theirs)
+  require every gist in gists_of(known, ours, :similar) {
+    gists_of(known, theirs, :similar).has(gist)
+  }
+
+  decreases (max(levels, 0), ours.size)
+  claim have_counterparts(tree, ours, theirs, levels)
+
+  if ours.last() is some(last) {
+    gist = gist_of(known, last, :similar)
+    prove gists_of(known, ours, :similar)[ours.size - 1] == gist
+    at = gists_of(known, theirs, :similar).find_where(each => each == gist) else 0
+    prove at < theirs.size and gist == gist_of(known, theirs[at], :similar)
+    if last.kind is :folder(_) {
+      shapes_match(known, tree, last, theirs[at], :similar, levels)
+    }
+
+    gists_have_counterparts(known, tree, ours[..ours.size - 1], theirs, levels)
   }
 }
 
