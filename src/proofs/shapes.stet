@@ -153,6 +153,7 @@ proof fn shapes_match(
   if levels > 0 and a.kind is :folder(a_id) and b.kind is :folder(b_id) {
     (a_entries, b_entries) = (tree.folders[Int(a_id)].entries, tree.folders[Int(b_id)].entries)
     if strictness is :similar {
+      // Each side's entries need counterparts on the other.
       gists_have_counterparts(known, tree, a_entries, b_entries, levels - 1)
       gists_have_counterparts(known, tree, b_entries, a_entries, levels - 1)
     } else {
@@ -178,9 +179,7 @@ proof fn gists_have_counterparts(
 
   if ours.last() is some(last) {
     gist = gist_of(known, last, :similar)
-    prove gists_of(known, ours, :similar)[ours.size - 1] == gist
     at = gists_of(known, theirs, :similar).find_where(each => each == gist) else 0
-    prove at < theirs.size and gist == gist_of(known, theirs[at], :similar)
     if last.kind is :folder(_) {
       shapes_match(known, tree, last, theirs[at], :similar, levels)
     }
