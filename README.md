@@ -1,8 +1,8 @@
 # bigtree
 
 Prints an outline of any folder that fits in a given number of lines. It folds numbered files into
-ranges, shows sibling folders with the same structure as one example with a count, and spends the
-lines on whatever is largest or most unusual. It runs on Linux, and only reads.
+ranges and dated ones into series, shows sibling folders with the same structure as one example with a
+count, and spends the lines on whatever is largest or most unusual. It runs on Linux, and only reads.
 
 ```
 $ bigtree -n 15 drive
@@ -29,10 +29,12 @@ Build it with `stet release -o out/bigtree`.
     out/bigtree                     # the current folder, to fit the terminal, or in 60 lines
     out/bigtree -n 30 /usr          # at most 30 lines
     out/bigtree -n 30 -w 100 /usr   # each of at most 100 columns, though a count is never cut
+    out/bigtree --no-series /usr    # with no series, and no odd ones out beside similar folders
 
 It exits with 0 if it printed an outline, whatever was in it, with 2 for a wrong option or a top
 folder that can't be read, and with 3 if the output was lost, or 141 if its pipe was closed. A million
-entries took about 4 seconds and 270 MB, once the disk's cache had them.
+entries took about 4 seconds and 270 MB, once the disk's cache had them. A million dated names in one
+folder took about 10 seconds and 600 MB.
 
 ## Reading it
 - **The first column** is how many entries the line stands for, apart from those on the lines below
@@ -42,9 +44,18 @@ entries took about 4 seconds and 270 MB, once the disk's cache had them.
 - **`×119`** marks alike folders. They have the same names, kinds and link targets all the way down,
   numbers included. With **`×119~`** they only match once numbers are ignored. The digit in a file's
   type, such as .mp3, isn't a number, and always matches. The lines below show one of the folders.
+- **`app-2023-{#}-{#}.log`** is a series: four or more rows of one kind and type, named the same but for
+  numbers. Each number that isn't written the same in every name is `{#}`, and the note gives the first
+  and last name. If the names make one range, that's the label instead. A row stays out of a series if
+  it has a warning of its own, or over half of the entries.
+- **`sub-{01..59}/ 59 similar`** is a series of folders. They hold the same sorts of things all the way
+  down, but may differ in numbers and in how many of each. The note gives the least and most that they
+  hold, as in `each holds 1 folder and 150 to 200 files`. The lines below show the first of them.
 - **`…`** starts a line for the rest of a folder.
 - **`[! …]`** marks a loop, a locked folder, an unreadable entry, an odd one out, a gap in a range, a
   broken link or a special file. Those without a line of their own are counted, with the path of one.
+- A folder can be the odd one out beside alike or similar ones, as in `lacks consent.pdf`, or because it
+  holds far more or less than they do, as in `holds 5 entries, usually 177`.
 - A warning that doesn't fit its line is shortened, and the note is left out. These steps are taken in
   order until it fits, and the name gets any room that's left:
   1. "in all: ", the path, and phrases such as "beside 4 like sub1/" or "among 29 .txt files" are dropped.
@@ -73,12 +84,18 @@ Proved:
   and link target all the way down, once numbers are ignored. Paired files have the same digit in their
   type, so .mp3 never pairs with .mp4. The folders' count only lacks its `~`, and their note only says
   just "alike", if the numbers match too. That such folders do get folded is only tested.
+- **Similar folders.** Any two folders in a series were read in full, and each entry of either has a
+  counterpart in the other, all the way down. That has the same kind and type, and the same name and link
+  target once numbers are ignored. Only a series of folders has "similar" after its label.
+- **A series' names.** Its entries are all in the folder that it was folded from, and the first and last
+  in its note are among them. A range is as above. Otherwise each name has the label's text, with digits
+  for each `{#}`. That rests on a check on every run, that the names only differ in their numbers.
 - **Looking.** The scan changes no file, and working out where a link leads always ends.
 
-For ranges and alike folders the proofs stop at a row's label and note. Putting those on the right line,
-under the right folder, and cutting them to a width are only tested. So are the names listed for alike
-folders that aren't a range, that a leading space is escaped wherever a name is shown, and that an
-escaped name reads back as the real one.
+For ranges, series and alike folders the proofs stop at a row's label and note. Putting those on the
+right line, under the right folder, and cutting them to a width are only tested. So are the names listed
+for alike folders that aren't a range, writing out a label with `{#}`, that a leading space is escaped
+wherever a name is shown, and that an escaped name reads back as the real one.
 
 Checked on every run, which stops with an error sooner than print a wrong page:
 - Folding kept the number of entries, and each line counts at least one. The proof of the counts relies
@@ -88,6 +105,9 @@ Checked on every run, which stops with an error sooner than print a wrong page:
 
 Only tested:
 - Finding loops, locked folders, odd ones out and other oddities, and telling of each on every page.
+- That a series never hides a warning, and that `--no-series` prints the outline without them.
+- Which rows become a series, and that its first and last are so in order of name.
+- Counting what each folder of a series holds. Picking the least and most of those counts is proved.
 - Shortening warnings. In 80 columns or more, with fewer than 10,000 oddities, the top line gives the
   number of loops, of locked folders and of odd ones out, and its counts cover every oddity.
 - That the scan follows no link, and doesn't enter a folder that's mounted inside itself.
@@ -95,18 +115,23 @@ Only tested:
   finishes without an error.
 
 The tests read generated outlines back, and compare each line's names, count, size and warnings with a
-plain model. Those trees have every kind of entry and awkward names, and are also cut to a width. Other
-tests fail each call to a simulated disk, compare totals with `find` and links with the kernel, and try
-real locked folders, even as root. A folder that's mounted inside itself is only tried in simulation.
+plain model, both with series and without. Those trees have every kind of entry and awkward names, and
+are also cut to a width. Other tests fail each call to a simulated disk, compare totals with `find` and
+links with the kernel, and try real locked folders, even as root. A folder that's mounted inside itself
+is only tried in simulation.
 
 ## Limits
+- A label with `{#}` doesn't say which names exist, and has no gap. So a day that's missing from a series
+  of logs is only flagged if its month's own range is, and a missing month isn't. `--no-series` shows the
+  ranges.
 - A link that leaves the folder is shown but not checked, unless it points at a folder above the top.
   It's known to stay inside if it spells the top's real path, or the path that you gave. So if /data is
   itself a link, `bigtree /data` checks links to /data/…, but `cd /data; bigtree` doesn't.
 - When folders are compared, an extension is only taken for a type if it has a letter and exactly one
   digit, as mp3, h5 and cr2 do. Digits in others, as in `film.r00` and `log.1`, are numbers. So .h264 and
-  .h265 can pass as alike but for numbers, while .part1 and .part2 can't. In ranges, folders' names and
-  link targets, every digit is part of a number, so `a.mp{3..5}` is a range.
+  .h265 can pass as alike but for numbers or as similar, or share a series, while .part1 and .part2
+  can't. In ranges, folders' names and link targets, every digit is part of a number, so `a.mp{3..5}` is
+  a range.
 - /proc shows as locked, since the runtime won't open it.
 - The scan isn't a snapshot. What's added, moved or removed meanwhile may be missed.
 - Extreme nesting is slow: 10,000 levels took about 20 seconds, nearly all in the runtime's check of
