@@ -106,6 +106,15 @@ test "it stands out even if it, or its family, happens to match an unrelated fol
   expect text.contains("in all: 1 odd one out]")
 }
 
+test "of two crowds that tie, it's compared with the first by name" {
+  runs = numbered(6, n => "run{n}/{if n <= 3 { "x" } else { "y" }}") + ["run7/z"]
+  expect drawing(runs + ["archive/y"]).contains("run7/  [! odd one out beside 3 like run1/")
+
+  // The folder a is set apart from the copies in c, so it doesn't put them first.
+  ties = numbered(12, n => "b{n}/y") + numbered(12, n => "c{n}/x1")
+  expect drawing(ties + ["a/x2", "z/"]).contains("z/  [! odd one out beside 12 like b1/")
+}
+
 test "a stray type of file is the odd one out, but only in a big crowd" {
   expect drawing(numbered(20, n => "{n}.jpg") + ["x.exe"])
     .contains("x.exe  [! odd one out among 20 .jpg files]")
