@@ -5,7 +5,7 @@ import ./draw
 import ./model_alerts
 import ./model_oddities { judged }
 import ./model_rows { number_in, series_among }
-import ./model_tree { Kind, Node, place_of, random_tree, varied_tree }
+import ./model_tree { Kind, Node, crowded_tree, place_of, random_tree, varied_tree }
 import ./reader { Printed, Spelled }
 import ./rows { Survey }
 
@@ -177,7 +177,9 @@ fn check_row(parent: Node, line: Printed, below: [Printed]) -> List<Node> {
     expect reader.unescaped(line.note) == "(link to {example.target})"
   }
 
-  if members[0].news is some(news) { expect reader.unescaped(line.alert).contains(" out {news}") }
+  if (members[0].crowd else members[0].news) is some(words) {
+    expect reader.unescaped(line.alert).contains(" out {words}")
+  }
 
   origin = if members.size == 1 { example } else { parent }
   check_example(line, origin, origin.children)
@@ -288,6 +290,10 @@ test "so does that of a tree whose folders differ in quantity" (seed: u64, extra
   _ = check_outlines(varied_tree(seed), [1, 2 + Int(extra_lines) % 20, 1000])
 }
 
+test "so does that of a folder with rival crowds" (seed: u64, extra_lines: u8) {
+  _ = check_outlines(crowded_tree(seed), [1, 2 + Int(extra_lines) % 20, 1000])
+}
+
 test "a fixed sample of those trees reaches every kind of line" {
   set_time_limit(120s)
   var pages = List<Text>()
@@ -340,6 +346,20 @@ test "a fixed sample of varied trees reaches every kind of series, and of new wa
     "each holds 1 to ",
     ", usually ",
     `\x20more, last `,
+  ] {
+    expect pages.count(page => page.contains(sign)) >= 3
+  }
+}
+
+test "a fixed sample of rival crowds reaches every kind of odd folder" {
+  set_time_limit(120s)
+  pages = List.filled_by(600, seed => check_outlines(crowded_tree(u64(seed)), [1000]))
+  for sign in [
+    ": adds ",
+    " and not ",
+    "numbered differently",
+    ", usually ",
+    "odd ones out beside",
   ] {
     expect pages.count(page => page.contains(sign)) >= 3
   }

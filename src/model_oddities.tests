@@ -1,6 +1,6 @@
 // Finds the loops, broken links and odd ones out of a model tree, slowly, by the rules in NOTES.md.
 import ./model_rows
-import ./model_tree { Kind, Node, without_numbers }
+import ./model_tree { Kind, Node, in_order, without_numbers }
 
 // The names that lead to an entry from the root.
 type Way = List<Text>
@@ -27,12 +27,29 @@ fn mark(edit node: Node, root: Node, way: Way, links: [FolderLink]) {
   for edit child in node.children { mark(edit child, root, way + [child.name], links) }
 
   groups = node.alike_groups()
-  apart = odd_in_families(groups)
-  odd = apart + outnumbered(groups, 3) + odd_files(node)
+  odd = odd_files(node)
   for edit child in node.children {
-    child.is_odd_one_out = odd.has(child.name)
-    if apart.has(child.name) { child.apart_as = without_numbers(child.name) }
+    if child.kind.is_folder {
+      family = without_numbers(child.name)
+      child.crowd = alike_crowd(child, in_family(groups, family))
+      if child.crowd is none {
+        child.crowd = alike_crowd(child, groups)
+      } else {
+        child.apart_as = family
+      }
+    }
+
+    child.is_odd_one_out = odd.has(child.name) or child.crowd is not none
   }
+}
+
+// Names the crowd that a folder stands out from, among these groups of alike folders.
+fn alike_crowd(folder: Node, groups: [List<Node>]) -> Text? {
+  if not outnumbered(groups, 3).has(folder.name) { return none }
+  largest = groups.filter(group => groups.all(other => other.size <= group.size))
+  first = in_order(largest.flat_map(group => group))[0]
+  crowd = try largest.first_where(group => group.has(first))
+  beside(in_order(crowd))
 }
 
 // Finds the folders that are only odd beside similar ones.
@@ -43,7 +60,7 @@ fn mark_more(edit node: Node) {
   for edit child in node.children {
     if child.is_odd_one_out { continue }
     family = without_numbers(child.name)
-    named = groups.map(group => group.filter(folder => without_numbers(folder.name) == family))
+    named = in_family(groups, family)
     if outnumbered(named, 3).has(child.name) {
       child.news = beside(named.max_by(group => group.size) else [])
       child.apart_as = family
@@ -152,12 +169,8 @@ fn outnumbered(groups: [List<Node>], factor: Int) -> List<Text> {
   if factor * few.size * few.size <= crowd { few.map(node => node.name) } else { [] }
 }
 
-fn odd_in_families(groups: [List<Node>]) -> List<Text> {
-  families = Set.of(groups.flat_map(group => group.map(folder => without_numbers(folder.name))))
-  families.keys().flat_map(family => {
-    named = groups.map(group => group.filter(folder => without_numbers(folder.name) == family))
-    outnumbered(named, 3)
-  })
+fn in_family(groups: [List<Node>], family: Str) -> List<List<Node>> {
+  groups.map(group => group.filter(folder => without_numbers(folder.name) == family))
 }
 
 fn extension(name: Str) -> Text {

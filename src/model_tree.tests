@@ -26,6 +26,7 @@ pub data Node {
   target: Text = "",  // only for a link
   is_odd_one_out: Bool = false,
   apart_as: Text? = none,  // the pattern of its name, if it's odd among the folders that share that
+  crowd: Text? = none,     // how its warning goes on, if it's odd beside alike folders
   news: Text? = none,      // how its warning goes on, if it's only odd when series are on
   series: Text? = none,    // the first name of the series that it's in
   children: List<Node> = [],
@@ -356,4 +357,30 @@ fn Node.vary(edit self, edit rng: Rng) {
 
   for edit child in kept { child.vary(edit rng) }
   @children = kept
+}
+
+// Makes a few groups of alike siblings, whose sizes often tie. Some are similar to each other, and
+// some have names of several patterns.
+pub fn crowded_tree(seed: u64) -> Node {
+  var rng = random.new(seed), folders = List<Node>()
+  for _ in 0..rng.between(2, 6) {
+    stem = pick(edit rng, ["x", "x", "x", "y", "y", "z"])
+    (first, count) = pick(edit rng, [(1, 1), (2, 1), (1, 2), (1, 3), (1, 9)])
+    children = List.filled_by(count, at => Node { name: "{stem}{first + at}", kind: :file })
+    for _ in 0..pick(edit rng, [1, 1, 1, 1, 2, 3, 3, 3, 4, 6, 9, 12]) {
+      kind: Kind = if rng.chance(0.02) { :locked } else { :folder }
+      folders.push(Node { name: "", kind, children })
+    }
+  }
+
+  if rng.chance(0.5) { rng.shuffle(edit folders) }
+  strays = pick(edit rng, [0.0, 0.1, 0.4])
+  var number = 0
+  for edit folder in folders {
+    number += if rng.chance(0.05) { 2 } else { 1 }
+    folder.name = "{if rng.chance(strays) { pick(edit rng, ["a", "z"]) } else { "n" }}{number}"
+  }
+
+  rng.shuffle(edit folders)
+  Node { name: "top", kind: :folder, children: folders }
 }
