@@ -49,7 +49,7 @@
   folders' links, a chain of over 40 links (Linux's limit), or a folder that's mounted inside itself.
 - n folders are odd ones out beside at least 3n² alike siblings, counting either all the siblings or
   those named the same but for numbers. In the second case they get a row of their own, whatever else
-  they match.
+  they match. The crowd is the largest group of those counted, or the first by name if there's a tie.
 - Unless `--no-series` is given, more folders are then found to be odd, in this order. "Like" names the
   first of the crowd.
   1. The 3n² rule is applied again, with similar folders as the crowd.

@@ -1,4 +1,5 @@
 // Finds what's odd about a row only because of what's around it.
+import ./likeness { Strictness }
 import ./names
 import ./rows { Row, Survey }
 import ./runs { Run }
@@ -58,7 +59,7 @@ pub fn among_folders(groups: [List<read Entry>], shapes: Shapes) -> List<Cohort>
     any group in groups { cohort.is_from(group) }
   }
 
-  crowds = crowds_by_group(groups, shapes)
+  crowds = crowds_by_group(groups, shapes, :loose)
   var cohorts = List<Cohort>()
   for at, group in groups {
     parts = group.group_by(folder => {
@@ -113,7 +114,7 @@ pub fn among_similar(
 fn verdicts_by_name(groups: [List<read Entry>], survey: Survey) -> Map<Text, Verdict> {
   from groups
 
-  crowds = crowds_by_group(groups, survey.shapes)
+  crowds = crowds_by_group(groups, survey.shapes, :similar)
   var verdicts = Map<Text, Verdict>()
   for at, group in groups {
     for pattern, named in group.group_by(folder => names.pattern(folder.name)) {
@@ -150,8 +151,12 @@ fn odd_sizes(folders: [read Entry], survey: Survey) -> (List<read Entry>, Stando
 }
 
 // Says which crowd each odd group stands out from, among the folders whose names have some pattern,
-// or with none, among all the siblings.
-fn crowds_by_group(groups: [List<read Entry>], shapes: Shapes) -> Map<(Size, Text?), Crowd> {
+// or with none, among all the siblings. `strictness` is how closely each group's folders match.
+fn crowds_by_group(
+  groups: [List<read Entry>],
+  shapes: Shapes,
+  strictness: Strictness,
+) -> Map<(Size, Text?), Crowd> {
   from groups
 
   var crowds = Map<(Size, Text?), Crowd>(), families = Map<Text?, List<Batch>>()
@@ -165,10 +170,16 @@ fn crowds_by_group(groups: [List<read Entry>], shapes: Shapes) -> Map<(Size, Tex
 
   for family, batches in families {
     (largest, odd) = outliers(batches.map(batch => batch.entries.size), folder_crowd) else continue
-    for at in odd { crowds[(batches[at].at, family)] = batches[largest].entries }
+    crowd = if strictness is :similar { largest } else { find_alike_crowd(batches) else continue }
+    for at in odd { crowds[(batches[at].at, family)] = batches[crowd].entries }
   }
 
   crowds
+}
+
+// Finds the largest of these groups of alike folders, or the first by name if there's a tie.
+fn find_alike_crowd(batches: [Batch]) -> Int? {
+  batches.find_min_by(batch => (-batch.entries.size, names.order(batch.entries.example.name)))
 }
 
 fn crowd_of(entries: [read Entry]) -> Crowd { Crowd { example: entries[0], size: entries.size } }
