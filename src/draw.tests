@@ -381,6 +381,31 @@ test "sizes are only compared among folders that are named the same but for numb
     and text.contains("─ other/  (holds 1 file)")
 }
 
+test "a crowd is weighed against the similar folders among the siblings that are counted" {
+  // The subs are a crowd in their family, though not among all the siblings.
+  expect drawing(holding([2, 2, 2, 3]) + growing("x", [4, 5]))
+    .contains("sub4/  [! odd one out beside 3 like sub1/: has 3 of f# and not 2]")
+
+  // With the x's they're a crowd among all the siblings, though not in their family.
+  paths = holding([2, 2, 2, 3, 3, 3, 4]) + numbered(9, n => "x{n}/f1") + numbered(9, n => "x{n}/f2")
+  expect drawing(paths)
+    .contains("sub7/  [! odd one out beside 12 like sub1/: has 4 of f# and not 2]")
+}
+
+test "if the largest group is no crowd, no other is tried" {
+  paths = holding([1, 1, 1, 1, 2, 2]) + ["x/log", "y/log", "z/log", "odd/"]
+  expect not outline_text(Survey(tree_of(paths), finds_series: false), 100, none).contains("[!")
+
+  // sub1 to sub3 tie with sub6 to sub8 and come first, so sub9 is only odd among all the siblings.
+  tied = holding([1, 1, 1, 2, 2]) + [6, 7, 8].map(n => "sub{n}/log") + ["sub9/", "archive/log"]
+  expect drawing(tied).contains("sub9/  [! odd one out beside 4 like archive/")
+}
+
+test "beside alike folders that are no crowd, a folder is judged by how much it holds" {
+  expect drawing(holding([8, 8, 8, 9, 9, 1]))
+    .contains("sub6/  [! odd one out beside 5 like sub1/: holds 1 entry, usually 8]")
+}
+
 test "a series needs four rows, apart from one that has over half of the entries" {
   expect not drawing(numbered(3, n => "{n}-{n}")).contains("#")
   expect drawing(numbered(4, n => "{n}-{n}")).ends_with(`─ {#}-{#}  (4 files, first 1-1, last 4-4)`)

@@ -188,3 +188,96 @@ test "alike folders that are over half of a series stay as they are" with scenar
     26  └─ run\{6..9}/ 4 similar  (each holds 4 to 7 files, all .csv)
     """)
 }
+
+// Makes a folder for each count, with that many files. The folders are numbered from 01, in place
+// of the @.
+fn folders_holding(path: Str, counts: [Int]) -> List<Text> {
+  List
+    .filled_by(counts.size, at => files(path.replace("@", (at + 1).zero_pad(2)), counts[at]))
+    .flat_map(paths => paths)
+}
+
+test "days that happen to hold as many photos are no crowd" with scenarios {
+  paths = folders_holding("p/@/IMG_#.jpg", [4, 6, 4, 7, 5, 6, 4, 7])
+  check_command("-n 2 p", paths, """
+     1  p/  (holds 8 folders and 43 files)
+    51  └─ \{01..08}/ 8 similar  (each holds 4 to 7 files, all .jpg)
+    """)
+}
+
+test "nor are they with --no-series" with scenarios {
+  paths = folders_holding("p/@/IMG_#.jpg", [4, 6, 4, 7, 5, 6, 4, 7])
+  check_command("--no-series -n 1 p", paths, "52  p/  (holds 8 folders and 43 files, all .jpg)")
+}
+
+test "February isn't odd in a year of daily logs" with scenarios {
+  var paths = List<Text>()
+  for at, days in [31, 28, 31, 30, 31, 30, 31, 31, 30, 31, 30, 31] {
+    for day in 1..=days {
+      paths.push("y/{(at + 1).zero_pad(2)}/day{day.zero_pad(2)}.log")
+    }
+  }
+
+  check_command("y", paths, """
+      1  y/  (holds 12 folders and 365 files)
+    193  ├─ \{01,03, +4 more, 12}/ ×7  (alike, showing 01/, each holds 31 files)
+     31  │  └─ day\{01..31}.log  (31 files)
+      1  ├─ 02/  (holds 28 files)
+     28  │  └─ day\{01..28}.log  (28 files)
+     94  └─ \{04,06,09,11}/ ×4  (alike, showing 04/, each holds 30 files)
+     30     └─ day\{01..30}.log  (30 files)
+    """)
+}
+
+test "alike folders are a crowd if they're just three quarters of the similar ones" with scenarios {
+  paths = folders_holding("r/run@/out#.csv", List.filled(9, 3) + [5, 5, 4])
+  check_command("r", paths, """
+     1  r/  [! in all: 1 odd one out]  (holds 12 folders and 41 files)
+    33  ├─ run\{01..09}/ ×9  (alike, showing run01/, each holds 3 files)
+     3  │  └─ out\{1..3}.csv  (3 files)
+     7  ├─ \{run10,run11}/ ×2  (alike, showing run10/, each holds 5 files)
+     5  │  └─ out\{1..5}.csv  (5 files)
+     1  └─ run12/  [! odd one out beside 9 like run01/: has 4 of out#.csv and not 3]  (holds 4 files)
+     4     └─ out\{1..4}.csv  (4 files)
+    """)
+}
+
+test "with one fewer they aren't" with scenarios {
+  paths = folders_holding("r/run@/out#.csv", List.filled(8, 3) + [5, 5, 4])
+  check_command("-n 1 r", paths, "50  r/  (holds 11 folders and 38 files, all .csv)")
+}
+
+// The last of its ten subjects has no consent form.
+fn study() -> List<Text> {
+  folders_holding("s/sub@/slice#.dcm", [4, 6, 4, 7, 6, 4, 7, 8, 8, 5])
+    + files("s/sub0#/consent.pdf", 9)
+}
+
+test "a subject that lacks a form isn't also told of its slices" with scenarios {
+  check_command("-n 3 s", study(), """
+     1  s/  [! in all: 1 odd one out]  (holds 10 folders and 68 files)
+    72  ├─ sub\{01..09}/ 9 similar  (each holds 5 to 9 files, mostly .dcm)
+     6  └─ sub10/  [! odd one out beside 9 like sub01/: lacks consent.pdf]  (holds 5 files, all .dcm)
+    """)
+}
+
+test "with --no-series it isn't flagged" with scenarios {
+  check_command(
+    "--no-series -n 1 s",
+    study(),
+    "79  s/  (holds 10 folders and 68 files, mostly .dcm)",
+  )
+}
+
+test "folders that aren't similar to a crowd don't count against it" with scenarios {
+  paths = ["a/x", "b/x", "c/x", "d/y", "e/y", "f/y", "z/w"].map(path => "t/{path}.txt")
+  check_command("t", paths, """
+    1  t/  [! in all: 1 odd one out]  (holds 7 folders and 7 files)
+    5  ├─ \{a,b,c}/ ×3  (alike, showing a/, each holds 1 file)
+    1  │  └─ x.txt
+    5  ├─ \{d,e,f}/ ×3  (alike, showing d/, each holds 1 file)
+    1  │  └─ y.txt
+    1  └─ z/  [! odd one out beside 3 like a/: adds w.txt, lacks x.txt]  (holds 1 file)
+    1     └─ w.txt
+    """)
+}
