@@ -5,7 +5,9 @@ import ./draw
 import ./model_alerts
 import ./model_oddities { judged }
 import ./model_rows { number_in, series_among }
-import ./model_tree { Kind, Node, crowded_tree, place_of, random_tree, varied_tree }
+import ./model_tree {
+  Kind, Node, crowded_tree, place_of, random_tree, varied_tree, without_numbers,
+}
 import ./reader { Printed, Spelled }
 import ./rows { Survey }
 
@@ -109,6 +111,19 @@ fn check_gap(line: Printed, parent: Node, members: [Node]) {
   }
 }
 
+// Whatever rule found an odd folder, the crowd that its warning names has to be what's usual among
+// folders of that sort: at least three quarters of those in its family, or among all the siblings.
+fn check_crowd(line: Printed, parent: Node, odd: Node) {
+  (count, some(rest)) =
+    (line.alert.cut_text(" out beside ").1 else "").cut_text(" like ") else return
+  example = parent.child(reader.unescaped(rest.cut('/').0)) else panic("it's a sibling")
+  similar = parent.children.filter(child => child.is_similar(example))
+  family = similar.filter(child => without_numbers(child.name) == without_numbers(odd.name))
+  crowd = reader.number(count)
+  peers = if family.has(example) and crowd <= family.size { family.size } else { similar.size }
+  expect crowd <= peers and 4 * crowd >= 3 * peers
+}
+
 // Checks the note of a series of folders, from after its first and last to before the usual type.
 fn check_similar(line: Printed, members: [Node], is_open: Bool) {
   var figures = List<Text>()
@@ -171,6 +186,7 @@ fn check_row(parent: Node, line: Printed, below: [Printed]) -> List<Node> {
 
   if label.similar is not none { check_similar(line, members, is_open: not below.is_empty()) }
   check_gap(line, parent, members)
+  check_crowd(line, parent, members[0])
   if members.size > 1 and not example.kind.is_folder {
     expect line.note.starts_with("({members.size} ") and below.is_empty()
   } else if not example.target.is_empty() {

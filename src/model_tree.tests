@@ -90,7 +90,7 @@ pub fn Node.alike_groups(self) -> List<List<Node>> {
 }
 
 // Compares two entries, apart from their own names.
-fn Node.is_similar(self, other: Node) -> Bool {
+pub fn Node.is_similar(self, other: Node) -> Bool {
   @kind.is_read
     and @kind == other.kind
     and without_numbers(@target) == without_numbers(other.target)

@@ -1,7 +1,7 @@
 // Compares outlines with series and without. It doesn't use the model's rules, in case they're
 // wrong.
 import ./draw
-import ./model_tree { Node, random_tree, varied_tree }
+import ./model_tree { Node, crowded_tree, random_tree, varied_tree }
 import ./reader
 import ./tree { FolderId }
 
@@ -30,4 +30,5 @@ fn check_nothing_is_hidden(top: Node, budget: Int) {
 test "a series never hides a warning" (seed: u64, extra_lines: u8) {
   check_nothing_is_hidden(varied_tree(seed), 1 + Int(extra_lines) % 20)
   check_nothing_is_hidden(random_tree(seed), 1 + Int(extra_lines) % 20)
+  check_nothing_is_hidden(crowded_tree(seed), 1 + Int(extra_lines) % 20)
 }
