@@ -1,12 +1,9 @@
 # Notes
 
 ## Open questions about the spec
-- **What if a range with a gap turns out to be odd in one of the two new ways?** We give both warnings,
-  since the gap is flagged with `--no-series`. A range that's odd with `--no-series` still gets no gap.
-- **Do folders that are already odd count when more are looked for?** We say yes: in the crowd, in the n
-  and in the median. They keep their first warning.
-- **Does a file on another row fill a gap in a series of files?** We say yes, if it's of the same kind,
-  since that's how a range of folders works. So `c{1..2,4..6}f1` has no gap beside `c3f{1..9}`.
+- **Should a tie between groups of similar folders go to the first by name too?** It does for alike ones.
+  We left similar ones to go by each group's first name among all the siblings, even when only those named
+  the same but for numbers are counted. That only decides which crowd a warning names, and so its reason.
 
 ## Rules that must always hold
 1. The outline never has more lines than I asked for, whatever the files are called.
@@ -30,6 +27,7 @@
 12. Folders are only called similar if they are, all the way down, and the least and most that they're
     said to hold are true.
 13. A series' label fits every name that it counts, and its first and last are really there.
+14. No folder is called odd beside alike folders that are under three quarters of those similar to them.
 
 ## Other rules
 - Names count as structure, apart from the numbers in them, so `sub-01/sub-01.log` and
@@ -50,8 +48,11 @@
 - n folders are odd ones out beside at least 3n² alike siblings, counting either all the siblings or
   those named the same but for numbers. In the second case they get a row of their own, whatever else
   they match. The crowd is the largest group of those counted, or the first by name if there's a tie.
+  It has to be at least three quarters of the counted folders that are similar to it, its own included.
+  If it isn't, that count finds no odd ones out, and no other group is tried.
 - Unless `--no-series` is given, more folders are then found to be odd, in this order. "Like" names the
-  first of the crowd.
+  first of the crowd. Folders that are already odd keep their first warning, and still count in the crowd,
+  in the n and in the median.
   1. The 3n² rule is applied again, with similar folders as the crowd.
   2. Among similar siblings that are named the same but for numbers, n that hold under a quarter of the
      median number of entries, or over four times it, are odd beside at least 3n² others. They get a row
@@ -62,10 +63,12 @@
   Gaps go by the numbers' values, whatever their padding. A missing number is padded like the one before
   it in the range, or the widest such. A range of folders is only flagged for a number that no folder
   beside it has, so an odd `run007` on its own row means that `run{1..6,8..30}` has no gap.
+- A range that's odd even with `--no-series` gets no gap. One that's only odd without it gets both warnings.
 - Last, unless `--no-series` is given, a folder's rows are gathered if they have no warning of their own,
   and their entries are all of one kind and type, named the same but for numbers and, if folders, similar.
   A row with over half of those entries stays as it is. Four or more that are left become a series, which
   is placed by its first name. If its names make one range, its gaps are flagged as for a range of folders.
+  So a file of the same kind on another row fills one, and `c{1..2,4..6}f1` has no gap beside `c3f{1..9}`.
 - A row's interest is its share of the entries, of the bytes, of each kind of oddity, and of the tree's
   branching, divided by its depth. The most interesting row gets the next line. What's in the first
   folder of a series weighs as if each of the others held the same.

@@ -55,7 +55,8 @@ folder took about 10 seconds and 600 MB.
 - **`[! …]`** marks a loop, a locked folder, an unreadable entry, an odd one out, a gap in a range, a
   broken link or a special file. Those without a line of their own are counted, with the path of one.
 - A folder can be the odd one out beside alike or similar ones, as in `lacks consent.pdf`, or because it
-  holds far more or less than they do, as in `holds 5 entries, usually 177`.
+  holds far more or less than they do, as in `holds 5 entries, usually 177`. Alike folders only set
+  the standard if they're at least three quarters of the siblings that are similar to them.
 - A warning that doesn't fit its line is shortened, and the note is left out. These steps are taken in
   order until it fits, and the name gets any room that's left:
   1. "in all: ", the path, and phrases such as "beside 4 like sub1/" or "among 29 .txt files" are dropped.
@@ -105,6 +106,7 @@ Checked on every run, which stops with an error sooner than print a wrong page:
 
 Only tested:
 - Finding loops, locked folders, odd ones out and other oddities, and telling of each on every page.
+- That no folder is called odd beside alike ones that are under three quarters of those similar to them.
 - That a series never hides a warning, and that `--no-series` prints the outline without them.
 - Which rows become a series, and that its first and last are so in order of name.
 - Counting what each folder of a series holds. Picking the least and most of those counts is proved.
@@ -121,6 +123,9 @@ links with the kernel, and try real locked folders, even as root. A folder that'
 is only tried in simulation.
 
 ## Limits
+- Where the quantities vary anyway, a folder that's a few files short isn't flagged. It has to lack some
+  sort of entry altogether, or hold under a quarter of the usual number. With `--no-series`, even those
+  aren't flagged there.
 - A label with `{#}` doesn't say which names exist, and has no gap. So a day that's missing from a series
   of logs is only flagged if its month's own range is, and a missing month isn't. `--no-series` shows the
   ranges.

@@ -49,7 +49,8 @@ fn alike_crowd(folder: Node, groups: [List<Node>]) -> Text? {
   largest = groups.filter(group => groups.all(other => other.size <= group.size))
   first = in_order(largest.flat_map(group => group))[0]
   crowd = try largest.first_where(group => group.has(first))
-  beside(in_order(crowd))
+  similar = groups.sum(group => group.count(other => other.is_similar(first)))
+  if F64(crowd.size) >= 0.75 * F64(similar) { beside(in_order(crowd)) } else { none }
 }
 
 // Finds the folders that are only odd beside similar ones.

@@ -170,7 +170,12 @@ fn crowds_by_group(
 
   for family, batches in families {
     (largest, odd) = outliers(batches.map(batch => batch.entries.size), folder_crowd) else continue
-    crowd = if strictness is :similar { largest } else { find_alike_crowd(batches) else continue }
+    crowd = if strictness is :similar {
+      largest
+    } else {
+      find_alike_crowd(batches, shapes) else continue
+    }
+
     for at in odd { crowds[(batches[at].at, family)] = batches[crowd].entries }
   }
 
@@ -178,8 +183,15 @@ fn crowds_by_group(
 }
 
 // Finds the largest of these groups of alike folders, or the first by name if there's a tie.
-fn find_alike_crowd(batches: [Batch]) -> Int? {
-  batches.find_min_by(batch => (-batch.entries.size, names.order(batch.entries.example.name)))
+// Where quantities vary, some folders match by chance. So it's only a crowd if it's at least three
+// quarters of the folders here that are similar to it.
+fn find_alike_crowd(batches: [Batch], shapes: Shapes) -> Int? {
+  groups = batches.map(batch => batch.entries)
+  at = try groups.find_min_by(group => (-group.size, names.order(group.example.name)))
+  shape = shapes.of(groups[at].example)?.similar
+  similar =
+    groups.filter(group => shapes.of(group.example)?.similar == shape).sum(group => group.size)
+  if 4 * groups[at].size >= 3 * similar { at } else { none }
 }
 
 fn crowd_of(entries: [read Entry]) -> Crowd { Crowd { example: entries[0], size: entries.size } }
