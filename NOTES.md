@@ -1,9 +1,10 @@
 # Notes
 
 ## Open questions about the spec
-- **Should a tie between groups of similar folders go to the first by name too?** It does for alike ones.
-  We left similar ones to go by each group's first name among all the siblings, even when only those named
-  the same but for numbers are counted. That only decides which crowd a warning names, and so its reason.
+- **Should folders that hold a skipped folder fold, if all the rest of them matches?** We took it that they
+  shouldn't, since nobody has looked all the way down (rules 4 and 12). So with `--skip .git`, thirty clones
+  of one project get a row each, and none of them can be an odd one out. Folding them would need a wording
+  of its own, such as "alike but for what's skipped".
 
 ## Rules that must always hold
 1. The outline never has more lines than I asked for, whatever the files are called.
@@ -28,6 +29,8 @@
     said to hold are true.
 13. A series' label fits every name that it counts, and its first and last are really there.
 14. No folder is called odd beside alike folders that are under three quarters of those similar to them.
+15. Nothing inside a skipped folder is ever read, shown or counted.
+16. If no folder is skipped, `--skip` makes no difference to the outline.
 
 ## Other rules
 - Names count as structure, apart from the numbers in them, so `sub-01/sub-01.log` and
@@ -53,7 +56,8 @@
 - Unless `--no-series` is given, more folders are then found to be odd, in this order. "Like" names the
   first of the crowd. Folders that are already odd keep their first warning, and still count in the crowd,
   in the n and in the median.
-  1. The 3n² rule is applied again, with similar folders as the crowd.
+  1. The 3n² rule is applied again, with similar folders as the crowd. A tie goes to the first by name
+     among those counted here too.
   2. Among similar siblings that are named the same but for numbers, n that hold under a quarter of the
      median number of entries, or over four times it, are odd beside at least 3n² others. They get a row
      of their own too. Of two middle counts, the lower is the median.
@@ -78,11 +82,18 @@
   left to face it, the odd folder's is compared with the first that's named like it, and the usual one's
   is just named, as in "lacks scan3/".
 - Lines are in order of name, read from the left, with a2 before a10 and a number before any other
-  character. A folder that holds only a folder shares its line.
+  character. A folder that holds only a folder shares its line, unless that one is skipped or an oddity.
 - "Files" in a folder's note means everything but folders.
 - Bytes are the lengths of regular files, in powers of 1,000. A hard-linked file counts once per name.
 - Hidden files are included, and other mounted disks are entered. Only the top may be named by a link.
 - In a folder that can be listed but not entered, each name counts as an unreadable entry.
+- A skipped folder wasn't read in full, and nor was any folder above it. So they aren't alike or similar to
+  any other, and are neither odd ones out nor part of a crowd. Each still fills its number in its siblings'
+  range, as an odd `run007` does.
+- A folder that's skipped gets no warning, even if it's locked or mounted inside itself. A name that can't
+  be examined isn't known to be a folder, so it's an unreadable entry, and isn't skipped.
+- A link isn't checked once its way names something in a skipped folder. One that only names the folder
+  itself is, so `.git/..` is a loop.
 - On a terminal the page is one row less than its height, and lines are cut to its width. Notes go
   first, then names, down to a third of the room after the branches, then warnings, by the steps in
   README.md. A number is never cut in two, and "59 similar" is kept or cut as a whole.
