@@ -281,3 +281,27 @@ test "folders that aren't similar to a crowd don't count against it" with scenar
     1     └─ w.txt
     """)
 }
+
+test "a tie between similar crowds goes to the first by name among those counted" with scenarios {
+  paths = ["d/archive/y1", "d/run7/z"]
+    + [1, 2, 3].flat_map(n => files("d/run{n}/x#", n) + files("d/run{n + 3}/y#", n))
+  check_command("d", paths, """
+    1  d/  [! in all: 1 odd one out]  (holds 8 folders and 14 files)
+    3  ├─ \{archive,run4}/ ×2  (alike, showing archive/, each holds 1 file)
+    1  │  └─ y1
+    1  ├─ run1/  (holds 1 file)
+    1  │  └─ x1
+    1  ├─ run2/  (holds 2 files)
+    1  │  ├─ x1
+    1  │  └─ x2
+    1  ├─ run3/  (holds 3 files)
+    3  │  └─ x\{1..3}  (3 files)
+    1  ├─ run5/  (holds 2 files)
+    1  │  ├─ y1
+    1  │  └─ y2
+    1  ├─ run6/  (holds 3 files)
+    3  │  └─ y\{1..3}  (3 files)
+    1  └─ run7/  [! odd one out beside 3 like run1/: adds z, lacks x#]  (holds 1 file)
+    1     └─ z
+    """)
+}

@@ -46,11 +46,16 @@ fn mark(edit node: Node, root: Node, way: Way, links: [FolderLink]) {
 // Names the crowd that a folder stands out from, among these groups of alike folders.
 fn alike_crowd(folder: Node, groups: [List<Node>]) -> Text? {
   if not outnumbered(groups, 3).has(folder.name) { return none }
+  crowd = largest_of(groups)
+  similar = groups.sum(group => group.count(other => other.is_similar(crowd[0])))
+  if F64(crowd.size) >= 0.75 * F64(similar) { beside(crowd) } else { none }
+}
+
+// Returns the largest group in order of name. A tie goes to the one with the first name.
+fn largest_of(groups: [List<Node>]) -> List<Node> {
   largest = groups.filter(group => groups.all(other => other.size <= group.size))
   first = in_order(largest.flat_map(group => group))[0]
-  crowd = try largest.first_where(group => group.has(first))
-  similar = groups.sum(group => group.count(other => other.is_similar(first)))
-  if F64(crowd.size) >= 0.75 * F64(similar) { beside(in_order(crowd)) } else { none }
+  in_order(largest.first_where(group => group.has(first)) else panic("it came from one of them"))
 }
 
 // Finds the folders that are only odd beside similar ones.
@@ -63,10 +68,10 @@ fn mark_more(edit node: Node) {
     family = without_numbers(child.name)
     named = in_family(groups, family)
     if outnumbered(named, 3).has(child.name) {
-      child.news = beside(named.max_by(group => group.size) else [])
+      child.news = beside(largest_of(named))
       child.apart_as = family
     } else if outnumbered(groups, 3).has(child.name) {
-      child.news = beside(groups.max_by(group => group.size) else [])
+      child.news = beside(largest_of(groups))
     } else if named.first_where(group => group.any(each => each.name == child.name))
         is some(peers) {
       child.news = news_of_size(child, peers)

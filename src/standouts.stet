@@ -1,5 +1,4 @@
 // Finds what's odd about a row only because of what's around it.
-import ./likeness { Strictness }
 import ./names
 import ./rows { Row, Survey }
 import ./runs { Run }
@@ -59,7 +58,7 @@ pub fn among_folders(groups: [List<read Entry>], shapes: Shapes) -> List<Cohort>
     any group in groups { cohort.is_from(group) }
   }
 
-  crowds = crowds_by_group(groups, shapes, :loose)
+  crowds = crowds_by_group(groups, shapes)
   var cohorts = List<Cohort>()
   for at, group in groups {
     parts = group.group_by(folder => {
@@ -114,7 +113,7 @@ pub fn among_similar(
 fn verdicts_by_name(groups: [List<read Entry>], survey: Survey) -> Map<Text, Verdict> {
   from groups
 
-  crowds = crowds_by_group(groups, survey.shapes, :similar)
+  crowds = crowds_by_group(groups, survey.shapes)
   var verdicts = Map<Text, Verdict>()
   for at, group in groups {
     for pattern, named in group.group_by(folder => names.pattern(folder.name)) {
@@ -151,12 +150,8 @@ fn odd_sizes(folders: [read Entry], survey: Survey) -> (List<read Entry>, Stando
 }
 
 // Says which crowd each odd group stands out from, among the folders whose names have some pattern,
-// or with none, among all the siblings. `strictness` is how closely each group's folders match.
-fn crowds_by_group(
-  groups: [List<read Entry>],
-  shapes: Shapes,
-  strictness: Strictness,
-) -> Map<(Size, Text?), Crowd> {
+// or with none, among all the siblings.
+fn crowds_by_group(groups: [List<read Entry>], shapes: Shapes) -> Map<(Size, Text?), Crowd> {
   from groups
 
   var crowds = Map<(Size, Text?), Crowd>(), families = Map<Text?, List<Batch>>()
@@ -169,23 +164,18 @@ fn crowds_by_group(
   }
 
   for family, batches in families {
-    (largest, odd) = outliers(batches.map(batch => batch.entries.size), folder_crowd) else continue
-    crowd = if strictness is :similar {
-      largest
-    } else {
-      find_alike_crowd(batches, shapes) else continue
-    }
-
+    (_, odd) = outliers(batches.map(batch => batch.entries.size), folder_crowd) else continue
+    crowd = find_crowd(batches, shapes) else continue
     for at in odd { crowds[(batches[at].at, family)] = batches[crowd].entries }
   }
 
   crowds
 }
 
-// Finds the largest of these groups of alike folders, or the first by name if there's a tie.
-// Where quantities vary, some folders match by chance. So it's only a crowd if it's at least three
-// quarters of the folders here that are similar to it.
-fn find_alike_crowd(batches: [Batch], shapes: Shapes) -> Int? {
+// Finds the largest of these groups of folders, or the first by name if there's a tie. Where
+// quantities vary, some folders are alike by chance. So it's only a crowd if it's at least three
+// quarters of the folders here that are similar to it, as a group of similar ones always is.
+fn find_crowd(batches: [Batch], shapes: Shapes) -> Int? {
   groups = batches.map(batch => batch.entries)
   at = try groups.find_min_by(group => (-group.size, names.order(group.example.name)))
   shape = shapes.of(groups[at].example)?.similar
