@@ -41,6 +41,10 @@ pub fn caption(survey: Survey, subject: Subject, own: Tally) -> Caption {
     if usual_type(survey, subject) is some(note) { notes.push(note) }
   }
 
+  // The totals leave out whatever is in these.
+  skipped = if subject.is_top() { survey.tree.skipped_count() } else { 0 }
+  if skipped > 0 { notes.push("{skipped.with_noun("folder")} skipped") }
+
   Caption {
     label: if only is some(ranked) { full_label(ranked) } else { preview(subject) },
     has_series: subject.rows.any(ranked => ranked.row.form is :series(_)),
@@ -125,6 +129,7 @@ fn obstacle_notes(obstacle: Obstacle, seen: Tally) -> List<Text> {
   reason = match obstacle {
     :failed(error) => "{error}"
     :mount_loop => "mounted inside itself"
+    :skipped => "skipped"
   }
 
   if seen.entries == 0 { [reason] } else { [reason, "holds at least {census(seen)}"] }

@@ -2,7 +2,7 @@ import ./links
 import ./tree { Entry, FolderId, Link, Tree }
 
 // Builds a tree at /home/top from paths such as "a/file", "a/file = 100" (its size), "a/empty/",
-// "a/locked/!", "a/link -> target", "a/pipe|" and "a/unreadable?".
+// "a/locked/!", "a/skipped/-", "a/link -> target", "a/pipe|" and "a/unreadable?".
 pub fn tree_of(paths: [Text]) -> Tree {
   var tree = Tree { name: "top" }
   for description in paths {
@@ -16,6 +16,8 @@ pub fn tree_of(paths: [Text]) -> Tree {
       tree.add(id, Entry { name: last, kind: :link(Link { target: text }) })
     } else if last == "!" {
       tree.folders[id].obstacle = :failed(:denied)
+    } else if last == "-" {
+      tree.folders[id].obstacle = :skipped
     } else if last.strip_suffix("|") is some(name) {
       tree.add(id, Entry { name, kind: :pipe })
     } else if last.strip_suffix("?") is some(name) {

@@ -69,7 +69,7 @@ fn on_cycles(tree: Tree, crossings: [Crossing]) -> List<Crossing> {
   crossings.filter(crossing => labels[Int(crossing.from)] == labels[Int(crossing.to)])
 }
 
-// `unseen` means that the way leaves the tree, or goes through something that couldn't be read.
+// `unseen` means that the way leaves the tree, or goes through something that wasn't read.
 type Destination = folder(Place) | not_folder | missing | endless | unseen
 
 fn resolve(

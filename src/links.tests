@@ -35,6 +35,17 @@ test "a link that works, or that can't be checked, is left alone" {
   expect links_that(:ordinary, ["file", "a/", "locked/!", "link -> {target}"]) == "link"
 }
 
+test "a link that leads inside a skipped folder isn't checked" {
+  target = each("skipped/x", "/home/top/skipped/x/", "skipped/x/../..", "way_in/x", "skipped")
+  expect links_that(:ordinary, ["skipped/-", "way_in -> skipped", "link -> {target}"])
+    == "link way_in"
+}
+
+test "one that only names the folder on its way is" {
+  paths: List<Text> = ["skipped/-", "back -> skipped/..", "lost -> skipped/../none"]
+  expect links_that(:loop, paths) == "back" and links_that(:broken, paths) == "lost"
+}
+
 test "a chain may have forty links, as on Linux" {
   var paths: List<Text> = ["0"]
   for number in 1..=41 { paths.push("{number} -> {number - 1}") }

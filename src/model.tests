@@ -170,7 +170,11 @@ fn check_row(parent: Node, line: Printed, below: [Printed]) -> List<Node> {
   for name in way[1..].filter(each => not each.is_empty()) {
     expect example.children.map(child => child.name) == [reader.unescaped(name)]
     example = example.children[0]
+    expect example.kind is :folder
   }
+
+  expect (line.note == "(skipped)") == (example.kind is :skipped)
+  if example.kind is :skipped { expect members.size == 1 and line.alert.is_empty() }
 
   if label.times is not none {
     example = parent.child(label.names[0]) else panic("it's a member")
@@ -289,6 +293,11 @@ fn check_outline(top: Node, survey: Survey, budget: Int) -> Text {
       == top.total(node => if node.has(oddity) { 1 } else { 0 })
   }
 
+  // Only the top line counts the skipped folders.
+  skipped = top.total(node => if node.kind is :skipped { 1 } else { 0 })
+  expect text.count(" skipped") == min(skipped, 1)
+  expect skipped == 0 or lines[0].note.ends_with(", {skipped.with_noun("folder")} skipped)")
+
   // The model has no count of gaps, so the page has to agree with itself.
   gaps = lines.sum(line => line.warnings(1).own.get("gap") else 0)
   expect lines.size == 1 or gaps == (told.in_all.get("gap") else 0)
@@ -331,6 +340,8 @@ test "a fixed sample of those trees reaches every kind of line" {
     "[! locked folder",
     "[! unreadable entry",
     "mounted inside",
+    "(skipped)",
+    "folders skipped)",
     "special files]",
     "among",
     "beside",
@@ -376,6 +387,7 @@ test "a fixed sample of rival crowds reaches every kind of odd folder" {
     "numbered differently",
     ", usually ",
     "odd ones out beside",
+    "(skipped)",
   ] {
     expect pages.count(page => page.contains(sign)) >= 3
   }

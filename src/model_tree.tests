@@ -10,6 +10,7 @@ pub table Kind | is_folder: Bool | is_read: Bool | oddity: Str {
   locked       | true            | false         | "locked folder"
   failed       | true            | false         | "unreadable entry"
   mounted      | true            | false         | "loop"
+  skipped      | true            | false         | ""
   link         | false           | true          | ""
   broken_link  | false           | true          | "broken link"
   looping_link | false           | true          | "loop"
@@ -148,10 +149,12 @@ fn Node.fill(self, edit tree: Tree, id: FolderId) {
   if @kind is :locked { tree.folders[id].obstacle = :failed(:denied) }
   if @kind is :failed { tree.folders[id].obstacle = :failed(:other) }
   if @kind is :mounted { tree.folders[id].obstacle = :mount_loop }
+  if @kind is :skipped { tree.folders[id].obstacle = :skipped }
   for child in @children {
     name = child.name
     match child.kind {
-      :folder | :locked | :failed | :mounted => child.fill(edit tree, tree.add_folder(id, name))
+      :folder | :locked | :failed | :mounted | :skipped =>
+        child.fill(edit tree, tree.add_folder(id, name))
       :file => tree.add(id, Entry { name, kind: :file, bytes: child.bytes })
       :link | :broken_link | :looping_link =>
         tree.add(id, Entry { name, kind: :link(Link { target: child.target }) })
@@ -266,7 +269,8 @@ fn random_entry(edit rng: Rng, levels: Int) -> Node {
   if rng.chance(0.2) { kind = :link }
   if levels > 0 and rng.chance(0.5) { kind = :folder }
   bytes = if kind is :file { pick(edit rng, [0, 1, 7, 1500, 1 << 40]) } else { 0 }
-  children = if kind.is_folder and levels > 0 { random_children(edit rng, levels - 1) } else { [] }
+  is_opened = kind.is_folder and kind is not :skipped
+  children = if is_opened and levels > 0 { random_children(edit rng, levels - 1) } else { [] }
   target = if kind is :link | :broken_link | :looping_link { pick(edit rng, targets) } else { "" }
   Node { name: pick(edit rng, templates).replace("#", "1"), kind, bytes, target, children }
 }
@@ -369,7 +373,13 @@ pub fn crowded_tree(seed: u64) -> Node {
     children = List.filled_by(count, at => Node { name: "{stem}{first + at}", kind: :file })
     for _ in 0..pick(edit rng, [1, 1, 1, 1, 2, 3, 3, 3, 4, 6, 9, 12]) {
       kind: Kind = if rng.chance(0.02) { :locked } else { :folder }
-      folders.push(Node { name: "", kind, children })
+      folders.push(
+        if rng.chance(0.02) {
+          Node { name: "", kind: :skipped }
+        } else {
+          Node { name: "", kind, children }
+        }
+      )
     }
   }
 

@@ -35,6 +35,7 @@ pub fn of_entry(tree: Tree, entry: Entry) -> Oddity? {
       :failed(:denied) => :locked
       :failed(_) => :unreadable
       :mount_loop => :loop
+      :skipped => none
     }
     :link(link) => match link.fate {
       :ordinary => none

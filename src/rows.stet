@@ -101,7 +101,7 @@ pub fn Survey.inside(self, entry: Entry) -> Tally {
 pub fn Survey.below(self, row: Row) -> Tally { tally.total(row.members, entry => @inside(entry)) }
 
 // Returns the folders that follow from a row with no choice on the way, as b and c do in a/b/c/, so
-// that they can share its line. It never includes or hides an oddity.
+// that they can share its line. It never includes or hides an oddity or a skipped folder.
 pub fn Survey.passage(self, row: Row) -> List<read Entry> {
   from self
 
@@ -111,7 +111,7 @@ pub fn Survey.passage(self, row: Row) -> List<read Entry> {
   while next is some(id) and @tree.folders[id].obstacle is none {
     [only] = @tree.folders[id].entries[..] else break
     next = only.folder()
-    if next is none or oddities.of_entry(@tree, only) is not none { break }
+    if @tree.folders[next else break].obstacle is not none { break }
     passage.push(only)
   }
 

@@ -22,7 +22,7 @@ pub fn Shape.id(self, strictness: Strictness) -> Int {
   }
 }
 
-// A folder has no shape if anything in or below it couldn't be read.
+// A folder has no shape if anything in or below it couldn't be read, or was skipped.
 pub type Shapes { by_folder: SideTable<FolderId, Shape?> }
 
 pub spec fn Shapes.are_true_of(self, tree: Tree) -> Bool {

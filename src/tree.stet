@@ -26,6 +26,7 @@ pub data Entry { name: Text, kind: Kind, bytes: Int = 0 }
 pub type Obstacle =
   | failed(FsError)
   | mount_loop  // It's one of the folders above it, mounted again.
+  | skipped     // The user asked for it to be left unopened.
 
 pub data Folder { parent: FolderId?, entries: List<Entry> = [], obstacle: Obstacle? = none }
 
@@ -47,6 +48,10 @@ pub fn Tree.add_folder(edit self, parent: FolderId, name: Str) -> FolderId {
 
 // Counts every entry that was seen, including the top.
 pub fn Tree.entry_count(self) -> Int { 1 + @folders.sum(folder => folder.entries.size) }
+
+pub fn Tree.skipped_count(self) -> Int {
+  @folders.count(folder => folder.obstacle is some(:skipped))
+}
 
 pub fn Entry.folder(self) -> FolderId? {
   :folder(id) = @kind else return none
