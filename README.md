@@ -30,6 +30,11 @@ Build it with `stet release -o out/bigtree`.
     out/bigtree -n 30 /usr          # at most 30 lines
     out/bigtree -n 30 -w 100 /usr   # each of at most 100 columns, though a count is never cut
     out/bigtree --no-series /usr    # with no series, and no odd ones out beside similar folders
+    out/bigtree --skip .git --skip node_modules   # without opening any folder of those names
+
+`--skip` takes the exact name of a folder, and skips each one below the top, at any depth. There are no
+wildcards, case matters, and a file or a link with that name is listed as usual. Slashes at the end are
+ignored, but an empty name or a path is refused. Write `--skip=-x` for a name that starts with a dash.
 
 It exits with 0 if it printed an outline, whatever was in it, with 2 for a wrong option or a top
 folder that can't be read, and with 3 if the output was lost, or 141 if its pipe was closed. A million
@@ -51,6 +56,8 @@ folder took about 10 seconds and 600 MB.
 - **`sub-{01..59}/ 59 similar`** is a series of folders. They hold the same sorts of things all the way
   down, but may differ in numbers and in how many of each. The note gives the least and most that they
   hold, as in `each holds 1 folder and 150 to 200 files`. The lines below show the first of them.
+- **`.git/  (skipped)`** is a folder that `--skip` left unopened. It's one entry with no bytes, and no
+  oddity. The totals leave out what it holds, so the top line's note ends as in `2 folders skipped`.
 - **`…`** starts a line for the rest of a folder.
 - **`[! …]`** marks a loop, a locked folder, an unreadable entry, an odd one out, a gap in a range, a
   broken link or a special file. Those without a line of their own are counted, with the path of one.
@@ -132,6 +139,9 @@ is only tried in simulation.
 - A link that leaves the folder is shown but not checked, unless it points at a folder above the top.
   It's known to stay inside if it spells the top's real path, or the path that you gave. So if /data is
   itself a link, `bigtree /data` checks links to /data/…, but `cd /data; bigtree` doesn't.
+- Nothing is known of what's in a skipped folder. So a link that leads inside one is shown but not checked,
+  and a folder that holds one, at any depth, is never alike, similar or an odd one out. With `--skip .git`,
+  clones of one project each get a row of their own.
 - When folders are compared, an extension is only taken for a type if it has a letter and exactly one
   digit, as mp3, h5 and cr2 do. Digits in others, as in `film.r00` and `log.1`, are numbers. So .h264 and
   .h265 can pass as alike but for numbers or as similar, or share a series, while .part1 and .part2

@@ -8,17 +8,29 @@ import ./scan
 
 const usual_page: Budget = 60
 
+// A shell adds a slash when it completes a folder's name.
+fn without_end_slashes(name: Str) -> Str { name.trim_end_chars("/") }
+
+type FolderName = Text
+  where not without_end_slashes(it).is_empty() and not without_end_slashes(it).has('/'),
+    "has to be a folder's name, and not a path"
+
 // Prints an outline of a folder that fits on one page. The first column says how many entries each
 // line stands for, and the second how many bytes.
 data Options {
-  folder: cli.File?,  // the folder to outline, or else the current one
-  lines: Budget?,     // the most lines to print, or else what fits on the terminal, or else 60
-  width: Width?,      // the most columns in a line, or else the terminal's, or else any number
-  no_series: Bool,    // don't fold series, or compare folders that are only similar
+  folder: cli.File?,       // the folder to outline, or else the current one
+  lines: Budget?,          // the most lines to print, or else what fits on the terminal, or else 60
+  width: Width?,           // the most columns in a line, or else the terminal's, or else any number
+  no_series: Bool,         // don't fold series, or compare folders that are only similar
+  skip: List<FolderName>,  // leave every folder with this name unopened, at any depth
 }
 
 Options is cli.Cli {
-  folder as "FOLDER", lines as "-n --lines N", width as "-w --width N", no_series as "--no-series"
+  folder as "FOLDER",
+  lines as "-n --lines N",
+  width as "-w --width N",
+  no_series as "--no-series",
+  skip as "--skip NAME"
 }
 
 // Returns the columns and rows of the terminal that the output goes to.
@@ -62,7 +74,8 @@ fn main() -> u8 {
 
   options = cli.read<Options>("bigtree") catch e { return cli.report(e) }
   path: Path = if options.folder is some(folder) { folder.path() } else { "." }
-  tree = scan.read_tree(path, options.folder?.text() else ".") catch e {
+  skipped_names: List<Text> = options.skip.map(name => without_end_slashes(name))
+  tree = scan.read_tree(path, options.folder?.text() else ".", skipped_names) catch e {
     return io.report(2, "bigtree: {e}")
   }
 

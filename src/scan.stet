@@ -10,11 +10,11 @@ import ./tree { Entry, FolderId, Kind, Link, Tree }
 // A folder on the way from the top to the entry that's being visited.
 type Ancestor { id: FolderId, metadata: Metadata }
 
-type Scan { tree: Tree, ancestors: List<Ancestor> }
+type Scan { tree: Tree, ancestors: List<Ancestor>, skipped_names: Set<Text> }
 
 // Fails only if the top can't be read. Any trouble below it is recorded in the tree. `name` is the
-// path as the user wrote it.
-pub fn read_tree(path: Path, name: Str) -> Tree {
+// path as the user wrote it. A folder below it that has one of `skipped_names` is left unopened.
+pub fn read_tree(path: Path, name: Str, skipped_names: [Text] = []) -> Tree {
   claim never uses files except [files.read]
 
   top = io.Folder.open_to_read(path)
@@ -25,7 +25,7 @@ pub fn read_tree(path: Path, name: Str) -> Tree {
 
   tree = Tree { name }
   ancestor = Ancestor { id: tree.top(), metadata: file_details.metadata_of(top) }
-  var scan = Scan { tree, ancestors: [ancestor] }
+  var scan = Scan { tree, ancestors: [ancestor], skipped_names: Set.of(skipped_names) }
   file_trees.walk_in(top, entry => scan.visit(entry))
   links.judge(edit scan.tree, location, absolute_name(name) else location)
   scan.tree
@@ -84,6 +84,10 @@ fn Scan.record_folder(
   was_listed_as_folder: Bool,
 ) -> WalkAction {
   id = @tree.add_folder(parent, name)
+  if @skipped_names.has(name) {
+    @tree.folders[id].obstacle = :skipped
+    return :skip
+  }
 
   // The walk won't enter a folder that has just taken a file's name, which mustn't pass for empty.
   if not was_listed_as_folder {

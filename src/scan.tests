@@ -73,3 +73,37 @@ test "links are judged from where the top really is, even if it's named by a lin
 
   expect read_tree(each("top", "alias"), "top").folders[0].entries[0].class() == :looping_link
 }
+
+test "a skipped folder is never listed or looked into, even if it's locked" {
+  make_files(["a/git/hidden/file", "a/seen", "git/hidden"])
+  file_details.chmod("top/git", each(0o700, 0o400, 0))
+  tree = read_tree("top", "top", ["git", "hidden"])
+
+  expect tree.folders.map(folder => folder.obstacle) == [none, none, :skipped, :skipped]
+  expect tree.entry_count() == 5
+
+  // It opens the top and a/, and lists the top by another call.
+  expect Disk.open.calls.size == 2 and FileInfo.read_folder.calls.size == 1
+}
+
+test "a folder that's mounted inside itself is just skipped, if it has such a name" {
+  make_files(["again/file"])
+  FileInfo.stat.answer_next(:ok(try file_details.metadata("top", false)))
+
+  expect read_tree("top", "top", ["again"]).folders[1].obstacle == :skipped
+}
+
+test "nothing else is skipped: not the top, a file, a link or a name that's only close" {
+  make_files(["a/git", "Git/file", "gits/file", "b/file"])
+  file_details.make_symlink("../a", "top/b/git")
+
+  expect read_tree("top", "top", ["top", "git", "g*", "gi", ".", ".."]) == read_tree("top", "top")
+}
+
+test "whichever call to the disk fails, nothing in a skipped folder is recorded" {
+  make_files(["a/git/hidden", "git/hidden", "z/file"])
+  Fs.failing_calls = [each(0..30)]
+  tree = read_tree("top", "top", ["git"]) catch _ { return }
+
+  expect tree.folders.all(folder => folder.entries.all(entry => entry.name != "hidden"))
+}

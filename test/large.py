@@ -5,8 +5,8 @@ import os
 import subprocess
 
 
-def outline(folder, budget, entries):
-    command = [os.environ["PROGRAM"], folder, "-n", str(budget)]
+def outline(folder, budget, entries, *options):
+    command = [os.environ["PROGRAM"], folder, "-n", str(budget), *options]
     lines = subprocess.check_output(command, text=True).splitlines()
     assert len(lines) <= budget
     assert sum(int(line.split()[0].replace(",", "")) for line in lines) == entries
@@ -35,6 +35,9 @@ text = outline("big", 20, 1_002_003)
 assert "f{000000..399999}.png" in text, text
 assert "run{0..1233,1235..1999}/ ×1,999~" in text, text
 assert "run1234/  [! odd one out" in text, text
+
+text = outline("big", 20, 801_804, "--skip", "hashes", "--skip", "run1234")
+assert ", 2 folders skipped)" in text and "[!" not in text, text
 
 # Half a million dated names, and as many entries again in folders that differ in quantity.
 START = datetime.datetime(2000, 1, 1)
