@@ -98,6 +98,9 @@ Proved:
 - **A series' names.** Its entries are all in the folder that it was folded from, and the first and last
   in its note are among them. A range is as above. Otherwise each name has the label's text, with digits
   for each `{#}`. That rests on a check on every run, that the names only differ in their numbers.
+- **Skipping.** Below the top, the scan never asks to enter anything whose name it was told to skip. A folder
+  that's marked as skipped has no entries in the tree, so there are none to show or count. That the names
+  are those from `--skip`, and that the library's walk then opens nothing there, is only tested.
 - **Looking.** The scan changes no file, and working out where a link leads always ends.
 
 For ranges, series and alike folders the proofs stop at a row's label and note. Putting those on the
@@ -115,6 +118,8 @@ Only tested:
 - Finding loops, locked folders, odd ones out and other oddities, and telling of each on every page.
 - That no folder is called odd beside alike ones that are under three quarters of those similar to them.
 - That a series never hides a warning, and that `--no-series` prints the outline without them.
+- How a skipped folder is shown and counted on the top line, that it's no odd one out and leaves no gap, that
+  links into it aren't checked, and that `--skip` changes nothing if no folder has the name.
 - Which rows become a series, and that its first and last are so in order of name.
 - Counting what each folder of a series holds. Picking the least and most of those counts is proved.
 - Shortening warnings. In 80 columns or more, with fewer than 10,000 oddities, the top line gives the
@@ -126,8 +131,8 @@ Only tested:
 The tests read generated outlines back, and compare each line's names, count, size and warnings with a
 plain model, both with series and without. Those trees have every kind of entry and awkward names, and
 are also cut to a width. Other tests fail each call to a simulated disk, compare totals with `find` and
-links with the kernel, and try real locked folders, even as root. A folder that's mounted inside itself
-is only tried in simulation.
+links with the kernel, have the kernel report which folders are opened, and try real locked folders, even
+as root. A folder that's mounted inside itself is only tried in simulation.
 
 ## Limits
 - Where the quantities vary anyway, a folder that's a few files short isn't flagged. It has to lack some

@@ -15,6 +15,8 @@ type Crossing { from: FolderId, at: Size, to: FolderId }
 // Sets the fate of every link. `location` is the top's absolute path, with no links in it. `alias`
 // is another that's known to lead there, and may go through links.
 pub fn judge(edit tree: Tree, location: Str, alias: Str = "") {
+  claim if (old tree).skipped_are_empty() { tree.skipped_are_empty() }
+
   for edit folder in tree.folders { folder.entries.sort_by(entry => entry.name[..]) }
 
   (way_down, other_way) = (names_in(location), names_in(alias))

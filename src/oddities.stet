@@ -29,6 +29,11 @@ pub fn Oddity.counted_briefly(self, count: Int) -> Text {
 
 // Says what's odd about an entry in itself, whatever is beside or below it.
 pub fn of_entry(tree: Tree, entry: Entry) -> Oddity? {
+  // Being skipped is no oddity.
+  claim if entry.kind is :folder(id) and tree.folders[id].obstacle is some(:skipped) {
+    result is none
+  }
+
   match entry.kind {
     :file => none
     :folder(id) => match try tree.folders[id].obstacle {

@@ -11,11 +11,19 @@ import ./tree { Entry, FolderId, Kind, Link, Tree }
 type Ancestor { id: FolderId, metadata: Metadata }
 
 type Scan { tree: Tree, ancestors: List<Ancestor>, skipped_names: Set<Text> }
+  // Entries are only added to ancestors, so a skipped folder stays empty.
+  claim every ancestor in @ancestors { is_unskipped(@tree, ancestor.id) }
+  claim @tree.skipped_are_empty()
+
+spec fn is_unskipped(tree: Tree, id: FolderId) -> Bool {
+  Int(id) < tree.folders.size and tree.folders[id].obstacle is not some(:skipped)
+}
 
 // Fails only if the top can't be read. Any trouble below it is recorded in the tree. `name` is the
 // path as the user wrote it. A folder below it that has one of `skipped_names` is left unopened.
 pub fn read_tree(path: Path, name: Str, skipped_names: [Text] = []) -> Tree {
   claim never uses files except [files.read]
+  claim if succeeds { result.skipped_are_empty() }
 
   top = io.Folder.open_to_read(path)
   location = match Disk.real_path(path) {
@@ -39,6 +47,13 @@ fn absolute_name(name: Str) -> Text? {
 }
 
 fn Scan.visit(edit self, entry: WalkEntry) -> WalkAction {
+  // Below the top, the walk is never told to open anything that has a skipped name.
+  claim if succeeds and result is :enter and entry.depth != 0 {
+    not @skipped_names.has(system.decode_file_name(entry.name))
+  }
+
+  claim @skipped_names == old @skipped_names
+
   if entry.event is :leaving(_) { return :skip }
   if entry.depth == 0 {
     if entry.event is :failed(reason) { fail file_trees.error_at(entry, reason) }
@@ -61,6 +76,8 @@ fn Scan.visit(edit self, entry: WalkEntry) -> WalkAction {
 
 // An entry that has been removed since its folder was listed is left out.
 fn Scan.record(edit self, parent: FolderId, name: Str, entry: WalkEntry) -> WalkAction {
+  proved require is_unskipped(@tree, parent)
+
   metadata = file_trees.metadata_of(entry) else return :skip
   kind: Kind = match metadata.kind {
     :folder => return @record_folder(parent, name, metadata, entry.event is :found(:folder))
@@ -83,6 +100,12 @@ fn Scan.record_folder(
   metadata: Metadata,
   was_listed_as_folder: Bool,
 ) -> WalkAction {
+  proved require is_unskipped(@tree, parent)
+
+  // A folder is marked as skipped if it has such a name, and only then.
+  claim @tree.folders.size == (old @tree).folders.size + 1
+  claim (@tree.folders.last()?.obstacle is some(:skipped)) == @skipped_names.has(name)
+
   id = @tree.add_folder(parent, name)
   if @skipped_names.has(name) {
     @tree.folders[id].obstacle = :skipped
@@ -107,6 +130,8 @@ fn Scan.record_folder(
 // The walk reports a failure either for a folder that it has already found, or in place of an
 // entry.
 fn Scan.record_failure(edit self, parent: FolderId, name: Str, reason: FsError) {
+  proved require is_unskipped(@tree, parent)
+
   latest = @tree.folders[parent].entries.last()
   if latest is some(entry) and entry.name == name and entry.folder() is some(id) {
     @tree.folders[id].obstacle = :failed(reason)

@@ -53,6 +53,12 @@ pub fn Tree.skipped_count(self) -> Int {
   @folders.count(folder => folder.obstacle is some(:skipped))
 }
 
+pub spec fn Tree.skipped_are_empty(self) -> Bool {
+  every folder in @folders {
+    if folder.obstacle is some(:skipped) { folder.entries.is_empty() }
+  }
+}
+
 pub fn Entry.folder(self) -> FolderId? {
   :folder(id) = @kind else return none
   id
