@@ -76,37 +76,39 @@ folder took about 10 seconds and 600 MB.
   read as several is escaped too, as in `Smith\, John`.
 
 ## How sure it is
-The proofs start from the tree that the scan returns. That it's what's on the disk is only tested.
+The program first scans the folder, and the proofs about the outline start from what the scan found.
+That this is what's on the disk is only tested.
 
 Proved:
-- **The budget.** The printed text has no more lines than the budget, which is the one from `-n` if
-  that's given. Taking it from the terminal's size is only tested.
+- **The budget.** The outline never has more lines than `-n` asks for. Without `-n` it keeps to a budget
+  too, but taking that from the terminal's size is only tested.
 - **The counts.** The numbers at the start of the printed lines add up to the entries that were
   scanned, at any width. That each line has its own right share is only tested.
 - **Names can't break a line.** Whatever the files are called or links point at, the printed text has
   none of ASCII's control codes, apart from the newline that ends each line. An escaped name never starts
   with a space.
-- **Ranges.** Each whole name in a range is that of an entry in the folder that it was folded from,
-  and the range has as many names as its row has entries. Its label is written from just those numbers.
-- **Alike folders.** Any two in a `×` row were read in full, and their entries pair off by name, kind
-  and link target all the way down, once numbers are ignored. Paired files have the same digit in their
-  type, so .mp3 never pairs with .mp4. The folders' count only lacks its `~`, and their note only says
-  just "alike", if the numbers match too. That such folders do get folded is only tested.
-- **Similar folders.** Any two folders in a series were read in full, and each entry of either has a
-  counterpart in the other, all the way down. That has the same kind and type, and the same name and link
-  target once numbers are ignored. Only a series of folders has "similar" after its label.
-- **A series' names.** Its entries are all in the folder that it was folded from, and the first and last
-  in its note are among them. A range is as above. Otherwise each name has the label's text, with digits
-  for each `{#}`. That rests on a check on every run, that the names only differ in their numbers.
-- **Skipping.** Below the top, the scan never asks to enter anything whose name it was told to skip. A folder
-  that's marked as skipped has no entries in the tree, so there are none to show or count. That the names
-  are those from `--skip`, and that the library's walk then opens nothing there, is only tested.
+- **Ranges.** Every name that a range stands for is in the folder, and there are as many as were folded
+  into it. Its label is written from just those numbers.
+- **Alike folders.** Any two in a `×` row were read in full, and their entries match one to one, all the
+  way down. Without a `~`, or where the note says just "alike", even their numbers match. That such
+  folders do get folded is only tested.
+- **Similar folders.** Any two folders in a series were read in full, and each entry of either has a match
+  in the other, all the way down. A series of files is never called similar.
+- **A series' names.** Its entries are all in the folder, and so are the first and last in its note. If its
+  label isn't a range, each name fits it, with digits for each `{#}`. That fit is checked on every run.
+- **Skipping.** Below the top, the scan never asks to enter anything whose name it was told to skip, and a
+  skipped folder has no entries to show or count. That the names are those from `--skip`, and that nothing
+  there is really opened, is only tested.
 - **Looking.** The scan changes no file, and working out where a link leads always ends.
 
-For ranges, series and alike folders the proofs stop at a row's label and note. Putting those on the
-right line, under the right folder, and cutting them to a width are only tested. So are the names listed
-for alike folders that aren't a range, writing out a label with `{#}`, that a leading space is escaped
-wherever a name is shown, and that an escaped name reads back as the real one.
+For alike and similar folders, two entries match if they're of one kind, and have the same name and link
+target apart from numbers. The digit in a type such as .mp3 isn't a number, so it never matches .mp4. But
+.h264 can match .h265 (see Limits). That a broken or looping link never matches a working one is only tested.
+
+For ranges, series and alike folders the proofs stop at a row's label and note. These are only tested:
+- Putting those on the right line, under the right folder, and cutting them to a width.
+- The names listed for alike folders that aren't a range, and how a label with `{#}` is written out.
+- That an escaped name reads back as the real one, and that a leading space is escaped wherever it's shown.
 
 Checked on every run, which stops with an error sooner than print a wrong page:
 - Folding kept the number of entries, and each line counts at least one. The proof of the counts relies
