@@ -43,3 +43,45 @@
    back isn't flagged (Limits). A name with no-break spaces can pass for a warning (Limits). At `-w 80`,
    the top line can lose `1 folder skipped`, as the ticket allows. `f00` to `f100` is written
    `f{00..100}`, which bash would read as starting at f000.
+
+## 2027-01-07, at 6b7a752
+**No bug found.** This looked where the review above didn't. Its eight cases are still open, and these are new.
+
+### Tried, with the built program
+- Failing disks, by injecting errors into system calls: a listing that fails at once or partway, and a
+  failed stat or readlink. Each was flagged or tried again, apart from a listing that says "no such file",
+  which is taken for a removed folder. Also a disk that gives no kinds in its listings, and a kernel
+  without openat2.
+- Signals during a scan, a two-minute suspension, a reader that stalls as long, closed standard streams,
+  and 300 levels with as few as 5 open files allowed. None gave a short outline without saying so.
+- The reasons given for odd folders. On 7,500 random crowds with one or two changed members, a separate
+  script checked about 8,300 of "lacks", "adds" and "has" against the trees. None was false.
+- 7,383 runs with names in 23 scripts and forms, such as Chinese, decomposed Korean and emoji, at widths
+  from 3 to 109. No line was too wide by the C library's measure.
+- Dates at the ends of their range, a sparse file of 9.2 EB, and tops such as `link/../x` and `old (deleted)`.
+- 10,000 odd ones out, 30,000 gaps, and 58 odd folders beside one of 500,000 files. None took 4 seconds.
+- Python's and Go's libraries and a Postgres data folder, read by eye.
+- Still not tried: a real mount loop, and real network or case-blind disks.
+
+### For the owner to decide, worst first
+1. **One alike folder with another name hides the range, its gap and that name.** Make `sub-01` to `sub-30`
+   without `sub-17`, each with consent.pdf and scan.dcm. It says `gap: skips 17`. Copy one to `template`,
+   or add `sub-17_WITHDRAWN`, and even at `-n 1000` it's `{sub-01,sub-02,sub-03, +27 more}/ ×30`, with no
+   warning. Add `control-1` to `control-3` instead, and "sub" is nowhere on the page. Should alike folders
+   be split into ranges by their names, when there are lines to spare?
+2. **The largest thing on a drive can be impossible to find.** Give `cam01` to `cam30` each a log.txt and a
+   video.mkv of 1 MB, and make cam17's log.txt 900 GB. At `-n 1000` there are four lines. The row has the
+   bytes, but cam17 is never named, and the example's log.txt is 1.0 MB. Nor is an empty video.mkv noticed.
+   NOTES.md says that sizes never count for folding, but SPEC.md wants lines spent on what's largest.
+3. **A link to a folder above the top isn't always called a loop,** though Limits in README.md says that
+   it's checked. Let /data be a link to /mnt/data, and /data/proj/up a link to /data. `bigtree /data/proj`
+   doesn't flag it, but does flag a link to /mnt/data. Rule 7 allows that, so README.md promises too much.
+4. **A change far above the scan can drop a folder's remaining entries.** This was with 300 levels, while
+   the scan was paused over 64 below the folder. Adding one file to it lost 708 of 1,801 entries, with the
+   warning `1 unreadable entry`. Renaming it lost as many with no warning (Limits: not a snapshot).
+5. **Sizes can be far more than the disk holds.** Seven hard-linked snapshots of a 10 MB file are 70.0 MB,
+   and a sparse file counts in full. That follows NOTES.md, but README.md doesn't say so.
+6. **Smaller ones.** A `…` line names nothing, as in `… 7 more`, if its most interesting name is over 44
+   columns, however wide the page. Two were only simulated. Without /proc, as in a rescue chroot, a folder
+   that exists is refused with `no such file or folder`. On a disk that gives all folders one inode number,
+   each is called a loop and left unread.
