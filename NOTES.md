@@ -1,10 +1,7 @@
 # Notes
 
 ## Open questions about the spec
-- **Should folders that hold a skipped folder fold, if all the rest of them matches?** We took it that they
-  shouldn't, since nobody has looked all the way down (rules 4 and 12). So with `--skip .git`, thirty clones
-  of one project get a row each, and none of them can be an odd one out. Folding them would need a wording
-  of its own, such as "alike but for what's skipped".
+None.
 
 ## Rules that must always hold
 1. The outline never has more lines than I asked for, whatever the files are called.
@@ -86,10 +83,12 @@
 - "Files" in a folder's note means everything but folders.
 - Bytes are the lengths of regular files, in powers of 1,000. A hard-linked file counts once per name.
 - Hidden files are included, and other mounted disks are entered. Only the top may be named by a link.
-- In a folder that can be listed but not entered, each name counts as an unreadable entry.
+- In a folder that can be listed but not entered, each name counts as an unreadable entry. If that's the
+  top folder, it's refused, like any top that can't be read.
 - A skipped folder wasn't read in full, and nor was any folder above it. So they aren't alike or similar to
   any other, and are neither odd ones out nor part of a crowd. Each still fills its number in its siblings'
-  range, as an odd `run007` does.
+  range, as an odd `run007` does. Folders that hold a skipped one don't fold even if all the rest of them
+  matches, since nobody knows that they match.
 - A folder that's skipped gets no warning, even if it's locked or mounted inside itself. A name that can't
   be examined isn't known to be a folder, so it's an unreadable entry, and isn't skipped.
 - A link isn't checked once its way names something in a skipped folder. One that only names the folder
