@@ -539,3 +539,22 @@ test "a skipped folder hides no warning about its siblings" {
   expect drawing(runs + ["run7/-"]).contains("×28  [! gap: skips 9]")
   expect drawing(runs + ["run7/-", "run9/"]).contains("run9/  [! odd one out beside 28 like run1/")
 }
+
+test "each part of an odd row stays odd" {
+  odd = numbered(3, n => "a{n}/") + ["z/"]
+  for crowd in [numbered(48, n => "sub{n}/f1"), growing("sub", List.filled_by(48, at => 20 + at))] {
+    text = drawing(crowd + odd, 4)
+    expect text.contains(`─ a{1..3}/ ×3  [! odd ones out beside 48 like sub`)
+    expect text.contains("─ z/  [! odd one out beside 48 like sub")
+    expect text.contains("in all: 4 odd ones out]")
+  }
+}
+
+test "a range that has left a shared row can join a series" {
+  paths = numbered(3, n => "sub{n}/f1")
+    + ["template/f1"]
+    + growing("sub", [4])
+    + ["sub5/f1", "sub5/f2"]
+    + numbered(3, n => "sub6/f{n}")
+  expect drawing(paths).contains(`─ sub{1..6}/ 6 similar`)
+}

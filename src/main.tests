@@ -394,3 +394,39 @@ test "it can end in any number of slashes, and needs no folder after it" with sc
     expect run_command("--help").stdout.contains("--skip NAME")
   })
 }
+
+test "an alike folder with another name hides neither the range nor its gap" with scenarios {
+  folders =
+    List.filled_by(30, at => if at == 16 { "template" } else { "sub-{(at + 1).zero_pad(2)}" })
+  paths = folders.flat_map(folder => ["s/{folder}/consent.pdf", "s/{folder}/scan.dcm"])
+  check_command(each("s", "--no-series s"), paths, """
+     1  s/  [! in all: 1 gap]  (holds 30 folders and 60 files)
+    85  ├─ sub-\{01..16,18..30}/ ×29  [! gap: skips 17]  (alike, showing sub-01/, each holds 2 files)
+     1  │  ├─ consent.pdf
+     1  │  └─ scan.dcm
+     1  └─ template/  (holds 2 files)
+     1     ├─ consent.pdf
+     1     └─ scan.dcm
+    """)
+}
+
+test "numbered folders need a quarter of a shared row to leave it, and that's tried once"
+    with scenarios {
+  paths = ["e", "f"].flat_map(folder => files("d/{folder}/a#/x", 3) + files("d/{folder}/b#/x", 6))
+    + ["e/p", "e/q", "e/r", "f/p", "f/q", "f/r", "f/s"].map(folder => "d/{folder}/x")
+  check_command("--no-series d", paths, """
+     1  d/  (holds 27 folders and 25 files)
+     1  ├─ e/  (holds 12 folders and 12 files)
+     5  │  ├─ a\{1..3}/ ×3  (alike, showing a1/, each holds 1 file)
+     1  │  │  └─ x
+    11  │  ├─ b\{1..6}/ ×6  (alike, showing b1/, each holds 1 file)
+     1  │  │  └─ x
+     5  │  └─ \{p,q,r}/ ×3  (alike, showing p/, each holds 1 file)
+     1  │     └─ x
+     1  └─ f/  (holds 13 folders and 13 files)
+    13     ├─ \{a1,a2,a3, +4 more}/ ×7  (alike, showing a1/, each holds 1 file)
+     1     │  └─ x
+    11     └─ b\{1..6}/ ×6  (alike, showing b1/, each holds 1 file)
+     1        └─ x
+    """)
+}
