@@ -23,9 +23,7 @@ fn members_of(parent: Node, label: Spelled) -> List<Node> {
   members = if named[0].series is not none {
     series_among(parent.children).first_where(each => each.has(named[0])) else []
   } else if label.times is some(times) {
-    group = (parent.alike_groups().first_where(each => each.has(named[0])) else []).filter(
-      each => each.apart_as == named[0].apart_as
-    )
+    group = model_rows.folder_rows(parent).first_where(each => each.has(named[0])) else []
     expect group.size == times
 
     // A bare count is for exact copies, and only for them.
@@ -610,4 +608,26 @@ test "a tie between similar crowds is settled among the folders that are counted
   merge(edit top, [each("a", "n0", "z")], Node { name: each("x1", "y1"), kind: :file })
   merge(edit top, [each("n9", "odd")], Node { name: "z", kind: :file })
   expect check_outlines(top, [1000]).contains("odd one out beside")
+}
+
+// The others have up to eight patterns of name, and outnumber the range by up to three to one.
+test "alike folders with other names change nothing that's said of a range" (
+  size: u8,
+  lost: u8,
+  others: List<u8>,
+) {
+  var top = Node { name: "top", kind: :folder }
+  file = Node { name: "x", kind: :file }
+  for number in 1..=4 + size % 12 {
+    if number != lost % 16 { merge(edit top, ["sub-{number}"], file) }
+  }
+
+  alone = reader.read_page(draw.outline_text(Survey(top.to_tree()), 1000, none))[1]
+  for at, other in others.first_items(3 * top.children.size) {
+    name = ["a#", "z#", "sub#", "sub-#_old", "#", "b#", "sub-#-1", "t".repeat(at + 1)][other % 8]
+    merge(edit top, [name.replace("#", "{at}")], file)
+  }
+
+  said = "─ {alone.label}  {if alone.alert.is_empty() { alone.note } else { alone.alert }}"
+  expect check_outlines(top, [1000]).count(said) == 2
 }

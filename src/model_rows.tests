@@ -36,8 +36,24 @@ pub fn file_rows(folder: Node) -> List<List<Node>> {
 }
 
 // Leaves out the folders that couldn't be read in full.
-fn folder_rows(folder: Node) -> List<List<Node>> {
-  folder.alike_groups().flat_map(group => group.group_by(each => each.apart_as).values())
+pub fn folder_rows(folder: Node) -> List<List<Node>> {
+  folder.alike_groups()
+    .flat_map(group => group.group_by(each => each.apart_as).values())
+    .flat_map(shared => parts_by_name(shared))
+}
+
+// Three or more that are named the same but for numbers leave a row if they're a quarter of it.
+fn parts_by_name(shared: [Node]) -> List<List<Node>> {
+  var rows = List<List<Node>>(), rest = List<Node>()
+  for _, family in shared.group_by(each => without_numbers(each.name)) {
+    if family.size >= 3 and F64(family.size) >= 0.25 * F64(shared.size) {
+      rows.push(family)
+    } else {
+      rest.extend(family)
+    }
+  }
+
+  if rest.is_empty() { rows } else { rows + [rest] }
 }
 
 // Writes the names as one, with {#} for each number that isn't the same in them all.
