@@ -40,6 +40,9 @@ None.
 - A range needs three names of one kind that differ in just one number. If names have several numbers,
   the one that folds the most varies. A number above 2^63 - 1 isn't folded.
 - Two folders are enough to be alike. If over half of a group are exact copies, the rest are shown apart.
+- Where alike folders would share a row, any three or more that are named the same but for numbers get
+  their own, if they're at least a quarter of the shared one. The rest still share. This is done once, after
+  odd ones out are found, and before gaps and series. Each part of an odd row stays odd.
 - Two folders are similar if both were read in full, and each entry of either has a counterpart in the
   other. That has the same kind and type, the same name and link target but for numbers, and, if it's a
   folder, is similar too. Entries may share one. Broken, looping and other links are three kinds.

@@ -49,6 +49,8 @@ folder took about 10 seconds and 600 MB.
 - **`×119`** marks alike folders. They have the same names, kinds and link targets all the way down,
   numbers included. With **`×119~`** they only match once numbers are ignored. The digit in a file's
   type, such as .mp3, isn't a number, and always matches. The lines below show one of the folders.
+  Those that are named the same but for numbers get a row of their own, so `template/` is listed apart
+  from `sub-{01..30}/`.
 - **`app-2023-{#}-{#}.log`** is a series: four or more rows of one kind and type, named the same but for
   numbers. Each number that isn't written the same in every name is `{#}`, and the note gives the first
   and last name. If the names make one range, that's the label instead. A row stays out of a series if
@@ -140,6 +142,9 @@ as root. A folder that's mounted inside itself is only tried in simulation.
 - Where the quantities vary anyway, a folder that's a few files short isn't flagged. It has to lack some
   sort of entry altogether, or hold under a quarter of the usual number. With `--no-series`, even those
   aren't flagged there.
+- Numbered folders only leave a row of alike ones if there are three or more, and they're at least a quarter
+  of it. What's left isn't split again. Unless that makes one range, its row names just the first three,
+  and has no gap. Nor has a row whose names differ in several numbers, as `s1-run1` and `s2-run2` do.
 - A label with `{#}` doesn't say which names exist, and has no gap. So a day that's missing from a series
   of logs is only flagged if its month's own range is, and a missing month isn't. `--no-series` shows the
   ranges.

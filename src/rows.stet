@@ -221,12 +221,32 @@ fn Survey.fold_folders(self, folders: [read Entry]) -> List<Row> {
   if @finds_series { cohorts = standouts.among_similar(cohorts, folders, self) }
   var rows = List<Row>()
   for cohort in cohorts {
-    var row = @fold_alike(cohort.members)
-    if cohort.standout is some(standout) { row.stand_out(standout) }
-    rows.push(row)
+    for part in split_by_name(cohort.members) {
+      var row = @fold_alike(part)
+      if cohort.standout is some(standout) { row.stand_out(standout) }
+      rows.push(row)
+    }
   }
 
   rows
+}
+
+// Sets apart the folders that are named the same but for numbers, if they're enough for a range and
+// at least a quarter of the group. Otherwise one other name would hide their range and its gaps.
+fn split_by_name(group: [read Entry]) -> List<List<read Entry>> {
+  from group
+  claim every part in result { part.size <= group.size and are_among(part, group) }
+
+  if group.size <= runs.shortest_run { return [copy group] }
+  var sizes = Map<Text, Int>()
+  for folder in group { sizes.increment(names.pattern(folder.name)) }
+  sizes.retain((_, size) => size >= runs.shortest_run and 4 * size >= group.size)
+  parts = group.group_by(folder => {
+    pattern = names.pattern(folder.name)
+    if sizes.has(pattern) { some(pattern) } else { none }
+  })
+
+  parts.values()
 }
 
 fn Survey.fold_alike(self, group: [read Entry]) -> Row {

@@ -2,7 +2,7 @@
 import ./names { is_plain }
 
 // Fewer names than this are clearer one by one.
-const shortest_run = 3
+pub const shortest_run = 3
 
 // A run with more spans than this only spells out its first few and its last.
 const most_spans_shown = 4
