@@ -558,3 +558,25 @@ test "a range that has left a shared row can join a series" {
     + numbered(3, n => "sub6/f{n}")
   expect drawing(paths).contains(`─ sub{1..6}/ 6 similar`)
 }
+
+test "an outsized entry ends the note, and is escaped as in a list" {
+  paths = numbered(3, n => "a, {n}/f.c = {if n == 2 { 9000 } else { 1 }}")
+    + numbered(3, n => "a, {n}/g.c")
+  expect drawing(paths, 2).ends_with(`(alike, each holds 2 files, all .c, 9.0 kB in a\, 2/)`)
+  expect drawing(numbered(4, n => "{n}-{n} = {if n == 3 { 1 } else { 0 }}"))
+    .ends_with("(4 files, first 1-1, last 4-4, 1 B in 3-3)")
+}
+
+test "the median of two is the smaller, and their bytes may be past any Int" {
+  expect drawing(["a/x = 1", "b/x = 5"]).contains("showing b/, each holds 1 file, 5 B in b/)")
+  expect drawing(["a/x = 1", "b/x = 4"]).contains("showing a/, each holds 1 file)")
+  expect drawing(["a/x = 1", "a/y", "b/x = {Int.max_value()}", "b/y = {Int.max_value()}"])
+    .contains(", > 9.2 EB in b/)")
+}
+
+test "the warnings of the first folder are counted when another is shown" {
+  paths = growing("sub", [3, 4, 6]) + ["sub5/f1 = 9", "sub5/f2", "sub3/f5", "sub3/f6"]
+  expect drawing(paths).contains(`4 similar  [! 1 gap: sub3/f{1..3,5..6}]  (showing sub5/`)
+  expect drawing(["a/back -> .", "a/x", "b/back -> .", "b/x = 1"])
+    .contains("×2  [! 1 loop: a/back]")
+}

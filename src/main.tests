@@ -37,10 +37,15 @@ test "a folder that can't be read is an error" with scenarios {
   })
 }
 
-// Checks all that a command prints, on a disk that has these empty files.
+// Checks all that a command prints, on a disk that has these files. They're empty, unless a size
+// follows, as in "a/file = 100".
 fn check_command(arguments: Str, paths: [Text], outline: Str) {
   scenarios.run(main, autostart: false, () => {
-    for path in paths { write_file(path, "") }
+    for description in paths {
+      (path, size) = description.cut_text(" = ")
+      write_file(path, "x".repeat(size?.to_int() else 0))
+    }
+
     expect run_command(arguments) == CommandResult { stdout: "{outline}\n" }
   })
 }
@@ -428,5 +433,38 @@ test "numbered folders need a quarter of a shared row to leave it, and that's tr
      1     │  └─ x
     11     └─ b\{1..6}/ ×6  (alike, showing b1/, each holds 1 file)
      1        └─ x
+    """)
+}
+
+test "an outsized folder is named, and is the one that's shown" with scenarios {
+  paths = files("c/cam#/video.mkv = 10", 5)
+    + [1, 2, 3, 4, 5].map(n => "c/cam{n}/log.txt = {if n == 4 { 800 } else { 10 }}")
+  check_command(each("c", "--no-series c"), paths, """
+     1         c/  (holds 5 folders and 10 files, 890 B)
+    13   80 B  └─ cam\{1..5}/ ×5  (alike, showing cam4/, each holds 2 files, 810 B in cam4/)
+     1  800 B     ├─ log.txt
+     1   10 B     └─ video.mkv
+    """)
+}
+
+test "an outsized file has over half of the bytes, and over four times the median" with scenarios {
+  paths = ["a1", "a3", "a4", "b1", "b3", "b4", "c1", "c2", "c4", "c5", "c6"].map(
+    name => "d/{name}.log = 10"
+  ) + ["d/a2.log = 41", "d/b2.log = 40", "d/c3.log = 50"]
+  check_command("d", paths, """
+    1         d/  (holds 14 files, 241 B)
+    4   71 B  ├─ a\{1..4}.log  (4 files, 41 B in a2.log)
+    4   70 B  ├─ b\{1..4}.log  (4 files)
+    6  100 B  └─ c\{1..6}.log  (6 files)
+    """)
+}
+
+test "a series shows its outsized folder too" with scenarios {
+  paths =
+    [1, 2, 3, 4].flat_map(n => files("r/run{n}/out#.csv = {if n == 3 { 100 } else { 5 }}", n + 2))
+  check_command("r", paths, """
+     1         r/  (holds 4 folders and 18 files, 565 B)
+    17   65 B  └─ run\{1..4}/ 4 similar  (showing run3/, each holds 3 to 6 files, 500 B in run3/)
+     5  500 B     └─ out\{1..5}.csv  (5 files)
     """)
 }
