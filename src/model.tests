@@ -6,7 +6,7 @@ import ./model_alerts
 import ./model_oddities { judged }
 import ./model_rows { number_in, series_among }
 import ./model_tree {
-  Kind, Node, crowded_tree, place_of, random_tree, varied_tree, without_numbers,
+  Kind, Node, crowded_tree, in_order, place_of, random_tree, varied_tree, without_numbers,
 }
 import ./reader { Printed, Spelled }
 import ./rows { Survey }
@@ -122,8 +122,21 @@ fn check_crowd(line: Printed, parent: Node, odd: Node) {
   expect crowd <= peers and 4 * crowd >= 3 * peers
 }
 
+// Checks that a note names the row's outsized entry with its real bytes, and names none otherwise.
+// Returns the member to show on the lines below.
+fn check_outsized(line: Printed, members: [Node]) -> Node {
+  member = model_rows.outsized(members) else {
+    expect line.outsized() is none
+    return in_order(members)[0]
+  }
+
+  name = member.name + if member.kind.is_folder { "/" } else { "" }
+  expect line.outsized() == (printf.format_size(member.all_bytes(), :decimal), name)
+  member
+}
+
 // Checks the note of a series of folders, from after its first and last to before the usual type.
-fn check_similar(line: Printed, members: [Node], is_open: Bool) {
+fn check_similar(line: Printed, members: [Node], example: Node, is_open: Bool) {
   var figures = List<Text>()
   for (noun, is_folder) in [("folder", true), ("file", false)] {
     counts = members
@@ -138,11 +151,12 @@ fn check_similar(line: Printed, members: [Node], is_open: Bool) {
     if most > 0 { figures.push(start + most.with_noun(noun)) }
   }
 
-  showing = if is_open { "showing {members[0].name}/, " } else { "" }
+  showing = if is_open { "showing {example.name}/, " } else { "" }
   start = if line.ends() is none { "(" } else { "/, " }
   said = "{start}{showing}each holds {figures.join(" and ")}"
   note = reader.unescaped(line.note)
-  expect note.ends_with("{said})") or (not is_open and note.contains("{said}, "))
+  ending = if line.outsized() is some((size, name)) { ", {size} in {name})" } else { ")" }
+  expect note.ends_with(said + ending) or (not is_open and note.contains("{said}, "))
   expect not note.contains("alike")
 }
 
@@ -164,7 +178,7 @@ fn check_row(parent: Node, line: Printed, below: [Printed]) -> List<Node> {
   expect (line.ends() is none) == (label.stencil is none)
   expect line.label.has('/') == members[0].kind.is_folder
 
-  var example = copy members[0]
+  var example = check_outsized(line, members)
   for name in way[1..].filter(each => not each.is_empty()) {
     expect example.children.map(child => child.name) == [reader.unescaped(name)]
     example = example.children[0]
@@ -175,18 +189,15 @@ fn check_row(parent: Node, line: Printed, below: [Printed]) -> List<Node> {
   if example.kind is :skipped { expect members.size == 1 and line.alert.is_empty() }
 
   if label.times is not none {
-    example = parent.child(label.names[0]) else panic("it's a member")
-    if line.note.cut_text("showing ").1 is some(rest) {
-      example = members.first_where(each => each.name == reader.unescaped(rest.cut('/').0))
-        else panic("the example is one of them")
-    }
-
     are_copies = members.all(each => each.structure(true) == example.structure(true))
     expect line.note.starts_with(if are_copies { "(alike," } else { "(alike but for numbers," })
-    expect below.is_empty() or line.note.contains("showing ")
+    expect below.is_empty() or reader.unescaped(line.note).contains("showing {example.name}/")
   }
 
-  if label.similar is not none { check_similar(line, members, is_open: not below.is_empty()) }
+  if label.similar is not none {
+    check_similar(line, members, example, is_open: not below.is_empty())
+  }
+
   check_gap(line, parent, members)
   check_crowd(line, parent, members[0])
   if members.size > 1 and not example.kind.is_folder {
@@ -199,8 +210,12 @@ fn check_row(parent: Node, line: Printed, below: [Printed]) -> List<Node> {
     expect reader.unescaped(line.alert).contains(" out {words}")
   }
 
-  origin = if members.size == 1 { example } else { parent }
-  check_example(line, origin, origin.children)
+  if members.size == 1 {
+    check_example(line, example, example.children)
+  } else {
+    check_example(line, parent, members.filter(each => below.is_empty() or each != example))
+  }
+
   check_counts(line, members, if below.is_empty() { [] } else { example.children })
   if not below.is_empty() { check_folder(example, below) }
   members
@@ -340,6 +355,7 @@ test "a fixed sample of those trees reaches every kind of line" {
     "mounted inside",
     "(skipped)",
     "folders skipped)",
+    "B in ",
     "special files]",
     "among",
     "beside",
@@ -370,6 +386,7 @@ test "a fixed sample of varied trees reaches every kind of series, and of new wa
     "similar, ",
     "each holds 1 to ",
     ", usually ",
+    "B in ",
     `\x20more, last `,
   ] {
     expect pages.count(page => page.contains(sign)) >= 3
@@ -630,4 +647,37 @@ test "alike folders with other names change nothing that's said of a range" (
 
   said = "─ {alone.label}  {if alone.alert.is_empty() { alone.note } else { alone.alert }}"
   expect check_outlines(top, [1000]).count(said) == 2
+}
+
+// Gives the file at this position among all the files that many bytes, and returns its name.
+fn enlarge(edit node: Node, edit position: Int, bytes: Int) -> Text? {
+  if node.kind is :file {
+    position -= 1
+    if position < 0 {
+      node.bytes = bytes
+      return node.name
+    }
+  }
+
+  for edit child in node.children {
+    if enlarge(edit child, edit position, bytes) is some(name) { return name }
+  }
+
+  none
+}
+
+test "a file that dwarfs all the rest is named with its size, wherever it is" (
+  seed: u64,
+  choice: u16,
+) {
+  var top = each(random_tree(seed), varied_tree(seed), crowded_tree(seed))
+  files = top.total(node => if node.kind is :file { 1 } else { 0 })
+  var position = Int(choice) % max(files, 1)
+  name = enlarge(edit top, edit position, 10.pow(18)) else return
+  finds_series = each(false, true)
+  text = check_outline(judged(top, finds_series), Survey(top.to_tree(), finds_series), 100_000)
+  expect reader.read_page(text).any(line => {
+    is_alone = line.size == "1.0 EB" and reader.unescaped(line.label) == name
+    is_alone or line.outsized() == ("1.0 EB", name)
+  })
 }

@@ -107,6 +107,13 @@ pub fn peers_of(members: [Node], parent: Node) -> List<Node> {
   }
 }
 
+// Returns the member that holds over half of a row's bytes, and over four times their median.
+pub fn outsized(members: [Node]) -> read Node? {
+  sizes = members.map(member => member.all_bytes())
+  median = try sizes.filter(size => 2 * sizes.count(other => other <= size) >= sizes.size).min()
+  members[try sizes.find_where(size => size > sizes.sum() - size and size > 4 * median)]
+}
+
 fn belong_together(a: Node, b: Node) -> Bool {
   Node { ..a, target: "" }.is_counterpart(Node { ..b, target: "" })
 }

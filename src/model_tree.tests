@@ -48,6 +48,8 @@ pub fn Node.total(self, measure: fn(Node) -> Int) -> Int {
   sum
 }
 
+pub fn Node.all_bytes(self) -> Int { @total(node => node.bytes) }
+
 pub fn without_numbers(name: Str) -> Text {
   name.bytes
     .chunks_by(byte => byte.is_digit())

@@ -145,6 +145,13 @@ pub fn Printed.ends(self) -> (Text, Text)? {
   (unescaped(first.trim_suffix("/")), unescaped(last.trim_suffix("/")))
 }
 
+// Returns the size and the name that a note ends with, as in ", 900.0 GB in cam17/".
+pub fn Printed.outsized(self) -> (Text, Text)? {
+  (parts, _) = lumped(@note.trim_prefix("(").trim_suffix(")"))
+  (size, some(name)) = (try parts.last()).cut_text("B in ") else return none
+  ("{size}B", unescaped(name))
+}
+
 // The most serious come first.
 pub const oddities: List<(Text, Text)> = [
   ("loop", "loops"),
