@@ -28,6 +28,8 @@ None.
 14. No folder is called odd beside alike folders that are under three quarters of those similar to them.
 15. Nothing inside a skipped folder is ever read, shown or counted.
 16. If no folder is skipped, `--skip` makes no difference to the outline.
+17. An entry that a note names as outsized is in that row, and really holds those bytes.
+18. The counts add up, and no warning is lost, whichever folder is shown.
 
 ## Other rules
 - Names count as structure, apart from the numbers in them, so `sub-01/sub-01.log` and
@@ -76,6 +78,10 @@ None.
 - A row's interest is its share of the entries, of the bytes, of each kind of oddity, and of the tree's
   branching, divided by its depth. The most interesting row gets the next line. What's in the first
   folder of a series weighs as if each of the others held the same.
+- In a range, a series or a row of alike folders, an entry is outsized if it holds over half of the row's
+  bytes, and over four times the median of their bytes. The row's note then ends by naming it, escaped as in
+  a list. An outsized folder is shown in place of the first, and its bytes weigh once for its row, not once
+  per folder. It's no oddity, and changes neither how rows fold nor the reason that an odd row gives.
 - An odd folder's warning compares each subfolder with the usual one's of that name, or else with the one
   in the same place among those named like it. If a name is there as another kind, it gives both kinds.
 - Beside similar folders, the warning names only what has no counterpart. If that's a subfolder with none

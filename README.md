@@ -57,7 +57,10 @@ folder took about 10 seconds and 600 MB.
   it has a warning of its own, or over half of the entries.
 - **`sub-{01..59}/ 59 similar`** is a series of folders. They hold the same sorts of things all the way
   down, but may differ in numbers and in how many of each. The note gives the least and most that they
-  hold, as in `each holds 1 folder and 150 to 200 files`. The lines below show the first of them.
+  hold, as in `each holds 1 folder and 150 to 200 files`. The lines below show one of them.
+- **`900.0 GB in cam17/`** at the end of a note names an outsized entry. It holds over half of the row's
+  bytes, and over four times the median there. If it's a folder, the lines below show it, and otherwise they
+  show the row's first. It's no oddity.
 - **`.git/  (skipped)`** is a folder that `--skip` left unopened. It's one entry with no bytes, and no
   oddity. The totals leave out what it holds, so the top line's note ends as in `2 folders skipped`.
 - **`…`** starts a line for the rest of a folder.
@@ -145,6 +148,9 @@ as root. A folder that's mounted inside itself is only tried in simulation.
 - Numbered folders only leave a row of alike ones if there are three or more, and they're at least a quarter
   of it. What's left isn't split again. Unless that makes one range, its row names just the first three,
   and has no gap. Nor has a row whose names differ in several numbers, as `s1-run1` and `s2-run2` do.
+- Only an entry with over half of its row's bytes is outsized. So two huge files of one size in a range both
+  go unnamed, and nothing is said of an entry that's far too small. It's only named on its row's own line, and
+  in the note, which is the first thing to go on a narrow page.
 - A label with `{#}` doesn't say which names exist, and has no gap. So a day that's missing from a series
   of logs is only flagged if its month's own range is, and a missing month isn't. `--no-series` shows the
   ranges.

@@ -65,10 +65,11 @@ fn warnings(survey: Survey, subject: Subject, own: Tally) -> List<Warning> {
   hidden = own.minus(row.tally.minus(survey.below(row)))
   worst = hidden.worst_oddity() else return found
   if row.members.size == 1 {
-    return found + [Warning.counted(hidden, path_below(survey, only.last_entry(), worst))]
+    return found + [Warning.counted(hidden, path_below(survey, only.last_entry(survey), worst))]
   }
 
-  folder = holder(survey, if subject.is_open { row.members[1..] } else { row.members[..] }, worst)
+  shown = survey.shown(row)
+  folder = holder(survey, row.members.filter(each => not subject.is_open or each != shown), worst)
   found + [Warning.counted(hidden, labels.of_entry(folder) + path_below(survey, folder, worst))]
 }
 

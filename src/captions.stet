@@ -41,6 +41,8 @@ pub fn caption(survey: Survey, subject: Subject, own: Tally) -> Caption {
     if usual_type(survey, subject) is some(note) { notes.push(note) }
   }
 
+  if only is some(ranked) and outsized_note(survey, ranked.row) is some(note) { notes.push(note) }
+
   // The totals leave out whatever is in these.
   skipped = if subject.is_top() { survey.tree.skipped_count() } else { 0 }
   if skipped > 0 { notes.push("{skipped.with_noun("folder")} skipped") }
@@ -123,6 +125,20 @@ fn ends_of(row: Row) -> List<Text> {
   ]
 }
 
+// Says where most of a row's bytes are, as in "900.0 GB in cam17/".
+fn outsized_note(survey: Survey, row: Row) -> Text? {
+  claim if result is some(note) { is_plain(note) }
+  claim if result is some(note) {
+    any member in row.members {
+      note.bytes
+        == size(survey.bytes_of(member)).bytes + " in " + labels.in_list(labels.of_entry(member))
+    }
+  }
+
+  entry = try survey.outsized(row)
+  "{size(survey.bytes_of(entry))} in {labels.in_list(labels.of_entry(entry))}"
+}
+
 fn obstacle_notes(obstacle: Obstacle, seen: Tally) -> List<Text> {
   claim are_plain(result)
 
@@ -142,10 +158,10 @@ fn folder_notes(survey: Survey, ranked: RankedRow, is_open: Bool) -> List<Text> 
   claim if ranked.row.form is :alike(:loose, _) { result.first() == "alike but for numbers" }
 
   row = ranked.row
-  showing: List<Text> = if is_open { ["showing {labels.of_entry(row.example())}"] } else { [] }
+  showing: List<Text> = if is_open { ["showing {labels.of_entry(survey.shown(row))}"] } else { [] }
   if row.form is :series(_) { return ends_of(row) + showing + [each_holds(survey, row)] }
 
-  below = survey.inside(ranked.last_entry())
+  below = survey.inside(ranked.last_entry(survey))
   contents = if below.entries == 0 { "empty" } else { "holds {census(below)}" }
   :alike(likeness, _) = row.form else {
     // An open folder's bytes are spread over the lines below it.

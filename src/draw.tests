@@ -457,8 +457,8 @@ test "an open series counts what its other folders hold, with their bytes and od
     + ["2-5/f6 = 700", "1-2/f3 = 5", "1-3/f4", "2-4/f6"]
   expect drawing(paths + ["2-5/f7"]) == """
      1         top/  [! in all: 1 gap]  (holds 4 folders and 19 files, 705 B)
-    20  700 B  └─ \{#}-\{#}/ 4 similar  [! 1 gap: 2-4/f\{1..4,6}]  (first 1-2/, last 2-5/, showing 1-2/, each holds 3 to 7 files)
-     3    5 B     └─ f\{1..3}  (3 files)
+    16    5 B  └─ \{#}-\{#}/ 4 similar  [! 1 gap: 2-4/f\{1..4,6}]  (first 1-2/, last 2-5/, showing 2-5/, each holds 3 to 7 files, 700 B in 2-5/)
+     7  700 B     └─ f\{1..7}  (7 files, 700 B in f6)
     """
 }
 

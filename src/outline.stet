@@ -14,7 +14,11 @@ pub data RankedRow {
 }
 
 // The entry that the row's line ends with, which is the one to open.
-pub fn RankedRow.last_entry(self) -> read Entry { @passage.last() else @row.example() }
+pub fn RankedRow.last_entry(self, survey: Survey) -> read Entry {
+  from self
+
+  @passage.last() else survey.shown(@row)
+}
 
 // What a line stands for: one row, or all the rows of a folder that have no line of their own.
 pub data Subject {
@@ -22,6 +26,7 @@ pub data Subject {
   above: List<Int>,  // the positions of the rows that lead here from the top
   breadth: F64,  // a row's share, if each folder split its own evenly among its rows
   copies: F64 = 1.0,  // how many folders have such rows, which nested series can take past any Int
+  byte_weight: F64 = 1.0,  // the share of those folders that are taken to hold such bytes too
   is_open: Bool = false,  // whether the lines below show what's inside the row
 }
 
@@ -38,7 +43,13 @@ fn Subject.place(self) -> List<Int> {
 
 fn Subject.take_best(edit self) -> Subject {
   best = @rows.pop() else panic("a line stands for at least one row")
-  Subject { rows: [best], above: @above, breadth: @breadth, copies: @copies }
+  Subject {
+    rows: [best],
+    above: @above,
+    breadth: @breadth,
+    copies: @copies,
+    byte_weight: @byte_weight,
+  }
 }
 
 // `inside` is set if the step opens a folder.
@@ -84,7 +95,7 @@ fn next_step(survey: Survey, whole: Tally, subject: Subject, line: Size) -> Step
   only = subject.only_row()
     else return Step { line, interest: (try subject.rows.last()).interest, inside: none }
 
-  inside = contents(survey, whole, subject, try only.last_entry().folder(), only.row.members.size)
+  inside = contents(survey, whole, subject, try only.last_entry(survey).folder(), only.row)
   Step { line, interest: (try inside.rows.last()).interest, inside }
 }
 
@@ -98,30 +109,39 @@ fn take_step(edit page: Page<Subject>, take step: Step) {
   page.split(step.line, subject, part)
 }
 
-// Ranks the rows of the folder that `parent` shows, as the example of `alike` folders or similar
-// ones.
-fn contents(survey: Survey, whole: Tally, parent: Subject, id: FolderId, alike: Int) -> Subject {
+// Ranks the rows of the folder that `parent` shows, which stands for each folder of `parent_row`.
+// If it's outsized, the others don't hold such bytes.
+fn contents(
+  survey: Survey,
+  whole: Tally,
+  parent: Subject,
+  id: FolderId,
+  parent_row: Row,
+) -> Subject {
   from survey
 
   rows = survey.rows(id)
   above = parent.place()
-  copies = parent.copies * F64(alike)
+  folders = F64(parent_row.members.size)
+  copies = parent.copies * folders
+  byte_weight = parent.byte_weight / if survey.outsized(parent_row) is none { 1.0 } else { folders }
   breadth = parent.breadth / F64(max(rows.size, 1))
   var ranked = List<RankedRow>()
   for position, row in take rows {
-    interest = (breadth + copies * share_of(row.tally, whole)) / F64(above.size)
+    interest = (breadth + copies * share_of(row.tally, whole, byte_weight)) / F64(above.size)
     passage = survey.passage(row)
     ranked.push(RankedRow { row, position, interest, passage })
   }
 
   ranked.sort_by(each => (each.interest, -each.position))
-  Subject { rows: ranked, above, breadth, copies }
+  Subject { rows: ranked, above, breadth, copies, byte_weight }
 }
 
 // Adds up the part's share of all the entries, of all the bytes, and of each kind of oddity. So the
 // only loop on a drive counts for as much as all its bytes, while one of a thousand hardly counts.
-fn share_of(part: Tally, whole: Tally) -> F64 {
-  var share = fraction(part.entries, whole.entries) + fraction(part.bytes, whole.bytes)
+fn share_of(part: Tally, whole: Tally, byte_weight: F64) -> F64 {
+  var share =
+    fraction(part.entries, whole.entries) + byte_weight * fraction(part.bytes, whole.bytes)
   for oddity in Oddity.all {
     share += oddity.weight * fraction(part.count_of(oddity), whole.count_of(oddity))
   }

@@ -26,3 +26,15 @@ test "an empty folder takes one line" { expect lines_of([], each(1, 5)) == "top:
 test "a lone loop outranks a bigger folder" {
   expect lines_of(["a/p", "a/q", "a/r", "b", "back -> ."], 3) == "top:1 back:1 …:5"
 }
+
+test "an outsized folder's bytes weigh once, though its entries weigh once for each folder" {
+  (log, disk, lines) =
+    each((300, 700, "top:1 cam1:10 z:1 disk:1"), (400, 600, "top:1 cam1:9 log:1 z:2"))
+  paths = [1, 2, 3, 4].map(n => "cam{n}/log") + ["cam5/log = {log}", "z/disk = {disk}"]
+  expect lines_of(paths, 4) == lines
+}
+
+test "so do the bytes in its subfolders" {
+  paths = [1, 2, 3, 4, 5].map(n => "cam{n}/a/log = {if n == 5 { 300 } else { 0 }}")
+  expect lines_of(paths + ["z/a", "z/b/disk = 700", "z/b/x"], 5) == "top:1 cam1:13 a:2 z:1 …:4"
+}

@@ -22,7 +22,8 @@ pub fn Form.range(self) -> read Run? {
   }
 }
 
-// The first member is the row's example. The tally includes all that's below the members.
+// The first member is the row's example, though another may be shown. The tally includes all that's
+// below the members.
 pub type Row {
   pub readonly members: List<read Entry>,
   pub readonly form: Form,
@@ -99,6 +100,28 @@ pub fn Survey.inside(self, entry: Entry) -> Tally {
 
 // Adds up all that's below a row's members.
 pub fn Survey.below(self, row: Row) -> Tally { tally.total(row.members, entry => @inside(entry)) }
+
+// Includes all that's below the entry.
+pub fn Survey.bytes_of(self, entry: Entry) -> i128 { entry.bytes + @inside(entry).bytes }
+
+// Returns the member that holds over half of a row's bytes, and far more than is usual there.
+pub fn Survey.outsized(self, row: Row) -> read Entry? {
+  from row
+  claim if result is some(entry) {
+    row.members.has(entry) and 2 * @bytes_of(entry) > row.tally.bytes
+  }
+
+  largest = try row.members.first_where(member => 2 * @bytes_of(member) > row.tally.bytes)
+  usual = standouts.median_of(row.members.map(member => @bytes_of(member)))
+  if @bytes_of(largest) > standouts.size_factor * usual { largest } else { none }
+}
+
+// Returns the member whose contents go on the lines below the row's.
+pub fn Survey.shown(self, row: Row) -> read Entry {
+  from row
+
+  @outsized(row) else row.example()
+}
 
 // Returns the folders that follow from a row with no choice on the way, as b and c do in a/b/c/, so
 // that they can share its line. It never includes or hides an oddity or a skipped folder.

@@ -11,8 +11,8 @@ const folder_crowd = 3
 const run_crowd = 5
 const file_crowd = 20
 
-// A folder that holds over this many times the median, or under that share of it, may be odd.
-const size_factor = 4
+// Over this many times the median is far more than usual, and under that share of it far less.
+pub const size_factor = 4
 
 // `size` things of one sort, such as `example`.
 pub data Crowd { example: read Entry, size: Int }
@@ -133,12 +133,19 @@ fn verdicts_by_name(groups: [List<read Entry>], survey: Survey) -> Map<Text, Ver
   verdicts
 }
 
+// Of two middle values, it's the lower.
+pub fn median_of<T: Ordered + Copy>(values: [T]) -> T {
+  require values.size > 0
+
+  values.sorted()[(values.size - 1) / 2]
+}
+
 // Returns the folders that hold far more or fewer entries than the rest, if they're few.
 fn odd_sizes(folders: [read Entry], survey: Survey) -> (List<read Entry>, Standout)? {
   from folders
 
   sizes = folders.map(folder => survey.inside(folder).entries)
-  median = sizes.sorted()[(sizes.size - 1) / 2]
+  median = median_of(sizes)
   var odd = List<read Entry>(), others = List<read Entry>()
   for at, folder in folders {
     is_far = size_factor * sizes[at] < median or sizes[at] > size_factor * median
