@@ -580,3 +580,25 @@ test "the warnings of the first folder are counted when another is shown" {
   expect drawing(["a/back -> .", "a/x", "b/back -> .", "b/x = 1"])
     .contains("×2  [! 1 loop: a/back]")
 }
+
+test "an odd, locked or skipped folder doesn't silence a real gap" {
+  runs = numbered(20, n => "run{n}/log").filter(path => path is not "run7/log" | "run12/log")
+  expect drawing(runs + ["run7{each("/core", "/!", "/-", "", " -> run1")}"])
+    .contains(`run{1..6,8..11,13..20}/ ×18  [! gap: skips 12]`)
+}
+
+test "a name that's there is no gap, whatever its kind and padding" {
+  files = numbered(20, n => "f{n}.dat").filter(path => path != "f7.dat")
+  expect drawing(files).contains("gap: skips 7")
+  expect not drawing(files + ["f{each("7", "007")}.dat{each(" -> f1.dat", "/", "/!", "|", "?")}"])
+    .contains("gap")
+}
+
+test "a range only has a gap if it has over half of its numbers" {
+  paths = [1, 2, 3, 4].map(n => "f{n}") + [6, 7, 8].map(n => "f{n}/")
+  expect drawing(paths + ["f9"]).contains(`f{1..4,9}  [! gap: skips 5]`)
+  expect not drawing(paths + ["f9/", "f10"]).contains("gap")
+
+  // A number that it has in two paddings is still one number.
+  expect not drawing(paths + ["f9/", "f10", "f01"]).contains("gap")
+}

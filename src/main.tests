@@ -468,3 +468,25 @@ test "a series shows its outsized folder too" with scenarios {
      5  500 B     └─ out\{1..5}.csv  (5 files)
     """)
 }
+
+test "a skipped folder doesn't silence a real gap" with scenarios {
+  paths =
+    folders_holding("d/run@/x.dat", List.filled(20, 1)).filter(path => path != "d/run12/x.dat")
+  check_command("--skip run07 d", paths, """
+     1  d/  [! in all: 1 gap]  (holds 19 folders and 18 files, 1 folder skipped)
+    35  ├─ run\{01..06,08..11,13..20}/ ×18  [! gap: skips 12]  (alike, showing run01/, each holds 1 file)
+     1  │  └─ x.dat
+     1  └─ run07/  (skipped)
+    """)
+}
+
+test "a name that's there as a folder is no gap in a range of files" with scenarios {
+  paths = folders_holding("d/f@.dat", List.filled(20, 1))
+    .map(path => path.replace("07.dat", "07.dat/part"))
+  check_command("d", paths, """
+     1  d/  (holds 1 folder and 20 files)
+    19  ├─ f\{01..06,08..20}.dat  (19 files)
+     1  └─ f07.dat/  (holds 1 file)
+     1     └─ part
+    """)
+}
