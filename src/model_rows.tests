@@ -75,17 +75,17 @@ pub fn range_of(members: [Node]) -> (Text, Text)? {
   (prefix, suffix)
 }
 
-// Returns what follows "gap: skips ", if the members make a range that's nearly whole, and none of
-// `peers` has a number that it skips, in any padding.
-pub fn skips(members: [Node], peers: [Node]) -> Text? {
+// Returns what follows "gap: skips ", if the members make a range that has most of its numbers,
+// and just a few of them are on no name in `parent`, in any padding.
+pub fn skips(members: [Node], parent: Node) -> Text? {
   (prefix, suffix) = try range_of(members)
   digits = members.map(member => member.name[prefix.size..member.name.size - suffix.size])
-  present = peers.filter_map(peer => number_in(peer.name, prefix, suffix))
+  present = parent.children.filter_map(child => number_in(child.name, prefix, suffix))
   numbers = Set.of(digits.map(each => value_of(each))).keys().sorted()
   size = numbers[numbers.size - 1] - numbers[0] + 1
-  skipped = size - numbers.size
-  if skipped >= members.size or members.size < 5 * skipped * skipped { return none }
+  if 2 * numbers.size <= size { return none }
   missing = List.filled_by(size, at => numbers[0] + at).filter(number => not present.has(number))
+  if members.size < 5 * missing.size * missing.size { return none }
   first = try missing.first()
 
   // It's padded like the widest name of the number before it.
@@ -95,17 +95,6 @@ pub fn skips(members: [Node], peers: [Node]) -> Text? {
 }
 
 fn value_of(digits: Str) -> Int { digits.parse_digits(10) else panic("no number: {digits}") }
-
-// Returns the entries that can fill a gap in a row.
-pub fn peers_of(members: [Node], parent: Node) -> List<Node> {
-  kind = members[0].kind
-  if kind.is_folder { return parent.children.filter(child => child.kind.is_folder) }
-  if members[0].series is none {
-    members
-  } else {
-    parent.children.filter(child => child.kind == kind)
-  }
-}
 
 // Returns the member that holds over half of a row's bytes, and over four times their median.
 pub fn outsized(members: [Node]) -> read Node? {
@@ -126,7 +115,7 @@ pub fn mark_series(edit folder: Node) {
   for row in file_rows(folder) + folder_rows(folder) {
     has_warning = not row[0].kind.oddity.is_empty()
       or row.any(each => each.is_odd_one_out)
-      or skips(row, peers_of(row, folder)) is not none
+      or skips(row, folder) is not none
     if has_warning or not row.all(each => belong_together(each, row[0])) { continue }
     if edit gathered.first_where(each => belong_together(each[0][0], row[0])) is some(rows) {
       rows.push(row)
