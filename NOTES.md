@@ -30,6 +30,7 @@ None.
 16. If no folder is skipped, `--skip` makes no difference to the outline.
 17. An entry that a note names as outsized is in that row, and really holds those bytes.
 18. The counts add up, and no warning is lost, whichever folder is shown.
+19. A number is never called a gap while an entry with that name is beside the range.
 
 ## Other rules
 - Names count as structure, apart from the numbers in them, so `sub-01/sub-01.log` and
@@ -65,16 +66,17 @@ None.
      of their own too. Of two middle counts, the lower is the median.
 - n files are odd ones out beside at least 20n² files of one other extension.
   If one name in a range is odd, as in `a.mp{3..5}`, they all count as odd.
-- A range that skips n numbers is flagged if it has at least 5n² names. Any gap shows in its braces.
-  Gaps go by the numbers' values, whatever their padding. A missing number is padded like the one before
-  it in the range, or the widest such. A range of folders is only flagged for a number that no folder
-  beside it has, so an odd `run007` on its own row means that `run{1..6,8..30}` has no gap.
+- A number between a range's least and greatest is missing only if no entry beside it, of any kind, has the
+  range's name with that number, however padded. So `run{1..6,8..30}` has no gap beside any `run007`.
+  A range with n missing is flagged if it has at least 5n² names, and has over half of the numbers from its
+  least to its greatest. The warning names only the missing ones, but the braces leave out all that it skips.
+  A missing number is padded like the one before it in the range, or the widest such.
 - A range that's odd even with `--no-series` gets no gap. One that's only odd without it gets both warnings.
 - Last, unless `--no-series` is given, a folder's rows are gathered if they have no warning of their own,
   and their entries are all of one kind and type, named the same but for numbers and, if folders, similar.
   A row with over half of those entries stays as it is. Four or more that are left become a series, which
-  is placed by its first name. If its names make one range, its gaps are flagged as for a range of folders.
-  So a file of the same kind on another row fills one, and `c{1..2,4..6}f1` has no gap beside `c3f{1..9}`.
+  is placed by its first name. If its names make one range, its gaps are flagged as for any range.
+  So `c{1..2,4..6}f1` has no gap beside `c3f{1..9}`.
 - A row's interest is its share of the entries, of the bytes, of each kind of oddity, and of the tree's
   branching, divided by its depth. The most interesting row gets the next line. What's in the first
   folder of a series weighs as if each of the others held the same.

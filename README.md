@@ -66,6 +66,8 @@ folder took about 10 seconds and 600 MB.
 - **`…`** starts a line for the rest of a folder.
 - **`[! …]`** marks a loop, a locked folder, an unreadable entry, an odd one out, a gap in a range, a
   broken link or a special file. Those without a line of their own are counted, with the path of one.
+- **`gap: skips 17`** means that nothing in that folder has the range's name with that number, of any kind
+  or in any padding.
 - A folder can be the odd one out beside alike or similar ones, as in `lacks consent.pdf`, or because it
   holds far more or less than they do, as in `holds 5 entries, usually 177`. Alike folders only set
   the standard if they're at least three quarters of the siblings that are similar to them.
@@ -151,6 +153,10 @@ as root. A folder that's mounted inside itself is only tried in simulation.
 - Only an entry with over half of its row's bytes is outsized. So two huge files of one size in a range both
   go unnamed, and nothing is said of an entry that's far too small. It's only named on its row's own line, and
   in the note, which is the first thing to go on a narrow page.
+- A range with n numbers missing is only flagged if it has at least 5n² names, and over half of the numbers
+  from its least to its greatest. So it has no gap if half of them are on other rows, and none is noticed
+  before its first name or after its last. Any entry with the name fills a number, even a broken link. A
+  range that's odd even with `--no-series` gets no gap.
 - A label with `{#}` doesn't say which names exist, and has no gap. So a day that's missing from a series
   of logs is only flagged if its month's own range is, and a missing month isn't. `--no-series` shows the
   ranges.

@@ -49,7 +49,7 @@ pub fn pattern(name: Str, blank: Char = '\u{0}') -> Text {
 pub fn order(name: Str) -> (List<u8>, Int, Text) { (by_value(name), name.size, name) }
 
 // A key that's the same for names that only differ in how their numbers are padded.
-pub fn by_value(name: Str) -> List<u8> {
+fn by_value(name: Str) -> List<u8> {
   var key = List<u8>()
   for part in name.bytes.chunks_by(byte => byte.is_digit()) {
     if part[0].is_digit() {

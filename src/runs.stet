@@ -185,22 +185,56 @@ fn Run.skipped(self) -> List<Span> {
   skipped
 }
 
-pub fn Run.skip_count(self) -> Int { @skipped().sum(span => span.last - span.first + 1) }
+fn Run.skip_count(self) -> Int { @skipped().sum(span => span.last - span.first + 1) }
+
+// Whether it skips some of the numbers from its least to its greatest, but has over half of them.
+pub fn Run.is_nearly_whole(self) -> Bool {
+  least = @spans.map(span => span.first).min() else return false
+  greatest = @spans.map(span => span.last).max() else return false
+  skips = @skip_count()
+  1 <= skips <= (greatest - least) / 2
+}
+
+// The numbers that some runs skip and no name has yet been found for, by prefix and suffix.
+pub type Missing { numbers: Map<(Text, Text), Set<Int>> }
+
+// It holds each number that's skipped, so the runs should be nearly whole.
+pub fn Missing.new(runs: [read Run]) -> Missing {
+  var numbers = Map<(Text, Text), Set<Int>>()
+  for run in runs {
+    edit skipped = numbers.get_or_insert((run.prefix, run.suffix), Set())
+    for span in run.skipped() {
+      for number in span.first..=span.last { _ = skipped.add(number) }
+    }
+  }
+
+  Missing { numbers }
+}
+
+// Takes out any number that this name has, however it's padded.
+pub fn Missing.rule_out(edit self, name: Str) {
+  for (start, end) in number_places(name) {
+    edit skipped = @numbers.get((name[..start], name[end..])) else continue
+    _ = skipped.swap_remove(name[start..end].parse_digits(10) else continue)
+  }
+}
 
 // `count` numbers are missing, and `first` is the first of them, as it would be written.
 pub data Gaps { count: Int, first: Text } where first.bytes.all(byte => byte.is_digit())
 
-// Finds the skipped names that aren't `elsewhere`. It tries each, so check `skip_count` first.
-pub fn Run.gaps(self, elsewhere: fn(Str) -> Bool) -> Gaps? {
-  var missing = List<Text>()
-  for span in @skipped() {
+// The run has to be one of those that it was made from.
+pub fn Missing.gaps_in(self, run: Run) -> Gaps? {
+  left = @numbers[(run.prefix, run.suffix)]
+  var count = 0, first: Text? = none
+  for span in run.skipped() {
     for number in span.first..=span.last {
-      numeral = number.zero_pad(span.width)
-      if not elsewhere("{@prefix}{numeral}{@suffix}") { missing.push(numeral) }
+      if not left.has(number) { continue }
+      count += 1
+      if first is none { first = number.zero_pad(span.width) }
     }
   }
 
-  Gaps { count: missing.size, first: try missing.first() }
+  Gaps { count, first: try first }
 }
 
 spec fn Span.as_written(self) -> [u8] {

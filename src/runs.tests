@@ -45,11 +45,35 @@ test "a run spells out exactly its members" (numbers: List<(u8, u8)>) {
 expect covering(["a1", "a2", "a4"])?.label() == `a{1..2,4}`
 expect covering(["a1", "a2", "a3", "b"]) is none and covering(["1-1", "1-2", "1-3", "2-4"]) is none
 
+fn gaps_of(family: Str, others: Str = "") -> Gaps? {
+  run = covering(family.words().list()) else panic("it's one run")
+  var missing = Missing([run])
+  for name in others.words() { missing.rule_out(name) }
+  missing.gaps_in(run)
+}
+
 test "a run's gaps are the names that it skips, and that aren't elsewhere" {
-  run = try covering(["a01", "a02", "a05", "a07"])
-  expect run.skip_count() == 3 and run.gaps(_ => false) == Gaps { count: 3, first: "03" }
-  expect run.gaps(name => name == "a03") == Gaps { count: 2, first: "04" }
-  expect run.gaps(_ => true) is none
+  family = "a01 a02 a05 a07"
+  expect covering(family.words().list())?.skip_count() == 3
+  expect gaps_of(family) == Gaps { count: 3, first: "03" }
+  expect gaps_of(family, "a03") == Gaps { count: 2, first: "04" }
+  expect gaps_of(family, "a3 a004 a{"0".repeat(30)}6") is none
+}
+
+test "only the run's own number may be padded differently" {
+  family = "1-1-1 1-2-1 1-4-1"
+  expect gaps_of(family, "01-3-1 1-3-01 1-3 1-3-1x 3-1-1 1-{"3".repeat(30)}-1") is not none
+  expect gaps_of(family, "1-03-1") is none
+}
+
+test "a run is nearly whole if it has over half of its numbers, but not all" {
+  for family in ["1 3 5", "1 2 4", "1 2 3 7"] {
+    expect covering(family.words().list())?.is_nearly_whole() == true
+  }
+
+  for family in ["1 2 3", "1 3 6", "1 01 001 4", "0 1 {Int.max_value()}"] {
+    expect covering(family.words().list())?.is_nearly_whole() == false
+  }
 }
 
 expect covering(["1", "2", "3"])?.skip_count() == 0
@@ -58,7 +82,7 @@ expect covering(["1", "3", "02"])?.skip_count() == 0
 test "a missing number is padded like the one before it, or the widest such" {
   (family, first) =
     each(("1 2 4 001", "3"), ("1 02 4", "03"), ("2 0002 02 4", "0003"), ("1 2 004", "3"))
-  expect covering(family.words().list())?.gaps(_ => false) == Gaps { count: 1, first }
+  expect gaps_of(family) == Gaps { count: 1, first }
 }
 
 test "gaps are counted up to the end of an Int" {

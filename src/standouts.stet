@@ -1,9 +1,9 @@
 // Finds what's odd about a row only because of what's around it.
 import ./names
 import ./rows { Row, Survey }
-import ./runs { Run }
+import ./runs { Missing, Run }
 import ./shapes { Shapes }
-import ./tree { Class, Entry, are_among }
+import ./tree { Entry, are_among }
 
 // How big a crowd has to be for one to stand out from it. Most folders mix a few types of file, so
 // a file needs a far bigger one.
@@ -207,48 +207,29 @@ pub fn mark(edit rows: List<Row>) {
   mark_gaps(edit rows)
 }
 
-// An entry that's left out of a series or a range of folders is on another row, and isn't missing,
-// however its number is padded.
+// A number is only missing if no entry of the folder has that name, whatever its kind or row.
 pub fn mark_gaps(edit rows: List<Row>) {
   claim only_marks_differ(rows, old rows)
 
-  var names_by_class = Map<Class, Map<List<u8>, List<Text>>>()
+  ranges = rows.filter_map(row => may_have_gaps(row))
+  if ranges.is_empty() { return }
+  var missing = Missing(ranges)
   for row in rows {
-    if row.form is :run(_) or may_have_gaps(row) is none { continue }
-    class = row.example().class()
-    _ = names_by_class.get_or_insert_by(class, () => names_by_value(rows, class))
+    for entry in row.members { missing.rule_out(entry.name) }
   }
 
   for edit row in rows {
-    run = may_have_gaps(row) else continue
-    gaps = run.gaps(name => {
-      if row.form is :run(_) { return false }
-      namesakes = names_by_class[row.example().class()].get(names.by_value(name)) else return false
-      namesakes.any(other => other.starts_with(run.prefix) and other.ends_with(run.suffix))
-    }) else continue
-
-    row.flag_gaps(gaps)
+    gaps = missing.gaps_in(may_have_gaps(row) else continue) else continue
+    if are_few(gaps.count, row.members.size, run_crowd) { row.flag_gaps(gaps) }
   }
 }
 
-// Returns the row's range, if that skips a few numbers.
+// Returns the row's range, if that's nearly whole.
 fn may_have_gaps(row: Row) -> read Run? {
   // A range that's only odd beside similar folders keeps the gap that it has without series.
   if row.standout is some(:other_structure(_) | :other_type(_)) { return none }
   run = try row.form.range()
-  if are_few(run.skip_count(), row.members.size, run_crowd) { run } else { none }
-}
-
-fn names_by_value(rows: [Row], class: Class) -> Map<List<u8>, List<Text>> {
-  var found = Map<List<u8>, List<Text>>()
-  for row in rows {
-    if row.example().class() != class { continue }
-    for entry in row.members {
-      found.get_or_insert(names.by_value(entry.name), []).push(entry.name)
-    }
-  }
-
-  found
+  if run.is_nearly_whole() { run } else { none }
 }
 
 fn mark_types(edit rows: List<Row>) {
