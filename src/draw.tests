@@ -602,3 +602,20 @@ test "a range only has a gap if it has over half of its numbers" {
   // A number that it has in two paddings is still one number.
   expect not drawing(paths + ["f9/", "f10", "f01"]).contains("gap")
 }
+
+test "a crowd has to outnumber the folders that weren't read in full" {
+  unread = each("-", "!", "git/-", "a/b/!", "a?")
+  paths = each(numbered(3, n => "sub{n}/f1"), growing("sub", [1, 2, 3])) + ["sub4/core"]
+  expect drawing(paths + ["sub5/{unread}", "sub6/{unread}"]).contains("sub4/  [! odd one out")
+  expect not drawing(paths + [5, 6, 7].map(n => "sub{n}/{unread}")).contains("odd one")
+
+  // Those with other names only count among all the siblings.
+  others = numbered(3, n => "x{n}/{unread}")
+  expect drawing(paths + others).contains("sub4/  [! odd one out")
+  expect not drawing(paths.map(path => path.replace("sub4", "new")) + others).contains("odd one")
+}
+
+test "such folders make no difference to one that holds far more or less" {
+  expect drawing(holding([1, 5, 6, 7]) + numbered(9, n => "sub1{n}/-"))
+    .contains("sub1/  [! odd one out beside 3 like sub2/: holds 1 entry, usually 5]")
+}

@@ -490,3 +490,13 @@ test "a name that's there as a folder is no gap in a range of files" with scenar
      1     └─ part
     """)
 }
+
+test "skipping doesn't make an ordinary folder odd" with scenarios {
+  paths = ["a", "b", "c"].flat_map(name => ["p/{name}/.git/HEAD", "p/{name}/{name}.c"])
+    + ["p/new/new.c", "p/old/todo", "p/tmp/todo", "p/x/todo"]
+  check_command(
+    "-n 1 --skip .git {each("p", "--no-series p")}",
+    paths,
+    "18  p/  (holds 10 folders and 7 files, mostly .c, 3 folders skipped)",
+  )
+}
