@@ -1,5 +1,6 @@
 // Draws generated trees, reads the text back, and checks all that it says against a plain model.
 import printf
+import random
 import unicode
 import ./draw
 import ./model_alerts
@@ -111,6 +112,7 @@ fn check_gap(line: Printed, parent: Node, members: [Node]) {
 
 // Whatever rule found an odd folder, the crowd that its warning names has to be what's usual among
 // folders of that sort: at least three quarters of those in its family, or among all the siblings.
+// And unless it's odd for how much it holds, more are known to be like that than weren't read.
 fn check_crowd(line: Printed, parent: Node, odd: Node) {
   (count, some(rest)) =
     (line.alert.cut_text(" out beside ").1 else "").cut_text(" like ") else return
@@ -120,6 +122,12 @@ fn check_crowd(line: Printed, parent: Node, odd: Node) {
   crowd = reader.number(count)
   peers = if family.has(example) and crowd <= family.size { family.size } else { similar.size }
   expect crowd <= peers and 4 * crowd >= 3 * peers
+
+  unread = parent.unread_folders()
+  unread_kin = unread.count(child => without_numbers(child.name) == without_numbers(odd.name))
+  expect crowd > unread.size
+    or (family.has(example) and crowd > unread_kin)
+    or rest.contains(", usually ")
 }
 
 // Checks that a note names the row's outsized entry with its real bytes, and names none otherwise.
@@ -330,6 +338,20 @@ test "so does that of a tree whose folders differ in quantity" (seed: u64, extra
 
 test "so does that of a folder with rival crowds" (seed: u64, extra_lines: u8) {
   _ = check_outlines(crowded_tree(seed), [1, 2 + Int(extra_lines) % 20, 1000])
+}
+
+// Up to 15 more folders are named like the rest, or aren't, and each hides something in some way.
+test "so does that of one whose crowds have unread folders beside them" (seed: u64, count: u8) {
+  var top = crowded_tree(seed), rng = random.new(seed)
+  kin_share = F64(rng.below(3)) / 2.0
+  for at in 0..Int(count) % 16 {
+    name = "{if rng.chance(kin_share) { "n" } else { "p" }}{200 + at}"
+    kind = [Kind.skipped, :locked, :failed, :mounted, :unknown][rng.below(5)]
+    way: List<Text> = if kind is :unknown or rng.chance(0.5) { [name] } else { [] }
+    merge(edit top, way, Node { name, kind })
+  }
+
+  _ = check_outlines(top, [1000])
 }
 
 test "a fixed sample of those trees reaches every kind of line" {

@@ -28,12 +28,13 @@ fn mark(edit node: Node, root: Node, way: Way, links: [FolderLink]) {
 
   groups = node.alike_groups()
   odd = odd_files(node)
+  unread = node.unread_folders()
   for edit child in node.children {
     if child.kind.is_folder {
       family = without_numbers(child.name)
-      child.crowd = alike_crowd(child, in_family(groups, family))
+      child.crowd = alike_crowd(child, in_family(groups, family), named_like(unread, family))
       if child.crowd is none {
-        child.crowd = alike_crowd(child, groups)
+        child.crowd = alike_crowd(child, groups, unread)
       } else {
         child.apart_as = family
       }
@@ -44,11 +45,16 @@ fn mark(edit node: Node, root: Node, way: Way, links: [FolderLink]) {
 }
 
 // Names the crowd that a folder stands out from, among these groups of alike folders.
-fn alike_crowd(folder: Node, groups: [List<Node>]) -> Text? {
-  if not outnumbered(groups, 3).has(folder.name) { return none }
+fn alike_crowd(folder: Node, groups: [List<Node>], unread: [Node]) -> Text? {
+  if not stands_out(folder, groups, unread) { return none }
   crowd = largest_of(groups)
   similar = groups.sum(group => group.count(other => other.is_similar(crowd[0])))
   if F64(crowd.size) >= 0.75 * F64(similar) { beside(crowd) } else { none }
+}
+
+// The 3n² rule. `unread` are the rest of the folders that are counted.
+fn stands_out(folder: Node, groups: [List<Node>], unread: [Node]) -> Bool {
+  outnumbered(groups, 3).has(folder.name) and groups.any(group => group.size > unread.size)
 }
 
 // Returns the largest group in order of name. A tie goes to the one with the first name.
@@ -63,14 +69,15 @@ fn mark_more(edit node: Node) {
   for edit child in node.children { mark_more(edit child) }
 
   groups = node.similar_groups()
+  unread = node.unread_folders()
   for edit child in node.children {
     if child.is_odd_one_out { continue }
     family = without_numbers(child.name)
     named = in_family(groups, family)
-    if outnumbered(named, 3).has(child.name) {
+    if stands_out(child, named, named_like(unread, family)) {
       child.news = beside(largest_of(named))
       child.apart_as = family
-    } else if outnumbered(groups, 3).has(child.name) {
+    } else if stands_out(child, groups, unread) {
       child.news = beside(largest_of(groups))
     } else if named.first_where(group => group.any(each => each.name == child.name))
         is some(peers) {
@@ -176,7 +183,11 @@ fn outnumbered(groups: [List<Node>], factor: Int) -> List<Text> {
 }
 
 fn in_family(groups: [List<Node>], family: Str) -> List<List<Node>> {
-  groups.map(group => group.filter(folder => without_numbers(folder.name) == family))
+  groups.map(group => named_like(group, family))
+}
+
+fn named_like(folders: [Node], family: Str) -> List<Node> {
+  folders.filter(folder => without_numbers(folder.name) == family)
 }
 
 fn extension(name: Str) -> Text {

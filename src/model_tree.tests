@@ -78,6 +78,11 @@ pub fn Node.structure(self, keeps_numbers: Bool) -> Text? {
   parts.sorted().join("/")
 }
 
+// Returns the subfolders that couldn't be read in full.
+pub fn Node.unread_folders(self) -> List<Node> {
+  @children.filter(child => child.kind.is_folder and child.structure(true) is none)
+}
+
 // Returns the groups of subfolders that are alike, leaving out those that couldn't be read in full.
 pub fn Node.alike_groups(self) -> List<List<Node>> {
   var groups = List<List<Node>>()
