@@ -55,7 +55,8 @@ None.
   those named the same but for numbers. In the second case they get a row of their own, whatever else
   they match. The crowd is the largest group of those counted, or the first by name if there's a tie.
   It has to be at least three quarters of the counted folders that are similar to it, its own included.
-  If it isn't, that count finds no odd ones out, and no other group is tried.
+  It also has to outnumber the counted folders that weren't read in full. If it fails either test, that
+  count finds no odd ones out, and no other group is tried.
 - Unless `--no-series` is given, more folders are then found to be odd, in this order. "Like" names the
   first of the crowd. Folders that are already odd keep their first warning, and still count in the crowd,
   in the n and in the median.
@@ -63,7 +64,8 @@ None.
      among those counted here too.
   2. Among similar siblings that are named the same but for numbers, n that hold under a quarter of the
      median number of entries, or over four times it, are odd beside at least 3n² others. They get a row
-     of their own too. Of two middle counts, the lower is the median.
+     of their own too. Of two middle counts, the lower is the median. Folders that weren't read in full
+     make no difference here.
 - n files are odd ones out beside at least 20n² files of one other extension.
   If one name in a range is odd, as in `a.mp{3..5}`, they all count as odd.
 - A number between a range's least and greatest is missing only if no entry beside it, of any kind, has the

@@ -166,6 +166,10 @@ as root. A folder that's mounted inside itself is only tried in simulation.
 - Nothing is known of what's in a skipped folder. So a link that leads inside one is shown but not checked,
   and a folder that holds one, at any depth, is never alike, similar or an odd one out. With `--skip .git`,
   clones of one project each get a row of their own.
+- Alike or similar folders only set the standard if they outnumber those that weren't read in full, among
+  all the siblings or among those named the same but for numbers. So with many skipped or locked folders
+  beside it, a real odd one out can go unflagged, unless it holds far more or less than usual. With fewer,
+  `--skip` can still change which folders are odd.
 - When folders are compared, an extension is only taken for a type if it has a letter and exactly one
   digit, as mp3, h5 and cr2 do. Digits in others, as in `film.r00` and `log.1`, are numbers. So .h264 and
   .h265 can pass as alike but for numbers or as similar, or share a series, while .part1 and .part2

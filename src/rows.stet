@@ -240,7 +240,7 @@ fn Survey.series_row(self, take members: List<read Entry>, sort: ProofOnly<Sort>
 fn Survey.fold_folders(self, folders: [read Entry]) -> List<Row> {
   claim are_rows_of(@tree, result, folders)
 
-  var cohorts = standouts.among_folders(@shapes.groups(folders), @shapes)
+  var cohorts = standouts.among_folders(@shapes.groups(folders), folders, @shapes)
   if @finds_series { cohorts = standouts.among_similar(cohorts, folders, self) }
   var rows = List<Row>()
   for cohort in cohorts {

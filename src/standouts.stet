@@ -52,13 +52,17 @@ pub spec fn Cohort.is_from(self, group: [read Entry]) -> Bool {
 
 // Judges the groups of alike folders in one folder. One of run1 to run9 can stand out from the
 // others, however varied its siblings are. It's then set apart from any that it happens to match.
-pub fn among_folders(groups: [List<read Entry>], shapes: Shapes) -> List<Cohort> {
+pub fn among_folders(
+  groups: [List<read Entry>],
+  folders: [read Entry],
+  shapes: Shapes,
+) -> List<Cohort> {
   from groups
   claim every cohort in result {
     any group in groups { cohort.is_from(group) }
   }
 
-  crowds = crowds_by_group(groups, shapes)
+  crowds = crowds_by_group(groups, folders, shapes)
   var cohorts = List<Cohort>()
   for at, group in groups {
     parts = group.group_by(folder => {
@@ -92,7 +96,7 @@ pub fn among_similar(
     any cohort in old cohorts { part.is_from(cohort.members) }
   }
 
-  verdicts = verdicts_by_name(survey.shapes.similar_groups(folders), survey)
+  verdicts = verdicts_by_name(folders, survey)
   if verdicts.is_empty() { return cohorts }
   var judged = List<Cohort>()
   for cohort in cohorts {
@@ -110,10 +114,11 @@ pub fn among_similar(
 }
 
 // Judges the groups of similar folders in one folder.
-fn verdicts_by_name(groups: [List<read Entry>], survey: Survey) -> Map<Text, Verdict> {
-  from groups
+fn verdicts_by_name(folders: [read Entry], survey: Survey) -> Map<Text, Verdict> {
+  from folders
 
-  crowds = crowds_by_group(groups, survey.shapes)
+  groups = survey.shapes.similar_groups(folders)
+  crowds = crowds_by_group(groups, folders, survey.shapes)
   var verdicts = Map<Text, Verdict>()
   for at, group in groups {
     for pattern, named in group.group_by(folder => names.pattern(folder.name)) {
@@ -157,8 +162,12 @@ fn odd_sizes(folders: [read Entry], survey: Survey) -> (List<read Entry>, Stando
 }
 
 // Says which crowd each odd group stands out from, among the folders whose names have some pattern,
-// or with none, among all the siblings.
-fn crowds_by_group(groups: [List<read Entry>], shapes: Shapes) -> Map<(Size, Text?), Crowd> {
+// or with none, among all the siblings, which are `folders`.
+fn crowds_by_group(
+  groups: [List<read Entry>],
+  folders: [read Entry],
+  shapes: Shapes,
+) -> Map<(Size, Text?), Crowd> {
   from groups
 
   var crowds = Map<(Size, Text?), Crowd>(), families = Map<Text?, List<Batch>>()
@@ -170,13 +179,29 @@ fn crowds_by_group(groups: [List<read Entry>], shapes: Shapes) -> Map<(Size, Tex
     }
   }
 
+  unread = count_unread(folders, shapes)
   for family, batches in families {
     (_, odd) = outliers(batches.map(batch => batch.entries.size), folder_crowd) else continue
     crowd = find_crowd(batches, shapes) else continue
+
+    // The folders that weren't read in full could be a crowd of their own.
+    if batches[crowd].entries.size <= (unread.get(family) else 0) { continue }
     for at in odd { crowds[(batches[at].at, family)] = batches[crowd].entries }
   }
 
   crowds
+}
+
+// Counts the folders that weren't read in full, for each pattern of name, and under none, in all.
+fn count_unread(folders: [read Entry], shapes: Shapes) -> Map<Text?, Int> {
+  var counts = Map<Text?, Int>()
+  for folder in folders {
+    if shapes.of(folder) is not none { continue }
+    counts.increment(none)
+    counts.increment(some(names.pattern(folder.name)))
+  }
+
+  counts
 }
 
 // Finds the largest of these groups of folders, or the first by name if there's a tie. Where
