@@ -185,7 +185,7 @@ fn Run.skipped(self) -> List<Span> {
   skipped
 }
 
-fn Run.skip_count(self) -> Int { @skipped().sum(span => span.last - span.first + 1) }
+pub fn Run.skip_count(self) -> Int { @skipped().sum(span => span.last - span.first + 1) }
 
 // Whether it skips some of the numbers from its least to its greatest, but has over half of them.
 pub fn Run.is_nearly_whole(self) -> Bool {

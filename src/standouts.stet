@@ -236,7 +236,8 @@ pub fn mark(edit rows: List<Row>) {
 pub fn mark_gaps(edit rows: List<Row>) {
   claim only_marks_differ(rows, old rows)
 
-  ranges = rows.filter_map(row => may_have_gaps(row))
+  entries = rows.sum(row => row.members.size)
+  ranges = rows.filter_map(row => may_have_gaps(row, entries))
   if ranges.is_empty() { return }
   var missing = Missing(ranges)
   for row in rows {
@@ -244,17 +245,23 @@ pub fn mark_gaps(edit rows: List<Row>) {
   }
 
   for edit row in rows {
-    gaps = missing.gaps_in(may_have_gaps(row) else continue) else continue
+    gaps = missing.gaps_in(may_have_gaps(row, entries) else continue) else continue
     if are_few(gaps.count, row.members.size, run_crowd) { row.flag_gaps(gaps) }
   }
 }
 
-// Returns the row's range, if that's nearly whole.
-fn may_have_gaps(row: Row) -> read Run? {
+// Returns the row's range, if that's nearly whole, and the rest of its folder's `entries` are
+// enough to fill all but a few of the numbers that it skips.
+fn may_have_gaps(row: Row, entries: Int) -> read Run? {
   // A range that's only odd beside similar folders keeps the gap that it has without series.
   if row.standout is some(:other_structure(_) | :other_type(_)) { return none }
   run = try row.form.range()
-  if run.is_nearly_whole() { run } else { none }
+  fewest_missing = max(run.skip_count() - (entries - row.members.size), 1)
+  if are_few(fewest_missing, row.members.size, run_crowd) and run.is_nearly_whole() {
+    run
+  } else {
+    none
+  }
 }
 
 fn mark_types(edit rows: List<Row>) {
