@@ -39,6 +39,21 @@ assert "run1234/  [! odd one out" in text, text
 text = outline("big", 20, 801_804, "--skip", "hashes", "--skip", "run1234")
 assert ", 2 folders skipped)" in text and "[!" not in text, text
 
+# A frame is lost, one is a link and one is huge. A run is lost too, and another has a huge file.
+for frame in 100, 200, 300:
+    os.remove(f"big/frames/f{frame:06}.png")
+os.symlink("f000000.png", "big/frames/f000100.png")
+os.rename("big/runs/run50", "big/runs/template")
+os.remove("big/runs/run17/17_5.csv")
+for path in "big/frames/f000300.png", "big/runs/run17/17_5.csv":
+    with open(path, "w") as sparse:
+        sparse.truncate(900 * 10**9)
+
+text = outline("big", 20, 802_002, "--skip", "hashes")
+assert "[! gap: skips 000200]  (399,998 files, 900.0 GB in f000300.png)" in text, text
+assert "×1,998~  [! gap: skips 50]  (alike but for numbers, showing run17/, each holds 200 files, 900.0 GB in run17/)" in text, text
+assert "(200 files, 900.0 GB in 17_5.csv)" in text and "template/" in text, text
+
 # Half a million dated names, and as many entries again in folders that differ in quantity.
 START = datetime.datetime(2000, 1, 1)
 fill("series/logs", (f"{START + datetime.timedelta(hours=n):%Y-%m-%d_%H}.log" for n in range(500_000)))
