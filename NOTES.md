@@ -71,7 +71,7 @@ None.
 - A number between a range's least and greatest is missing only if no entry beside it, of any kind, has the
   range's name with that number, however padded. So `run{1..6,8..30}` has no gap beside any `run007`.
   A range with n missing is flagged if it has at least 5n² names, and has over half of the numbers from its
-  least to its greatest. The warning names only the missing ones, but the braces leave out all that it skips.
+  least to its greatest. The warning names only the missing ones, but the braces still show every skip.
   A missing number is padded like the one before it in the range, or the widest such.
 - A range that's odd even with `--no-series` gets no gap. One that's only odd without it gets both warnings.
 - Last, unless `--no-series` is given, a folder's rows are gathered if they have no warning of their own,

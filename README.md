@@ -59,8 +59,8 @@ folder took about 10 seconds and 600 MB.
   down, but may differ in numbers and in how many of each. The note gives the least and most that they
   hold, as in `each holds 1 folder and 150 to 200 files`. The lines below show one of them.
 - **`900.0 GB in cam17/`** at the end of a note names an outsized entry. It holds over half of the row's
-  bytes, and over four times the median there. If it's a folder, the lines below show it, and otherwise they
-  show the row's first. It's no oddity.
+  bytes, and over four times the median there. It's no oddity. The lines below a row of folders show its
+  outsized one, or its first if it has none.
 - **`.git/  (skipped)`** is a folder that `--skip` left unopened. It's one entry with no bytes, and no
   oddity. The totals leave out what it holds, so the top line's note ends as in `2 folders skipped`.
 - **`…`** starts a line for the rest of a folder.
@@ -103,6 +103,8 @@ Proved:
   in the other, all the way down. A series of files is never called similar.
 - **A series' names.** Its entries are all in the folder, and so are the first and last in its note. If its
   label isn't a range, each name fits it, with digits for each `{#}`. That fit is checked on every run.
+- **Outsized entries.** The one that a note names is in that row, and the size beside it is its own total.
+  Adding up those totals, and picking the right entry, are only tested.
 - **Skipping.** Below the top, the scan never asks to enter anything whose name it was told to skip, and a
   skipped folder has no entries to show or count. That the names are those from `--skip`, and that nothing
   there is really opened, is only tested.
@@ -112,7 +114,8 @@ For alike and similar folders, two entries match if they're of one kind, and hav
 target apart from numbers. The digit in a type such as .mp3 isn't a number, so it never matches .mp4. But
 .h264 can match .h265 (see Limits). That a broken or looping link never matches a working one is only tested.
 
-For ranges, series and alike folders the proofs stop at a row's label and note. These are only tested:
+For ranges, series, alike folders and outsized entries the proofs stop at a row's label and note.
+These are only tested:
 - Putting those on the right line, under the right folder, and cutting them to a width.
 - The names listed for alike folders that aren't a range, and how a label with `{#}` is written out.
 - That an escaped name reads back as the real one, and that a leading space is escaped wherever it's shown.
@@ -125,7 +128,10 @@ Checked on every run, which stops with an error sooner than print a wrong page:
 
 Only tested:
 - Finding loops, locked folders, odd ones out and other oddities, and telling of each on every page.
-- That no folder is called odd beside alike ones that are under three quarters of those similar to them.
+- That no folder is called odd beside alike ones that are under three quarters of those similar to them,
+  or beside a crowd that doesn't outnumber the folders that weren't read in full.
+- That a number is never called a gap while an entry beside the range has that name.
+- Which alike folders share a row, which of a row's folders is shown, and that no warning is lost either way.
 - That a series never hides a warning, and that `--no-series` prints the outline without them.
 - How a skipped folder is shown and counted on the top line, that it's no odd one out and leaves no gap, that
   links into it aren't checked, and that `--skip` changes nothing if no folder has the name.
@@ -151,10 +157,10 @@ as root. A folder that's mounted inside itself is only tried in simulation.
   of it. What's left isn't split again. Unless that makes one range, its row names just the first three,
   and has no gap. Nor has a row whose names differ in several numbers, as `s1-run1` and `s2-run2` do.
 - Only an entry with over half of its row's bytes is outsized. So two huge files of one size in a range both
-  go unnamed, and nothing is said of an entry that's far too small. It's only named on its row's own line, and
-  in the note, which is the first thing to go on a narrow page.
+  go unnamed, and nothing is said of an entry that's far too small. An outsized entry is only named if its row
+  has a line of its own, and only in the note, which is the first thing to go on a narrow page.
 - A range with n numbers missing is only flagged if it has at least 5n² names, and over half of the numbers
-  from its least to its greatest. So it has no gap if half of them are on other rows, and none is noticed
+  from its least to its greatest. So it has no gap if half or more are on other rows, and none is noticed
   before its first name or after its last. Any entry with the name fills a number, even a broken link. A
   range that's odd even with `--no-series` gets no gap.
 - A label with `{#}` doesn't say which names exist, and has no gap. So a day that's missing from a series
