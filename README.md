@@ -43,11 +43,13 @@ folder took about 10 seconds and 600 MB.
 
 ## Reading it
 - **The first column** is how many entries the line stands for, apart from those on the lines below
-  it. So it adds up to every entry seen, including the top. The second is the same for bytes.
+  it. So it adds up to every entry seen, including the top. The second is the same for bytes. Those are
+  the lengths of regular files, in powers of 1,000, and not the space that they take on the disk. A sparse
+  file counts in full, and so does each hard link to a file.
 - **`f{01..16,18}.png`** is a range, and every name that it spells out exists. `+40 more` inside the
   braces counts names that there's no room to spell.
 - **`×119`** marks alike folders. They have the same names, kinds and link targets all the way down,
-  numbers included. With **`×119~`** they only match once numbers are ignored. The digit in a file's
+  numbers included, though sizes, times, owners and contents may differ. With **`×119~`** they only match once numbers are ignored. The digit in a file's
   type, such as .mp3, isn't a number, and always matches. The lines below show one of the folders.
   Those that are named the same but for numbers get a row of their own, so `template/` is listed apart
   from `sub-{01..30}/`.
@@ -70,7 +72,8 @@ folder took about 10 seconds and 600 MB.
   or in any padding.
 - A folder can be the odd one out beside alike or similar ones, as in `lacks consent.pdf`, or because it
   holds far more or less than they do, as in `holds 5 entries, usually 177`. Alike folders only set
-  the standard if they're at least three quarters of the siblings that are similar to them.
+  the standard if they're at least three quarters of the similar folders that are being counted. Those may
+  be all the siblings, or just the ones that are named the same but for numbers.
 - A warning that doesn't fit its line is shortened, and the note is left out. These steps are taken in
   order until it fits, and the name gets any room that's left:
   1. "in all: ", the path, and phrases such as "beside 4 like sub1/" or "among 29 .txt files" are dropped.
@@ -128,8 +131,8 @@ Checked on every run, which stops with an error sooner than print a wrong page:
 
 Only tested:
 - Finding loops, locked folders, odd ones out and other oddities, and telling of each on every page.
-- That no folder is called odd beside alike ones that are under three quarters of those similar to them,
-  or beside a crowd that doesn't outnumber the folders that weren't read in full.
+- That no folder is called odd beside alike ones that are under three quarters of the counted folders that
+  are similar to them, or beside a crowd that doesn't outnumber the folders that weren't read in full.
 - That a number is never called a gap while an entry beside the range has that name.
 - Which alike folders share a row, which of a row's folders is shown, and that no warning is lost either way.
 - That a series never hides a warning, and that `--no-series` prints the outline without them.
@@ -166,8 +169,8 @@ as root. A folder that's mounted inside itself is only tried in simulation.
 - A label with `{#}` doesn't say which names exist, and has no gap. So a day that's missing from a series
   of logs is only flagged if its month's own range is, and a missing month isn't. `--no-series` shows the
   ranges.
-- A link that leaves the folder is shown but not checked, unless it points at a folder above the top.
-  It's known to stay inside if it spells the top's real path, or the path that you gave. So if /data is
+- A link that leaves the folder is shown but not checked, unless it points at a folder above the top by
+  that folder's real path, or by `..`. It's known to stay inside if it spells the top's real path, or the path that you gave. So if /data is
   itself a link, `bigtree /data` checks links to /data/…, but `cd /data; bigtree` doesn't.
 - Nothing is known of what's in a skipped folder. So a link that leads inside one is shown but not checked,
   and a folder that holds one, at any depth, is never alike, similar or an odd one out. With `--skip .git`,
