@@ -1,10 +1,6 @@
-import ./helpers { tree_of }
+import ./helpers { drawing, growing, holding, numbered, tree_of }
 import ./reader
 import ./tree { Tree }
-
-fn drawing(paths: [Text], budget: Budget = 100, width: Width? = none) -> Text {
-  outline_text(Survey(tree_of(paths)), budget, width).trim_suffix("\n")
-}
 
 test "a tree that fits is drawn in full" {
   expect drawing(["a/b/x = 1500", "a/b/y", "a/empty/", "link -> a/b", "z/new\nline"]) == """
@@ -82,10 +78,6 @@ test "an oddity that has no line is counted, with the way to it" {
 
 test "the line of alike folders counts the oddities of those that aren't shown" {
   expect drawing(["a/back -> .", "b/back -> ."]).contains("×2  [! 1 loop: b/back]")
-}
-
-fn numbered(count: Int, path: fn(Int) -> Text) -> List<Text> {
-  List.filled_by(count, at => path(at + 1))
 }
 
 test "a folder that's unlike its siblings is the odd one out" {
@@ -319,15 +311,10 @@ test "a space after a range's number doesn't start a name" {
   expect drawing(numbered(3, n => "{n} a.txt")).contains(`─ {1..3} a.txt  (`)
 }
 
-// Makes a folder for each of these numbers n, with n numbered files.
-fn growing(folder: Str, numbers: [Int]) -> List<Text> {
-  numbers.flat_map(n => numbered(n, file => "{folder}{n}/f{file}"))
-}
-
 test "a folder is odd beside similar ones, and only without series does that go unnoticed" {
   paths = growing("sub", [2, 3, 4, 5]) + ["sub4/core"]
   expect drawing(paths).contains("sub4/  [! odd one out beside 3 like sub2/: adds core]")
-  expect not outline_text(Survey(tree_of(paths), finds_series: false), 100, none).contains("[!")
+  expect not drawing(paths, finds_series: false).contains("[!")
 }
 
 test "it gets a row of its own if it's odd in its family" {
@@ -349,12 +336,6 @@ test "a range that's odd beside similar folders keeps its gap" {
     `sub{1..2,4..6}/ ×5  [! odd ones out beside 75 like sub30/: lacks f#; gap: skips 3]`
   )
   expect text.contains("in all: 5 odd ones out, 1 gap]")
-}
-
-// Makes sub1, sub2 and so on, with these numbers of files.
-fn holding(sizes: [Int]) -> List<Text> {
-  numbered(sizes.size, n => "{n}")
-    .flat_map(n => numbered(sizes[reader.number(n) - 1], file => "sub{n}/f{file}"))
 }
 
 test "a folder is odd if it holds under a quarter of the median, or over four times it" {
@@ -394,7 +375,7 @@ test "a crowd is weighed against the similar folders among the siblings that are
 
 test "if the largest group is no crowd, no other is tried" {
   paths = holding([1, 1, 1, 1, 2, 2]) + ["x/log", "y/log", "z/log", "odd/"]
-  expect not outline_text(Survey(tree_of(paths), finds_series: false), 100, none).contains("[!")
+  expect not drawing(paths, finds_series: false).contains("[!")
 
   // sub1 to sub3 tie with sub6 to sub8 and come first, so sub9 is only odd among all the siblings.
   tied = holding([1, 1, 1, 2, 2]) + [6, 7, 8].map(n => "sub{n}/log") + ["sub9/", "archive/log"]

@@ -1,5 +1,6 @@
 // These tests run the real main on a simulated machine.
 import server/scenarios { CommandResult, run_command, write_file }
+import ./helpers { holding, numbered }
 
 fn with_tool(scene: fn()) {
   scenarios.run(main, autostart: false, files: [("top/a/one", "1"), ("top/two", "22")], scene)
@@ -51,15 +52,13 @@ fn check_command(arguments: Str, paths: [Text], outline: Str) {
 }
 
 test "the top line's warning is shortened sooner than cut" with scenarios {
-  paths =
-    List.filled_by(30, at => if at == 16 { "d/x.exe" } else { "d/f{(at + 1).zero_pad(2)}.txt" })
+  paths = numbered(30, n => if n == 17 { "d/x.exe" } else { "d/f{n.zero_pad(2)}.txt" })
   (width, alert) = each((40, "1 odd one out, 1 gap"), (30, "1 odd, 1 gap"))
   check_command("-n 1 -w {width} d", paths, "31  d/  [! {alert}]")
 }
 
 test "an odd folder keeps its reason on a narrow page" with scenarios {
-  paths = List.filled_by(5, at => "s/sub{at + 1}/scan.dcm")
-    + List.filled_by(4, at => "s/sub{at + 1}/consent.pdf")
+  paths = numbered(5, n => "s/sub{n}/scan.dcm") + numbered(4, n => "s/sub{n}/consent.pdf")
   check_command("-n 3 -w 66 s", paths, """
      1  s/  [! in all: 1 odd one out]  (holds 5 folders and 9 files)
     12  ├─ sub\{1..4}/ ×4  (alike, each holds 2 files)
@@ -93,7 +92,7 @@ test "an extension with two digits still has a number in it" with scenarios {
 }
 
 test "a name with other padding doesn't hide a gap" with scenarios {
-  paths = List.filled_by(50, at => if at + 1 == 25 { "g/f007" } else { "g/f{at + 1}" })
+  paths = numbered(50, n => if n == 25 { "g/f007" } else { "g/f{n}" })
   check_command("g", paths, """
      1  g/  [! in all: 1 gap]  (holds 50 files)
     50  └─ f\{1..24,26..50,007}  [! gap: skips 25]  (50 files)
@@ -139,15 +138,9 @@ test "a range with a gap stays out of a series" with scenarios {
     """)
 }
 
-// Makes `count` files in a folder. Each has its number in place of the #.
-fn files(path: Str, count: Int) -> List<Text> {
-  List.filled_by(count, at => path.replace("#", "{at + 1}"))
-}
-
 test "folders that differ in quantity are a series, whose gap is flagged" with scenarios {
-  paths = [(1, 5), (2, 3), (3, 8), (5, 4), (6, 7), (7, 6)].flat_map(
-    ((n, count)) => files("s/sub{n}/slice#.dcm", count) + ["s/sub{n}/consent.pdf"]
-  )
+  paths = holding([5, 3, 8, 0, 4, 7, 6], "s/sub@/slice#.dcm")
+    + [1, 2, 3, 5, 6, 7].map(n => "s/sub{n}/consent.pdf")
   check_command("s", paths, """
      1  s/  [! in all: 1 gap]  (holds 6 folders and 39 files)
     39  └─ sub\{1..3,5..7}/ 6 similar  [! gap: skips 4]  (showing sub1/, each holds 4 to 9 files)
@@ -157,8 +150,8 @@ test "folders that differ in quantity are a series, whose gap is flagged" with s
 }
 
 test "a folder that lacks what similar ones have is the odd one out" with scenarios {
-  paths = [1, 2, 3, 4, 5].flat_map(n => files("s/sub{n}/scans/slice#.dcm", n + 2))
-    + files("s/sub#/consent.pdf", 4)
+  paths =
+    holding([3, 4, 5, 6, 7], "s/sub@/scans/slice#.dcm") + numbered(4, n => "s/sub{n}/consent.pdf")
   check_command("-n 3 s", paths, """
      1  s/  [! in all: 1 odd one out]  (holds 10 folders and 29 files)
     30  ├─ sub\{1..4}/ 4 similar  (each holds 1 folder and 4 to 7 files, mostly .dcm)
@@ -167,7 +160,7 @@ test "a folder that lacks what similar ones have is the odd one out" with scenar
 }
 
 test "so is one that holds far fewer entries" with scenarios {
-  paths = [1, 2, 3, 4, 5].flat_map(n => files("r/run{n}/out#.csv", if n == 1 { 2 } else { n + 6 }))
+  paths = holding([2, 8, 9, 10, 11], "r/run@/out#.csv")
   check_command("-n 3 r", paths, """
      1  r/  [! in all: 1 odd one out]  (holds 5 folders and 40 files)
      3  ├─ run1/  [! odd one out beside 4 like run2/: holds 2 entries, usually 9]  (holds 2 files)
@@ -177,7 +170,7 @@ test "so is one that holds far fewer entries" with scenarios {
 
 test "a series of dated folders counts the oddities in them" with scenarios {
   paths = [("2023-01-05", 3), ("2023-02-11", 4), ("2023-02-19", 6), ("2024-07-01", 7)]
-    .flat_map(((day, count)) => files("p/{day}/IMG_#.jpg", count))
+    .flat_map(((day, count)) => numbered(count, n => "p/{day}/IMG_{n}.jpg"))
     .filter(path => path != "p/2023-02-19/IMG_3.jpg")
   check_command("-n 2 p", paths, """
      1  p/  [! in all: 1 gap]  (holds 4 folders and 19 files)
@@ -186,7 +179,7 @@ test "a series of dated folders counts the oddities in them" with scenarios {
 }
 
 test "alike folders that are over half of a series stay as they are" with scenarios {
-  paths = [1, 2, 3, 4, 5, 6, 7, 8, 9].flat_map(n => files("r/run{n}/out#.csv", max(n - 2, 3)))
+  paths = holding([3, 3, 3, 3, 3, 4, 5, 6, 7], "r/run@/out#.csv")
   check_command("-n 3 r", paths, """
      1  r/  (holds 9 folders and 37 files)
     20  ├─ run\{1..5}/ ×5  (alike, each holds 3 files, all .csv)
@@ -194,16 +187,8 @@ test "alike folders that are over half of a series stay as they are" with scenar
     """)
 }
 
-// Makes a folder for each count, with that many files. The folders are numbered from 01, in place
-// of the @.
-fn folders_holding(path: Str, counts: [Int]) -> List<Text> {
-  List
-    .filled_by(counts.size, at => files(path.replace("@", (at + 1).zero_pad(2)), counts[at]))
-    .flat_map(paths => paths)
-}
-
 test "days that happen to hold as many photos are no crowd" with scenarios {
-  paths = folders_holding("p/@/IMG_#.jpg", [4, 6, 4, 7, 5, 6, 4, 7])
+  paths = holding([4, 6, 4, 7, 5, 6, 4, 7], "p/@/IMG_#.jpg", digits: 2)
   check_command("-n 2 p", paths, """
      1  p/  (holds 8 folders and 43 files)
     51  └─ \{01..08}/ 8 similar  (each holds 4 to 7 files, all .jpg)
@@ -211,7 +196,7 @@ test "days that happen to hold as many photos are no crowd" with scenarios {
 }
 
 test "nor are they with --no-series" with scenarios {
-  paths = folders_holding("p/@/IMG_#.jpg", [4, 6, 4, 7, 5, 6, 4, 7])
+  paths = holding([4, 6, 4, 7, 5, 6, 4, 7], "p/@/IMG_#.jpg", digits: 2)
   check_command("--no-series -n 1 p", paths, "52  p/  (holds 8 folders and 43 files, all .jpg)")
 }
 
@@ -235,7 +220,7 @@ test "February isn't odd in a year of daily logs" with scenarios {
 }
 
 test "alike folders are a crowd if they're just three quarters of the similar ones" with scenarios {
-  paths = folders_holding("r/run@/out#.csv", List.filled(9, 3) + [5, 5, 4])
+  paths = holding(List.filled(9, 3) + [5, 5, 4], "r/run@/out#.csv", digits: 2)
   check_command("r", paths, """
      1  r/  [! in all: 1 odd one out]  (holds 12 folders and 41 files)
     33  ├─ run\{01..09}/ ×9  (alike, showing run01/, each holds 3 files)
@@ -248,14 +233,14 @@ test "alike folders are a crowd if they're just three quarters of the similar on
 }
 
 test "with one fewer they aren't" with scenarios {
-  paths = folders_holding("r/run@/out#.csv", List.filled(8, 3) + [5, 5, 4])
+  paths = holding(List.filled(8, 3) + [5, 5, 4], "r/run@/out#.csv", digits: 2)
   check_command("-n 1 r", paths, "50  r/  (holds 11 folders and 38 files, all .csv)")
 }
 
 // The last of its ten subjects has no consent form.
 fn study() -> List<Text> {
-  folders_holding("s/sub@/slice#.dcm", [4, 6, 4, 7, 6, 4, 7, 8, 8, 5])
-    + files("s/sub0#/consent.pdf", 9)
+  holding([4, 6, 4, 7, 6, 4, 7, 8, 8, 5], "s/sub@/slice#.dcm", digits: 2)
+    + numbered(9, n => "s/sub0{n}/consent.pdf")
 }
 
 test "a subject that lacks a form isn't also told of its slices" with scenarios {
@@ -289,7 +274,8 @@ test "folders that aren't similar to a crowd don't count against it" with scenar
 
 test "a tie between similar crowds goes to the first by name among those counted" with scenarios {
   paths = ["d/archive/y1", "d/run7/z"]
-    + [1, 2, 3].flat_map(n => files("d/run{n}/x#", n) + files("d/run{n + 3}/y#", n))
+    + holding([1, 2, 3], "d/run@/x#")
+    + holding([0, 0, 0, 1, 2, 3], "d/run@/y#")
   check_command("d", paths, """
     1  d/  [! in all: 1 odd one out]  (holds 8 folders and 14 files)
     3  ├─ \{archive,run4}/ ×2  (alike, showing archive/, each holds 1 file)
@@ -376,7 +362,7 @@ test "a skipped folder never shares its parent's line" with scenarios {
 }
 
 test "a skipped folder leaves no gap, and isn't odd" with scenarios {
-  paths = files("d/run#/out.csv", 12)
+  paths = numbered(12, n => "d/run{n}/out.csv")
   check_command("--skip run7 d", paths, """
      1  d/  (holds 12 folders and 11 files, 1 folder skipped)
     21  ├─ run\{1..6,8..12}/ ×11  (alike, showing run1/, each holds 1 file)
@@ -401,8 +387,7 @@ test "it can end in any number of slashes, and needs no folder after it" with sc
 }
 
 test "an alike folder with another name hides neither the range nor its gap" with scenarios {
-  folders =
-    List.filled_by(30, at => if at == 16 { "template" } else { "sub-{(at + 1).zero_pad(2)}" })
+  folders = numbered(30, n => if n == 17 { "template" } else { "sub-{n.zero_pad(2)}" })
   paths = folders.flat_map(folder => ["s/{folder}/consent.pdf", "s/{folder}/scan.dcm"])
   check_command(each("s", "--no-series s"), paths, """
      1  s/  [! in all: 1 gap]  (holds 30 folders and 60 files)
@@ -417,8 +402,9 @@ test "an alike folder with another name hides neither the range nor its gap" wit
 
 test "numbered folders need a quarter of a shared row to leave it, and that's tried once"
     with scenarios {
-  paths = ["e", "f"].flat_map(folder => files("d/{folder}/a#/x", 3) + files("d/{folder}/b#/x", 6))
-    + ["e/p", "e/q", "e/r", "f/p", "f/q", "f/r", "f/s"].map(folder => "d/{folder}/x")
+  paths = ["e", "f"].flat_map(
+    folder => numbered(3, n => "d/{folder}/a{n}/x") + numbered(6, n => "d/{folder}/b{n}/x")
+  ) + ["e/p", "e/q", "e/r", "f/p", "f/q", "f/r", "f/s"].map(folder => "d/{folder}/x")
   check_command("--no-series d", paths, """
      1  d/  (holds 27 folders and 25 files)
      1  ├─ e/  (holds 12 folders and 12 files)
@@ -437,7 +423,7 @@ test "numbered folders need a quarter of a shared row to leave it, and that's tr
 }
 
 test "an outsized folder is named, and is the one that's shown" with scenarios {
-  paths = files("c/cam#/video.mkv = 10", 5)
+  paths = numbered(5, n => "c/cam{n}/video.mkv = 10")
     + [1, 2, 3, 4, 5].map(n => "c/cam{n}/log.txt = {if n == 4 { 800 } else { 10 }}")
   check_command(each("c", "--no-series c"), paths, """
      1         c/  (holds 5 folders and 10 files, 890 B)
@@ -460,8 +446,8 @@ test "an outsized file has over half of the bytes, and over four times the media
 }
 
 test "a series shows its outsized folder too" with scenarios {
-  paths =
-    [1, 2, 3, 4].flat_map(n => files("r/run{n}/out#.csv = {if n == 3 { 100 } else { 5 }}", n + 2))
+  paths = holding([3, 4, 5, 6], "r/run@/out#.csv")
+    .map(path => "{path} = {if path.contains("run3") { 100 } else { 5 }}")
   check_command("r", paths, """
      1         r/  (holds 4 folders and 18 files, 565 B)
     17   65 B  └─ run\{1..4}/ 4 similar  (showing run3/, each holds 3 to 6 files, 500 B in run3/)
@@ -470,8 +456,7 @@ test "a series shows its outsized folder too" with scenarios {
 }
 
 test "a skipped folder doesn't silence a real gap" with scenarios {
-  paths =
-    folders_holding("d/run@/x.dat", List.filled(20, 1)).filter(path => path != "d/run12/x.dat")
+  paths = numbered(20, n => "d/run{n.zero_pad(2)}/x.dat").filter(path => path != "d/run12/x.dat")
   check_command("--skip run07 d", paths, """
      1  d/  [! in all: 1 gap]  (holds 19 folders and 18 files, 1 folder skipped)
     35  ├─ run\{01..06,08..11,13..20}/ ×18  [! gap: skips 12]  (alike, showing run01/, each holds 1 file)
@@ -481,8 +466,8 @@ test "a skipped folder doesn't silence a real gap" with scenarios {
 }
 
 test "a name that's there as a folder is no gap in a range of files" with scenarios {
-  paths = folders_holding("d/f@.dat", List.filled(20, 1))
-    .map(path => path.replace("07.dat", "07.dat/part"))
+  paths =
+    numbered(20, n => "d/f{n.zero_pad(2)}.dat").map(path => path.replace("07.dat", "07.dat/part"))
   check_command("d", paths, """
      1  d/  (holds 1 folder and 20 files)
     19  ├─ f\{01..06,08..20}.dat  (19 files)
