@@ -1,5 +1,5 @@
 import ./helpers { drawing, growing, holding, numbered, tree_of }
-import ./reader
+import ./model/reader
 import ./tree { Tree }
 
 test "a tree that fits is drawn in full" {

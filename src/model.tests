@@ -3,13 +3,12 @@ import printf
 import random
 import unicode
 import ./draw
-import ./model_alerts
-import ./model_oddities { judged }
-import ./model_rows { number_in, series_among }
-import ./model_tree {
-  Kind, Node, crowded_tree, in_order, place_of, random_tree, varied_tree, without_numbers,
-}
-import ./reader { Printed, Spelled }
+import ./model/generators { crowded_tree, random_tree, varied_tree }
+import ./model/nodes { Kind, Node, in_order, place_of, without_numbers }
+import ./model/oddities { judged }
+import ./model/rows as model_rows { number_in, series_among }
+import ./model/wordings as model_alerts
+import ./model/reader { Printed, Spelled }
 import ./rows { Survey }
 
 // Returns the entries of `parent` that a label stands for, including those that it only counts.

@@ -1,8 +1,9 @@
 // Compares outlines with series and without. It doesn't use the model's rules, in case they're
 // wrong.
 import ./draw
-import ./model_tree { Node, crowded_tree, random_tree, varied_tree }
-import ./reader
+import ./model/generators { crowded_tree, random_tree, varied_tree }
+import ./model/nodes { Node }
+import ./model/reader
 import ./tree { FolderId }
 
 // Returns each warning of the top line's, with its count.

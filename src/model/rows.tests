@@ -1,5 +1,5 @@
 // Works out a model folder's rows, their gaps and its series, slowly, by the rules in NOTES.md.
-import ./model_tree { Node, in_order, without_numbers }
+import ./nodes { Node, in_order, without_numbers }
 
 // Cuts a name into its numbers and what's between them.
 fn parts_of(name: Str) -> List<Text> {
