@@ -2,7 +2,7 @@
 import ./reader
 
 // Returns the warning as it is, and then after each step. A line with no warning has no wordings.
-pub fn wordings(alert: Str) -> List<Text> {
+pub fn wordings_of(alert: Str) -> List<Text> {
   inside = alert.strip_prefix("[! ")?.strip_suffix("]") else return []
   bare = inside.split_text("; ").map(part => without_context(part))
   short = bare.map(part => with_short_words(part))
