@@ -19,7 +19,7 @@ pub fn check_outlines(top: Node, budgets: [Int]) -> Text {
   pages
 }
 
-// Returns the outline.
+// Returns the outline. `top` has to be judged already.
 pub fn check_outline(top: Node, survey: Survey, budget: Int) -> Text {
   text = draw.outline_text(survey, budget, none)
   expect text.char_list().all(char => char == '\n' or not char.is_unsafe_to_print())
@@ -28,8 +28,20 @@ pub fn check_outline(top: Node, survey: Survey, budget: Int) -> Text {
   expect lines.size <= budget
   expect lines.sum(line => line.count) == top.total(_ => 1)
   check_folder(Node { name: "home", kind: :folder, children: [top] }, lines)
+  check_top_warning(top, lines)
 
-  // The top line has every oddity, and so do the other lines between them.
+  // Only the top line counts the skipped folders.
+  skipped = top.total(node => if node.kind is :skipped { 1 } else { 0 })
+  expect text.count(" skipped") == min(skipped, 1)
+  expect skipped == 0 or lines[0].note.ends_with(", {skipped.with_noun("folder")} skipped)")
+
+  // Nothing is lumped together while there are lines to spare.
+  expect lines.size == budget or not lines.any(line => line.label.starts_with("…"))
+  text
+}
+
+// The top line has every oddity, and so do the other lines between them.
+fn check_top_warning(top: Node, lines: [Printed]) {
   told = lines[0].warnings(1)
   for (oddity, _) in reader.oddities {
     if oddity == "gap" { continue }
@@ -37,18 +49,9 @@ pub fn check_outline(top: Node, survey: Survey, budget: Int) -> Text {
       == top.total(node => if node.has(oddity) { 1 } else { 0 })
   }
 
-  // Only the top line counts the skipped folders.
-  skipped = top.total(node => if node.kind is :skipped { 1 } else { 0 })
-  expect text.count(" skipped") == min(skipped, 1)
-  expect skipped == 0 or lines[0].note.ends_with(", {skipped.with_noun("folder")} skipped)")
-
   // The model has no count of gaps, so the page has to agree with itself.
   gaps = lines.sum(line => line.warnings(1).own.get("gap") else 0)
   expect lines.size == 1 or gaps == (told.in_all.get("gap") else 0)
-
-  // Nothing is lumped together while there are lines to spare.
-  expect lines.size == budget or not lines.any(line => line.label.starts_with("…"))
-  text
 }
 
 // Checks that the lines below a folder's have each of its entries once, and are in order of name.
@@ -64,7 +67,7 @@ fn check_folder(folder: Node, lines: [Printed]) {
       expect at == lines.size - 1
       check_lumped(line, folder, left)
       check_counts(line, left, [])
-      check_example(line, folder, left)
+      check_path(line, folder, left)
       return
     }
 
@@ -72,20 +75,22 @@ fn check_folder(folder: Node, lines: [Printed]) {
     expect members.all(member => left.has(member))
     left.retain(child => not members.has(child))
 
-    // Alike folders and series go by the least of their names, and a range of files by the first
-    // that it spells.
-    first = if members[0].kind.is_folder or members[0].series is not none {
-      members.map(member => place_of(member.name)).sorted()[0]
-    } else {
-      place_of(reader.spelled(line.label).names[0])
-    }
-
-    places.push(first)
+    places.push(place_of_row(line, members))
     expect places.is_sorted()
     at = end
   }
 
   expect left.is_empty()
+}
+
+// Alike folders and series go by the least of their names, and a range of files by the first that
+// it spells.
+fn place_of_row(line: Printed, members: [Node]) -> List<(Int, Int)> {
+  if members[0].kind.is_folder or members[0].series is not none {
+    members.map(member => place_of(member.name)).sorted()[0]
+  } else {
+    place_of(reader.spelled(line.label).names[0])
+  }
 }
 
 // Checks that a line such as "… a, b{#}-{#} and 5 more" stands for all that's `left` of a folder.
@@ -109,9 +114,21 @@ fn check_lumped(line: Printed, folder: Node, left: [Node]) {
 
 // Checks a line that names entries of `parent`, and the lines below it. Returns those entries.
 fn check_row(parent: Node, line: Printed, below: [Printed]) -> List<Node> {
-  // A label such as a/b/c/ goes on through folders that hold nothing else.
   way = if line.label.contains("/ ") { [line.label[..]] } else { line.label.split('/').list() }
   label = reader.spelled(way[0])
+  members = members_on(line, label, parent)
+  shown = end_of_passage(rows.outsized(members) else in_order(members)[0], way[1..])
+  is_open = not below.is_empty()
+
+  check_note(line, label, members, shown, is_open)
+  check_warning(line, parent, members, shown, is_open)
+  check_counts(line, members, if is_open { shown.children } else { [] })
+  if is_open { check_folder(shown, below) }
+  members
+}
+
+// Returns the entries of `parent` that a line stands for.
+fn members_on(line: Printed, label: Spelled, parent: Node) -> List<Node> {
   members = if label.stencil is none {
     members_of(parent, label)
   } else {
@@ -120,47 +137,6 @@ fn check_row(parent: Node, line: Printed, below: [Printed]) -> List<Node> {
 
   expect (line.ends() is none) == (label.stencil is none)
   expect line.label.has('/') == members[0].kind.is_folder
-
-  var example = check_outsized(line, members)
-  for name in way[1..].filter(each => not each.is_empty()) {
-    expect example.children.map(child => child.name) == [reader.unescaped(name)]
-    example = example.children[0]
-    expect example.kind is :folder
-  }
-
-  expect (line.note == "(skipped)") == (example.kind is :skipped)
-  if example.kind is :skipped { expect members.size == 1 and line.alert.is_empty() }
-
-  if label.times is not none {
-    are_copies = members.all(each => each.structure(true) == example.structure(true))
-    expect line.note.starts_with(if are_copies { "(alike," } else { "(alike but for numbers," })
-    expect below.is_empty() or reader.unescaped(line.note).contains("showing {example.name}/")
-  }
-
-  if label.similar is not none {
-    check_similar(line, members, example, is_open: not below.is_empty())
-  }
-
-  check_gap(line, parent, members)
-  check_crowd(line, parent, members[0])
-  if members.size > 1 and not example.kind.is_folder {
-    expect line.note.starts_with("({members.size} ") and below.is_empty()
-  } else if not example.target.is_empty() {
-    expect reader.unescaped(line.note) == "(link to {example.target})"
-  }
-
-  if (members[0].crowd else members[0].news) is some(words) {
-    expect reader.unescaped(line.alert).contains(" out {words}")
-  }
-
-  if members.size == 1 {
-    check_example(line, example, example.children)
-  } else {
-    check_example(line, parent, members.filter(each => below.is_empty() or each != example))
-  }
-
-  check_counts(line, members, if below.is_empty() { [] } else { example.children })
-  if not below.is_empty() { check_folder(example, below) }
   members
 }
 
@@ -218,21 +194,58 @@ fn series_of(parent: Node, line: Printed, label: Spelled) -> List<Node> {
   members
 }
 
+// A label such as a/b/c/ goes on through folders that hold nothing else. Returns the last.
+fn end_of_passage(start: Node, names: [Str]) -> Node {
+  var node = copy start
+  for name in names.filter(each => not each.is_empty()) {
+    expect node.children.map(child => child.name) == [reader.unescaped(name)]
+    node = node.children[0]
+    expect node.kind is :folder
+  }
+
+  node
+}
+
+// `shown` is the entry whose contents go on the lines below, if the line is open.
+fn check_note(line: Printed, label: Spelled, members: [Node], shown: Node, is_open: Bool) {
+  check_outsized(line, members)
+  check_skipped(line, members, shown)
+  if label.times is not none { check_alike(line, members, shown, is_open) }
+  if label.similar is not none { check_similar(line, members, shown, is_open) }
+
+  if members.size > 1 and not shown.kind.is_folder {
+    expect line.note.starts_with("({members.size} ") and not is_open
+  } else if not shown.target.is_empty() {
+    expect reader.unescaped(line.note) == "(link to {shown.target})"
+  }
+}
+
 // Checks that a note names the row's outsized entry with its real bytes, and names none otherwise.
-// Returns the member to show on the lines below.
-fn check_outsized(line: Printed, members: [Node]) -> Node {
+fn check_outsized(line: Printed, members: [Node]) {
   member = rows.outsized(members) else {
     expect line.outsized() is none
-    return in_order(members)[0]
+    return
   }
 
   name = member.name + if member.kind.is_folder { "/" } else { "" }
   expect line.outsized() == (printf.format_size(member.all_bytes(), :decimal), name)
-  member
+}
+
+// A skipped folder says so, on a line of its own that has no warning.
+fn check_skipped(line: Printed, members: [Node], shown: Node) {
+  expect (line.note == "(skipped)") == (shown.kind is :skipped)
+  if shown.kind is :skipped { expect members.size == 1 and line.alert.is_empty() }
+}
+
+// Only exact copies are called just "alike".
+fn check_alike(line: Printed, members: [Node], shown: Node, is_open: Bool) {
+  are_copies = members.all(each => each.structure(true) == shown.structure(true))
+  expect line.note.starts_with(if are_copies { "(alike," } else { "(alike but for numbers," })
+  expect not is_open or reader.unescaped(line.note).contains("showing {shown.name}/")
 }
 
 // Checks the note of a series of folders, from after its first and last to before the usual type.
-fn check_similar(line: Printed, members: [Node], example: Node, is_open: Bool) {
+fn check_similar(line: Printed, members: [Node], shown: Node, is_open: Bool) {
   var figures = List<Text>()
   for (noun, is_folder) in [("folder", true), ("file", false)] {
     counts = members
@@ -247,13 +260,28 @@ fn check_similar(line: Printed, members: [Node], example: Node, is_open: Bool) {
     if most > 0 { figures.push(start + most.with_noun(noun)) }
   }
 
-  showing = if is_open { "showing {example.name}/, " } else { "" }
+  showing = if is_open { "showing {shown.name}/, " } else { "" }
   start = if line.ends() is none { "(" } else { "/, " }
   said = "{start}{showing}each holds {figures.join(" and ")}"
   note = reader.unescaped(line.note)
   ending = if line.outsized() is some((size, name)) { ", {size} in {name})" } else { ")" }
   expect note.ends_with(said + ending) or (not is_open and note.contains("{said}, "))
   expect not note.contains("alike")
+}
+
+// Checks a warning's words. `check_counts` checks how many oddities it tells of.
+fn check_warning(line: Printed, parent: Node, members: [Node], shown: Node, is_open: Bool) {
+  check_gap(line, parent, members)
+  check_crowd(line, parent, members[0])
+  if (members[0].crowd else members[0].news) is some(words) {
+    expect reader.unescaped(line.alert).contains(" out {words}")
+  }
+
+  if members.size == 1 {
+    check_path(line, shown, shown.children)
+  } else {
+    check_path(line, parent, members.filter(each => not is_open or each != shown))
+  }
 }
 
 // A range is flagged if it's nearly whole and a number is missing, in any padding, unless it's
@@ -273,23 +301,23 @@ fn check_gap(line: Printed, parent: Node, members: [Node]) {
 fn check_crowd(line: Printed, parent: Node, odd: Node) {
   (count, some(rest)) =
     (line.alert.cut_text(" out beside ").1 else "").cut_text(" like ") else return
-  example = parent.child(reader.unescaped(rest.cut('/').0)) else panic("it's a sibling")
-  similar = parent.children.filter(child => child.is_similar(example))
+  usual = parent.child(reader.unescaped(rest.cut('/').0)) else panic("it's a sibling")
+  similar = parent.children.filter(child => child.is_similar(usual))
   family = similar.filter(child => without_numbers(child.name) == without_numbers(odd.name))
   crowd = reader.number(count)
-  peers = if family.has(example) and crowd <= family.size { family.size } else { similar.size }
+  peers = if family.has(usual) and crowd <= family.size { family.size } else { similar.size }
   expect crowd <= peers and 4 * crowd >= 3 * peers
 
   unread = parent.unread_folders()
   unread_kin = unread.count(child => without_numbers(child.name) == without_numbers(odd.name))
   expect crowd > unread.size
-    or (family.has(example) and crowd > unread_kin)
+    or (family.has(usual) and crowd > unread_kin)
     or rest.contains(", usually ")
 }
 
 // Checks that the path in a warning leads through one of `starts`, in `parent`, to such an oddity.
-fn check_example(line: Printed, parent: Node, starts: [Node]) {
-  (oddity, path) = line.warnings(1).example else return
+fn check_path(line: Printed, parent: Node, starts: [Node]) {
+  (oddity, path) = line.warnings(1).path else return
   var node = Node { ..parent, children: starts }
   (way, times) = path.cut_text("/ ")
   labels = way.trim_suffix("/").split('/').list()
@@ -306,20 +334,20 @@ fn check_example(line: Printed, parent: Node, starts: [Node]) {
   expect if oddity == "gap" { path.has('\{') } else { node.has(oddity) }
 }
 
-// Checks what a line counts, which is its members less the `shown` entries that have lines below.
-fn check_counts(line: Printed, members: [Node], shown: [Node]) {
-  expect line.count == own_total(members, shown, _ => 1)
-  bytes = own_total(members, shown, node => node.bytes)
+// Checks what a line counts, which is its members less the entries that have lines `below`.
+fn check_counts(line: Printed, members: [Node], below: [Node]) {
+  expect line.count == own_total(members, below, _ => 1)
+  bytes = own_total(members, below, node => node.bytes)
   expect line.size == if bytes == 0 { "" } else { printf.format_size(bytes, :decimal) }
 
   told = line.warnings(members.size).own
   for (oddity, _) in reader.oddities {
     if oddity == "gap" { continue }
     expect (told.get(oddity) else 0)
-      == own_total(members, shown, node => if node.has(oddity) { 1 } else { 0 })
+      == own_total(members, below, node => if node.has(oddity) { 1 } else { 0 })
   }
 }
 
-fn own_total(members: [Node], shown: [Node], measure: fn(Node) -> Int) -> Int {
-  members.sum(node => node.total(measure)) - shown.sum(node => node.total(measure))
+fn own_total(members: [Node], below: [Node], measure: fn(Node) -> Int) -> Int {
+  members.sum(node => node.total(measure)) - below.sum(node => node.total(measure))
 }

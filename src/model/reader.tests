@@ -171,7 +171,7 @@ fn singular(words: Str) -> Text {
 pub data Warnings {
   own: Map<Text, Int> = Map(),
   in_all: Map<Text, Int> = Map(),
-  example: (Text, Text)? = none,  // the most serious of those that are only counted, and its path
+  path: (Text, Text)? = none,  // the most serious of those that are only counted, and its path
 }
 
 // `members` is how many entries the line's label stands for.
@@ -187,7 +187,7 @@ pub fn Printed.warnings(self, members: Int) -> Warnings {
       (counts, path) = warning.replace(", as at ", ": ").cut_text(": ")
       add_counts(edit told.own, counts)
       worst = singular(counts.cut_text(", ").0.cut(' ').1 else "")
-      if path is some(text) { told.example = (worst, text) }
+      if path is some(text) { told.path = (worst, text) }
     } else {
       add_counts(edit told.own, "1 {warning.cut(':').0}")
     }
