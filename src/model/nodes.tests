@@ -19,21 +19,33 @@ pub table Kind | is_folder: Bool | is_read: Bool | oddity: Str {
   unknown      | false           | false         | "unreadable entry"
 }
 
+// The rules that make an entry an odd one out.
+pub table Rule  | needs_series: Bool {
+  file_type     | false
+  alike_crowd   | false
+  similar_crowd | true
+  size          | true
+}
+
+pub data Oddness {
+  rule: Rule,
+  words: Text,             // how its warning goes on after "odd one out"
+  apart_as: Text? = none,  // the pattern of its name, if it's odd within its family
+}
+
+// A link's exact kind, `odd` and `series` are only set once the tree has been judged.
 pub data Node {
   name: Text,
   kind: Kind,
   bytes: Int = 0,
   target: Text = "",  // only for a link
-  is_odd_one_out: Bool = false,
-  apart_as: Text? = none,  // the pattern of its name, if it's odd among the folders that share that
-  crowd: Text? = none,     // how its warning goes on, if it's odd beside alike folders
-  news: Text? = none,      // how its warning goes on, if it's only odd when series are on
-  series: Text? = none,    // the first name of the series that it's in
+  odd: Oddness? = none,
+  series: Text? = none,  // the first name of the series that it's in
   children: List<Node> = [],
 }
 
 pub fn Node.has(self, oddity: Str) -> Bool {
-  if oddity == "odd one out" { @is_odd_one_out } else { @kind.oddity == oddity }
+  if oddity == "odd one out" { @odd is not none } else { @kind.oddity == oddity }
 }
 
 pub fn Node.child(self, name: Str) -> read Node? {

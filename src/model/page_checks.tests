@@ -273,8 +273,8 @@ fn check_similar(line: Printed, members: [Node], shown: Node, is_open: Bool) {
 fn check_warning(line: Printed, parent: Node, members: [Node], shown: Node, is_open: Bool) {
   check_gap(line, parent, members)
   check_crowd(line, parent, members[0])
-  if (members[0].crowd else members[0].news) is some(words) {
-    expect reader.unescaped(line.alert).contains(" out {words}")
+  if members[0].odd is some(odd) {
+    expect reader.unescaped(line.alert).contains(" out {odd.words}")
   }
 
   if members.size == 1 {
@@ -288,7 +288,7 @@ fn check_warning(line: Printed, parent: Node, members: [Node], shown: Node, is_o
 // an odd one out even without series.
 fn check_gap(line: Printed, parent: Node, members: [Node]) {
   told = line.alert.cut_text("gap: skips ").1?.trim_suffix("]").cut(';').0
-  if members[0].is_odd_one_out and members[0].news is none {
+  if members[0].odd is some(odd) and not odd.rule.needs_series {
     expect told is none
   } else {
     expect told == rows.skips(members, parent)

@@ -38,7 +38,7 @@ pub fn file_rows(folder: Node) -> List<List<Node>> {
 // Leaves out the folders that couldn't be read in full.
 pub fn folder_rows(folder: Node) -> List<List<Node>> {
   folder.alike_groups()
-    .flat_map(group => group.group_by(each => each.apart_as).values())
+    .flat_map(group => group.group_by(each => each.odd?.apart_as).values())
     .flat_map(shared => parts_by_name(shared))
 }
 
@@ -114,7 +114,7 @@ pub fn mark_series(edit folder: Node) {
   var gathered = List<List<List<Node>>>()
   for row in file_rows(folder) + folder_rows(folder) {
     has_warning = not row[0].kind.oddity.is_empty()
-      or row.any(each => each.is_odd_one_out)
+      or row.any(each => each.odd is not none)
       or skips(row, folder) is not none
     if has_warning or not row.all(each => belong_together(each, row[0])) { continue }
     if edit gathered.first_where(each => belong_together(each[0][0], row[0])) is some(rows) {
