@@ -1,4 +1,4 @@
-import ./helpers { drawing, growing, holding, numbered, tree_of }
+import ./helpers { drawing, growing, numbered, tree_of }
 import ./model/reader
 import ./tree { Tree }
 
@@ -78,45 +78,6 @@ test "an oddity that has no line is counted, with the way to it" {
 
 test "the line of alike folders counts the oddities of those that aren't shown" {
   expect drawing(["a/back -> .", "b/back -> ."]).contains("×2  [! 1 loop: b/back]")
-}
-
-test "a folder that's unlike its siblings is the odd one out" {
-  text = drawing(numbered(5, n => "run{n}/log") + ["run3/core"])
-  expect text.contains("run3/  [! odd one out beside 4 like run1/: adds core]")
-  expect text.contains(`run{1..2,4..5}/ ×4  (alike`)
-}
-
-test "it stands out from its own family, even if the other siblings are all different" {
-  text = drawing(numbered(4, n => "run{n}/log") + ["run3/core", "doc/a", "src/b", "lib/c"])
-  expect text.contains("run3/  [! odd one out") and text.contains("in all: 1 odd one out]")
-}
-
-test "it stands out even if it, or its family, happens to match an unrelated folder" {
-  others: List<Text> = ["doc/a", "src/b", each("logs/", "archive/log")]
-  text = drawing(["run1/log", "run2/log", "run3/", "run4/log"] + others)
-  expect text.contains("run3/  [! odd one out beside 3 like run1/: lacks log]")
-  expect text.contains("in all: 1 odd one out]")
-}
-
-test "of two crowds that tie, it's compared with the first by name" {
-  runs = numbered(6, n => "run{n}/{if n <= 3 { "x" } else { "y" }}") + ["run7/z"]
-  expect drawing(runs + ["archive/y"]).contains("run7/  [! odd one out beside 3 like run1/")
-
-  // The folder a is set apart from the copies in c, so it doesn't put them first.
-  ties = numbered(12, n => "b{n}/y") + numbered(12, n => "c{n}/x1")
-  expect drawing(ties + ["a/x2", "z/"]).contains("z/  [! odd one out beside 12 like b1/")
-}
-
-test "a stray type of file is the odd one out, but only in a big crowd" {
-  expect drawing(numbered(20, n => "{n}.jpg") + ["x.exe"])
-    .contains("x.exe  [! odd one out among 20 .jpg files]")
-  expect not drawing(numbered(19, n => "{n}.jpg") + ["x.exe"]).contains("[!")
-}
-
-test "a run whose number is in its extension isn't all of one type" {
-  expect not drawing(numbered(20, n => "film.r{n}") + ["film.rar"]).contains("[!")
-  expect drawing(numbered(79, n => "{n}.mp3") + ["a.mp3", "a.mp4", "a.mp5"])
-    .contains(`a.mp{3..5}  [! odd ones out among 80 .mp3 files]`)
 }
 
 test "a gap is flagged in a run that's nearly whole, but not in a sparse one" {
@@ -311,24 +272,6 @@ test "a space after a range's number doesn't start a name" {
   expect drawing(numbered(3, n => "{n} a.txt")).contains(`─ {1..3} a.txt  (`)
 }
 
-test "a folder is odd beside similar ones, and only without series does that go unnoticed" {
-  paths = growing("sub", [2, 3, 4, 5]) + ["sub4/core"]
-  expect drawing(paths).contains("sub4/  [! odd one out beside 3 like sub2/: adds core]")
-  expect not drawing(paths, finds_series: false).contains("[!")
-}
-
-test "it gets a row of its own if it's odd in its family" {
-  text = drawing(growing("sub", [2, 3, 4]) + ["sub5/", "logs/", "doc/a"])
-  expect text.contains("─ sub5/  [! odd one out beside 3 like sub2/: lacks f#]")
-  expect text.contains("─ logs/  (empty)")
-}
-
-test "a folder that's odd beside alike ones keeps that warning" {
-  paths = numbered(3, n => "sub{n}/f1") + ["sub4/f1", "sub4/f2", "sub4/core"] + growing("x", [3, 4])
-  expect drawing(paths)
-    .contains("sub4/  [! odd one out beside 3 like sub1/: adds core, has 2 of f# and not 1]")
-}
-
 test "a range that's odd beside similar folders keeps its gap" {
   paths = growing("sub", List.filled_by(75, at => 30 + at)) + [1, 2, 4, 5, 6].map(n => "sub{n}/")
   text = drawing(paths, 1000)
@@ -336,55 +279,6 @@ test "a range that's odd beside similar folders keeps its gap" {
     `sub{1..2,4..6}/ ×5  [! odd ones out beside 75 like sub30/: lacks f#; gap: skips 3]`
   )
   expect text.contains("in all: 5 odd ones out, 1 gap]")
-}
-
-test "a folder is odd if it holds under a quarter of the median, or over four times it" {
-  expect drawing(holding([1, 5, 6, 7]))
-    .contains("sub1/  [! odd one out beside 3 like sub2/: holds 1 entry, usually 5]")
-  expect drawing(holding([1, 2, 3, 9]))
-    .contains("sub4/  [! odd one out beside 3 like sub1/: holds 9 entries, usually 2]")
-  expect not drawing(holding(each([1, 4, 6, 7], [1, 2, 3, 8]))).contains("[!")
-}
-
-test "but only if such folders are few" {
-  usual = List.filled_by(12, at => 10 + at)
-  expect drawing(holding(usual + [2, 90]), 1).contains("[! 2 odd ones out, as at sub13/]")
-  expect drawing(holding(usual + [2, 2]), 1000).contains(
-    `{sub13,sub14}/ ×2  [! odd ones out beside 12 like sub1/: holds 2 entries, usually 14]`
-  )
-  expect not drawing(holding(usual[1..] + [2, 90])).contains("[!")
-  expect not drawing(holding([1, 8, 9])).contains("[!")
-}
-
-test "sizes are only compared among folders that are named the same but for numbers" {
-  text = drawing(holding([1, 5, 6, 7]) + ["other/f1"])
-  expect text.contains("─ sub1/  [! odd one out beside 3")
-    and text.contains("─ other/  (holds 1 file)")
-}
-
-test "a crowd is weighed against the similar folders among the siblings that are counted" {
-  // The subs are a crowd in their family, though not among all the siblings.
-  expect drawing(holding([2, 2, 2, 3]) + growing("x", [4, 5]))
-    .contains("sub4/  [! odd one out beside 3 like sub1/: has 3 of f# and not 2]")
-
-  // With the x's they're a crowd among all the siblings, though not in their family.
-  paths = holding([2, 2, 2, 3, 3, 3, 4]) + numbered(9, n => "x{n}/f1") + numbered(9, n => "x{n}/f2")
-  expect drawing(paths)
-    .contains("sub7/  [! odd one out beside 12 like sub1/: has 4 of f# and not 2]")
-}
-
-test "if the largest group is no crowd, no other is tried" {
-  paths = holding([1, 1, 1, 1, 2, 2]) + ["x/log", "y/log", "z/log", "odd/"]
-  expect not drawing(paths, finds_series: false).contains("[!")
-
-  // sub1 to sub3 tie with sub6 to sub8 and come first, so sub9 is only odd among all the siblings.
-  tied = holding([1, 1, 1, 2, 2]) + [6, 7, 8].map(n => "sub{n}/log") + ["sub9/", "archive/log"]
-  expect drawing(tied).contains("sub9/  [! odd one out beside 4 like archive/")
-}
-
-test "beside alike folders that are no crowd, a folder is judged by how much it holds" {
-  expect drawing(holding([8, 8, 8, 9, 9, 1]))
-    .contains("sub6/  [! odd one out beside 5 like sub1/: holds 1 entry, usually 8]")
 }
 
 test "a series needs four rows, apart from one that has over half of the entries" {
@@ -582,21 +476,4 @@ test "a range only has a gap if it has over half of its numbers" {
 
   // A number that it has in two paddings is still one number.
   expect not drawing(paths + ["f9/", "f10", "f01"]).contains("gap")
-}
-
-test "a crowd has to outnumber the folders that weren't read in full" {
-  unread = each("-", "!", "git/-", "a/b/!", "a?")
-  paths = each(numbered(3, n => "sub{n}/f1"), growing("sub", [1, 2, 3])) + ["sub4/core"]
-  expect drawing(paths + ["sub5/{unread}", "sub6/{unread}"]).contains("sub4/  [! odd one out")
-  expect not drawing(paths + [5, 6, 7].map(n => "sub{n}/{unread}")).contains("odd one")
-
-  // Those with other names only count among all the siblings.
-  others = numbered(3, n => "x{n}/{unread}")
-  expect drawing(paths + others).contains("sub4/  [! odd one out")
-  expect not drawing(paths.map(path => path.replace("sub4", "new")) + others).contains("odd one")
-}
-
-test "such folders make no difference to one that holds far more or less" {
-  expect drawing(holding([1, 5, 6, 7]) + numbered(9, n => "sub1{n}/-"))
-    .contains("sub1/  [! odd one out beside 3 like sub2/: holds 1 entry, usually 5]")
 }

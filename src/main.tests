@@ -1,8 +1,9 @@
-// These tests run the real main on a simulated machine.
+// These tests run the real main on a simulated machine. Those of each rule are in that rule's
+// file, and use the helpers here.
 import server/scenarios { CommandResult, run_command, write_file }
 import ./helpers { holding, numbered }
 
-fn with_tool(scene: fn()) {
+pub fn with_tool(scene: fn()) {
   scenarios.run(main, autostart: false, files: [("top/a/one", "1"), ("top/two", "22")], scene)
 }
 
@@ -40,7 +41,7 @@ test "a folder that can't be read is an error" with scenarios {
 
 // Checks all that a command prints, on a disk that has these files. They're empty, unless a size
 // follows, as in "a/file = 100".
-fn check_command(arguments: Str, paths: [Text], outline: Str) {
+pub fn check_command(arguments: Str, paths: [Text], outline: Str) {
   scenarios.run(main, autostart: false, () => {
     for description in paths {
       (path, size) = description.cut_text(" = ")
@@ -71,15 +72,6 @@ test "folders that are alike but for numbers are marked, even on a lumped line" 
   check_command("-n 2 v", paths, """
      1  v/  (holds 7 folders and 7 files)
     14  └─ … b\{1..4}/ ×4, a\{1..3}/ ×3~  (7 folders and 7 files)
-    """)
-}
-
-test "a folder with another type of file is the odd one out" with scenarios {
-  paths = [1, 2, 3, 4].map(n => "s/sub{n}/s{n}.mp3") + ["s/sub5/s5.mp4"]
-  check_command("-n 3 s", paths, """
-    1  s/  [! in all: 1 odd one out]  (holds 5 folders and 5 files)
-    8  ├─ sub\{1..4}/ ×4~  (alike but for numbers, each holds 1 file)
-    2  └─ sub5/  [! odd one out beside 4 like sub1/: adds s5.mp4, lacks s#.mp3]  (holds 1 file)
     """)
 }
 
@@ -149,25 +141,6 @@ test "folders that differ in quantity are a series, whose gap is flagged" with s
     """)
 }
 
-test "a folder that lacks what similar ones have is the odd one out" with scenarios {
-  paths =
-    holding([3, 4, 5, 6, 7], "s/sub@/scans/slice#.dcm") + numbered(4, n => "s/sub{n}/consent.pdf")
-  check_command("-n 3 s", paths, """
-     1  s/  [! in all: 1 odd one out]  (holds 10 folders and 29 files)
-    30  ├─ sub\{1..4}/ 4 similar  (each holds 1 folder and 4 to 7 files, mostly .dcm)
-     9  └─ sub5/  [! odd one out beside 4 like sub1/: lacks consent.pdf]  (holds 1 folder and 7 files, all .dcm)
-    """)
-}
-
-test "so is one that holds far fewer entries" with scenarios {
-  paths = holding([2, 8, 9, 10, 11], "r/run@/out#.csv")
-  check_command("-n 3 r", paths, """
-     1  r/  [! in all: 1 odd one out]  (holds 5 folders and 40 files)
-     3  ├─ run1/  [! odd one out beside 4 like run2/: holds 2 entries, usually 9]  (holds 2 files)
-    42  └─ run\{2..5}/ 4 similar  (each holds 8 to 11 files, all .csv)
-    """)
-}
-
 test "a series of dated folders counts the oddities in them" with scenarios {
   paths = [("2023-01-05", 3), ("2023-02-11", 4), ("2023-02-19", 6), ("2024-07-01", 7)]
     .flat_map(((day, count)) => numbered(count, n => "p/{day}/IMG_{n}.jpg"))
@@ -184,116 +157,6 @@ test "alike folders that are over half of a series stay as they are" with scenar
      1  r/  (holds 9 folders and 37 files)
     20  ├─ run\{1..5}/ ×5  (alike, each holds 3 files, all .csv)
     26  └─ run\{6..9}/ 4 similar  (each holds 4 to 7 files, all .csv)
-    """)
-}
-
-test "days that happen to hold as many photos are no crowd" with scenarios {
-  paths = holding([4, 6, 4, 7, 5, 6, 4, 7], "p/@/IMG_#.jpg", digits: 2)
-  check_command("-n 2 p", paths, """
-     1  p/  (holds 8 folders and 43 files)
-    51  └─ \{01..08}/ 8 similar  (each holds 4 to 7 files, all .jpg)
-    """)
-}
-
-test "nor are they with --no-series" with scenarios {
-  paths = holding([4, 6, 4, 7, 5, 6, 4, 7], "p/@/IMG_#.jpg", digits: 2)
-  check_command("--no-series -n 1 p", paths, "52  p/  (holds 8 folders and 43 files, all .jpg)")
-}
-
-test "February isn't odd in a year of daily logs" with scenarios {
-  var paths = List<Text>()
-  for at, days in [31, 28, 31, 30, 31, 30, 31, 31, 30, 31, 30, 31] {
-    for day in 1..=days {
-      paths.push("y/{(at + 1).zero_pad(2)}/day{day.zero_pad(2)}.log")
-    }
-  }
-
-  check_command("y", paths, """
-      1  y/  (holds 12 folders and 365 files)
-    193  ├─ \{01,03, +4 more, 12}/ ×7  (alike, showing 01/, each holds 31 files)
-     31  │  └─ day\{01..31}.log  (31 files)
-      1  ├─ 02/  (holds 28 files)
-     28  │  └─ day\{01..28}.log  (28 files)
-     94  └─ \{04,06,09,11}/ ×4  (alike, showing 04/, each holds 30 files)
-     30     └─ day\{01..30}.log  (30 files)
-    """)
-}
-
-test "alike folders are a crowd if they're just three quarters of the similar ones" with scenarios {
-  paths = holding(List.filled(9, 3) + [5, 5, 4], "r/run@/out#.csv", digits: 2)
-  check_command("r", paths, """
-     1  r/  [! in all: 1 odd one out]  (holds 12 folders and 41 files)
-    33  ├─ run\{01..09}/ ×9  (alike, showing run01/, each holds 3 files)
-     3  │  └─ out\{1..3}.csv  (3 files)
-     7  ├─ \{run10,run11}/ ×2  (alike, showing run10/, each holds 5 files)
-     5  │  └─ out\{1..5}.csv  (5 files)
-     1  └─ run12/  [! odd one out beside 9 like run01/: has 4 of out#.csv and not 3]  (holds 4 files)
-     4     └─ out\{1..4}.csv  (4 files)
-    """)
-}
-
-test "with one fewer they aren't" with scenarios {
-  paths = holding(List.filled(8, 3) + [5, 5, 4], "r/run@/out#.csv", digits: 2)
-  check_command("-n 1 r", paths, "50  r/  (holds 11 folders and 38 files, all .csv)")
-}
-
-// The last of its ten subjects has no consent form.
-fn study() -> List<Text> {
-  holding([4, 6, 4, 7, 6, 4, 7, 8, 8, 5], "s/sub@/slice#.dcm", digits: 2)
-    + numbered(9, n => "s/sub0{n}/consent.pdf")
-}
-
-test "a subject that lacks a form isn't also told of its slices" with scenarios {
-  check_command("-n 3 s", study(), """
-     1  s/  [! in all: 1 odd one out]  (holds 10 folders and 68 files)
-    72  ├─ sub\{01..09}/ 9 similar  (each holds 5 to 9 files, mostly .dcm)
-     6  └─ sub10/  [! odd one out beside 9 like sub01/: lacks consent.pdf]  (holds 5 files, all .dcm)
-    """)
-}
-
-test "with --no-series it isn't flagged" with scenarios {
-  check_command(
-    "--no-series -n 1 s",
-    study(),
-    "79  s/  (holds 10 folders and 68 files, mostly .dcm)",
-  )
-}
-
-test "folders that aren't similar to a crowd don't count against it" with scenarios {
-  paths = ["a/x", "b/x", "c/x", "d/y", "e/y", "f/y", "z/w"].map(path => "t/{path}.txt")
-  check_command("t", paths, """
-    1  t/  [! in all: 1 odd one out]  (holds 7 folders and 7 files)
-    5  ├─ \{a,b,c}/ ×3  (alike, showing a/, each holds 1 file)
-    1  │  └─ x.txt
-    5  ├─ \{d,e,f}/ ×3  (alike, showing d/, each holds 1 file)
-    1  │  └─ y.txt
-    1  └─ z/  [! odd one out beside 3 like a/: adds w.txt, lacks x.txt]  (holds 1 file)
-    1     └─ w.txt
-    """)
-}
-
-test "a tie between similar crowds goes to the first by name among those counted" with scenarios {
-  paths = ["d/archive/y1", "d/run7/z"]
-    + holding([1, 2, 3], "d/run@/x#")
-    + holding([0, 0, 0, 1, 2, 3], "d/run@/y#")
-  check_command("d", paths, """
-    1  d/  [! in all: 1 odd one out]  (holds 8 folders and 14 files)
-    3  ├─ \{archive,run4}/ ×2  (alike, showing archive/, each holds 1 file)
-    1  │  └─ y1
-    1  ├─ run1/  (holds 1 file)
-    1  │  └─ x1
-    1  ├─ run2/  (holds 2 files)
-    1  │  ├─ x1
-    1  │  └─ x2
-    1  ├─ run3/  (holds 3 files)
-    3  │  └─ x\{1..3}  (3 files)
-    1  ├─ run5/  (holds 2 files)
-    1  │  ├─ y1
-    1  │  └─ y2
-    1  ├─ run6/  (holds 3 files)
-    3  │  └─ y\{1..3}  (3 files)
-    1  └─ run7/  [! odd one out beside 3 like run1/: adds z, lacks x#]  (holds 1 file)
-    1     └─ z
     """)
 }
 
@@ -474,14 +337,4 @@ test "a name that's there as a folder is no gap in a range of files" with scenar
      1  └─ f07.dat/  (holds 1 file)
      1     └─ part
     """)
-}
-
-test "skipping doesn't make an ordinary folder odd" with scenarios {
-  paths = ["a", "b", "c"].flat_map(name => ["p/{name}/.git/HEAD", "p/{name}/{name}.c"])
-    + ["p/new/new.c", "p/old/todo", "p/tmp/todo", "p/x/todo"]
-  check_command(
-    "-n 1 --skip .git {each("p", "--no-series p")}",
-    paths,
-    "18  p/  (holds 10 folders and 7 files, mostly .c, 3 folders skipped)",
-  )
 }

@@ -226,22 +226,6 @@ test "the number that's lost is the only gap, whatever takes the place of others
   }
 }
 
-// Drawn trees seldom have this. Two groups of similar folders tie, and a stray is similar to one.
-test "a tie between similar crowds is settled among the folders that are counted" {
-  var top = Node { name: "top", kind: :folder }
-  for (stem, numbers) in [("x", each([1, 2, 3], [1, 5, 6])), ("y", [4, 7, 8])] {
-    for at, number in numbers {
-      for file in 0..=at {
-        merge(edit top, ["n{number}"], Node { name: "{stem}{file}", kind: :file })
-      }
-    }
-  }
-
-  merge(edit top, [each("a", "n0", "z")], Node { name: each("x1", "y1"), kind: :file })
-  merge(edit top, [each("n9", "odd")], Node { name: "z", kind: :file })
-  expect check_outlines(top, [1000]).contains("odd one out beside")
-}
-
 // The others have up to eight patterns of name, and outnumber the range by up to three to one.
 test "alike folders with other names change nothing that's said of a range" (
   size: u8,
