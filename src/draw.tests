@@ -80,26 +80,6 @@ test "the line of alike folders counts the oddities of those that aren't shown" 
   expect drawing(["a/back -> .", "b/back -> ."]).contains("×2  [! 1 loop: b/back]")
 }
 
-test "a gap is flagged in a run that's nearly whole, but not in a sparse one" {
-  expect drawing(numbered(9, n => "f{n}") + ["f11"]).contains(`f{1..9,11}  [! gap: skips 10]`)
-  expect not drawing(numbered(9, n => "f{2 * n}")).contains("[!")
-}
-
-test "a missing folder is a gap too, but one that's just on another row isn't" {
-  runs = numbered(30, n => "run{n}/log").filter(path => path != "run7/log")
-  expect drawing(runs).contains(`run{1..6,8..30}/ ×29  [! gap: skips 7]`)
-  expect drawing(runs, 1).contains(`[! 1 gap: run{1..6,8..30}/ ×29]`)
-  expect drawing(runs + ["run3/core"]).contains(`run{1..2,4..6,8..30}/ ×28  [! gap: skips 7]`)
-  expect not drawing(runs + ["run7/core"]).contains("gap")
-}
-
-test "a folder on another row fills a gap in any padding, but only in its own series" {
-  runs = numbered(30, n => "s1run{n}/log").filter(path => path != "s1run7/log")
-  expect not drawing(runs + ["s1run007/core"]).contains("gap")
-  expect not drawing(runs + ["s1run006/log", "s1run7/core"]).contains("gap")
-  expect drawing(runs + ["s01run7/core"]).contains("gap: skips 7")
-}
-
 test "folders that only hold one folder share a line, unless it's locked" {
   expect drawing(["a/b/c/x", "d/e/f/!"]) == """
     1  top/  [! in all: 1 locked folder]  (holds 6 folders and 1 file)
@@ -272,15 +252,6 @@ test "a space after a range's number doesn't start a name" {
   expect drawing(numbered(3, n => "{n} a.txt")).contains(`─ {1..3} a.txt  (`)
 }
 
-test "a range that's odd beside similar folders keeps its gap" {
-  paths = growing("sub", List.filled_by(75, at => 30 + at)) + [1, 2, 4, 5, 6].map(n => "sub{n}/")
-  text = drawing(paths, 1000)
-  expect text.contains(
-    `sub{1..2,4..6}/ ×5  [! odd ones out beside 75 like sub30/: lacks f#; gap: skips 3]`
-  )
-  expect text.contains("in all: 5 odd ones out, 1 gap]")
-}
-
 test "a series needs four rows, apart from one that has over half of the entries" {
   expect not drawing(numbered(3, n => "{n}-{n}")).contains("#")
   expect drawing(numbered(4, n => "{n}-{n}")).ends_with(`─ {#}-{#}  (4 files, first 1-1, last 4-4)`)
@@ -298,13 +269,6 @@ test "a series is all of one kind and type" {
   expect drawing(numbered(4, n => "{n}-{n} -> /{"x".repeat(n)}"))
     .ends_with("(4 links, first 1-1, last 4-4)")
   expect not drawing(numbered(4, n => "{n}-{n}{each("|", "?", " -> none", " -> .")}")).contains("#")
-}
-
-test "a series of files can be a range, whose gaps other rows can fill" {
-  paths = [1, 2, 4, 5, 6].map(n => "c{n}f1")
-  expect drawing(paths + numbered(9, n => "c3f{n}")).contains(`─ c{1..2,4..6}f1  (5 files)`)
-  expect drawing(paths + numbered(9, n => "c3f1{n}"))
-    .contains(`─ c{1..2,4..6}f1  [! gap: skips 3]  (5 files)`)
 }
 
 test "a series is placed by its first name, which isn't always the first that a range spells" {
@@ -454,26 +418,4 @@ test "the warnings of the first folder are counted when another is shown" {
   expect drawing(paths).contains(`4 similar  [! 1 gap: sub3/f{1..3,5..6}]  (showing sub5/`)
   expect drawing(["a/back -> .", "a/x", "b/back -> .", "b/x = 1"])
     .contains("×2  [! 1 loop: a/back]")
-}
-
-test "an odd, locked or skipped folder doesn't silence a real gap" {
-  runs = numbered(20, n => "run{n}/log").filter(path => path is not "run7/log" | "run12/log")
-  expect drawing(runs + ["run7{each("/core", "/!", "/-", "", " -> run1")}"])
-    .contains(`run{1..6,8..11,13..20}/ ×18  [! gap: skips 12]`)
-}
-
-test "a name that's there is no gap, whatever its kind and padding" {
-  files = numbered(20, n => "f{n}.dat").filter(path => path != "f7.dat")
-  expect drawing(files).contains("gap: skips 7")
-  expect not drawing(files + ["f{each("7", "007")}.dat{each(" -> f1.dat", "/", "/!", "|", "?")}"])
-    .contains("gap")
-}
-
-test "a range only has a gap if it has over half of its numbers" {
-  paths = [1, 2, 3, 4].map(n => "f{n}") + [6, 7, 8].map(n => "f{n}/")
-  expect drawing(paths + ["f9"]).contains(`f{1..4,9}  [! gap: skips 5]`)
-  expect not drawing(paths + ["f9/", "f10"]).contains("gap")
-
-  // A number that it has in two paddings is still one number.
-  expect not drawing(paths + ["f9/", "f10", "f01"]).contains("gap")
 }

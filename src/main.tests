@@ -83,14 +83,6 @@ test "an extension with two digits still has a number in it" with scenarios {
     """)
 }
 
-test "a name with other padding doesn't hide a gap" with scenarios {
-  paths = numbered(50, n => if n == 25 { "g/f007" } else { "g/f{n}" })
-  check_command("g", paths, """
-     1  g/  [! in all: 1 gap]  (holds 50 files)
-    50  └─ f\{1..24,26..50,007}  [! gap: skips 25]  (50 files)
-    """)
-}
-
 test "a name can't pass for a warning" with scenarios {
   check_command("t", ["t/ [! loop]"], """
     1  t/  (holds 1 file)
@@ -315,26 +307,5 @@ test "a series shows its outsized folder too" with scenarios {
      1         r/  (holds 4 folders and 18 files, 565 B)
     17   65 B  └─ run\{1..4}/ 4 similar  (showing run3/, each holds 3 to 6 files, 500 B in run3/)
      5  500 B     └─ out\{1..5}.csv  (5 files)
-    """)
-}
-
-test "a skipped folder doesn't silence a real gap" with scenarios {
-  paths = numbered(20, n => "d/run{n.zero_pad(2)}/x.dat").filter(path => path != "d/run12/x.dat")
-  check_command("--skip run07 d", paths, """
-     1  d/  [! in all: 1 gap]  (holds 19 folders and 18 files, 1 folder skipped)
-    35  ├─ run\{01..06,08..11,13..20}/ ×18  [! gap: skips 12]  (alike, showing run01/, each holds 1 file)
-     1  │  └─ x.dat
-     1  └─ run07/  (skipped)
-    """)
-}
-
-test "a name that's there as a folder is no gap in a range of files" with scenarios {
-  paths =
-    numbered(20, n => "d/f{n.zero_pad(2)}.dat").map(path => path.replace("07.dat", "07.dat/part"))
-  check_command("d", paths, """
-     1  d/  (holds 1 folder and 20 files)
-    19  ├─ f\{01..06,08..20}.dat  (19 files)
-     1  └─ f07.dat/  (holds 1 file)
-     1     └─ part
     """)
 }

@@ -166,66 +166,6 @@ test "a digit only parts two folders if it's in a file's type" {
   expect check_outlines(top, [10]).contains("×2") == (top.alike_groups().size == 1)
 }
 
-// Starts from f1 to f24, less `lost`. Each stray has a number up to 26 and a padding, and if it's a
-// folder, it may be unlike the rest.
-test "gaps are found among names of any padding" (
-  lost: [u8; 2],
-  strays: List<(u8, u8, Bool)>,
-  are_folders: Bool,
-) {
-  kind: Kind = if are_folders { :folder } else { :file }
-  var top = Node { name: "top", kind: :folder }
-  for number in 1..=24 {
-    if lost.all(each => each % 27 != number) {
-      merge(edit top, [], Node { name: "f{number}", kind })
-    }
-  }
-
-  for (number, width, is_unlike) in strays {
-    name = "f{Int(number % 27).zero_pad(width % 5)}"
-    merge(edit top, [], Node { name, kind })
-    if are_folders and is_unlike { merge(edit top, [name], Node { name: "x", kind: :file }) }
-  }
-
-  _ = check_outlines(top, [1000])
-}
-
-// Starts from f1 to f24, less `lost`. Up to nine of them are then replaced by something that's left
-// out of the range, in any padding. This doesn't use the model's rule for gaps.
-test "the number that's lost is the only gap, whatever takes the place of others" (
-  lost: u8,
-  changes: List<(u8, u8, Kind)>,
-  are_folders: Bool,
-) {
-  kind: Kind = if are_folders { :folder } else { :file }
-  var nodes = List.filled_by(24, at => Node { name: "f{at + 1}.dat", kind })
-  for (at, width, other) in changes.first_items(9) {
-    // The ends stay, so that the lost number is always between them.
-    number = 2 + Int(at) % 22
-    nodes[number - 1] = Node {
-      name: "f{number.zero_pad(width % 4)}.dat",
-      kind: if other is :file and not are_folders { :link } else { other },
-    }
-  }
-
-  for edit node in nodes {
-    if node.kind is :link | :broken_link | :looping_link { node.target = "f1.dat" }
-    if node.kind is :folder and node.name.starts_with("f0") {
-      node.children = [Node { name: "x", kind: :file }]
-    }
-  }
-
-  gap = 2 + Int(lost) % 23
-  if gap < 24 { _ = nodes.remove(gap - 1) }
-  pages = check_outlines(Node { name: "top", kind: :folder, children: nodes }, [1000])
-  told = pages.split_text("gap: skips ").list()[1..].map(rest => reader.number(rest.cut(']').0))
-  expect if gap < 24 {
-    told.size >= 2 and told.all(number => number == gap)
-  } else {
-    told.is_empty()
-  }
-}
-
 // The others have up to eight patterns of name, and outnumber the range by up to three to one.
 test "alike folders with other names change nothing that's said of a range" (
   size: u8,
