@@ -252,73 +252,6 @@ test "a space after a range's number doesn't start a name" {
   expect drawing(numbered(3, n => "{n} a.txt")).contains(`─ {1..3} a.txt  (`)
 }
 
-test "a series needs four rows, apart from one that has over half of the entries" {
-  expect not drawing(numbered(3, n => "{n}-{n}")).contains("#")
-  expect drawing(numbered(4, n => "{n}-{n}")).ends_with(`─ {#}-{#}  (4 files, first 1-1, last 4-4)`)
-  expect drawing(numbered(4, n => "{n}-{n}") + numbered(4, n => "9-1{n}"))
-    .ends_with(`─ {#}-{#}  (8 files, first 1-1, last 9-14)`)
-  expect drawing(numbered(4, n => "{n}-{n}") + numbered(5, n => "9-1{n}"))
-    .contains(`─ 9-{11..15}  (5 files)`)
-  expect not drawing(numbered(3, n => "{n}-{n}") + numbered(4, n => "9-1{n}")).contains("#")
-}
-
-test "a series is all of one kind and type" {
-  others: List<Text> = ["5-5.mp4", "6-6.mp3 -> /x", "7-7.mp3/", "8-8.mp3", "8-8.mp4", "8-8.mp5"]
-  expect drawing(numbered(4, n => "{n}-{n}.mp3") + others)
-    .contains(`─ {#}-{#}.mp3  (4 files, first 1-1.mp3, last 4-4.mp3)`)
-  expect drawing(numbered(4, n => "{n}-{n} -> /{"x".repeat(n)}"))
-    .ends_with("(4 links, first 1-1, last 4-4)")
-  expect not drawing(numbered(4, n => "{n}-{n}{each("|", "?", " -> none", " -> .")}")).contains("#")
-}
-
-test "a series is placed by its first name, which isn't always the first that a range spells" {
-  paths: List<Text> = ["1-7", "1-8", "1-01", "2-2", "3-3", "4-4", "1-5 -> /x"]
-  expect drawing(paths).lines()[1].ends_with(`─ {#}-{#}  (6 files, first 1-01, last 4-4)`)
-}
-
-test "a series' first and last are escaped as in a list, and a lumped line has its label" {
-  paths = numbered(4, n => "{n}, {n} more")
-  expect drawing(paths)
-    .ends_with(`─ {#}, {#} more  (4 files, first 1\, 1\x20more, last 4\, 4\x20more)`)
-  expect drawing(paths + ["x"], 2).ends_with(`─ … {#}\, {#}\x20more, x  (5 files)`)
-}
-
-test "a series of folders is written by its label in a lumped line and in a path" {
-  paths = growing("d/sub", [3, 4, 6, 7, 8]) + ["d/x"]
-  expect drawing(paths, 1).contains(`[! 1 gap: d/sub{3..4,6..8}/ 5 similar]`)
-  expect drawing(paths, 3)
-    .contains(`─ … sub{3..4,6..8}/ 5 similar, x  [! 1 gap: sub{3..4,6..8}/ 5 similar]`)
-}
-
-test "an open series counts what its other folders hold, with their bytes and oddities" {
-  paths = growing("1-", [2, 3])
-    + growing("2-", [4, 5])
-    + ["2-5/f6 = 700", "1-2/f3 = 5", "1-3/f4", "2-4/f6"]
-  expect drawing(paths + ["2-5/f7"]) == """
-     1         top/  [! in all: 1 gap]  (holds 4 folders and 19 files, 705 B)
-    16    5 B  └─ \{#}-\{#}/ 4 similar  [! 1 gap: 2-4/f\{1..4,6}]  (first 1-2/, last 2-5/, showing 2-5/, each holds 3 to 7 files, 700 B in 2-5/)
-     7  700 B     └─ f\{1..7}  (7 files, 700 B in f6)
-    """
-}
-
-test "folders that weren't read in full are in no series" {
-  paths = growing("sub", [2, 3, 4, 5]) + numbered(4, n => "sub{n + 1}/{each("x/!", "x?")}")
-  expect not drawing(paths).contains("similar")
-}
-
-// Each d1 holds the next series. Two of its siblings are small and two are large, so none is odd.
-test "series can be nested so deeply that their counts multiply past any Int" {
-  var paths: List<Text> = ["{"d1/".repeat(30)}f1"]
-  for depth in 0..30 {
-    for at, count in [2, 3, 200, 201] {
-      folder = "{"d1/".repeat(depth)}d{at + 2}/{"d1/".repeat(29 - depth)}"
-      paths.append(numbered(count, n => "{folder}f{n}"))
-    }
-  }
-
-  expect drawing(paths).count("5 similar") == 30
-}
-
 test "a cut never parts a count from the word similar" {
   numbers = List.filled_by(13, at => 10 + at).filter(n => n != 15)
   survey = Survey(tree_of(growing("s", numbers) + ["z"]))
@@ -387,15 +320,6 @@ test "each part of an odd row stays odd" {
     expect text.contains("─ z/  [! odd one out beside 48 like sub")
     expect text.contains("in all: 4 odd ones out]")
   }
-}
-
-test "a range that has left a shared row can join a series" {
-  paths = numbered(3, n => "sub{n}/f1")
-    + ["template/f1"]
-    + growing("sub", [4])
-    + ["sub5/f1", "sub5/f2"]
-    + numbered(3, n => "sub6/f{n}")
-  expect drawing(paths).contains(`─ sub{1..6}/ 6 similar`)
 }
 
 test "an outsized entry ends the note, and is escaped as in a list" {

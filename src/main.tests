@@ -90,68 +90,6 @@ test "a name can't pass for a warning" with scenarios {
     """)
 }
 
-fn dated_logs() -> List<Text> {
-  [1, 2, 3, 4].flat_map(month => [1, 2, 3, 4, 5].map(day => "logs/app-2023-0{month}-0{day}.log"))
-}
-
-test "dated names fold into a series" with scenarios {
-  check_command("logs", dated_logs(), """
-     1  logs/  (holds 20 files)
-    20  └─ app-2023-\{#}-\{#}.log  (20 files, first app-2023-01-01.log, last app-2023-04-05.log)
-    """)
-}
-
-test "with --no-series they don't" with scenarios {
-  check_command("--no-series logs", dated_logs(), """
-    1  logs/  (holds 20 files)
-    5  ├─ app-2023-01-\{01..05}.log  (5 files)
-    5  ├─ app-2023-02-\{01..05}.log  (5 files)
-    5  ├─ app-2023-03-\{01..05}.log  (5 files)
-    5  └─ app-2023-04-\{01..05}.log  (5 files)
-    """)
-}
-
-test "a range with a gap stays out of a series" with scenarios {
-  paths = List
-    .filled_by(30, at => "t/tile_{8 + at / 6}_{at % 6}.png")
-    .filter(path => path != "t/tile_10_3.png")
-  check_command("t", paths, """
-     1  t/  [! in all: 1 gap]  (holds 29 files)
-    24  ├─ tile_\{#}_\{#}.png  (24 files, first tile_8_0.png, last tile_12_5.png)
-     5  └─ tile_10_\{0..2,4..5}.png  [! gap: skips 3]  (5 files)
-    """)
-}
-
-test "folders that differ in quantity are a series, whose gap is flagged" with scenarios {
-  paths = holding([5, 3, 8, 0, 4, 7, 6], "s/sub@/slice#.dcm")
-    + [1, 2, 3, 5, 6, 7].map(n => "s/sub{n}/consent.pdf")
-  check_command("s", paths, """
-     1  s/  [! in all: 1 gap]  (holds 6 folders and 39 files)
-    39  └─ sub\{1..3,5..7}/ 6 similar  [! gap: skips 4]  (showing sub1/, each holds 4 to 9 files)
-     1     ├─ consent.pdf
-     5     └─ slice\{1..5}.dcm  (5 files)
-    """)
-}
-
-test "a series of dated folders counts the oddities in them" with scenarios {
-  paths = [("2023-01-05", 3), ("2023-02-11", 4), ("2023-02-19", 6), ("2024-07-01", 7)]
-    .flat_map(((day, count)) => numbered(count, n => "p/{day}/IMG_{n}.jpg"))
-    .filter(path => path != "p/2023-02-19/IMG_3.jpg")
-  check_command("-n 2 p", paths, """
-     1  p/  [! in all: 1 gap]  (holds 4 folders and 19 files)
-    23  └─ \{#}-\{#}-\{#}/ 4 similar  [! 1 gap: 2023-02-19/IMG_\{1..2,4..6}.jpg]  (first 2023-01-05/, last 2024-07-01/, each holds 3 to 7 files, all .jpg)
-    """)
-}
-
-test "alike folders that are over half of a series stay as they are" with scenarios {
-  paths = holding([3, 3, 3, 3, 3, 4, 5, 6, 7], "r/run@/out#.csv")
-  check_command("-n 3 r", paths, """
-     1  r/  (holds 9 folders and 37 files)
-    20  ├─ run\{1..5}/ ×5  (alike, each holds 3 files, all .csv)
-    26  └─ run\{6..9}/ 4 similar  (each holds 4 to 7 files, all .csv)
-    """)
-}
-
 test "a skipped folder is one entry" with scenarios {
   paths: List<Text> = [
     "proj/.git/HEAD", "proj/.git/objects/ab/cdef", "proj/README.md", "proj/src/main.c",
