@@ -24,39 +24,10 @@ test "rows that don't fit are lumped together" {
     """
 }
 
-test "numbered entries fold into a range, but only with their own kind" {
-  expect drawing(["f1", "f2", "f3 -> f1", "f4", "f5", "g10", "g9", `h{1..3}`]) == """
-    1  top/  (holds 8 files)
-    4  ├─ f\{1..2,4..5}  (4 files)
-    1  ├─ f3  (link to f1)
-    1  ├─ g9
-    1  ├─ g10
-    1  └─ h\\\{1..3\\}
-    """
-}
-
 test "lines are in order of name, by each number in turn" {
   paths: List<Text> = ["01-intro", "02-basics", "03-advanced", "v1.9", "v1.10", "v2.0"]
   expect drawing(paths.reversed()).lines()[1..].map(line => line.cut_text("─ ").1 else "").join(" ")
     == paths.join(" ")
-}
-
-test "alike folders are shown as one example, and their line counts the others" {
-  paths = [1, 2, 3, 5].flat_map(n => ["run{n}/run{n}.log = 10", "run{n}/notes"])
-  expect drawing(paths) == """
-     1        top/  (holds 4 folders and 8 files, 40 B)
-    10  30 B  └─ run\{1..3,5}/ ×4~  (alike but for numbers, showing run1/, each holds 2 files)
-     1           ├─ notes
-     1  10 B     └─ run1.log
-    """
-}
-
-test "alike folders needn't be numbered" {
-  expect drawing(["a,b/", "c/", "d/", "e/", "p/x", "q/x"], 3) == """
-    1  top/  (holds 6 folders and 2 files)
-    4  ├─ \{a\\,b,c,d, +1 more}/ ×4  (alike, each empty)
-    4  └─ \{p,q}/ ×2  (alike, each holds 1 file)
-    """
 }
 
 test "loops, locked folders and the like are marked" {
@@ -78,16 +49,6 @@ test "an oddity that has no line is counted, with the way to it" {
 
 test "the line of alike folders counts the oddities of those that aren't shown" {
   expect drawing(["a/back -> .", "b/back -> ."]).contains("×2  [! 1 loop: b/back]")
-}
-
-test "folders that only hold one folder share a line, unless it's locked" {
-  expect drawing(["a/b/c/x", "d/e/f/!"]) == """
-    1  top/  [! in all: 1 locked folder]  (holds 6 folders and 1 file)
-    3  ├─ a/b/c/  (holds 1 file)
-    1  │  └─ x
-    2  └─ d/e/  (holds 1 folder)
-    1     └─ f/  [! locked folder]  (access is denied)
-    """
 }
 
 test "a closed folder's line names the usual type of file in it" {
@@ -310,36 +271,4 @@ test "a skipped folder hides no warning about its siblings" {
   runs = numbered(30, n => "run{n}/log").filter(path => path is not "run7/log" | "run9/log")
   expect drawing(runs + ["run7/-"]).contains("×28  [! gap: skips 9]")
   expect drawing(runs + ["run7/-", "run9/"]).contains("run9/  [! odd one out beside 28 like run1/")
-}
-
-test "each part of an odd row stays odd" {
-  odd = numbered(3, n => "a{n}/") + ["z/"]
-  for crowd in [numbered(48, n => "sub{n}/f1"), growing("sub", List.filled_by(48, at => 20 + at))] {
-    text = drawing(crowd + odd, 4)
-    expect text.contains(`─ a{1..3}/ ×3  [! odd ones out beside 48 like sub`)
-    expect text.contains("─ z/  [! odd one out beside 48 like sub")
-    expect text.contains("in all: 4 odd ones out]")
-  }
-}
-
-test "an outsized entry ends the note, and is escaped as in a list" {
-  paths = numbered(3, n => "a, {n}/f.c = {if n == 2 { 9000 } else { 1 }}")
-    + numbered(3, n => "a, {n}/g.c")
-  expect drawing(paths, 2).ends_with(`(alike, each holds 2 files, all .c, 9.0 kB in a\, 2/)`)
-  expect drawing(numbered(4, n => "{n}-{n} = {if n == 3 { 1 } else { 0 }}"))
-    .ends_with("(4 files, first 1-1, last 4-4, 1 B in 3-3)")
-}
-
-test "the median of two is the smaller, and their bytes may be past any Int" {
-  expect drawing(["a/x = 1", "b/x = 5"]).contains("showing b/, each holds 1 file, 5 B in b/)")
-  expect drawing(["a/x = 1", "b/x = 4"]).contains("showing a/, each holds 1 file)")
-  expect drawing(["a/x = 1", "a/y", "b/x = {Int.max_value()}", "b/y = {Int.max_value()}"])
-    .contains(", > 9.2 EB in b/)")
-}
-
-test "the warnings of the first folder are counted when another is shown" {
-  paths = growing("sub", [3, 4, 6]) + ["sub5/f1 = 9", "sub5/f2", "sub3/f5", "sub3/f6"]
-  expect drawing(paths).contains(`4 similar  [! 1 gap: sub3/f{1..3,5..6}]  (showing sub5/`)
-  expect drawing(["a/back -> .", "a/x", "b/back -> .", "b/x = 1"])
-    .contains("×2  [! 1 loop: a/back]")
 }

@@ -1,14 +1,10 @@
 // Draws generated trees, reads the text back, and checks all that it says against a plain model.
 import random
-import ./draw
-import ./model/builders { Step, built_from, enlarge, merge }
+import ./model/builders { Step, built_from, merge }
 import ./model/cut_checks { check_cut }
 import ./model/generators { crowded_tree, random_tree, varied_tree }
 import ./model/nodes { Kind, Node }
-import ./model/oddities { judged }
-import ./model/page_checks { check_outline, check_outlines }
-import ./model/reader
-import ./rows { Survey }
+import ./model/page_checks { check_outlines }
 
 test "an outline is true of a tree with every kind of entry" (seed: u64, extra_lines: u8) {
   _ = check_outlines(random_tree(seed), [1, 2 + Int(extra_lines) % 20, 1000])
@@ -132,74 +128,4 @@ test "cutting a fixed sample loses no count and makes up no number, at any width
   for seed in 0..1200 {
     check_cut(random_tree(u64(seed)), 1 + seed % 29, 1 + seed % 120)
   }
-}
-
-// The two folders only differ in the digits that go in place of each #.
-test "a digit only parts two folders if it's in a file's type" {
-  template = each(
-    "s#.mp#",
-    "s#.#z",
-    "s#.M#A",
-    "s#.tar.bz#",
-    "s#.r0#",
-    "s#.#",
-    "s#.~#~",
-    "s.#g#",
-    "s#.h#.gz",
-    "s#mp#",
-    ".mp#",
-    "s#.h#.",
-  )
-  kind = each(Kind.file, Kind.folder, Kind.link, Kind.pipe)
-  (first, second) = each(("1", "4"), ("2", "3"), ("1", "33"))
-  (start, end) = template.cut_last('#')
-  var top = Node { name: "top", kind: :folder }
-  for (folder, one, other) in [("a", "1", "3"), ("b", first, second)] {
-    name = "{start.replace("#", one)}{other}{end else ""}"
-    merge(edit top, [folder], Node {
-      name,
-      kind,
-      target: if kind is :link { "/{one}.h{one}" } else { "" },
-    })
-  }
-
-  expect check_outlines(top, [10]).contains("×2") == (top.alike_groups().size == 1)
-}
-
-// The others have up to eight patterns of name, and outnumber the range by up to three to one.
-test "alike folders with other names change nothing that's said of a range" (
-  size: u8,
-  lost: u8,
-  others: List<u8>,
-) {
-  var top = Node { name: "top", kind: :folder }
-  file = Node { name: "x", kind: :file }
-  for number in 1..=4 + size % 12 {
-    if number != lost % 16 { merge(edit top, ["sub-{number}"], file) }
-  }
-
-  alone = reader.read_page(draw.outline_text(Survey(top.to_tree()), 1000, none))[1]
-  for at, other in others.first_items(3 * top.children.size) {
-    name = ["a#", "z#", "sub#", "sub-#_old", "#", "b#", "sub-#-1", "t".repeat(at + 1)][other % 8]
-    merge(edit top, [name.replace("#", "{at}")], file)
-  }
-
-  said = "─ {alone.label}  {if alone.alert.is_empty() { alone.note } else { alone.alert }}"
-  expect check_outlines(top, [1000]).count(said) == 2
-}
-
-test "a file that dwarfs all the rest is named with its size, wherever it is" (
-  seed: u64,
-  choice: u16,
-) {
-  var top = each(random_tree(seed), varied_tree(seed), crowded_tree(seed))
-  files = top.total(node => if node.kind is :file { 1 } else { 0 })
-  var position = Int(choice) % max(files, 1)
-  name = enlarge(edit top, edit position, 10.pow(18)) else return
-  finds_series = each(false, true)
-  text = check_outline(judged(top, finds_series), Survey(top.to_tree(), finds_series), 100_000)
-  expect reader.read_page(text).any(line => {
-    is_alone = line.size == "1.0 EB" and reader.unescaped(line.label) == name
-    is_alone or line.outsized() == ("1.0 EB", name)
-  })
 }

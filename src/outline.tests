@@ -34,7 +34,7 @@ test "an outsized folder's bytes weigh once, though its entries weigh once for e
   expect lines_of(paths, 4) == lines
 }
 
-test "so do the bytes in its subfolders" {
+test "the bytes in an outsized folder's subfolders weigh once" {
   paths = [1, 2, 3, 4, 5].map(n => "cam{n}/a/log = {if n == 5 { 300 } else { 0 }}")
   expect lines_of(paths + ["z/a", "z/b/disk = 700", "z/b/x"], 5) == "top:1 cam1:13 a:2 z:1 …:4"
 }
