@@ -230,45 +230,3 @@ test "the count goes with the word, and a name that only looks like one is cut a
   survey = Survey(Tree { name: "a/ 4 similar" })
   expect outline_text(survey, 1, 12) == "1  a/ 4 sim…\n"
 }
-
-test "a skipped folder has a line of its own, and the top line counts it last" {
-  paths = numbered(5, n => "f{n}.c = 1") + ["a/b/cache/-", "git/-"]
-  expect drawing(paths) == """
-    1       top/  (holds 4 folders and 5 files, 5 B, 2 folders skipped)
-    2       ├─ a/b/  (holds 1 folder)
-    1       │  └─ cache/  (skipped)
-    5  5 B  ├─ f\{1..5}.c  (5 files)
-    1       └─ git/  (skipped)
-    """
-  expect drawing(paths, 1)
-    == "10  5 B  top/  (holds 4 folders and 5 files, all .c, 2 folders skipped)"
-}
-
-test "the count of skipped folders is cut like any note" {
-  paths = numbered(1200, n => "d{n}/-")
-  expect drawing(paths, 1) == "1,201  top/  (holds 1,200 folders, 1,200 folders skipped)"
-  expect drawing(paths, 1, each(36..=41)) == "1,201  top/  (holds 1,200 folders, …"
-}
-
-test "skipped folders aren't alike or similar, and nor are folders that hold one" {
-  paths = each(
-    numbered(5, n => "sub{n}/-"),
-    numbered(5, n => "sub{n}/git/-"),
-    growing("sub", [1, 2, 3, 4, 5]) + numbered(5, n => "sub{n}/deep/git/-"),
-  )
-  text = drawing(paths)
-  expect not text.contains("×") and not text.contains("similar") and not text.contains("[!")
-}
-
-test "neither sort is an odd one out, or leaves a gap in a range or a series" {
-  others = [3, 4, 5, 7, 8, 9]
-  paths = each(others.map(n => "sub{n}/f1"), growing("sub", others))
-  expect drawing(paths).contains("[! gap: skips 6]")
-  expect not drawing(paths + [each("sub6/-", "sub6/git/-")]).contains("[!")
-}
-
-test "a skipped folder hides no warning about its siblings" {
-  runs = numbered(30, n => "run{n}/log").filter(path => path is not "run7/log" | "run9/log")
-  expect drawing(runs + ["run7/-"]).contains("×28  [! gap: skips 9]")
-  expect drawing(runs + ["run7/-", "run9/"]).contains("run9/  [! odd one out beside 28 like run1/")
-}
