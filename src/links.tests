@@ -41,7 +41,7 @@ test "a link that leads inside a skipped folder isn't checked" {
     == "link way_in"
 }
 
-test "one that only names the folder on its way is" {
+test "a link that only names a skipped folder on its way is checked" {
   paths: List<Text> = ["skipped/-", "back -> skipped/..", "lost -> skipped/../none"]
   expect links_that(:loop, paths) == "back" and links_that(:broken, paths) == "lost"
 }
@@ -52,7 +52,7 @@ test "a chain may have forty links, as on Linux" {
   expect links_that(:loop, paths) == "41"
 }
 
-test "the root as the top" {
+test "links are judged when the top is the root" {
   var tree = tree_of(["a/file", "good -> /a/file", "up -> ../.."])
   judge(edit tree, "/")
   expect tree.folders[0].entries.map(entry => entry.class()) == [:folder, :link, :looping_link]

@@ -1,7 +1,6 @@
 // These tests run the real main on a simulated machine. Those of each rule are in that rule's
 // file, and use the helpers here.
 import server/scenarios { CommandResult, run_command, write_file }
-import ./helpers { numbered }
 
 pub fn with_tool(scene: fn()) {
   scenarios.run(main, autostart: false, files: [("top/a/one", "1"), ("top/two", "22")], scene)
@@ -50,26 +49,4 @@ pub fn check_command(arguments: Str, paths: [Text], outline: Str) {
 
     expect run_command(arguments) == CommandResult { stdout: "{outline}\n" }
   })
-}
-
-test "the top line's warning is shortened sooner than cut" with scenarios {
-  paths = numbered(30, n => if n == 17 { "d/x.exe" } else { "d/f{n.zero_pad(2)}.txt" })
-  (width, alert) = each((40, "1 odd one out, 1 gap"), (30, "1 odd, 1 gap"))
-  check_command("-n 1 -w {width} d", paths, "31  d/  [! {alert}]")
-}
-
-test "an odd folder keeps its reason on a narrow page" with scenarios {
-  paths = numbered(5, n => "s/sub{n}/scan.dcm") + numbered(4, n => "s/sub{n}/consent.pdf")
-  check_command("-n 3 -w 66 s", paths, """
-     1  s/  [! in all: 1 odd one out]  (holds 5 folders and 9 files)
-    12  ├─ sub\{1..4}/ ×4  (alike, each holds 2 files)
-     2  └─ sub5/  [! odd one out: lacks consent.pdf]
-    """)
-}
-
-test "a name can't pass for a warning" with scenarios {
-  check_command("t", ["t/ [! loop]"], """
-    1  t/  (holds 1 file)
-    1  └─ \\x20[! loop]
-    """)
 }

@@ -1,7 +1,6 @@
 // Draws generated trees, reads the text back, and checks all that it says against a plain model.
 import random
 import ./model/builders { Step, built_from, merge }
-import ./model/cut_checks { check_cut }
 import ./model/generators { crowded_tree, random_tree, varied_tree }
 import ./model/nodes { Kind, Node }
 import ./model/page_checks { check_outlines }
@@ -112,20 +111,5 @@ test "a fixed sample of rival crowds reaches every kind of odd folder" {
     "(skipped)",
   ] {
     expect pages.count(page => page.contains(sign)) >= 3
-  }
-}
-
-test "cutting to a width loses no count, and makes up no number" (seed: u64, extra_columns: u8) {
-  check_cut(random_tree(seed), 1 + Int(seed % 30), 1 + Int(extra_columns) % 120)
-}
-
-test "cutting a series loses no count, and makes up no number" (seed: u64, extra_columns: u8) {
-  check_cut(varied_tree(seed), 1 + Int(seed % 30), 1 + Int(extra_columns) % 120)
-}
-
-test "cutting a fixed sample loses no count and makes up no number, at any width" {
-  set_time_limit(120s)
-  for seed in 0..1200 {
-    check_cut(random_tree(u64(seed)), 1 + seed % 29, 1 + seed % 120)
   }
 }

@@ -93,7 +93,7 @@ test "a folder that's mounted inside itself is just skipped, if it has such a na
   expect read_tree("top", "top", ["again"]).folders[1].obstacle == :skipped
 }
 
-test "nothing else is skipped: not the top, a file, a link or a name that's only close" {
+test "the top, a file, a link and a name that's only close are never skipped" {
   make_files(["a/git", "Git/file", "gits/file", "b/file"])
   file_details.make_symlink("../a", "top/b/git")
 

@@ -19,7 +19,7 @@ test "sizes and the order of a listing don't matter" {
   expect grouped(["a/x = 1", "a/d/y", "b/d/y = 5", "b/x = 2", "c/", "d/"]) == "ab cd"
 }
 
-test "a name, a kind, a link's target or anything further down does" {
+test "folders aren't alike if a name, a kind, a link's target or anything further down differs" {
   expect grouped(["a/x", "b/y"]) == "a b"
   expect grouped(["a/x", "b/x/", "c/x|", "d/x -> y", "e/x -> z"]) == "a b c d e"
   expect grouped(["a/d/e/x", "b/d/e/x", "b/d/e/y"]) == "a b"
@@ -44,7 +44,7 @@ test "what couldn't be read is like nothing else" {
   expect grouped(["a/!", "b/!", "c/", "d/x/!", "e/x/!"]) == "a b c d e"
 }
 
-test "nor are folders that could be listed but not entered, or any that hold one" {
+test "a folder that could be listed but not entered is like no other, and nor is one above it" {
   expect grouped(["a/x?", "b/x?", "c/d/x?", "e/d/x?"]) == "a b c e"
 }
 
