@@ -25,6 +25,14 @@ test "a count is kept, however narrow the page is" {
   expect drawing(paths, width: 7) == "    1  \n1,200 …"  // The top has no room for a label.
 }
 
+test "on a page that's narrower than a count, only the counts are printed" with scenarios {
+  paths = numbered(120, n => "d/f{n}")
+  check_command("-w 2 d", paths, """
+      1
+    120
+    """)
+}
+
 test "a number is never cut in two" {
   expect drawing(numbered(195, n => "frame{n}"), width: 20).lines()[1] == `195  └─ frame{…`
 }

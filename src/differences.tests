@@ -1,4 +1,6 @@
-import ./helpers { tree_of }
+import server/scenarios
+import ./helpers { numbered, tree_of }
+import ./main { check_command }
 
 // Compares the folder a with the folder b.
 fn difference(paths: [Text], strictness: Strictness = :loose) -> Text {
@@ -29,6 +31,17 @@ test "a difference further down comes with its path" {
 test "the folder that lost a file is named, even if that makes it match its neighbor" {
   expect difference(["a/s1/y", "a/s2/y", "b/s1/x", "b/s1/y", "b/s2/y"]) == "lacks s1/x"
   expect difference(["a/s9/y", "a/s10/y", "b/s1/x", "b/s1/y", "b/s2/y"]) == "lacks s9/x"
+}
+
+test "a subfolder with no namesake is compared with the one in the same place" with scenarios {
+  paths = numbered(3, n => "s/sub{n}")
+      .flat_map(sub => ["{sub}/ses1/notes", "{sub}/ses1/scan", "{sub}/ses2/scan"])
+    + ["s/sub4/ses9/scan", "s/sub4/ses10/scan"]
+  check_command("-n 3 s", paths, """
+     1  s/  [! in all: 1 odd one out]  (holds 12 folders and 11 files)
+    18  ├─ sub\{1..3}/ ×3  (alike, each holds 2 folders and 3 files)
+     5  └─ sub4/  [! odd one out beside 3 like sub1/: lacks ses9/notes]  (holds 2 folders and 2 files)
+    """)
 }
 
 // Reads one base-4 digit for each of s1 to s3, which is absent, is empty, or holds x or y.

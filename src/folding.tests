@@ -136,6 +136,19 @@ test "each part of an odd row stays odd" {
   }
 }
 
+test "odd folders that are a range get a row apart from the other odd ones" with scenarios {
+  paths = numbered(48, n => "d/sub{n.zero_pad(2)}/f") + numbered(3, n => "d/a{n}/g") + ["d/z/g"]
+  check_command("d", paths, """
+     1  d/  [! in all: 4 odd ones out]  (holds 52 folders and 52 files)
+     5  ├─ a\{1..3}/ ×3  [! odd ones out beside 48 like sub01/: adds g, lacks f]  (alike, showing a1/, each holds 1 file)
+     1  │  └─ g
+    95  ├─ sub\{01..48}/ ×48  (alike, showing sub01/, each holds 1 file)
+     1  │  └─ f
+     1  └─ z/  [! odd one out beside 48 like sub01/: adds g, lacks f]  (holds 1 file)
+     1     └─ g
+    """)
+}
+
 // The others have up to eight patterns of name, and outnumber the range by up to three to one.
 test "alike folders with other names change nothing that's said of a range" (
   size: u8,

@@ -39,6 +39,16 @@ test "a series of files can be a range, whose gaps other rows can fill" {
     .contains(`─ c{1..2,4..6}f1  [! gap: skips 3]  (5 files)`)
 }
 
+test "a series that's one range is flagged for a gap, and the top line counts it once"
+    with scenarios {
+  paths = [1, 2, 4, 5, 6].map(n => "d/c{n}f1") + numbered(9, n => "d/c3f1{n}")
+  check_command("d", paths, """
+    1  d/  [! in all: 1 gap]  (holds 14 files)
+    5  ├─ c\{1..2,4..6}f1  [! gap: skips 3]  (5 files)
+    9  └─ c3f\{11..19}  (9 files)
+    """)
+}
+
 // Which numbers are missing.
 
 test "a missing folder is a gap, but one that's just on another row isn't" {
@@ -47,6 +57,18 @@ test "a missing folder is a gap, but one that's just on another row isn't" {
   expect drawing(runs, 1).contains(`[! 1 gap: run{1..6,8..30}/ ×29]`)
   expect drawing(runs + ["run3/core"]).contains(`run{1..2,4..6,8..30}/ ×28  [! gap: skips 7]`)
   expect not drawing(runs + ["run7/core"]).contains("gap")
+}
+
+test "a range with several numbers missing names the first, even beside an odd file"
+    with scenarios {
+  paths = numbered(22, n => "p/IMG_{n.zero_pad(2)}.jpg")
+      .filter(path => path is not "p/IMG_05.jpg" | "p/IMG_09.jpg")
+    + ["p/setup.exe"]
+  check_command("p", paths, """
+     1  p/  [! in all: 1 odd one out, 1 gap]  (holds 21 files)
+    20  ├─ IMG_\{01..04,06..08,10..22}.jpg  [! gap: skips 05 and 1 more]  (20 files)
+     1  └─ setup.exe  [! odd one out among 20 .jpg files]
+    """)
 }
 
 test "a folder on another row fills a gap in any padding, but only if the rest of its name matches" {

@@ -80,6 +80,20 @@ test "the warnings of the first folder are counted when another is shown" {
     .contains("×2  [! 1 loop: a/back]")
 }
 
+test "an odd row's reason is about its first folder, even if an outsized one is shown"
+    with scenarios {
+  paths =
+    numbered(14, n => "d/run{n.zero_pad(2)}/log") + ["d/run13/core13 = 1", "d/run14/core14 = 9"]
+  check_command("d", paths, """
+     1       d/  [! in all: 2 odd ones out]  (holds 14 folders and 16 files, 10 B)
+    23       ├─ run\{01..12}/ ×12  (alike, showing run01/, each holds 1 file)
+     1       │  └─ log
+     4  1 B  └─ \{run13,run14}/ ×2~  [! odd ones out beside 12 like run01/: adds core13]  (alike but for numbers, showing run14/, each holds 2 files, 9 B in run14/)
+     1  9 B     ├─ core14
+     1          └─ log
+    """)
+}
+
 test "folders that only hold one folder share a line, unless it's locked" {
   expect drawing(["a/b/c/x", "d/e/f/!"]) == """
     1  top/  [! in all: 1 locked folder]  (holds 6 folders and 1 file)

@@ -23,6 +23,17 @@ test "a folder with another type of file is the odd one out" with scenarios {
     """)
 }
 
+test "a folder that's numbered differently from exact copies is the odd one out" with scenarios {
+  paths = numbered(3, n => "d/cd{n}/track1.wav") + ["d/cd4/track2.wav"]
+  check_command("d", paths, """
+    1  d/  [! in all: 1 odd one out]  (holds 4 folders and 4 files)
+    5  ├─ cd\{1..3}/ ×3  (alike, showing cd1/, each holds 1 file)
+    1  │  └─ track1.wav
+    1  └─ cd4/  [! odd one out beside 3 like cd1/: numbered differently]  (holds 1 file)
+    1     └─ track2.wav
+    """)
+}
+
 test "a folder is odd in its own family, even if the other siblings are all different" {
   text = drawing(numbered(4, n => "run{n}/log") + ["run3/core", "doc/a", "src/b", "lib/c"])
   expect text.contains("run3/  [! odd one out") and text.contains("in all: 1 odd one out]")
