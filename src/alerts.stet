@@ -6,7 +6,7 @@ import ./names { are_plain, is_plain }
 import ./oddities { Oddity }
 import ./outline { Subject }
 import ./rows { Row, Survey }
-import ./runs { Gaps }
+import ./ranges { Gaps }
 import ./standouts { Crowd, Standout }
 import ./tally { Tally }
 import ./tree { Entry }

@@ -108,7 +108,7 @@ fn notes_on(survey: Survey, ranked: RankedRow, is_open: Bool) -> List<Text> {
 
 // Whether it's a range or a series of anything but folders.
 fn is_many_files(row: Row) -> Bool {
-  row.form is :run(_) | :series(_) and row.example().kind is not :folder(_)
+  row.form is :range(_) | :series(_) and row.example().kind is not :folder(_)
 }
 
 // Names the first and last of a series, unless its label does.

@@ -28,7 +28,7 @@ test "a space after a range's number doesn't start a name" {
 
 // Each of these puts the text @ in one of the places where the outline quotes the disk.
 fn quoting_trees() -> List<List<Text>> {
-  runs = numbered(4, n => "run{n}/log")
+  folders = numbered(4, n => "run{n}/log")
   [
     ["@"],
     ["a/@/b/c"],
@@ -42,8 +42,8 @@ fn quoting_trees() -> List<List<Text>> {
     ["@/@ -> .", "b/@ -> .", "c/d/@/!"],
     numbered(20, n => "{n}.@") + ["x.exe"],
     numbered(4, n => "@{n}/log") + ["@3/@"],
-    runs + numbered(3, n => "run{n}/@"),
-    runs + numbered(4, n => "run{n}/@/") + ["run3/@/link -> a"],
+    folders + numbered(3, n => "run{n}/@"),
+    folders + numbered(4, n => "run{n}/@/") + ["run3/@/link -> a"],
     numbered(4, n => "run{n}/@/link -> {if n == 3 { "a" } else { "b" }}"),
   ]
 }

@@ -52,11 +52,11 @@ test "a series that's one range is flagged for a gap, and the top line counts it
 // Which numbers are missing.
 
 test "a missing folder is a gap, but one that's just on another row isn't" {
-  runs = numbered(30, n => "run{n}/log").filter(path => path != "run7/log")
-  expect drawing(runs).contains(`run{1..6,8..30}/ ×29  [! gap: skips 7]`)
-  expect drawing(runs, 1).contains(`[! 1 gap: run{1..6,8..30}/ ×29]`)
-  expect drawing(runs + ["run3/core"]).contains(`run{1..2,4..6,8..30}/ ×28  [! gap: skips 7]`)
-  expect not drawing(runs + ["run7/core"]).contains("gap")
+  folders = numbered(30, n => "run{n}/log").filter(path => path != "run7/log")
+  expect drawing(folders).contains(`run{1..6,8..30}/ ×29  [! gap: skips 7]`)
+  expect drawing(folders, 1).contains(`[! 1 gap: run{1..6,8..30}/ ×29]`)
+  expect drawing(folders + ["run3/core"]).contains(`run{1..2,4..6,8..30}/ ×28  [! gap: skips 7]`)
+  expect not drawing(folders + ["run7/core"]).contains("gap")
 }
 
 test "a range with several numbers missing names the first, even beside an odd file"
@@ -72,10 +72,10 @@ test "a range with several numbers missing names the first, even beside an odd f
 }
 
 test "a folder on another row fills a gap in any padding, but only if the rest of its name matches" {
-  runs = numbered(30, n => "s1run{n}/log").filter(path => path != "s1run7/log")
-  expect not drawing(runs + ["s1run007/core"]).contains("gap")
-  expect not drawing(runs + ["s1run006/log", "s1run7/core"]).contains("gap")
-  expect drawing(runs + ["s01run7/core"]).contains("gap: skips 7")
+  folders = numbered(30, n => "s1run{n}/log").filter(path => path != "s1run7/log")
+  expect not drawing(folders + ["s1run007/core"]).contains("gap")
+  expect not drawing(folders + ["s1run006/log", "s1run7/core"]).contains("gap")
+  expect drawing(folders + ["s01run7/core"]).contains("gap: skips 7")
 }
 
 test "a name with other padding doesn't hide a gap" with scenarios {
@@ -105,8 +105,8 @@ test "a name that's there as a folder is no gap in a range of files" with scenar
 }
 
 test "an odd, locked or skipped folder doesn't silence a real gap" {
-  runs = numbered(20, n => "run{n}/log").filter(path => path is not "run7/log" | "run12/log")
-  expect drawing(runs + ["run7{each("/core", "/!", "/-", "", " -> run1")}"])
+  folders = numbered(20, n => "run{n}/log").filter(path => path is not "run7/log" | "run12/log")
+  expect drawing(folders + ["run7{each("/core", "/!", "/-", "", " -> run1")}"])
     .contains(`run{1..6,8..11,13..20}/ ×18  [! gap: skips 12]`)
 }
 

@@ -3,7 +3,7 @@ import ./names { is_plain }
 import ./rows { Row }
 import ./tree { Entry }
 
-// How many alike folders are named, if they aren't a run.
+// How many alike folders are named, if they aren't a range.
 const most_alike_named = 3
 
 // Only exact copies have a bare count.
@@ -20,17 +20,17 @@ spec fn count_of_series(row: Row) -> [u8] {
 
 pub fn of_row(row: Row) -> Text {
   claim is_plain(result)
-  claim if row.form is :run(run) { result == run.label() }
-  claim if row.form is :alike(_, some(run)) { result == run.label() + count_as_written(row) }
+  claim if row.form is :range(range) { result == range.label() }
+  claim if row.form is :alike(_, some(range)) { result == range.label() + count_as_written(row) }
   claim if row.form is :alike(_, _) { result.bytes.ends_with(count_as_written(row)) }
   claim if row.form is :series(naming) { result == naming.label() + count_of_series(row) }
 
   match row.form {
     :single => of_entry(row.example())
-    :run(run) => run.label()
-    :alike(strictness, run) => {
+    :range(range) => range.label()
+    :alike(strictness, range) => {
       mark = if strictness is :exact { "" } else { "~" }
-      "{run?.label() else first_names(row)}/ ×{row.members.size.with_commas()}{mark}"
+      "{range?.label() else first_names(row)}/ ×{row.members.size.with_commas()}{mark}"
     }
     :series(naming) if row.example().kind is :folder(_) =>
       "{naming.label()}/ {row.members.size.with_commas()} similar"

@@ -3,7 +3,7 @@ import system
 
 spec fn ends_in_digit(name: [u8]) -> Bool { name.last() is some(byte) and '0' <= byte <= '9' }
 
-// The name with a zero byte in place of each run of digits.
+// The name with a zero byte in place of each number.
 pub spec fn without_numbers(name: [u8]) -> [u8] {
   last = name.last() else return []
   start = name[..name.size - 1]
@@ -19,7 +19,7 @@ proof fn other_bytes_are_kept(start: [u8], more: [u8]) {
   if more.size > 0 { other_bytes_are_kept(start, more[..more.size - 1]) }
 }
 
-// Returns the name with each run of digits blanked out, so that a1.txt and a200.txt are the same.
+// Returns the name with each number blanked out, so that a1.txt and a200.txt are the same.
 // No name or link target can contain the usual blank.
 pub fn pattern(name: Str, blank: Char = '\u{0}') -> Text {
   claim if blank == '\u{0}' { result.bytes == without_numbers(name.bytes) }

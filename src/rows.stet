@@ -2,7 +2,7 @@
 import ./likeness { Strictness, are_alike, are_similar }
 import ./names
 import ./oddities
-import ./runs { Gaps, Run }
+import ./ranges { Gaps, Range }
 import ./series { Naming, Sort }
 import ./shapes { Shapes }
 import ./standouts { Standout }
@@ -11,13 +11,13 @@ import ./tree { Class, Entry, FolderId, Tree, are_among }
 
 pub type Form =
   | single
-  | run(Run)                 // numbered entries that aren't folders
-  | alike(Strictness, Run?)  // folders with one structure, whose names may be a run too
-  | series(Naming)           // what would be several rows, with the members in order of name
+  | range(Range)               // numbered entries that aren't folders
+  | alike(Strictness, Range?)  // folders with one structure, whose names may be a range too
+  | series(Naming)             // what would be several rows, with the members in order of name
 
-pub fn Form.range(self) -> read Run? {
+pub fn Form.as_range(self) -> read Range? {
   match self {
-    :run(run) | :alike(_, some(run)) | :series(:range(run)) => run
+    :range(range) | :alike(_, some(range)) | :series(:range(range)) => range
     :single | :alike(_, none) | :series(:stencil(_)) => none
   }
 }
@@ -39,7 +39,8 @@ pub type Row {
 spec fn Form.fits(self, members: [read Entry]) -> Bool {
   match self {
     :single => members.size == 1
-    :run(run) | :alike(_, some(run)) => run.stands_for(members.map(entry => entry.name.bytes))
+    :range(range) | :alike(_, some(range)) =>
+      range.stands_for(members.map(entry => entry.name.bytes))
     :alike(_, none) => true
     :series(naming) => naming.fits(members.map(entry => entry.name.bytes))
   }
@@ -150,7 +151,7 @@ spec fn is_honest(tree: Tree, form: Form, members: [read Entry]) -> Bool {
       match form {
         :alike(strictness, _) => are_alike(tree, a, b, strictness)
         :series(_) => if a.kind is :folder(_) { are_similar(tree, a, b) }
-        :single | :run(_) => true
+        :single | :range(_) => true
       }
     }
   }
@@ -260,10 +261,10 @@ fn split_by_name(group: [read Entry]) -> List<List<read Entry>> {
   from group
   claim every part in result { part.size <= group.size and are_among(part, group) }
 
-  if group.size <= runs.shortest_run { return [copy group] }
+  if group.size <= ranges.shortest_range { return [copy group] }
   var sizes = Map<Text, Int>()
   for folder in group { sizes.increment(names.pattern(folder.name)) }
-  sizes.retain((_, size) => size >= runs.shortest_run and 4 * size >= group.size)
+  sizes.retain((_, size) => size >= ranges.shortest_range and 4 * size >= group.size)
   parts = group.group_by(folder => {
     pattern = names.pattern(folder.name)
     if sizes.has(pattern) { some(pattern) } else { none }
@@ -277,7 +278,7 @@ fn Survey.fold_alike(self, group: [read Entry]) -> Row {
   claim result.members == group and is_honest(@tree, result.form, result.members)
 
   if group.size == 1 { return @row(copy group, :single) }
-  run = runs.covering(group.map(folder => folder.name[..]))
+  range = ranges.covering(group.map(folder => folder.name[..]))
   strictness = @shapes.likeness(group)
   prove every a in group {
     every b in group { are_alike(@tree, a, b, strictness) }
@@ -285,7 +286,7 @@ fn Survey.fold_alike(self, group: [read Entry]) -> Row {
     shapes.same_shape_is_alike(@shapes, @tree, a, b, strictness)
   }
 
-  @row(copy group, :alike(strictness, run))
+  @row(copy group, :alike(strictness, range))
 }
 
 // Folds entries whose names have the same pattern.
@@ -293,9 +294,9 @@ fn Survey.fold_numbered(self, family: [read Entry]) -> List<Row> {
   claim are_rows_of(@tree, result, family)
 
   var rows = List<Row>(), is_folded = List.filled(family.size, false)
-  for folded in runs.find(family.map(entry => entry.name[..])) {
+  for folded in ranges.find(family.map(entry => entry.name[..])) {
     for at in folded.members { is_folded[at] = true }
-    rows.push(@row(folded.members.map(at => family[at]), :run(folded.run)))
+    rows.push(@row(folded.members.map(at => family[at]), :range(folded.range)))
   }
 
   for at, entry in family {

@@ -2,7 +2,7 @@
 // nor alike.
 import ./names { is_plain }
 import ./rows { Row, Survey }
-import ./runs { Run }
+import ./ranges { Range }
 import ./shapes { Shapes }
 import ./stencils { Stencil }
 import ./tree { Class, Entry }
@@ -11,11 +11,11 @@ import ./tree { Class, Entry }
 const shortest_series = 4
 
 // How a series' names are written.
-pub type Naming = range(Run) | stencil(Stencil)
+pub type Naming = range(Range) | stencil(Stencil)
 
 pub spec fn Naming.fits(self, real_names: [[u8]]) -> Bool {
   match self {
-    :range(run) => run.stands_for(real_names)
+    :range(range) => range.stands_for(real_names)
     :stencil(stencil) => every name in real_names { stencil.fits(name) }
   }
 }
@@ -26,7 +26,10 @@ pub fn naming(family: [Str]) -> Naming {
   claim result.fits(family.map(name => name.bytes))
 
   stencil = stencils.covering(family)
-  if stencil.varying_numbers() == 1 and runs.covering(family) is some(run) { return :range(run) }
+  if stencil.varying_numbers() == 1 and ranges.covering(family) is some(range) {
+    return :range(range)
+  }
+
   :stencil(stencil)
 }
 
@@ -34,7 +37,7 @@ pub fn Naming.label(self) -> Text {
   claim is_plain(result)
 
   match self {
-    :range(run) => run.label()
+    :range(range) => range.label()
     :stencil(stencil) => stencil.label()
   }
 }

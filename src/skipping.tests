@@ -137,7 +137,8 @@ test "a folder that's skipped, or holds one that is, isn't odd and leaves no gap
 }
 
 test "a skipped folder hides no warning about its siblings" {
-  runs = numbered(30, n => "run{n}/log").filter(path => path is not "run7/log" | "run9/log")
-  expect drawing(runs + ["run7/-"]).contains("×28  [! gap: skips 9]")
-  expect drawing(runs + ["run7/-", "run9/"]).contains("run9/  [! odd one out beside 28 like run1/")
+  folders = numbered(30, n => "run{n}/log").filter(path => path is not "run7/log" | "run9/log")
+  expect drawing(folders + ["run7/-"]).contains("×28  [! gap: skips 9]")
+  expect drawing(folders + ["run7/-", "run9/"])
+    .contains("run9/  [! odd one out beside 28 like run1/")
 }

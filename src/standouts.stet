@@ -1,14 +1,14 @@
 // Finds what's odd about a row only because of what's around it.
 import ./names
 import ./rows { Row, Survey }
-import ./runs { Missing, Run }
+import ./ranges { Missing, Range }
 import ./shapes { Shapes }
 import ./tree { Entry, are_among }
 
 // How big a crowd has to be for one to stand out from it. Most folders mix a few types of file, so
 // a file needs a far bigger one.
 const folder_crowd = 3
-const run_crowd = 5
+const range_crowd = 5
 const file_crowd = 20
 
 // Over this many times the median is far more than usual, and under that share of it far less.
@@ -246,19 +246,19 @@ pub fn mark_gaps(edit rows: List<Row>) {
 
   for edit row in rows {
     gaps = missing.gaps_in(may_have_gaps(row, entries) else continue) else continue
-    if are_few(gaps.count, row.members.size, run_crowd) { row.flag_gaps(gaps) }
+    if are_few(gaps.count, row.members.size, range_crowd) { row.flag_gaps(gaps) }
   }
 }
 
 // Returns the row's range, if that's nearly whole, and the rest of its folder's `entries` are
-// enough to fill all but a few of the numbers that it skips.
-fn may_have_gaps(row: Row, entries: Int) -> read Run? {
+// enough to fill all but a few of its absent numbers.
+fn may_have_gaps(row: Row, entries: Int) -> read Range? {
   // A range that's only odd beside similar folders keeps the gap that it has without series.
   if row.standout is some(:other_structure(_) | :other_type(_)) { return none }
-  run = try row.form.range()
-  fewest_missing = max(run.skip_count() - (entries - row.members.size), 1)
-  if are_few(fewest_missing, row.members.size, run_crowd) and run.is_nearly_whole() {
-    run
+  range = try row.form.as_range()
+  fewest_missing = max(range.absent_count() - (entries - row.members.size), 1)
+  if are_few(fewest_missing, row.members.size, range_crowd) and range.is_nearly_whole() {
+    range
   } else {
     none
   }
@@ -271,7 +271,8 @@ fn mark_types(edit rows: List<Row>) {
   for at, row in rows {
     if row.example().kind is not :file { continue }
 
-    // If a run's number is part of its extension, as in film.r{00..19}, no two have the same type.
+    // If a range's number is part of its extension, as in film.r{00..19}, no two have the same
+    // type.
     last = row.members[row.members.size - 1]
     if names.extension(row.example().name) == names.extension(last.name) {
       batches.push(Batch { at, entries: crowd_of(row.members) })

@@ -47,8 +47,8 @@ test "a folder is odd even if it, or its family, happens to match an unrelated f
 }
 
 test "of two alike crowds that tie, an odd folder is compared with the first by name" {
-  runs = numbered(6, n => "run{n}/{if n <= 3 { "x" } else { "y" }}") + ["run7/z"]
-  expect drawing(runs + ["archive/y"]).contains("run7/  [! odd one out beside 3 like run1/")
+  folders = numbered(6, n => "run{n}/{if n <= 3 { "x" } else { "y" }}") + ["run7/z"]
+  expect drawing(folders + ["archive/y"]).contains("run7/  [! odd one out beside 3 like run1/")
 
   // The folder a is set apart from the copies in c, so it doesn't put them first.
   ties = numbered(12, n => "b{n}/y") + numbered(12, n => "c{n}/x1")

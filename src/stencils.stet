@@ -4,7 +4,7 @@ import ./names { is_plain }
 
 pub type Piece = text(Text) | any_number
 
-// There's a piece for each run of digits in a name, and for each run of other characters.
+// There's a piece for each number in a name, and for each stretch of other characters.
 pub data Stencil { pieces: List<Piece> }
 
 spec fn Piece.fits(self, part: [u8]) -> Bool {

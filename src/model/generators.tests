@@ -75,10 +75,10 @@ fn random_children(edit rng: Rng, levels: Int) -> List<Node> {
     count = pick(edit rng, if is_large { [1, 1, 1, 2, 3, 4] } else { [1, 1, 3, 5, 14, 25] })
     (first, width) = pick(edit rng, [(1, 1), (1, 1), (0, 2), (8, 1), (98, 3)])
     is_renumbered = rng.chance(0.3)
-    skips = pick(edit rng, [0.0, 0.05, 0.3])
+    omitted_share = pick(edit rng, [0.0, 0.05, 0.3])
     for number in first..first + count {
       name = template.replace("#", number.zero_pad(width))
-      if rng.chance(skips) or children.any(child => child.name == name) { continue }
+      if rng.chance(omitted_share) or children.any(child => child.name == name) { continue }
       var entry = Node { ..original, name }
       if is_renumbered and entry.children.size > 0 { entry.renumber(number) }
       if rng.chance(0.1) { entry.disturb(edit rng) }

@@ -291,7 +291,7 @@ fn check_gap(line: Printed, parent: Node, members: [Node]) {
   if members[0].odd is some(odd) and not odd.rule.needs_series {
     expect told is none
   } else {
-    expect told == rows.skips(members, parent)
+    expect told == rows.gap_words(members, parent)
   }
 }
 

@@ -77,7 +77,7 @@ pub fn range_of(members: [Node]) -> (Text, Text)? {
 
 // Returns what follows "gap: skips ", if the members make a range that has most of its numbers,
 // and just a few of them are on no name in `parent`, in any padding.
-pub fn skips(members: [Node], parent: Node) -> Text? {
+pub fn gap_words(members: [Node], parent: Node) -> Text? {
   (prefix, suffix) = try range_of(members)
   digits = members.map(member => member.name[prefix.size..member.name.size - suffix.size])
   present = parent.children.filter_map(child => number_in(child.name, prefix, suffix))
@@ -115,7 +115,7 @@ pub fn mark_series(edit folder: Node) {
   for row in file_rows(folder) + folder_rows(folder) {
     has_warning = not row[0].kind.oddity.is_empty()
       or row.any(each => each.odd is not none)
-      or skips(row, folder) is not none
+      or gap_words(row, folder) is not none
     if has_warning or not row.all(each => belong_together(each, row[0])) { continue }
     if edit gathered.first_where(each => belong_together(each[0][0], row[0])) is some(rows) {
       rows.push(row)

@@ -1,5 +1,5 @@
 fn labels(family: Str) -> Text {
-  find(family.words().list()).map(folded => folded.run.label()).join(" ")
+  find(family.words().list()).map(folded => folded.range.label()).join(" ")
 }
 
 expect labels("a3.txt a1.txt a2.txt") == `a{1..3}.txt`
@@ -30,11 +30,11 @@ test "numbers at and past the end of an Int" {
     == `{0,9223372036854775806..9223372036854775807}`
 }
 
-test "a run spells out exactly its members" (numbers: List<(u8, u8)>) {
+test "a range spells out exactly its members" (numbers: List<(u8, u8)>) {
   family = Set.of(numbers.map(((value, width)) => "f{Int(value % 16).zero_pad(width % 4)}")).keys()
   for folded in find(family.map(name => name[..])) {
     var spelled = List<Text>()
-    for span in folded.run.spans {
+    for span in folded.range.spans {
       for number in span.first..=span.last { spelled.push("f{number.zero_pad(span.width)}") }
     }
 
@@ -46,27 +46,27 @@ expect covering(["a1", "a2", "a4"])?.label() == `a{1..2,4}`
 expect covering(["a1", "a2", "a3", "b"]) is none and covering(["1-1", "1-2", "1-3", "2-4"]) is none
 
 fn gaps_of(family: Str, others: Str = "") -> Gaps? {
-  run = covering(family.words().list()) else panic("it's one run")
-  var missing = Missing([run])
+  range = covering(family.words().list()) else panic("it's one range")
+  var missing = Missing([range])
   for name in others.words() { missing.rule_out(name) }
-  missing.gaps_in(run)
+  missing.gaps_in(range)
 }
 
-test "a run's gaps are the names that it skips, and that aren't elsewhere" {
+test "a range's gaps are the numbers that are absent from it, and that aren't elsewhere" {
   family = "a01 a02 a05 a07"
-  expect covering(family.words().list())?.skip_count() == 3
+  expect covering(family.words().list())?.absent_count() == 3
   expect gaps_of(family) == Gaps { count: 3, first: "03" }
   expect gaps_of(family, "a03") == Gaps { count: 2, first: "04" }
   expect gaps_of(family, "a3 a004 a{"0".repeat(30)}6") is none
 }
 
-test "only the run's own number may be padded differently" {
+test "only the range's own number may be padded differently" {
   family = "1-1-1 1-2-1 1-4-1"
   expect gaps_of(family, "01-3-1 1-3-01 1-3 1-3-1x 3-1-1 1-{"3".repeat(30)}-1") is not none
   expect gaps_of(family, "1-03-1") is none
 }
 
-test "a run is nearly whole if it has over half of its numbers, but not all" {
+test "a range is nearly whole if it has over half of its numbers, but not all" {
   for family in ["1 3 5", "1 2 4", "1 2 3 7"] {
     expect covering(family.words().list())?.is_nearly_whole() == true
   }
@@ -76,8 +76,8 @@ test "a run is nearly whole if it has over half of its numbers, but not all" {
   }
 }
 
-expect covering(["1", "2", "3"])?.skip_count() == 0
-expect covering(["1", "3", "02"])?.skip_count() == 0
+expect covering(["1", "2", "3"])?.absent_count() == 0
+expect covering(["1", "3", "02"])?.absent_count() == 0
 
 test "a missing number is padded like the one before it, or the widest such" {
   (family, first) =
@@ -86,8 +86,8 @@ test "a missing number is padded like the one before it, or the widest such" {
 }
 
 test "gaps are counted up to the end of an Int" {
-  run = try covering(["0", "9223372036854775807", "09223372036854775807"])
-  expect run.skip_count() == Int.max_value() - 1
+  range = try covering(["0", "9223372036854775807", "09223372036854775807"])
+  expect range.absent_count() == Int.max_value() - 1
 }
 
 test "what's before and after the number is escaped" {

@@ -1,10 +1,10 @@
-// Folds names that differ only in one number, such as a1.txt, a2.txt and a3.txt, into a run.
+// Folds names that differ only in one number, such as a1.txt, a2.txt and a3.txt, into a range.
 import ./names { is_plain }
 
 // Fewer names than this are clearer one by one.
-pub const shortest_run = 3
+pub const shortest_range = 3
 
-// A run with more spans than this only spells out its first few and its last.
+// A range with more spans than this only spells out its first few and its last.
 const most_spans_shown = 4
 
 const digits = ascii_set_where(byte => byte.is_digit())
@@ -15,10 +15,10 @@ data Numeral { width: Int, value: Int } where value >= 0
 // Every number from `first` to `last`, padded with zeros to at least `width` digits.
 pub data Span { first: Int, last: Int, width: Int } where 0 <= first <= last
 
-pub data Run { prefix: Text, spans: List<Span>, suffix: Text }
+pub data Range { prefix: Text, spans: List<Span>, suffix: Text }
 
-// Whether the run stands for as many names as these, and each one that it spells is among them.
-pub spec fn Run.stands_for(self, real_names: [[u8]]) -> Bool {
+// Whether the range stands for as many names as these, and each one that it spells is among them.
+pub spec fn Range.stands_for(self, real_names: [[u8]]) -> Bool {
   @spans.sum(span => span.last - span.first + 1) == real_names.size and every span in @spans {
     every number in span.first..=span.last {
       real_names.has(@prefix.bytes + zero_padded(number, span.width) + @suffix.bytes)
@@ -26,20 +26,21 @@ pub spec fn Run.stands_for(self, real_names: [[u8]]) -> Bool {
   }
 }
 
-// `members` are the positions of the run's names in the list that was folded, in the run's order.
-pub data Folded { run: Run, members: List<Size> }
+// `members` are the positions of the range's names in the list that was folded, in the range's
+// order.
+pub data Folded { range: Range, members: List<Size> }
 
 pub spec fn Folded.is_true_of(self, family: [Str]) -> Bool {
   (every at in @members { at < family.size })
-    and @run.stands_for(@members.map(at => (family.get(at) else "").bytes))
+    and @range.stands_for(@members.map(at => (family.get(at) else "").bytes))
 }
 
-// Returns the runs among names that all have the same pattern. No name is in two of them. If the
+// Returns the ranges among names that all have the same pattern. No name is in two of them. If the
 // names have several numbers, it varies the one that leaves the fewest lines.
 pub fn find(family: [Str]) -> List<Folded> {
   claim every folded in result { folded.is_true_of(family) }
 
-  if family.size < shortest_run { return [] }
+  if family.size < shortest_range { return [] }
   places = family.map(name => number_places(name))
   var best = List<Folded>()
   for field in reverse 0..places[0].size {
@@ -50,18 +51,18 @@ pub fn find(family: [Str]) -> List<Folded> {
   best
 }
 
-// Returns the run that has every one of the names, if there is one.
-pub fn covering(any_names: [Str]) -> Run? {
-  claim if result is some(run) { run.stands_for(any_names.map(name => name.bytes)) }
+// Returns the range that has every one of the names, if there is one.
+pub fn covering(any_names: [Str]) -> Range? {
+  claim if result is some(range) { range.stands_for(any_names.map(name => name.bytes)) }
 
   pattern = names.pattern(try any_names.first())
   if any_names.any(name => names.pattern(name) != pattern) { return none }
-  (try find(any_names).first_where(folded => folded.members.size == any_names.size)).run
+  (try find(any_names).first_where(folded => folded.members.size == any_names.size)).range
 }
 
 fn lines_saved(found: [Folded]) -> Int { found.sum(folded => folded.members.size - 1) }
 
-// Returns where each run of digits starts and ends.
+// Returns where each number starts and ends.
 fn number_places(name: Str) -> List<(Int, Int)> {
   var places = List<(Int, Int)>(), at = 0
   while at < name.size {
@@ -103,7 +104,7 @@ proof fn leading_zero_adds_nothing(text: [u8]) {
   if text.size > 1 { leading_zero_adds_nothing(text[..text.size - 1]) }
 }
 
-// A name whose number is too long for an Int stays out of the runs.
+// A name whose number is too long for an Int stays out of the ranges.
 fn find_by(family: [Str], places: [(Int, Int)]) -> List<Folded> {
   claim every folded in result { folded.is_true_of(family) }
 
@@ -121,7 +122,7 @@ fn find_by(family: [Str], places: [(Int, Int)]) -> List<Folded> {
 
   var found = List<Folded>()
   for (prefix, suffix), group in groups {
-    if group.size >= shortest_run { found.push(fold(proof_only(family), prefix, group, suffix)) }
+    if group.size >= shortest_range { found.push(fold(proof_only(family), prefix, group, suffix)) }
   }
 
   found
@@ -133,8 +134,8 @@ fn fold(family: ProofOnly<[Str]>, prefix: Str, group: [(Numeral, Size)], suffix:
 
   sorted = group.sorted_by(((numeral, _)) => (numeral.width, numeral.value))
   prove are_named(family, prefix.bytes, sorted, suffix.bytes)
-  run = Run { prefix, spans: spans_of(sorted.map(member => member.0)), suffix }
-  Folded { run, members: sorted.map(member => member.1) }
+  range = Range { prefix, spans: spans_of(sorted.map(member => member.0)), suffix }
+  Folded { range, members: sorted.map(member => member.1) }
 }
 
 spec fn spells(span: Span, number: Int, numeral: Numeral) -> Bool {
@@ -169,42 +170,42 @@ fn Span.is_continued_by(self, next: Numeral) -> Bool {
   next.value - 1 == @last and next.value.zero_pad(@width) == next.value.zero_pad(next.width)
 }
 
-// Returns the numbers between the run's least and greatest that it doesn't have in any padding.
+// Returns the numbers between the range's least and greatest that it doesn't have in any padding.
 // Each is padded like the widest of the names just before it.
-fn Run.skipped(self) -> List<Span> {
+fn Range.absent(self) -> List<Span> {
   spans = @spans.sorted_by(span => span.first)
-  var skipped = List<Span>(), highest = spans.first() else return []
+  var absent = List<Span>(), highest = spans.first() else return []
   for span in spans {
     if span.first - highest.last > 1 {
-      skipped.push(Span { first: highest.last + 1, last: span.first - 1, width: highest.width })
+      absent.push(Span { first: highest.last + 1, last: span.first - 1, width: highest.width })
     }
 
     if (span.last, span.width) > (highest.last, highest.width) { highest = span }
   }
 
-  skipped
+  absent
 }
 
-pub fn Run.skip_count(self) -> Int { @skipped().sum(span => span.last - span.first + 1) }
+pub fn Range.absent_count(self) -> Int { @absent().sum(span => span.last - span.first + 1) }
 
-// Whether it skips some of the numbers from its least to its greatest, but has over half of them.
-pub fn Run.is_nearly_whole(self) -> Bool {
+// Whether it has over half of the numbers from its least to its greatest, but not all.
+pub fn Range.is_nearly_whole(self) -> Bool {
   least = @spans.map(span => span.first).min() else return false
   greatest = @spans.map(span => span.last).max() else return false
-  skips = @skip_count()
-  1 <= skips <= (greatest - least) / 2
+  1 <= @absent_count() <= (greatest - least) / 2
 }
 
-// The numbers that some runs skip and no name has yet been found for, by prefix and suffix.
+// The numbers that are absent from some ranges and that no name has yet been found for, by prefix
+// and suffix.
 pub type Missing { numbers: Map<(Text, Text), Set<Int>> }
 
-// It holds each number that's skipped, so the runs should be nearly whole.
-pub fn Missing.new(runs: [read Run]) -> Missing {
+// It holds each number that's absent, so the ranges should be nearly whole.
+pub fn Missing.new(ranges: [read Range]) -> Missing {
   var numbers = Map<(Text, Text), Set<Int>>()
-  for run in runs {
-    edit skipped = numbers.get_or_insert((run.prefix, run.suffix), Set())
-    for span in run.skipped() {
-      for number in span.first..=span.last { _ = skipped.add(number) }
+  for range in ranges {
+    edit absent = numbers.get_or_insert((range.prefix, range.suffix), Set())
+    for span in range.absent() {
+      for number in span.first..=span.last { _ = absent.add(number) }
     }
   }
 
@@ -214,19 +215,19 @@ pub fn Missing.new(runs: [read Run]) -> Missing {
 // Takes out any number that this name has, however it's padded.
 pub fn Missing.rule_out(edit self, name: Str) {
   for (start, end) in number_places(name) {
-    edit skipped = @numbers.get((name[..start], name[end..])) else continue
-    _ = skipped.swap_remove(name[start..end].parse_digits(10) else continue)
+    edit absent = @numbers.get((name[..start], name[end..])) else continue
+    _ = absent.swap_remove(name[start..end].parse_digits(10) else continue)
   }
 }
 
 // `count` numbers are missing, and `first` is the first of them, as it would be written.
 pub data Gaps { count: Int, first: Text } where first.bytes.all(byte => byte.is_digit())
 
-// The run has to be one of those that it was made from.
-pub fn Missing.gaps_in(self, run: Run) -> Gaps? {
-  left = @numbers[(run.prefix, run.suffix)]
+// The range has to be one of those that it was made from.
+pub fn Missing.gaps_in(self, range: Range) -> Gaps? {
+  left = @numbers[(range.prefix, range.suffix)]
   var count = 0, first: Text? = none
-  for span in run.skipped() {
+  for span in range.absent() {
     for number in span.first..=span.last {
       if not left.has(number) { continue }
       count += 1
@@ -261,9 +262,9 @@ fn Span.label(self) -> Text {
   if @first == @last { first } else { "{first}..{@last.zero_pad(@width)}" }
 }
 
-// Writes the run as in a{1..5,7}.txt. Spans that are left out are only counted, as in "+12 more",
+// Writes the range as in a{1..5,7}.txt. Spans that are left out are only counted, as in "+12 more",
 // since dots would suggest that all the numbers between are there.
-pub fn Run.label(self) -> Text {
+pub fn Range.label(self) -> Text {
   claim is_plain(result)
   claim result
     == names.escaped(@prefix)
