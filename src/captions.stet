@@ -1,13 +1,13 @@
 // The words on each line of the outline.
 import printf
 import unicode
-import ./alerts
 import ./labels
 import ./names { are_plain, is_plain }
 import ./outline { RankedRow, Subject }
 import ./rows { Row, Survey }
 import ./tally { Tally }
 import ./tree { Obstacle }
+import ./warnings
 
 // A line that lumps rows together names as many as fit in this many columns.
 const preview_columns = 44
@@ -15,15 +15,15 @@ const preview_columns = 44
 // The usual type of file is only worth naming among this many.
 const fewest_files_for_type = 5
 
-// `alerts` are the wordings of the line's alert, if it has one, with the fullest first. Each begins
+// `wordings` are those of the line's warnings, if it has any, with the fullest first. Each begins
 // with two spaces, and so does the note, unless it's empty. `has_series` says whether the label may
 // name one.
-pub data Caption { label: Text, has_series: Bool, alerts: List<Text>, note: Text }
+pub data Caption { label: Text, has_series: Bool, wordings: List<Text>, note: Text }
 
-pub fn Caption.full_alert(self) -> Text { @alerts.first() else "" }
+pub fn Caption.full_warning(self) -> Text { @wordings.first() else "" }
 
 pub spec fn Caption.is_plain(self) -> Bool {
-  is_plain(@label) and are_plain(@alerts) and is_plain(@note)
+  is_plain(@label) and are_plain(@wordings) and is_plain(@note)
 }
 
 // `own` is what the line counts, which leaves out whatever the lines below it show.
@@ -50,7 +50,7 @@ pub fn caption(survey: Survey, subject: Subject, own: Tally) -> Caption {
   Caption {
     label: if only is some(ranked) { full_label(ranked) } else { preview(subject) },
     has_series: subject.rows.any(ranked => ranked.row.form is :series(_)),
-    alerts: alerts.wordings(survey, subject, own),
+    wordings: warnings.wordings(survey, subject, own),
     note: if notes.is_empty() { "" } else { "  ({notes.join(", ")})" },
   }
 }
@@ -88,12 +88,12 @@ fn notes_on(survey: Survey, ranked: RankedRow, is_open: Bool) -> List<Text> {
   claim are_plain(result)
 
   row = ranked.row
-  class = row.example().class()
+  class = row.first().class()
   if is_many_files(row) {
     return [row.members.size.with_noun(class.singular, class.plural)] + ends_of(row)
   }
 
-  match row.example().kind {
+  match row.first().kind {
     :folder(id) => if survey.tree.folders[id].obstacle is some(obstacle) {
       obstacle_notes(obstacle, survey.below(row))
     } else {
@@ -108,7 +108,7 @@ fn notes_on(survey: Survey, ranked: RankedRow, is_open: Bool) -> List<Text> {
 
 // Whether it's a range or a series of anything but folders.
 fn is_many_files(row: Row) -> Bool {
-  row.form is :range(_) | :series(_) and row.example().kind is not :folder(_)
+  row.form is :range(_) | :series(_) and row.first().kind is not :folder(_)
 }
 
 // Names the first and last of a series, unless its label does.
@@ -120,7 +120,7 @@ fn ends_of(row: Row) -> List<Text> {
 
   if row.form is not :series(:stencil(_)) { return [] }
   [
-    "first {labels.in_list(labels.of_entry(row.example()))}",
+    "first {labels.in_list(labels.of_entry(row.first()))}",
     "last {labels.in_list(labels.of_entry(row.members[row.members.size - 1]))}",
   ]
 }

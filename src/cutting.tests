@@ -70,8 +70,8 @@ test "a narrow page gives up notes and names before warnings" {
 
 test "the top line's warning is shortened sooner than cut" with scenarios {
   paths = numbered(30, n => if n == 17 { "d/x.exe" } else { "d/f{n.zero_pad(2)}.txt" })
-  (width, alert) = each((40, "1 odd one out, 1 gap"), (30, "1 odd, 1 gap"))
-  check_command("-n 1 -w {width} d", paths, "31  d/  [! {alert}]")
+  (width, warning) = each((40, "1 odd one out, 1 gap"), (30, "1 odd, 1 gap"))
+  check_command("-n 1 -w {width} d", paths, "31  d/  [! {warning}]")
 }
 
 test "an odd folder keeps its reason on a narrow page" with scenarios {
@@ -124,10 +124,10 @@ fn check_top_line(counts: [Int], widths: [Width]) {
   for budget in [1, 5] {
     for width in widths {
       line = draw.outline_text(survey, budget, width).lines()[0]
-      alert = line.cut_text("  [! ").1?.cut(']') else panic("there's no warning")
+      warning = line.cut_text("  [! ").1?.cut(']') else panic("there's no warning")
       told =
-        alert.0.trim_prefix("in all: ").cut(':').0.cut_text(", as at ").0.split_text(", ").list()
-      expect alert.1 is not none and unicode.display_width(line) <= width
+        warning.0.trim_prefix("in all: ").cut(':').0.cut_text(", as at ").0.split_text(", ").list()
+      expect warning.1 is not none and unicode.display_width(line) <= width
       for (kind, count) in [
         (" loop", counts[0]),
         (" locked", counts[1]),

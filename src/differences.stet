@@ -41,7 +41,10 @@ fn entries_of(survey: Survey, folder: Entry) -> [Entry] {
   survey.tree.folders[folder.folder() else panic("only folders are compared")].entries
 }
 
-// How many entries of one class, pattern and type each side has.
+// What entries have to share to be counted together.
+data Heading { class: Class, pattern: Text, type_digit: u8? }
+
+// How many entries each side has under one heading.
 type Counts { example: read Entry, ours: Int = 0, theirs: Int = 0 }
 
 fn name_differences(
@@ -52,31 +55,37 @@ fn name_differences(
 ) -> List<Text> {
   claim if is_plain(path) { are_plain(result) }
 
-  var families = Map<(Class, Text, u8?), Counts>()
+  var by_heading = Map<Heading, Counts>()
   for entry in ours {
-    families.get_or_insert(family(entry), Counts { example: entry }).ours += 1
+    by_heading.get_or_insert(heading_of(entry), Counts { example: entry }).ours += 1
   }
 
   for entry in theirs {
-    families.get_or_insert(family(entry), Counts { example: entry }).theirs += 1
+    by_heading.get_or_insert(heading_of(entry), Counts { example: entry }).theirs += 1
   }
 
   var found = List<Text>()
-  for (class, pattern, digit), counts in families {
+  for heading, counts in by_heading {
     if counts.ours == counts.theirs { continue }
     if strictness is :similar and counts.ours > 0 and counts.theirs > 0 { continue }
 
     // Only a folder's label shows its class.
-    is_ambiguous = class is not :folder
-      and Class.all.count(each => each is not :folder and families.has((each, pattern, digit))) > 1
-    found.push(phrase(path, counts, if is_ambiguous { " ({class.singular})" } else { "" }))
+    is_ambiguous = heading.class is not :folder
+      and Class.all.count(
+        class => class is not :folder and by_heading.has(Heading { ..heading, class })
+      ) > 1
+    found.push(phrase(path, counts, if is_ambiguous { " ({heading.class.singular})" } else { "" }))
   }
 
   found
 }
 
-fn family(entry: Entry) -> (Class, Text, u8?) {
-  (entry.class(), names.pattern(entry.name), entry.type_digit())
+fn heading_of(entry: Entry) -> Heading {
+  Heading {
+    class: entry.class(),
+    pattern: names.pattern(entry.name),
+    type_digit: entry.type_digit(),
+  }
 }
 
 fn phrase(path: Str, counts: Counts, remark: Str) -> Text {
@@ -134,13 +143,13 @@ fn dissimilar_subfolders(survey: Survey, ours: [Entry], theirs: [Entry]) -> Pair
 fn first_unmatched(survey: Survey, entries: [Entry], others: [Entry]) -> read Entry? {
   from entries
 
-  sorts = Set.of(others.filter_map(entry => sort_of(survey, entry)))
+  keys = Set.of(others.filter_map(entry => counterpart_key(survey, entry)))
   lined_up(entries, others)
-    .first_where(folder => sort_of(survey, folder) is some(sort) and not sorts.has(sort))
+    .first_where(folder => counterpart_key(survey, folder) is some(key) and not keys.has(key))
 }
 
-// Two folders are counterparts if they have the same sort.
-fn sort_of(survey: Survey, entry: Entry) -> (Int, Text)? {
+// Two folders are counterparts if they have the same key.
+fn counterpart_key(survey: Survey, entry: Entry) -> (Int, Text)? {
   ((try survey.shapes.of(entry)).similar, names.pattern(entry.name))
 }
 

@@ -130,38 +130,38 @@ fn after_count(margin: Str, caption: Caption, room: Int?, is_top: Bool) -> Text 
   claim result.is_empty() or result[0] == ' '
   claim if is_plain(margin) and caption.is_plain() { is_plain(result) }
 
-  columns = room else return " {margin}{caption.label}{caption.full_alert()}{caption.note}"
+  columns = room else return " {margin}{caption.label}{caption.full_warning()}{caption.note}"
   if columns < 2 { "" } else { " {fitted(margin, caption, columns - 1, is_top)}" }
 }
 
-// The note gives way first. Then the label does, down to a third of the room, to save the alert.
+// The note gives way first. Then the label does, down to a third of the room, to save the warning.
 fn fitted(margin: Str, caption: Caption, columns: Int, is_top: Bool) -> Text {
   claim if is_plain(margin) and caption.is_plain() { is_plain(result) }
 
   third = (columns - unicode.display_width(margin)) / 3
-  start = with_alert(margin, caption, caption.full_alert(), columns, third)
+  start = with_warning(margin, caption, caption.full_warning(), columns, third)
   spare = columns - unicode.display_width(start)
-  if spare >= 0 or caption.alerts.is_empty() {
+  if spare >= 0 or caption.wordings.is_empty() {
     has_room_for_note = spare >= min(shortest_note, caption.note.size)
     return cut(if has_room_for_note { start + caption.note } else { start }, columns)
   }
 
-  // The alert is only cut if no wording of it fits, and on the top line, once the label has gone.
-  for alert in caption.alerts[1..] {
-    shorter = with_alert(margin, caption, alert, columns, third)
+  // The warning is only cut if no wording of it fits, and on the top line, once the label has gone.
+  for warning in caption.wordings[1..] {
+    shorter = with_warning(margin, caption, warning, columns, third)
     if unicode.display_width(shorter) <= columns { return shorter }
   }
 
-  last = caption.alerts[caption.alerts.size - 1]
-  cut(with_alert(margin, caption, last, columns, if is_top { 1 } else { third }), columns)
+  last = caption.wordings[caption.wordings.size - 1]
+  cut(with_warning(margin, caption, last, columns, if is_top { 1 } else { third }), columns)
 }
 
-// Gives the label all the room that the alert leaves, or `least` columns if that's more.
-fn with_alert(margin: Str, caption: Caption, alert: Str, columns: Int, least: Int) -> Text {
-  claim if is_plain(margin) and is_plain(caption.label) and is_plain(alert) { is_plain(result) }
+// Gives the label all the room that the warning leaves, or `least` columns if that's more.
+fn with_warning(margin: Str, caption: Caption, warning: Str, columns: Int, least: Int) -> Text {
+  claim if is_plain(margin) and is_plain(caption.label) and is_plain(warning) { is_plain(result) }
 
-  left = columns - unicode.display_width(margin) - unicode.display_width(alert)
-  "{margin}{cut_label(caption, max(left, least))}{alert}"
+  left = columns - unicode.display_width(margin) - unicode.display_width(warning)
+  "{margin}{cut_label(caption, max(left, least))}{warning}"
 }
 
 // Keeps the "59 similar" of a series whole, or drops it all.

@@ -167,6 +167,6 @@ test "alike folders with other names change nothing that's said of a range" (
     merge(edit top, [name.replace("#", "{at}")], file)
   }
 
-  said = "─ {alone.label}  {if alone.alert.is_empty() { alone.note } else { alone.alert }}"
+  said = "─ {alone.label}  {if alone.warning.is_empty() { alone.note } else { alone.warning }}"
   expect check_outlines(top, [1000]).count(said) == 2
 }

@@ -26,13 +26,13 @@ pub fn of_row(row: Row) -> Text {
   claim if row.form is :series(naming) { result == naming.label() + count_of_series(row) }
 
   match row.form {
-    :single => of_entry(row.example())
+    :single => of_entry(row.first())
     :range(range) => range.label()
     :alike(strictness, range) => {
       mark = if strictness is :exact { "" } else { "~" }
       "{range?.label() else first_names(row)}/ ×{row.members.size.with_commas()}{mark}"
     }
-    :series(naming) if row.example().kind is :folder(_) =>
+    :series(naming) if row.first().kind is :folder(_) =>
       "{naming.label()}/ {row.members.size.with_commas()} similar"
     :series(naming) => naming.label()
   }

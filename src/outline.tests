@@ -4,7 +4,7 @@ import ./helpers { tree_of }
 fn lines_of(paths: [Text], budget: Budget) -> Text {
   survey = Survey(tree_of(paths))
   plan(survey, budget).lines
-    .map(line => "{line.subject.only_row()?.row.example().name else "…"}:{line.tally.entries}")
+    .map(line => "{line.subject.only_row()?.row.first().name else "…"}:{line.tally.entries}")
     .join(" ")
 }
 

@@ -22,8 +22,7 @@ pub fn Form.as_range(self) -> read Range? {
   }
 }
 
-// The first member is the row's example, though another may be shown. The tally includes all that's
-// below the members.
+// The tally includes all that's below the members.
 pub type Row {
   pub readonly members: List<read Entry>,
   pub readonly form: Form,
@@ -46,11 +45,11 @@ spec fn Form.fits(self, members: [read Entry]) -> Bool {
   }
 }
 
-pub fn Row.example(self) -> read Entry { @members[0] }
+pub fn Row.first(self) -> read Entry { @members[0] }
 
 // Leaves out whatever is below the members.
 pub fn Row.has_warning(self, tree: Tree) -> Bool {
-  @standout is not none or @gaps is not none or oddities.of_entry(tree, @example()) is not none
+  @standout is not none or @gaps is not none or oddities.of_entry(tree, @first()) is not none
 }
 
 // A row only stands out in one way, which is the first that's found.
@@ -121,7 +120,7 @@ pub fn Survey.outsized(self, row: Row) -> read Entry? {
 pub fn Survey.shown(self, row: Row) -> read Entry {
   from row
 
-  @outsized(row) else row.example()
+  @outsized(row) else row.first()
 }
 
 // Returns the folders that follow from a row with no choice on the way, as b and c do in a/b/c/, so
@@ -131,7 +130,7 @@ pub fn Survey.passage(self, row: Row) -> List<read Entry> {
 
   var passage = List<read Entry>()
   if row.form is not :single or row.standout is not none { return passage }
-  var next = row.example().folder()
+  var next = row.first().folder()
   while next is some(id) and @tree.folders[id].obstacle is none {
     [only] = @tree.folders[id].entries[..] else break
     next = only.folder()
@@ -189,7 +188,7 @@ pub fn Survey.rows(self, id: FolderId) -> List<Row> {
     rows.append(@fold_numbered(family))
   }
 
-  rows.sort_by(row => names.order(row.example().name))
+  rows.sort_by(row => names.order(row.first().name))
   prove are_rows_of(@tree, rows, entries)
   standouts.mark(edit rows)
   if @finds_series { @fold_series(rows, proof_only(entries)) } else { rows }
@@ -215,7 +214,7 @@ fn Survey.fold_series(self, take rows: List<Row>, entries: ProofOnly<[Entry]>) -
     if not is_folded[at] { folded.push(row) }
   }
 
-  folded.sort_by(row => names.order(row.example().name))
+  folded.sort_by(row => names.order(row.first().name))
   prove are_rows_of(@tree, folded, entries)
   standouts.mark_gaps(edit folded)
   folded

@@ -84,7 +84,7 @@ pub fn find(rows: [Row], survey: Survey) -> List<Found> {
     invariant every sort, positions in by_sort { are_gathered(rows, positions, sort, survey) }
 
     if row.has_warning(survey.tree) { continue }
-    sort = sort_of(row.example(), survey.shapes) else continue
+    sort = sort_of(row.first(), survey.shapes) else continue
     if row.members[1..].all(member => sort_of(member, survey.shapes) == sort) {
       by_sort.get_or_insert(sort, []).push(at)
     }

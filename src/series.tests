@@ -155,7 +155,7 @@ test "series can be nested so deeply that their counts multiply past any Int" {
 
 // Returns each warning of the top line's, with its count.
 fn told_at_top(survey: Survey, budget: Int) -> Map<Text, Int> {
-  told = reader.read_page(draw.outline_text(survey, budget, none))[0].warnings(1)
+  told = reader.read_page(draw.outline_text(survey, budget, none))[0].told(1)
   if told.in_all.is_empty() { told.own } else { told.in_all }
 }
 

@@ -269,12 +269,12 @@ fn mark_types(edit rows: List<Row>) {
 
   var batches = List<Batch>()
   for at, row in rows {
-    if row.example().kind is not :file { continue }
+    if row.first().kind is not :file { continue }
 
     // If a range's number is part of its extension, as in film.r{00..19}, no two have the same
     // type.
     last = row.members[row.members.size - 1]
-    if names.extension(row.example().name) == names.extension(last.name) {
+    if names.extension(row.first().name) == names.extension(last.name) {
       batches.push(Batch { at, entries: crowd_of(row.members) })
     } else {
       for file in row.members { batches.push(Batch { at, entries: crowd_of([file]) }) }

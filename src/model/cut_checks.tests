@@ -26,14 +26,14 @@ fn check_cut_of(survey: Survey, budget: Int, width: Int) {
     expect line == whole[at] or unicode.display_width(whole[at]) > width
 
     // No number is cut in two, and no range is cut short. The only new one is the sum of "other".
-    wordings = wordings_of(printed[at].alert)
+    wordings = wordings_of(printed[at].warning)
     known = numbers_in("{whole[at]} {wordings.join(" ")}")
     expect numbers_in(line).all(number => known.has(number))
 
     // Nor does a count of alike folders lose its mark.
     counts = alike_counts(line)
     expect counts == alike_counts(whole[at]).first_items(counts.size)
-      or counts == alike_counts(printed[at].alert)
+      or counts == alike_counts(printed[at].warning)
 
     // Nor is the count of a series parted from "similar". A note has none, but may quote a link's
     // target.
@@ -41,12 +41,12 @@ fn check_cut_of(survey: Survey, budget: Int, width: Int) {
       .all(count => count.ends_with(" similar"))
 
     room = width - top_starts - 3 * printed[at].depth
-    if not wordings.is_empty() { check_alert(line, printed[at], wordings, room) }
+    if not wordings.is_empty() { check_shortening(line, printed[at], wordings, room) }
   }
 }
 
 // Checks how a line with a warning shares out the `room` after its branches.
-fn check_alert(line: Str, whole: Printed, wordings: [Text], room: Int) {
+fn check_shortening(line: Str, whole: Printed, wordings: [Text], room: Int) {
   needs = wordings.map(wording => 2 + unicode.display_width(wording))
   label_needs = unicode.display_width(whole.label)
   shown = wordings.find_where(wording => line.contains("  {wording}"))

@@ -42,7 +42,7 @@ pub fn check_outline(top: Node, survey: Survey, budget: Int) -> Text {
 
 // The top line has every oddity, and so do the other lines between them.
 fn check_top_warning(top: Node, lines: [Printed]) {
-  told = lines[0].warnings(1)
+  told = lines[0].told(1)
   for (oddity, _) in reader.oddities {
     if oddity == "gap" { continue }
     expect ((if lines.size == 1 { told.own } else { told.in_all }).get(oddity) else 0)
@@ -50,7 +50,7 @@ fn check_top_warning(top: Node, lines: [Printed]) {
   }
 
   // The model has no count of gaps, so the page has to agree with itself.
-  gaps = lines.sum(line => line.warnings(1).own.get("gap") else 0)
+  gaps = lines.sum(line => line.told(1).own.get("gap") else 0)
   expect lines.size == 1 or gaps == (told.in_all.get("gap") else 0)
 }
 
@@ -234,7 +234,7 @@ fn check_outsized(line: Printed, members: [Node]) {
 // A skipped folder says so, on a line of its own that has no warning.
 fn check_skipped(line: Printed, members: [Node], shown: Node) {
   expect (line.note == "(skipped)") == (shown.kind is :skipped)
-  if shown.kind is :skipped { expect members.size == 1 and line.alert.is_empty() }
+  if shown.kind is :skipped { expect members.size == 1 and line.warning.is_empty() }
 }
 
 // Only exact copies are called just "alike".
@@ -274,7 +274,7 @@ fn check_warning(line: Printed, parent: Node, members: [Node], shown: Node, is_o
   check_gap(line, parent, members)
   check_crowd(line, parent, members[0])
   if members[0].odd is some(odd) {
-    expect reader.unescaped(line.alert).contains(" out {odd.words}")
+    expect reader.unescaped(line.warning).contains(" out {odd.words}")
   }
 
   if members.size == 1 {
@@ -287,7 +287,7 @@ fn check_warning(line: Printed, parent: Node, members: [Node], shown: Node, is_o
 // A range is flagged if it's nearly whole and a number is missing, in any padding, unless it's
 // an odd one out even without series.
 fn check_gap(line: Printed, parent: Node, members: [Node]) {
-  told = line.alert.cut_text("gap: skips ").1?.trim_suffix("]").cut(';').0
+  told = line.warning.cut_text("gap: skips ").1?.trim_suffix("]").cut(';').0
   if members[0].odd is some(odd) and not odd.rule.needs_series {
     expect told is none
   } else {
@@ -300,7 +300,7 @@ fn check_gap(line: Printed, parent: Node, members: [Node]) {
 // And unless it's odd for how much it holds, more are known to be like that than weren't read.
 fn check_crowd(line: Printed, parent: Node, odd: Node) {
   (count, some(rest)) =
-    (line.alert.cut_text(" out beside ").1 else "").cut_text(" like ") else return
+    (line.warning.cut_text(" out beside ").1 else "").cut_text(" like ") else return
   usual = parent.child(reader.unescaped(rest.cut('/').0)) else panic("it's a sibling")
   similar = parent.children.filter(child => child.is_similar(usual))
   family = similar.filter(child => without_numbers(child.name) == without_numbers(odd.name))
@@ -317,7 +317,7 @@ fn check_crowd(line: Printed, parent: Node, odd: Node) {
 
 // Checks that the path in a warning leads through one of `starts`, in `parent`, to such an oddity.
 fn check_path(line: Printed, parent: Node, starts: [Node]) {
-  (oddity, path) = line.warnings(1).path else return
+  (oddity, path) = line.told(1).path else return
   var node = Node { ..parent, children: starts }
   (way, times) = path.cut_text("/ ")
   labels = way.trim_suffix("/").split('/').list()
@@ -340,7 +340,7 @@ fn check_counts(line: Printed, members: [Node], below: [Node]) {
   bytes = own_total(members, below, node => node.bytes)
   expect line.size == if bytes == 0 { "" } else { printf.format_size(bytes, :decimal) }
 
-  told = line.warnings(members.size).own
+  told = line.told(members.size).own
   for (oddity, _) in reader.oddities {
     if oddity == "gap" { continue }
     expect (told.get(oddity) else 0)

@@ -1,7 +1,7 @@
 // Reads an outline back as README.md tells a person to. It uses nothing from the program.
 import system
 
-pub data Printed { count: Int, size: Text, depth: Int, label: Text, alert: Text, note: Text }
+pub data Printed { count: Int, size: Text, depth: Int, label: Text, warning: Text, note: Text }
 
 pub fn number(text: Str) -> Int {
   text.replace(",", "").to_int() else panic("no number: {text}")
@@ -13,21 +13,26 @@ pub fn read_page(text: Str) -> List<Printed> {
   lines.map(line => {
     (count, size) = line[..top_starts].trim().cut_text("  ")
     (indent, branch) = line[top_starts..].cut_text("─ ")
-    (label, remarks) = cut_at_gap(branch else indent)
-    (alert, note) = if remarks.starts_with("[") { cut_at_gap(remarks) } else { ("", remarks) }
+    (label, remarks) = cut_before_remark(branch else indent)
+    (warning, note) = if remarks.starts_with("[") {
+      cut_before_remark(remarks)
+    } else {
+      ("", remarks)
+    }
+
     Printed {
       count: number(count),
       size: (size else "").trim(),
       depth: if branch is none { 0 } else { indent.char_count() / 3 + 1 },
       label,
-      alert,
+      warning,
       note,
     }
   })
 }
 
 // A name may end in one space, but never has two in a row.
-fn cut_at_gap(text: Str) -> (Text, Text) {
+fn cut_before_remark(text: Str) -> (Text, Text) {
   at = min(text.find_bytes("  [") else text.size, text.find_bytes("  (") else text.size)
   (text[..at], text[at..].trim_start())
 }
@@ -168,28 +173,28 @@ fn singular(words: Str) -> Text {
 }
 
 // How many of each oddity a line tells of. `in_all` is the top line's sum of the other lines.
-pub data Warnings {
+pub data Told {
   own: Map<Text, Int> = Map(),
   in_all: Map<Text, Int> = Map(),
   path: (Text, Text)? = none,  // the most serious of those that are only counted, and its path
 }
 
 // `members` is how many entries the line's label stands for.
-pub fn Printed.warnings(self, members: Int) -> Warnings {
-  var told = Warnings {}
-  inside = @alert.strip_prefix("[! ")?.strip_suffix("]") else return told
-  for warning in inside.split_text("; ") {
-    if warning.strip_prefix("in all: ") is some(counts) {
+pub fn Printed.told(self, members: Int) -> Told {
+  var told = Told {}
+  inside = @warning.strip_prefix("[! ")?.strip_suffix("]") else return told
+  for part in inside.split_text("; ") {
+    if part.strip_prefix("in all: ") is some(counts) {
       add_counts(edit told.in_all, counts)
-    } else if warning.starts_with("odd one") {
+    } else if part.starts_with("odd one") {
       add_counts(edit told.own, "{members} odd ones out")
-    } else if warning[0].is_digit() {
-      (counts, path) = warning.replace(", as at ", ": ").cut_text(": ")
+    } else if part[0].is_digit() {
+      (counts, path) = part.replace(", as at ", ": ").cut_text(": ")
       add_counts(edit told.own, counts)
       worst = singular(counts.cut_text(", ").0.cut(' ').1 else "")
       if path is some(text) { told.path = (worst, text) }
     } else {
-      add_counts(edit told.own, "1 {warning.cut(':').0}")
+      add_counts(edit told.own, "1 {part.cut(':').0}")
     }
   }
 

@@ -2,12 +2,12 @@
 import ./reader
 
 // Returns the warning as it is, and then after each step. A line with no warning has no wordings.
-pub fn wordings_of(alert: Str) -> List<Text> {
-  inside = alert.strip_prefix("[! ")?.strip_suffix("]") else return []
+pub fn wordings_of(warning: Str) -> List<Text> {
+  inside = warning.strip_prefix("[! ")?.strip_suffix("]") else return []
   bare = inside.split_text("; ").map(part => without_context(part))
   short = bare.map(part => with_short_words(part))
   summed = short.map(part => with_others_summed(part))
-  var all: List<Text> = [alert]
+  var all: List<Text> = [warning]
   for parts in [bare, short, summed] { all.push("[! {parts.join("; ")}]") }
   all
 }

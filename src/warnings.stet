@@ -33,23 +33,23 @@ type Wording =
   | brief   // with one word for each kind that's counted
   | summed  // with one count for all the lesser kinds
 
-// Returns the line's alert in each wording, with the fullest first, or none if it has no warnings.
+// Returns the line's warnings in each wording, with the fullest first, or nothing if it has none.
 // `own` is what the line counts.
 pub fn wordings(survey: Survey, subject: Subject, own: Tally) -> List<Text> {
   claim are_plain(result)
 
-  found = warnings(survey, subject, own)
+  found = on_line(survey, subject, own)
   if found.is_empty() { return [] }
   Wording.all.map(wording => "  [! {found.map(warning => warning.worded(wording)).join("; ")}]")
 }
 
-fn warnings(survey: Survey, subject: Subject, own: Tally) -> List<Warning> {
+fn on_line(survey: Survey, subject: Subject, own: Tally) -> List<Warning> {
   claim every warning in result { warning.is_plain() }
 
   only = subject.only_row() else return among_lumped(survey, subject, own)
   row = only.row
   var found = List<Warning>()
-  if oddities.of_entry(survey.tree, row.example()) is some(oddity) {
+  if oddities.of_entry(survey.tree, row.first()) is some(oddity) {
     found.push(of_members(oddity, row.members.size))
   }
 
@@ -89,14 +89,11 @@ fn explain(survey: Survey, row: Row, standout: Standout) -> Warning {
   odd = if row.members.size == 1 { Oddity.odd_one_out.singular } else { Oddity.odd_one_out.plural }
   match standout {
     :other_structure(crowd) =>
-      :named(odd, beside(crowd), differences.describe(survey, row.example(), crowd.example, :loose))
-    :dissimilar(crowd) => :named(
-      odd,
-      beside(crowd),
-      differences.describe(survey, row.example(), crowd.example, :similar),
-    )
+      :named(odd, beside(crowd), differences.describe(survey, row.first(), crowd.example, :loose))
+    :dissimilar(crowd) =>
+      :named(odd, beside(crowd), differences.describe(survey, row.first(), crowd.example, :similar))
     :other_size(crowd, median) => {
-      held = survey.inside(row.example()).entries.with_noun("entry", "entries")
+      held = survey.inside(row.first()).entries.with_noun("entry", "entries")
       :named(odd, beside(crowd), "holds {held}, usually {median.with_commas()}")
     }
     :other_type(crowd) => {
