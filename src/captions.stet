@@ -5,6 +5,7 @@ import ./labels
 import ./names { are_plain, is_plain }
 import ./outline { RankedRow, Subject }
 import ./rows { Row, Survey }
+import ./showing
 import ./tally { Tally }
 import ./tree { Obstacle }
 import ./warnings
@@ -135,7 +136,7 @@ fn outsized_note(survey: Survey, row: Row) -> Text? {
     }
   }
 
-  entry = try survey.outsized(row)
+  entry = try showing.outsized(survey, row)
   "{size(survey.bytes_of(entry))} in {labels.in_list(labels.of_entry(entry))}"
 }
 
@@ -158,8 +159,13 @@ fn folder_notes(survey: Survey, ranked: RankedRow, is_open: Bool) -> List<Text> 
   claim if ranked.row.form is :alike(:loose, _) { result.first() == "alike but for numbers" }
 
   row = ranked.row
-  showing: List<Text> = if is_open { ["showing {labels.of_entry(survey.shown(row))}"] } else { [] }
-  if row.form is :series(_) { return ends_of(row) + showing + [each_holds(survey, row)] }
+  shown: List<Text> = if is_open {
+    ["showing {labels.of_entry(showing.shown(survey, row))}"]
+  } else {
+    []
+  }
+
+  if row.form is :series(_) { return ends_of(row) + shown + [each_holds(survey, row)] }
 
   below = survey.inside(ranked.last_entry(survey))
   contents = if below.entries == 0 { "empty" } else { "holds {census(below)}" }
@@ -169,7 +175,7 @@ fn folder_notes(survey: Survey, ranked: RankedRow, is_open: Bool) -> List<Text> 
   }
 
   alike: List<Text> = [if likeness is :exact { "alike" } else { "alike but for numbers" }]
-  alike + showing + ["each {contents}"]
+  alike + shown + ["each {contents}"]
 }
 
 // Gives the least and most that a series' folders hold. They aren't empty, or they'd be alike.

@@ -3,6 +3,7 @@
 import ./oddities { Oddity }
 import ./page { Budget, Page }
 import ./rows { Row, Survey }
+import ./showing
 import ./tally { Tally }
 import ./tree { Entry, FolderId }
 
@@ -17,7 +18,7 @@ pub data RankedRow {
 pub fn RankedRow.last_entry(self, survey: Survey) -> read Entry {
   from self
 
-  @passage.last() else survey.shown(@row)
+  @passage.last() else showing.shown(survey, @row)
 }
 
 // What a line stands for: one row, or all the rows of a folder that have no line of their own.
@@ -124,12 +125,13 @@ fn contents(
   above = parent.place()
   folders = F64(parent_row.members.size)
   copies = parent.copies * folders
-  byte_weight = parent.byte_weight / if survey.outsized(parent_row) is none { 1.0 } else { folders }
+  byte_weight = parent.byte_weight
+    / if showing.outsized(survey, parent_row) is none { 1.0 } else { folders }
   breadth = parent.breadth / F64(max(rows.size, 1))
   var ranked = List<RankedRow>()
   for position, row in take rows {
     interest = (breadth + copies * share_of(row.tally, whole, byte_weight)) / F64(above.size)
-    passage = survey.passage(row)
+    passage = showing.passage(survey, row)
     ranked.push(RankedRow { row, position, interest, passage })
   }
 

@@ -104,43 +104,6 @@ pub fn Survey.below(self, row: Row) -> Tally { tally.total(row.members, entry =>
 // Includes all that's below the entry.
 pub fn Survey.bytes_of(self, entry: Entry) -> i128 { entry.bytes + @inside(entry).bytes }
 
-// Returns the member that holds over half of a row's bytes, and far more than is usual there.
-pub fn Survey.outsized(self, row: Row) -> read Entry? {
-  from row
-  claim if result is some(entry) {
-    row.members.has(entry) and 2 * @bytes_of(entry) > row.tally.bytes
-  }
-
-  largest = try row.members.first_where(member => 2 * @bytes_of(member) > row.tally.bytes)
-  usual = standouts.median_of(row.members.map(member => @bytes_of(member)))
-  if @bytes_of(largest) > standouts.size_factor * usual { largest } else { none }
-}
-
-// Returns the member whose contents go on the lines below the row's.
-pub fn Survey.shown(self, row: Row) -> read Entry {
-  from row
-
-  @outsized(row) else row.first()
-}
-
-// Returns the folders that follow from a row with no choice on the way, as b and c do in a/b/c/, so
-// that they can share its line. It never includes or hides an oddity or a skipped folder.
-pub fn Survey.passage(self, row: Row) -> List<read Entry> {
-  from self
-
-  var passage = List<read Entry>()
-  if row.form is not :single or row.standout is not none { return passage }
-  var next = row.first().folder()
-  while next is some(id) and @tree.folders[id].obstacle is none {
-    [only] = @tree.folders[id].entries[..] else break
-    next = only.folder()
-    if @tree.folders[next else break].obstacle is not none { break }
-    passage.push(only)
-  }
-
-  passage
-}
-
 pub fn Survey.top_row(self) -> Row { @row([@top], :single) }
 
 // If the row says that its members are alike or similar, then every two of them are.

@@ -1,4 +1,5 @@
 // Finds what's odd about a row only because of what's around it.
+import ./counting { are_few, median_of }
 import ./names
 import ./rows { Row, Survey }
 import ./ranges { Missing, Range }
@@ -12,7 +13,7 @@ const range_crowd = 5
 const file_crowd = 20
 
 // Over this many times the median is far more than usual, and under that share of it far less.
-pub const size_factor = 4
+const size_factor = 4
 
 // `size` things of one sort, such as `example`.
 pub data Crowd { example: read Entry, size: Int }
@@ -22,11 +23,6 @@ pub type Standout =
   | dissimilar(Crowd)               // folders beside similar ones
   | other_size(Crowd, median: Int)  // folders that hold far more or fewer entries than similar ones
   | other_type(Crowd)               // files
-
-// The crowd has to grow with the square of the count, so that a sizable minority isn't called odd.
-fn are_few(count: Int, crowd: Int, least_crowd: Int) -> Bool {
-  count >= 1 and count <= crowd / least_crowd / count
-}
 
 // Given the sizes of some groups, returns the largest one and the ones that stand out from it.
 fn outliers(sizes: [Int], least_crowd: Int) -> (Size, List<Size>)? {
@@ -136,13 +132,6 @@ fn verdicts_by_name(folders: [read Entry], survey: Survey) -> Map<Text, Verdict>
   }
 
   verdicts
-}
-
-// Of two middle values, it's the lower.
-pub fn median_of<T: Ordered + Copy>(values: [T]) -> T {
-  require values.size > 0
-
-  values.sorted()[(values.size - 1) / 2]
 }
 
 // Returns the folders that hold far more or fewer entries than the rest, if they're few.

@@ -7,6 +7,7 @@ import ./oddities { Oddity }
 import ./outline { Subject }
 import ./rows { Row, Survey }
 import ./ranges { Gaps }
+import ./showing
 import ./standouts { Crowd, Standout }
 import ./tally { Tally }
 import ./tree { Entry }
@@ -68,7 +69,7 @@ fn on_line(survey: Survey, subject: Subject, own: Tally) -> List<Warning> {
     return found + [Warning.counted(hidden, path_below(survey, only.last_entry(survey), worst))]
   }
 
-  shown = survey.shown(row)
+  shown = showing.shown(survey, row)
   folder = holder(survey, row.members.filter(each => not subject.is_open or each != shown), worst)
   found + [Warning.counted(hidden, labels.of_entry(folder) + path_below(survey, folder, worst))]
 }
