@@ -4,8 +4,9 @@ import unicode
 import ./labels
 import ./names { are_plain, is_plain }
 import ./outline { RankedRow, Subject }
-import ./rows { Row, Survey }
+import ./rows { Row }
 import ./showing
+import ./survey { Survey }
 import ./tally { Tally }
 import ./tree { Obstacle }
 import ./warnings

@@ -7,7 +7,7 @@ import ./main { check_command }
 import ./model/cut_checks { check_cut }
 import ./model/generators { random_tree, varied_tree }
 import ./model/reader
-import ./rows { Survey }
+import ./survey { Survey }
 import ./tree { Tree }
 
 // Counts and names.

@@ -2,7 +2,7 @@
 import ./labels
 import ./likeness { Strictness }
 import ./names { are_plain, is_plain }
-import ./rows { Survey }
+import ./survey { Survey }
 import ./tree { Class, Entry }
 
 const most_differences_named = 2

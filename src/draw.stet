@@ -4,7 +4,7 @@ import ./captions { Caption }
 import ./names { are_plain, is_plain }
 import ./outline { Subject }
 import ./page { Budget, Line }
-import ./rows { Survey }
+import ./survey { Survey }
 
 // A note isn't worth starting in fewer columns than this.
 const shortest_note = 12

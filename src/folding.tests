@@ -7,7 +7,6 @@ import ./model/builders { merge }
 import ./model/nodes { Kind, Node }
 import ./model/page_checks { check_outlines }
 import ./model/reader
-import ./rows { Survey }
 
 test "numbered entries fold into a range, but only with their own kind" {
   expect drawing(["f1", "f2", "f3 -> f1", "f4", "f5", "g10", "g9", `h{1..3}`]) == """

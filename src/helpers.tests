@@ -2,7 +2,7 @@
 import ./draw { Width }
 import ./links
 import ./page { Budget }
-import ./rows { Survey }
+import ./survey { Survey }
 import ./tree { Entry, FolderId, Link, Tree }
 
 // Builds a tree at /home/top from paths such as "a/file", "a/file = 100" (its size), "a/empty/",

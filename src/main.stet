@@ -3,8 +3,8 @@ import io
 import unix { Terminal }
 import ./draw { Width }
 import ./page { Budget }
-import ./rows { Survey }
 import ./scan
+import ./survey { Survey }
 
 const usual_page: Budget = 60
 

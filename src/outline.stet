@@ -1,9 +1,11 @@
 // Spends the line budget. Each step costs one line, and either opens a folder or gives a line of
 // its own to a row that was lumped in with others. The most interesting step goes first.
+import ./folding
 import ./oddities { Oddity }
 import ./page { Budget, Page }
-import ./rows { Row, Survey }
+import ./rows { Row }
 import ./showing
+import ./survey { Survey }
 import ./tally { Tally }
 import ./tree { Entry, FolderId }
 
@@ -121,7 +123,7 @@ fn contents(
 ) -> Subject {
   from survey
 
-  rows = survey.rows(id)
+  rows = folding.rows_of(survey, id)
   above = parent.place()
   folders = F64(parent_row.members.size)
   copies = parent.copies * folders

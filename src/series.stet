@@ -1,10 +1,11 @@
 // Finds the rows of a folder that can be shown as one, a series, though they're neither one range
 // nor alike.
 import ./names { is_plain }
-import ./rows { Row, Survey }
 import ./ranges { Range }
+import ./rows { Row }
 import ./shapes { Shapes }
 import ./stencils { Stencil }
+import ./survey { Survey }
 import ./tree { Class, Entry }
 
 // Fewer rows than this are clearer one by one.

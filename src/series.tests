@@ -1,6 +1,7 @@
 // Which rows become a series, and how one is shown.
 import server/scenarios
 import ./draw
+import ./folding
 import ./helpers { drawing, growing, holding, numbered }
 import ./main { check_command }
 import ./model/generators { crowded_tree, random_tree, varied_tree }
@@ -166,8 +167,8 @@ fn check_nothing_is_hidden(top: Node, budget: Int) {
 
   // What's flagged keeps its row, and the same warning.
   for at in 0..plain.tree.folders.size {
-    rows = folded.rows(FolderId.at(folded.tree.folders, at))
-    for row in plain.rows(FolderId.at(plain.tree.folders, at)) {
+    rows = folding.rows_of(folded, FolderId.at(folded.tree.folders, at))
+    for row in folding.rows_of(plain, FolderId.at(plain.tree.folders, at)) {
       if not row.has_warning(plain.tree) { continue }
       same = rows.first_where(each => each.members == row.members) else panic("a row is gone")
       expect same.gaps == row.gaps and (row.standout is none or same.standout == row.standout)

@@ -1,6 +1,7 @@
 // Chooses which of a row's entries its line names, and which folder is opened below it.
 import ./counting { median_of }
-import ./rows { Row, Survey }
+import ./rows { Row }
+import ./survey { Survey }
 import ./tree { Entry }
 
 // An outsized entry holds over this many times the median of its row's bytes.

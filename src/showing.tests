@@ -7,7 +7,7 @@ import ./model/generators { crowded_tree, random_tree, varied_tree }
 import ./model/oddities { judged }
 import ./model/page_checks { check_outline }
 import ./model/reader
-import ./rows { Survey }
+import ./survey { Survey }
 
 test "an outsized file has over half of the bytes, and over four times the median" with scenarios {
   paths = ["a1", "a3", "a4", "b1", "b3", "b4", "c1", "c2", "c4", "c5", "c6"].map(

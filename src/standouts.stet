@@ -1,9 +1,10 @@
 // Finds what's odd about a row only because of what's around it.
 import ./counting { are_few, median_of }
 import ./names
-import ./rows { Row, Survey }
 import ./ranges { Missing, Range }
+import ./rows { Row }
 import ./shapes { Shapes }
+import ./survey { Survey }
 import ./tree { Entry, are_among }
 
 // How big a crowd has to be for one to stand out from it. Most folders mix a few types of file, so

@@ -1,14 +1,16 @@
 // The warnings on a line of the outline. Each oddity is on the line that counts it: by name if it's
 // that line's own row, and otherwise in a count, with the path of one of the most serious.
 import ./differences
+import ./folding
 import ./labels
 import ./names { are_plain, is_plain }
 import ./oddities { Oddity }
 import ./outline { Subject }
-import ./rows { Row, Survey }
 import ./ranges { Gaps }
+import ./rows { Row }
 import ./showing
 import ./standouts { Crowd, Standout }
+import ./survey { Survey }
 import ./tally { Tally }
 import ./tree { Entry }
 
@@ -146,7 +148,7 @@ fn path_below(survey: Survey, folder: Entry, oddity: Oddity) -> Text {
 
   var path = "", next = folder.folder()
   loop {
-    rows = survey.rows(next else panic("only a folder has anything below it"))
+    rows = folding.rows_of(survey, next else panic("only a folder has anything below it"))
     row = rows.first_where(each => each.tally.count_of(oddity) > 0)
       else panic("a folder's tally is that of its rows")
     if is_itself(survey, row, oddity) { return path + labels.of_row(row) }

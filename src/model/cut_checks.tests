@@ -1,7 +1,7 @@
 // Checks an outline that's cut to a width against the same one uncut.
 import unicode
 import ../draw
-import ../rows { Survey }
+import ../survey { Survey }
 import ./nodes { Node }
 import ./reader { Printed }
 import ./wordings { wordings_of }

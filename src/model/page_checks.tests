@@ -2,7 +2,7 @@
 // checks go from the whole page down to the parts of one line.
 import printf
 import ../draw
-import ../rows as program { Survey }
+import ../survey { Survey }
 import ./nodes { Node, in_order, place_of, without_numbers }
 import ./oddities { judged }
 import ./reader { Printed, Spelled }
