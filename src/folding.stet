@@ -1,4 +1,5 @@
 // Folds a folder's entries into rows: alike folders, ranges and then series.
+import ./gaps
 import ./likeness { are_alike, are_similar }
 import ./names
 import ./ranges
@@ -56,8 +57,11 @@ pub fn rows_of(survey: Survey, id: FolderId) -> List<Row> {
 
   rows.sort_by(row => names.order(row.first().name))
   prove are_rows_of(survey.tree, rows, entries)
-  standouts.mark(edit rows)
-  if survey.finds_series { fold_series(survey, rows, proof_only(entries)) } else { rows }
+
+  // Warnings come before series, since a row that has one stays out of them.
+  standouts.mark_odd_files(edit rows)
+  gaps.flag(edit rows, entries)
+  if survey.finds_series { fold_series(survey, rows, entries) } else { rows }
 }
 
 fn fold_folders(survey: Survey, folders: [read Entry]) -> List<Row> {
@@ -128,7 +132,7 @@ fn fold_ranges(survey: Survey, family: [read Entry]) -> List<Row> {
   rows
 }
 
-fn fold_series(survey: Survey, take rows: List<Row>, entries: ProofOnly<[Entry]>) -> List<Row> {
+fn fold_series(survey: Survey, take rows: List<Row>, entries: [Entry]) -> List<Row> {
   proved require are_rows_of(survey.tree, rows, entries)
   claim are_rows_of(survey.tree, result, entries)
 
@@ -144,6 +148,8 @@ fn fold_series(survey: Survey, take rows: List<Row>, entries: ProofOnly<[Entry]>
     )
   }
 
+  // A series' names may make one range, which can have gaps of its own.
+  gaps.flag(edit folded, entries)
   for at, row in take rows {
     invariant are_rows_of(survey.tree, folded, entries)
 
@@ -152,7 +158,6 @@ fn fold_series(survey: Survey, take rows: List<Row>, entries: ProofOnly<[Entry]>
 
   folded.sort_by(row => names.order(row.first().name))
   prove are_rows_of(survey.tree, folded, entries)
-  standouts.mark_gaps(edit folded)
   folded
 }
 

@@ -179,3 +179,51 @@ test "the number that's lost is the only gap, whatever takes the place of others
     told.is_empty()
   }
 }
+
+// The steps, on one range.
+
+fn range_of(family: Str) -> Range {
+  ranges.covering(family.words().list()) else panic("it's one range")
+}
+
+// `others` are the names beside the range.
+fn gaps_of(family: Str, others: Str = "") -> Gaps? {
+  range = range_of(family)
+  missing_from([range], others.words().map(name => Entry { name, kind: :file }))[0]
+}
+
+test "a range is nearly whole if it has over half of its numbers, but not all" {
+  for family in ["1 3 5", "1 2 4", "1 2 3 7"] { expect is_nearly_whole(range_of(family)) }
+
+  for family in ["1 2 3", "1 3 6", "1 01 001 4", "0 1 {Int.max_value()}"] {
+    expect not is_nearly_whole(range_of(family))
+  }
+}
+
+expect absent_count(range_of("1 2 3")) == 0
+expect absent_count(range_of("1 3 02")) == 0
+
+test "a range's gaps are the numbers that are absent from it, and that aren't elsewhere" {
+  family = "a01 a02 a05 a07"
+  expect absent_count(range_of(family)) == 3
+  expect gaps_of(family) == Gaps { count: 3, first: "03" }
+  expect gaps_of(family, "a03") == Gaps { count: 2, first: "04" }
+  expect gaps_of(family, "a3 a004 a{"0".repeat(30)}6") is none
+}
+
+test "only the range's own number may be padded differently" {
+  family = "1-1-1 1-2-1 1-4-1"
+  expect gaps_of(family, "01-3-1 1-3-01 1-3 1-3-1x 3-1-1 1-{"3".repeat(30)}-1") is not none
+  expect gaps_of(family, "1-03-1") is none
+}
+
+test "a missing number is padded like the one before it, or the widest such" {
+  (family, first) =
+    each(("1 2 4 001", "3"), ("1 02 4", "03"), ("2 0002 02 4", "0003"), ("1 2 004", "3"))
+  expect gaps_of(family) == Gaps { count: 1, first }
+}
+
+test "gaps are counted up to the end of an Int" {
+  range = range_of("0 9223372036854775807 09223372036854775807")
+  expect absent_count(range) == Int.max_value() - 1
+}

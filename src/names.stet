@@ -1,6 +1,8 @@
 // How names are compared and shown.
 import system
 
+const digits = ascii_set_where(byte => byte.is_digit())
+
 spec fn ends_in_digit(name: [u8]) -> Bool { name.last() is some(byte) and '0' <= byte <= '9' }
 
 // The name with a zero byte in place of each number.
@@ -45,6 +47,18 @@ pub fn pattern(name: Str, blank: Char = '\u{0}') -> Text {
   text
 }
 
+// Returns where each number in the name starts and ends.
+pub fn number_places(name: Str) -> List<(Int, Int)> {
+  var places = List<(Int, Int)>(), at = 0
+  while at < name.size {
+    end = name.bytes.skip(at, digits)
+    if end > at { places.push((at, end)) }
+    at = max(end, at + 1)
+  }
+
+  places
+}
+
 // A key that compares names from the left, and each number by its value, so a2 is before a10.
 pub fn order(name: Str) -> (List<u8>, Int, Text) { (by_value(name), name.size, name) }
 
@@ -55,10 +69,10 @@ fn by_value(name: Str) -> List<u8> {
     if part[0].is_digit() {
       // A number goes before any character, and a short one before a long one. Linux's paths are
       // under 4,096 bytes, so its length fits.
-      digits = part[part.skip(0, "0")..]
+      number = part[part.skip(0, "0")..]
       key.push(0)
-      key.put_be16(u16(digits.size))
-      key.extend(digits)
+      key.put_be16(u16(number.size))
+      key.extend(number)
     } else {
       key.extend(part)
     }

@@ -7,8 +7,6 @@ pub const shortest_range = 3
 // A range with more spans than this only spells out its first few and its last.
 const most_spans_shown = 4
 
-const digits = ascii_set_where(byte => byte.is_digit())
-
 // A number, and how many digits it's written with.
 data Numeral { width: Int, value: Int } where value >= 0
 
@@ -41,7 +39,7 @@ pub fn find(family: [Str]) -> List<Folded> {
   claim every folded in result { folded.is_true_of(family) }
 
   if family.size < shortest_range { return [] }
-  places = family.map(name => number_places(name))
+  places = family.map(name => names.number_places(name))
   var best = List<Folded>()
   for field in reverse 0..places[0].size {
     found = find_by(family, places.map(each => each[field]))
@@ -61,18 +59,6 @@ pub fn covering(any_names: [Str]) -> Range? {
 }
 
 fn lines_saved(found: [Folded]) -> Int { found.sum(folded => folded.members.size - 1) }
-
-// Returns where each number starts and ends.
-fn number_places(name: Str) -> List<(Int, Int)> {
-  var places = List<(Int, Int)>(), at = 0
-  while at < name.size {
-    end = name.bytes.skip(at, digits)
-    if end > at { places.push((at, end)) }
-    at = max(end, at + 1)
-  }
-
-  places
-}
 
 // The names that have one prefix and suffix, as their numbers and their positions in the family.
 type Members = List<(Numeral, Size)>
@@ -168,74 +154,6 @@ fn spans_of(numerals: [Numeral]) -> List<Span> {
 // 10 continues both 9 and 09, but 010 continues neither.
 fn Span.is_continued_by(self, next: Numeral) -> Bool {
   next.value - 1 == @last and next.value.zero_pad(@width) == next.value.zero_pad(next.width)
-}
-
-// Returns the numbers between the range's least and greatest that it doesn't have in any padding.
-// Each is padded like the widest of the names just before it.
-fn Range.absent(self) -> List<Span> {
-  spans = @spans.sorted_by(span => span.first)
-  var absent = List<Span>(), highest = spans.first() else return []
-  for span in spans {
-    if span.first - highest.last > 1 {
-      absent.push(Span { first: highest.last + 1, last: span.first - 1, width: highest.width })
-    }
-
-    if (span.last, span.width) > (highest.last, highest.width) { highest = span }
-  }
-
-  absent
-}
-
-pub fn Range.absent_count(self) -> Int { @absent().sum(span => span.last - span.first + 1) }
-
-// Whether it has over half of the numbers from its least to its greatest, but not all.
-pub fn Range.is_nearly_whole(self) -> Bool {
-  least = @spans.map(span => span.first).min() else return false
-  greatest = @spans.map(span => span.last).max() else return false
-  1 <= @absent_count() <= (greatest - least) / 2
-}
-
-// The numbers that are absent from some ranges and that no name has yet been found for, by prefix
-// and suffix.
-pub type Missing { numbers: Map<(Text, Text), Set<Int>> }
-
-// It holds each number that's absent, so the ranges should be nearly whole.
-pub fn Missing.new(ranges: [read Range]) -> Missing {
-  var numbers = Map<(Text, Text), Set<Int>>()
-  for range in ranges {
-    edit absent = numbers.get_or_insert((range.prefix, range.suffix), Set())
-    for span in range.absent() {
-      for number in span.first..=span.last { _ = absent.add(number) }
-    }
-  }
-
-  Missing { numbers }
-}
-
-// Takes out any number that this name has, however it's padded.
-pub fn Missing.rule_out(edit self, name: Str) {
-  for (start, end) in number_places(name) {
-    edit absent = @numbers.get((name[..start], name[end..])) else continue
-    _ = absent.swap_remove(name[start..end].parse_digits(10) else continue)
-  }
-}
-
-// `count` numbers are missing, and `first` is the first of them, as it would be written.
-pub data Gaps { count: Int, first: Text } where first.bytes.all(byte => byte.is_digit())
-
-// The range has to be one of those that it was made from.
-pub fn Missing.gaps_in(self, range: Range) -> Gaps? {
-  left = @numbers[(range.prefix, range.suffix)]
-  var count = 0, first: Text? = none
-  for span in range.absent() {
-    for number in span.first..=span.last {
-      if not left.has(number) { continue }
-      count += 1
-      if first is none { first = number.zero_pad(span.width) }
-    }
-  }
-
-  Gaps { count, first: try first }
 }
 
 spec fn Span.as_written(self) -> [u8] {

@@ -45,51 +45,6 @@ test "a range spells out exactly its members" (numbers: List<(u8, u8)>) {
 expect covering(["a1", "a2", "a4"])?.label() == `a{1..2,4}`
 expect covering(["a1", "a2", "a3", "b"]) is none and covering(["1-1", "1-2", "1-3", "2-4"]) is none
 
-fn gaps_of(family: Str, others: Str = "") -> Gaps? {
-  range = covering(family.words().list()) else panic("it's one range")
-  var missing = Missing([range])
-  for name in others.words() { missing.rule_out(name) }
-  missing.gaps_in(range)
-}
-
-test "a range's gaps are the numbers that are absent from it, and that aren't elsewhere" {
-  family = "a01 a02 a05 a07"
-  expect covering(family.words().list())?.absent_count() == 3
-  expect gaps_of(family) == Gaps { count: 3, first: "03" }
-  expect gaps_of(family, "a03") == Gaps { count: 2, first: "04" }
-  expect gaps_of(family, "a3 a004 a{"0".repeat(30)}6") is none
-}
-
-test "only the range's own number may be padded differently" {
-  family = "1-1-1 1-2-1 1-4-1"
-  expect gaps_of(family, "01-3-1 1-3-01 1-3 1-3-1x 3-1-1 1-{"3".repeat(30)}-1") is not none
-  expect gaps_of(family, "1-03-1") is none
-}
-
-test "a range is nearly whole if it has over half of its numbers, but not all" {
-  for family in ["1 3 5", "1 2 4", "1 2 3 7"] {
-    expect covering(family.words().list())?.is_nearly_whole() == true
-  }
-
-  for family in ["1 2 3", "1 3 6", "1 01 001 4", "0 1 {Int.max_value()}"] {
-    expect covering(family.words().list())?.is_nearly_whole() == false
-  }
-}
-
-expect covering(["1", "2", "3"])?.absent_count() == 0
-expect covering(["1", "3", "02"])?.absent_count() == 0
-
-test "a missing number is padded like the one before it, or the widest such" {
-  (family, first) =
-    each(("1 2 4 001", "3"), ("1 02 4", "03"), ("2 0002 02 4", "0003"), ("1 2 004", "3"))
-  expect gaps_of(family) == Gaps { count: 1, first }
-}
-
-test "gaps are counted up to the end of an Int" {
-  range = try covering(["0", "9223372036854775807", "09223372036854775807"])
-  expect range.absent_count() == Int.max_value() - 1
-}
-
 test "what's before and after the number is escaped" {
   expect covering(["\t1\n}", "\t2\n}", "\t3\n}"])?.label() == `\x09{1..3}\x0a\}`
 }

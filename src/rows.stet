@@ -1,7 +1,8 @@
 // A row is what one line of the outline can name: an entry, or several that are folded together.
+import ./gaps { Gaps }
 import ./likeness { Strictness }
 import ./oddities
-import ./ranges { Gaps, Range }
+import ./ranges { Range }
 import ./series { Naming }
 import ./standouts { Standout }
 import ./tally { Tally }
@@ -68,8 +69,15 @@ pub fn Row.stand_out(edit self, take standout: Standout) {
 }
 
 pub fn Row.flag_gaps(edit self, take gaps: Gaps) {
+  require @gaps is none
   claim @members == old @members and @form == old @form
 
-  if @gaps is none { @tally.note(:gap) }
+  @tally.note(:gap)
   @gaps = Box.of(gaps)
+}
+
+pub spec fn only_marks_differ(rows: [Row], before: [Row]) -> Bool {
+  rows.size == before.size and every at, row in rows {
+    row.members == before[at].members and row.form == before[at].form
+  }
 }

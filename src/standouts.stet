@@ -1,8 +1,7 @@
 // Finds what's odd about a row only because of what's around it.
 import ./counting { are_few, median_of }
 import ./names
-import ./ranges { Missing, Range }
-import ./rows { Row }
+import ./rows { Row, only_marks_differ }
 import ./shapes { Shapes }
 import ./survey { Survey }
 import ./tree { Entry, are_among }
@@ -10,7 +9,6 @@ import ./tree { Entry, are_among }
 // How big a crowd has to be for one to stand out from it. Most folders mix a few types of file, so
 // a file needs a far bigger one.
 const folder_crowd = 3
-const range_crowd = 5
 const file_crowd = 20
 
 // Over this many times the median is far more than usual, and under that share of it far less.
@@ -208,53 +206,8 @@ fn find_crowd(batches: [Batch], shapes: Shapes) -> Int? {
 
 fn crowd_of(entries: [read Entry]) -> Crowd { Crowd { example: entries[0], size: entries.size } }
 
-spec fn only_marks_differ(rows: [Row], before: [Row]) -> Bool {
-  rows.size == before.size and every at, row in rows {
-    row.members == before[at].members and row.form == before[at].form
-  }
-}
-
-// Marks the odd types of file and the gaps among the rows of one folder.
-pub fn mark(edit rows: List<Row>) {
-  claim only_marks_differ(rows, old rows)
-
-  mark_types(edit rows)
-  mark_gaps(edit rows)
-}
-
-// A number is only missing if no entry of the folder has that name, whatever its kind or row.
-pub fn mark_gaps(edit rows: List<Row>) {
-  claim only_marks_differ(rows, old rows)
-
-  entries = rows.sum(row => row.members.size)
-  ranges = rows.filter_map(row => may_have_gaps(row, entries))
-  if ranges.is_empty() { return }
-  var missing = Missing(ranges)
-  for row in rows {
-    for entry in row.members { missing.rule_out(entry.name) }
-  }
-
-  for edit row in rows {
-    gaps = missing.gaps_in(may_have_gaps(row, entries) else continue) else continue
-    if are_few(gaps.count, row.members.size, range_crowd) { row.flag_gaps(gaps) }
-  }
-}
-
-// Returns the row's range, if that's nearly whole, and the rest of its folder's `entries` are
-// enough to fill all but a few of its absent numbers.
-fn may_have_gaps(row: Row, entries: Int) -> read Range? {
-  // A range that's only odd beside similar folders keeps the gap that it has without series.
-  if row.standout is some(:other_structure(_) | :other_type(_)) { return none }
-  range = try row.form.as_range()
-  fewest_missing = max(range.absent_count() - (entries - row.members.size), 1)
-  if are_few(fewest_missing, row.members.size, range_crowd) and range.is_nearly_whole() {
-    range
-  } else {
-    none
-  }
-}
-
-fn mark_types(edit rows: List<Row>) {
+// Marks the files of an odd type among the rows of one folder.
+pub fn mark_odd_files(edit rows: List<Row>) {
   claim only_marks_differ(rows, old rows)
 
   var batches = List<Batch>()

@@ -2,11 +2,11 @@
 // that line's own row, and otherwise in a count, with the path of one of the most serious.
 import ./differences
 import ./folding
+import ./gaps { Gaps }
 import ./labels
 import ./names { are_plain, is_plain }
 import ./oddities { Oddity }
 import ./outline { Subject }
-import ./ranges { Gaps }
 import ./rows { Row }
 import ./showing
 import ./standouts { Crowd, Standout }
