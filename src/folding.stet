@@ -67,8 +67,7 @@ pub fn rows_of(survey: Survey, id: FolderId) -> List<Row> {
 fn fold_folders(survey: Survey, folders: [read Entry]) -> List<Row> {
   claim are_rows_of(survey.tree, result, folders)
 
-  var cohorts = standouts.among_folders(survey.shapes.groups(folders), folders, survey.shapes)
-  if survey.finds_series { cohorts = standouts.among_similar(cohorts, folders, survey) }
+  cohorts = standouts.among_folders(survey.shapes.groups(folders), folders, survey)
   var rows = List<Row>()
   for cohort in cohorts {
     for part in split_by_name(cohort.members) {

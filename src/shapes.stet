@@ -207,8 +207,7 @@ pub fn Shapes.groups(self, folders: [read Entry]) -> List<List<read Entry>> {
   groups
 }
 
-// If most of a group are exact copies, then the others' numbers are news, and mustn't be folded
-// away.
+// If most of a group are exact copies, then the others' numbers matter, and mustn't be folded away.
 fn Shapes.set_copies_apart(self, group: [read Entry]) -> List<List<read Entry>> {
   from group
   claim every part in result { are_among(part, group) }

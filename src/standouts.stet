@@ -1,4 +1,5 @@
-// Finds what's odd about a row only because of what's around it.
+// Finds the odd ones out, which are only odd because of what's around them. The rules are in the
+// order that NOTES.md gives them. A family is the siblings whose names have one pattern.
 import ./counting { are_few, median_of }
 import ./names
 import ./rows { Row, only_marks_differ }
@@ -6,16 +7,17 @@ import ./shapes { Shapes }
 import ./survey { Survey }
 import ./tree { Entry, are_among }
 
-// How big a crowd has to be for one to stand out from it. Most folders mix a few types of file, so
-// a file needs a far bigger one.
-const folder_crowd = 3
-const file_crowd = 20
+// n odd ones need a crowd of this many times n². Most folders mix a few types of file, so a file
+// needs a far bigger one.
+const folder_factor = 3
+const file_factor = 20
 
-// Over this many times the median is far more than usual, and under that share of it far less.
+// Over this many times the median number of entries is far more than usual, and under that share of
+// it far less.
 const size_factor = 4
 
-// `size` things of one sort, such as `example`.
-pub data Crowd { example: read Entry, size: Int }
+// The usual entries that an odd one stands out from.
+pub data Crowd { first: read Entry, size: Int }
 
 pub type Standout =
   | other_structure(Crowd)          // folders beside alike ones
@@ -23,114 +25,154 @@ pub type Standout =
   | other_size(Crowd, median: Int)  // folders that hold far more or fewer entries than similar ones
   | other_type(Crowd)               // files
 
-// Given the sizes of some groups, returns the largest one and the ones that stand out from it.
-fn outliers(sizes: [Int], least_crowd: Int) -> (Size, List<Size>)? {
-  largest = try sizes.find_max_by(size => size)
-  var small = List<Size>()
-  for at, size in sizes {
-    if are_few(size, sizes[largest], least_crowd) { small.push(at) }
-  }
-
-  if not are_few(small.sum(at => sizes[at]), sizes[largest], least_crowd) { return none }
-  (largest, small)
-}
-
-// Some of the entries of the row or group at `at`, which are all of one sort.
-type Batch { at: Size, entries: Crowd }
-
-// Alike folders that share a row, and how they stand out, if they do.
+// Alike folders that may share a row, and how they stand out, if they do.
 pub data Cohort { members: List<read Entry>, standout: Standout? }
 
 pub spec fn Cohort.is_from(self, group: [read Entry]) -> Bool {
   @members.size <= group.size and are_among(@members, group)
 }
 
-// Judges the groups of alike folders in one folder. One of run1 to run9 can stand out from the
-// others, however varied its siblings are. It's then set apart from any that it happens to match.
+// Judges one folder's subfolders, which are in order of name, and whose alike ones are in `groups`.
+// One of run1 to run9 can stand out from the others, however varied its siblings are. It's then set
+// apart from any that it happens to match.
 pub fn among_folders(
   groups: [List<read Entry>],
   folders: [read Entry],
-  shapes: Shapes,
+  survey: Survey,
 ) -> List<Cohort> {
-  from groups
+  from groups, folders
   claim every cohort in result {
     any group in groups { cohort.is_from(group) }
   }
 
-  crowds = crowds_by_group(groups, folders, shapes)
+  verdicts = judge(groups, folders, survey)
   var cohorts = List<Cohort>()
-  for at, group in groups {
-    parts = group.group_by(folder => {
-      family = some(names.pattern(folder.name))
-      if crowds.has((at, family)) { family } else { none }
-    })
-
+  for group in groups {
+    // Alike folders that are odd in one scope are odd by one rule, so the first speaks for all.
+    parts = group.group_by(folder => verdicts.get(folder.name)?.scope)
     prove every _, members in parts { members.size <= group.size and are_among(members, group) }
-    for family, members in parts {
-      standout = crowds.get((at, family)).map(crowd => Standout.other_structure(crowd))
-      cohorts.push(Cohort { members, standout })
+    for _, members in parts {
+      cohorts.push(Cohort { members, standout: verdicts.get(members[0].name)?.standout })
     }
   }
 
   cohorts
 }
 
-// How a folder stands out among those whose names have the pattern `family`, or with none, among
-// all its siblings.
-type Verdict { standout: Standout, family: Text? }
+// Which of the siblings a rule counts.
+type Scope = family(pattern: Text) | all_siblings
 
-// Looks for more odd ones out among the cohorts of these sibling folders, which are in order of
-// name. Those that already stand out are left as they are.
-pub fn among_similar(
-  take cohorts: List<Cohort>,
-  folders: [read Entry],
-  survey: Survey,
-) -> List<Cohort> {
-  from cohorts, folders
-  claim every part in result {
-    any cohort in old cohorts { part.is_from(cohort.members) }
-  }
+type Verdict { standout: Standout, scope: Scope }
 
-  verdicts = verdicts_by_name(folders, survey)
-  if verdicts.is_empty() { return cohorts }
-  var judged = List<Cohort>()
-  for cohort in cohorts {
-    if cohort.standout is not none {
-      judged.push(cohort)
-      continue
-    }
+// Returns the verdict on each odd folder, by its name.
+fn judge(alike: [List<read Entry>], folders: [read Entry], survey: Survey) -> Map<Text, Verdict> {
+  from alike, folders
 
-    for _, members in cohort.members.group_by(folder => verdicts.get(folder.name)?.family) {
-      judged.push(Cohort { members, standout: verdicts.get(members[0].name)?.standout })
-    }
-  }
-
-  judged
-}
-
-// Judges the groups of similar folders in one folder.
-fn verdicts_by_name(folders: [read Entry], survey: Survey) -> Map<Text, Verdict> {
-  from folders
-
-  groups = survey.shapes.similar_groups(folders)
-  crowds = crowds_by_group(groups, folders, survey.shapes)
+  // Rule 1: a few beside a crowd of alike folders.
   var verdicts = Map<Text, Verdict>()
-  for at, group in groups {
-    for pattern, named in group.group_by(folder => names.pattern(folder.name)) {
-      family = if crowds.has((at, some(pattern))) { some(pattern) } else { none }
-      if crowds.get((at, family)) is some(crowd) {
-        for folder in named {
-          verdicts[folder.name] = Verdict { standout: :dissimilar(crowd), family }
-        }
-      } else if odd_sizes(named, survey) is some((odd, standout)) {
-        for folder in odd {
-          verdicts[folder.name] = Verdict { standout, family: pattern }
-        }
-      }
+  for scope, counted in by_scope(alike, folders, survey.shapes) {
+    (odd, crowd) = few_beside_crowd(counted.groups, counted.unread, survey.shapes) else continue
+    record(edit verdicts, odd, Verdict { standout: :other_structure(crowd), scope })
+  }
+
+  if not survey.finds_series { return verdicts }
+
+  // Rule 2: a few beside a crowd of similar folders.
+  similar = by_scope(survey.shapes.similar_groups(folders), folders, survey.shapes)
+  for scope, counted in similar {
+    (odd, crowd) = few_beside_crowd(counted.groups, counted.unread, survey.shapes) else continue
+    record(edit verdicts, odd, Verdict { standout: :dissimilar(crowd), scope })
+  }
+
+  // Rule 3: a few that hold far more or less than the similar folders in their family.
+  for scope, counted in similar {
+    if scope is :all_siblings { continue }
+    for group in counted.groups {
+      (odd, standout) = odd_sizes(group, survey) else continue
+      record(edit verdicts, odd, Verdict { standout, scope })
     }
   }
 
   verdicts
+}
+
+// A folder that's already odd keeps its first verdict.
+fn record(edit verdicts: Map<Text, Verdict>, odd: [read Entry], take verdict: Verdict) {
+  for folder in odd { _ = verdicts.get_or_insert(folder.name, verdict) }
+}
+
+// The folders in one scope. `unread` counts those that weren't read in full, which are in no group.
+type Counted { groups: List<List<read Entry>> = [], unread: Int = 0 }
+
+// Returns what each family has of these groups of `folders`, and then what all the siblings have.
+fn by_scope(
+  groups: [List<read Entry>],
+  folders: [read Entry],
+  shapes: Shapes,
+) -> Map<Scope, Counted> {
+  from groups
+
+  var scopes = Map<Scope, Counted>(), all = Counted {}
+  for group in groups {
+    if shapes.of(group[0]) is none { continue }
+    all.groups.push(group)
+    for family, members in take group.group_by(folder => family_of(folder)) {
+      scopes.get_or_insert(family, Counted {}).groups.push(members)
+    }
+  }
+
+  for folder in folders {
+    if shapes.of(folder) is not none { continue }
+    all.unread += 1
+    if edit scopes.get(family_of(folder)) is some(counted) { counted.unread += 1 }
+  }
+
+  scopes[:all_siblings] = all
+  scopes
+}
+
+fn family_of(folder: Entry) -> Scope { :family(names.pattern(folder.name)) }
+
+// The 3n² rule. Returns the odd folders, if there are any, and their crowd.
+fn few_beside_crowd(
+  groups: [List<read Entry>],
+  unread: Int,
+  shapes: Shapes,
+) -> (List<read Entry>, Crowd)? {
+  from groups
+
+  if groups.size < 2 { return none }
+  crowd = try find_crowd(groups, unread, shapes)
+  odd = try outliers(groups.map(group => group.size), crowd.size, folder_factor)
+  (odd.flat_map(at => groups[at]), crowd)
+}
+
+// Returns the largest group, or the first by name if there's a tie, if it's fit to be a crowd.
+fn find_crowd(groups: [List<read Entry>], unread: Int, shapes: Shapes) -> Crowd? {
+  from groups
+
+  largest = try groups.min_by(group => (-group.size, names.order(group[0].name)))
+
+  // Where quantities vary, some folders are alike by chance. So it has to be at least three
+  // quarters of those that are similar to it, as a group of similar ones always is.
+  shape = shapes.of(largest[0])?.similar
+  similar = groups.sum(group => if shapes.of(group[0])?.similar == shape { group.size } else { 0 })
+  if 4 * largest.size < 3 * similar { return none }
+
+  // The folders that weren't read in full could be a crowd of their own.
+  if largest.size <= unread { return none }
+  Crowd { first: largest[0], size: largest.size }
+}
+
+// Given the sizes of some groups, returns the positions of those that are tiny beside a crowd, if
+// they're few in all.
+fn outliers(sizes: [Int], crowd: Int, factor: Int) -> List<Size>? {
+  var tiny = List<Size>()
+  for at, size in sizes {
+    if are_few(size, crowd, factor) { tiny.push(at) }
+  }
+
+  if are_few(tiny.sum(at => sizes[at]), crowd, factor) { tiny } else { none }
 }
 
 // Returns the folders that hold far more or fewer entries than the rest, if they're few.
@@ -145,66 +187,12 @@ fn odd_sizes(folders: [read Entry], survey: Survey) -> (List<read Entry>, Stando
     if is_far { odd.push(folder) } else { others.push(folder) }
   }
 
-  if not are_few(odd.size, others.size, folder_crowd) { return none }
-  (odd, :other_size(crowd_of(others), median))
+  if not are_few(odd.size, others.size, folder_factor) { return none }
+  (odd, :other_size(Crowd { first: others[0], size: others.size }, median))
 }
 
-// Says which crowd each odd group stands out from, among the folders whose names have some pattern,
-// or with none, among all the siblings, which are `folders`.
-fn crowds_by_group(
-  groups: [List<read Entry>],
-  folders: [read Entry],
-  shapes: Shapes,
-) -> Map<(Size, Text?), Crowd> {
-  from groups
-
-  var crowds = Map<(Size, Text?), Crowd>(), families = Map<Text?, List<Batch>>()
-  for at, group in groups {
-    if shapes.of(group[0]) is none { continue }
-    families.get_or_insert(none, []).push(Batch { at, entries: crowd_of(group) })
-    for pattern, named in group.group_by(folder => names.pattern(folder.name)) {
-      families.get_or_insert(some(pattern), []).push(Batch { at, entries: crowd_of(named) })
-    }
-  }
-
-  unread = count_unread(folders, shapes)
-  for family, batches in families {
-    (_, odd) = outliers(batches.map(batch => batch.entries.size), folder_crowd) else continue
-    crowd = find_crowd(batches, shapes) else continue
-
-    // The folders that weren't read in full could be a crowd of their own.
-    if batches[crowd].entries.size <= (unread.get(family) else 0) { continue }
-    for at in odd { crowds[(batches[at].at, family)] = batches[crowd].entries }
-  }
-
-  crowds
-}
-
-// Counts the folders that weren't read in full, for each pattern of name, and under none, in all.
-fn count_unread(folders: [read Entry], shapes: Shapes) -> Map<Text?, Int> {
-  var counts = Map<Text?, Int>()
-  for folder in folders {
-    if shapes.of(folder) is not none { continue }
-    counts.increment(none)
-    counts.increment(some(names.pattern(folder.name)))
-  }
-
-  counts
-}
-
-// Finds the largest of these groups of folders, or the first by name if there's a tie. Where
-// quantities vary, some folders are alike by chance. So it's only a crowd if it's at least three
-// quarters of the folders here that are similar to it, as a group of similar ones always is.
-fn find_crowd(batches: [Batch], shapes: Shapes) -> Int? {
-  groups = batches.map(batch => batch.entries)
-  at = try groups.find_min_by(group => (-group.size, names.order(group.example.name)))
-  shape = shapes.of(groups[at].example)?.similar
-  similar =
-    groups.filter(group => shapes.of(group.example)?.similar == shape).sum(group => group.size)
-  if 4 * groups[at].size >= 3 * similar { at } else { none }
-}
-
-fn crowd_of(entries: [read Entry]) -> Crowd { Crowd { example: entries[0], size: entries.size } }
+// Some files of one type, from the row at position `row`.
+type Batch { row: Size, first: read Entry, size: Int }
 
 // Marks the files of an odd type among the rows of one folder.
 pub fn mark_odd_files(edit rows: List<Row>) {
@@ -218,19 +206,21 @@ pub fn mark_odd_files(edit rows: List<Row>) {
     // type.
     last = row.members[row.members.size - 1]
     if names.extension(row.first().name) == names.extension(last.name) {
-      batches.push(Batch { at, entries: crowd_of(row.members) })
+      batches.push(Batch { row: at, first: row.members[0], size: row.members.size })
     } else {
-      for file in row.members { batches.push(Batch { at, entries: crowd_of([file]) }) }
+      for file in row.members { batches.push(Batch { row: at, first: file, size: 1 }) }
     }
   }
 
-  types = batches.group_by(batch => names.extension(batch.entries.example.name)).values()
-  sizes = types.map(group => group.sum(batch => batch.entries.size))
-  (largest, odd) = outliers(sizes, file_crowd) else return
-  crowd = Crowd { example: types[largest][0].entries.example, size: sizes[largest] }
-  for batch in odd.flat_map(group => types[group]) { rows[batch.at].stand_out(:other_type(crowd)) }
+  types = batches.group_by(batch => names.extension(batch.first.name)).values()
+  sizes = types.map(group => group.sum(batch => batch.size))
+  largest = sizes.find_max_by(size => size) else return
+  crowd = Crowd { first: types[largest][0].first, size: sizes[largest] }
+  odd = outliers(sizes, crowd.size, file_factor) else return
+  for batch in odd.flat_map(at => types[at]) { rows[batch.row].stand_out(:other_type(crowd)) }
 }
 
-expect outliers([3, 1], 3) == (0, [1]) and outliers([2, 1], 3) is none
-expect outliers([1, 50, 10, 1], 3) == (1, [0, 3])
-expect outliers([5, 1, 1], 3) is none and outliers([5, 5], 3) is none and outliers([], 3) is none
+expect outliers([3, 1], 3, 3) == [1] and outliers([2, 1], 2, 3) is none
+expect outliers([1, 50, 10, 1], 50, 3) == [0, 3]
+expect outliers([5, 1, 1], 5, 3) is none and outliers([5, 5], 5, 3) is none
+expect outliers([], 0, 3) is none

@@ -92,15 +92,15 @@ fn explain(survey: Survey, row: Row, standout: Standout) -> Warning {
   odd = if row.members.size == 1 { Oddity.odd_one_out.singular } else { Oddity.odd_one_out.plural }
   match standout {
     :other_structure(crowd) =>
-      :named(odd, beside(crowd), differences.describe(survey, row.first(), crowd.example, :loose))
+      :named(odd, beside(crowd), differences.describe(survey, row.first(), crowd.first, :loose))
     :dissimilar(crowd) =>
-      :named(odd, beside(crowd), differences.describe(survey, row.first(), crowd.example, :similar))
+      :named(odd, beside(crowd), differences.describe(survey, row.first(), crowd.first, :similar))
     :other_size(crowd, median) => {
       held = survey.inside(row.first()).entries.with_noun("entry", "entries")
       :named(odd, beside(crowd), "holds {held}, usually {median.with_commas()}")
     }
     :other_type(crowd) => {
-      usual = labels.of_type(names.extension(crowd.example.name))
+      usual = labels.of_type(names.extension(crowd.first.name))
       :named(odd, "among {crowd.size.with_commas()} {usual}", none)
     }
   }
@@ -109,7 +109,7 @@ fn explain(survey: Survey, row: Row, standout: Standout) -> Warning {
 fn beside(crowd: Crowd) -> Text {
   claim is_plain(result)
 
-  "beside {crowd.size.with_commas()} like {labels.of_entry(crowd.example)}"
+  "beside {crowd.size.with_commas()} like {labels.of_entry(crowd.first)}"
 }
 
 fn of_gaps(gaps: Gaps) -> Warning {
