@@ -111,15 +111,15 @@ fn abridged(found: [Text]) -> Text {
 // One of our subfolders, if there's one left, and the one of theirs to compare it with.
 type Pair { inner: read Entry?, model: read Entry }
 
-// Returns the first of our folders that's unlike its counterpart, and that counterpart. Both sides
+// Returns the first of our folders that's unlike the one that it faces, and that one. Both sides
 // have to have as many folders of each pattern.
 fn unlike_subfolders(survey: Survey, ours: [Entry], theirs: [Entry]) -> Pair? {
   from ours, theirs
 
-  counterparts = lined_up(theirs, ours)
-  for at, folder in lined_up(ours, theirs) {
-    if loose_shape(survey, folder) != loose_shape(survey, counterparts[at]) {
-      return Pair { inner: folder, model: counterparts[at] }
+  for facing in line_up(ours, theirs) {
+    model = facing.opposite else panic("both sides have as many folders of each pattern")
+    if loose_shape(survey, facing.folder) != loose_shape(survey, model) {
+      return Pair { inner: facing.folder, model }
     }
   }
 
@@ -131,21 +131,22 @@ fn unlike_subfolders(survey: Survey, ours: [Entry], theirs: [Entry]) -> Pair? {
 fn dissimilar_subfolders(survey: Survey, ours: [Entry], theirs: [Entry]) -> Pair? {
   from ours, theirs
 
-  if first_unmatched(survey, ours, theirs) is some(inner) {
-    model = facing(inner, ours, theirs) else named_like(inner, theirs)[0]
-    return Pair { inner, model }
+  if first_unmatched(survey, ours, theirs) is some(facing) {
+    model = facing.opposite else first_named_like(facing.folder, theirs)
+    return Pair { inner: facing.folder, model }
   }
 
-  model = try first_unmatched(survey, theirs, ours)
-  Pair { inner: facing(model, theirs, ours), model }
+  facing = try first_unmatched(survey, theirs, ours)
+  Pair { inner: facing.opposite, model: facing.folder }
 }
 
-fn first_unmatched(survey: Survey, entries: [Entry], others: [Entry]) -> read Entry? {
-  from entries
+fn first_unmatched(survey: Survey, entries: [Entry], others: [Entry]) -> Facing? {
+  from entries, others
 
   keys = Set.of(others.filter_map(entry => counterpart_key(survey, entry)))
-  lined_up(entries, others)
-    .first_where(folder => counterpart_key(survey, folder) is some(key) and not keys.has(key))
+  line_up(entries, others).first_where(
+    facing => counterpart_key(survey, facing.folder) is some(key) and not keys.has(key)
+  )
 }
 
 // Two folders are counterparts if they have the same key.
@@ -153,46 +154,56 @@ fn counterpart_key(survey: Survey, entry: Entry) -> (Int, Text)? {
   ((try survey.shapes.of(entry)).similar, names.pattern(entry.name))
 }
 
-// Returns the folder among `others` that has the name of this one from `entries`, or else the one
-// that's in the same place among the rest of its pattern.
-fn facing(folder: Entry, entries: [Entry], others: [Entry]) -> read Entry? {
-  from others
-
-  (ours, theirs) = (named_like(folder, entries), named_like(folder, others))
-  if theirs.first_where(other => other.name == folder.name) is some(namesake) { return namesake }
-  (our_names, their_names) =
-    (Set.of(ours.map(each => each.name)), Set.of(theirs.map(each => each.name)))
-  at = try ours
-    .filter(each => not their_names.has(each.name))
-    .find_where(each => each.name == folder.name)
-  theirs.filter(each => not our_names.has(each.name)).get(at)
-}
-
-// Returns the folders that are named the same as this one but for numbers, in order of name.
-fn named_like(folder: Entry, entries: [Entry]) -> List<read Entry> {
+// Returns the first by name of the folders that are named the same as this one but for numbers.
+fn first_named_like(folder: Entry, entries: [Entry]) -> read Entry {
   from entries
 
   pattern = names.pattern(folder.name)
-  lined_up(entries, []).filter(each => names.pattern(each.name) == pattern)
+  family = folders_among(entries).filter(each => names.pattern(each.name) == pattern)
+  family.min_by(each => names.order(each.name)) else panic("both sides have the same patterns")
 }
 
-// Orders the folders among `entries` so that each faces its counterpart among `others`. That's the
-// one with its name, or else the one that's in the same place among the rest of its pattern.
-fn lined_up(entries: [Entry], others: [Entry]) -> List<read Entry> {
-  from entries
+// A folder, and the one on the other side that it faces, if there's one left.
+type Facing { folder: read Entry, opposite: read Entry? }
 
-  var other_names = Set<Text>(), folders = List<read Entry>()
-  for entry in others {
-    if entry.kind is :folder(_) { _ = other_names.add(entry.name) }
+// Has each folder among `entries` face the one among `others` that has its name, or else the one
+// that's in the same place among the rest of its pattern. They're in order of pattern, and in each,
+// those with no namesake come first.
+fn line_up(entries: [Entry], others: [Entry]) -> List<Facing> {
+  from entries, others
+
+  var folders = folders_among(entries)
+  own_names = Set.of(folders.map(folder => folder.name[..]))
+  var namesakes = Map<Text, read Entry>(), spare = List<read Entry>()
+  for other in folders_among(others) {
+    if own_names.has(other.name) { namesakes[other.name] = other } else { spare.push(other) }
   }
 
+  // Each pattern's are taken from the end of its list, so the first by name goes there.
+  spare.sort_by(other => names.order(other.name))
+  var spare_by_pattern = spare.reversed().group_by(other => names.pattern(other.name))
+
+  folders.sort_by(
+    folder => (names.pattern(folder.name), namesakes.has(folder.name), names.order(folder.name))
+  )
+
+  var line = List<Facing>()
+  for folder in folders {
+    opposite =
+      namesakes.get(folder.name) else spare_by_pattern.get(names.pattern(folder.name))?.pop()
+    line.push(Facing { folder, opposite })
+  }
+
+  line
+}
+
+fn folders_among(entries: [Entry]) -> List<read Entry> {
+  from entries
+
+  var folders = List<read Entry>()
   for entry in entries {
     if entry.kind is :folder(_) { folders.push(entry) }
   }
-
-  folders.sort_by(
-    folder => (names.pattern(folder.name), other_names.has(folder.name), names.order(folder.name))
-  )
 
   folders
 }
