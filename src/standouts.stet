@@ -116,22 +116,22 @@ fn by_scope(
   for group in groups {
     if shapes.of(group[0]) is none { continue }
     all.groups.push(group)
-    for family, members in take group.group_by(folder => family_of(folder)) {
-      scopes.get_or_insert(family, Counted {}).groups.push(members)
+    for scope, members in take group.group_by(folder => family_scope(folder)) {
+      scopes.get_or_insert(scope, Counted {}).groups.push(members)
     }
   }
 
   for folder in folders {
     if shapes.of(folder) is not none { continue }
     all.unread += 1
-    if edit scopes.get(family_of(folder)) is some(counted) { counted.unread += 1 }
+    if edit scopes.get(family_scope(folder)) is some(counted) { counted.unread += 1 }
   }
 
   scopes[:all_siblings] = all
   scopes
 }
 
-fn family_of(folder: Entry) -> Scope { :family(names.pattern(folder.name)) }
+fn family_scope(folder: Entry) -> Scope { :family(names.pattern(folder.name)) }
 
 // The 3n² rule. Returns the odd folders, if there are any, and their crowd.
 fn few_beside_crowd(
